@@ -1,0 +1,23 @@
+# Notes
+
+## Open questions
+- **Which gain margin?** SPEC.md gives no formula. It's taken as the amplifier's transconductance
+  over the critical one, `gm_crit = ω² Rm (C1 C2 + C3 (C1 + C2))² / (C1 C2)`, where C3 is the shunt
+  plus the stray capacitance. For equal capacitors that's the data sheets' `4 Rm ω² (C0 + CL)²`. For
+  unequal ones the data sheets' form overstates the margin, so it isn't used.
+- **Is there such a thing as too much gain?** A very strong amplifier can overdrive a crystal or
+  stall the oscillator. SPEC.md sets only a lower limit on the margin, so no upper one is applied.
+- **Where is the stray capacitance, and does it vary?** It's taken as one figure across the crystal,
+  so the load is `C1 C2 / (C1 + C2) + stray`. Only the two capacitors have tolerances, which makes
+  four corners.
+- **What are "best", "limits" and "nearest"?** SPEC.md doesn't say. README.md gives the choices.
+
+## Rules that must always hold
+1. A pair that I'm recommended has a gain margin above five wherever its tolerances allow, counting
+   stray and shunt capacitance.
+2. Its load stays within my allowed deviation from the target wherever its tolerances allow.
+3. I'm only offered values and tolerances that my stock lookup reported.
+4. I'm told that no pair qualifies only when none does, and then I get the nearest miss.
+5. No better pair is left off my list, whether its values are equal or not.
+6. The figures for each corner are right, and the corner that's named is the one that limits the
+   pair.
