@@ -4,7 +4,8 @@
 - **Which gain margin?** SPEC.md gives no formula. It's taken as the amplifier's transconductance
   over the critical one, `gm_crit = ω² Rm (C1 C2 + C3 (C1 + C2))² / (C1 C2)`, where C3 is the shunt
   plus the stray capacitance. For equal capacitors that's the data sheets' `4 Rm ω² (C0 + CL)²`. For
-  unequal ones the data sheets' form overstates the margin, so it isn't used.
+  unequal ones the data sheets' form overstates the margin, so it isn't used. Both forms are
+  first order in Rm.
 - **Is there such a thing as too much gain?** A very strong amplifier can overdrive a crystal or
   stall the oscillator. SPEC.md sets only a lower limit on the margin, so no upper one is applied.
 - **Where is the stray capacitance, and does it vary?** It's taken as one figure across the crystal,

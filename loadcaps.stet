@@ -3,10 +3,21 @@
 pub module
 
 import ./src/capacitor
+import ./src/circuit
 
 pub type Picofarads = capacitor.Picofarads
 pub type Capacitance = capacitor.Capacitance
 pub type Percent = capacitor.Percent
+pub type Share = capacitor.Share
 pub type Tolerance = capacitor.Tolerance
 pub type Capacitor = capacitor.Capacitor
 pub type End = capacitor.End
+
+pub type Ohms = circuit.Ohms
+pub type MilliampsPerVolt = circuit.MilliampsPerVolt
+pub type Frequency = circuit.Frequency
+pub type Resistance = circuit.Resistance
+pub type Transconductance = circuit.Transconductance
+pub type Deviation = circuit.Deviation
+pub type Crystal = circuit.Crystal
+pub type Design = circuit.Design

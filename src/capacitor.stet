@@ -1,18 +1,18 @@
 // A stocked capacitor, and the range of values that its tolerance allows.
 
 pub type Picofarads = Decimal(3)
-type Hundredths = Decimal(2)
+pub type Percent = Decimal(2)
 
 // The limit is 0.1 F, so that a product of two capacitances in quanta fits in an i128.
 pub type Capacitance = Picofarads where 0 <= it <= 100_000_000_000
-pub type Percent = Hundredths where 0 <= it <= 100
+pub type Share = Percent where 0 <= it <= 100
 
 // A quantum is 0.01% of 0.001 pF, or 1e-19 F, so both ends of any tolerance are whole numbers.
 pub type Quanta = Int where 0 <= it <= 2_000_000_000_000_000_000
 pub const quanta_per_femtofarad = 10_000
 
 // How far a capacitor may be from its value, in either direction.
-pub type Tolerance = percent(Percent) | pf(Capacitance)
+pub type Tolerance = percent(Share) | pf(Capacitance)
 
 pub data Capacitor { value_pf: Capacitance, tolerance: Tolerance }
 

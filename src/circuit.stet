@@ -1,0 +1,83 @@
+// The load and the gain margin of a Pierce oscillator, for exact values of C1 and C2.
+
+import big { Integer }
+import math { tau }
+import ./capacitor { Capacitance, Picofarads, Quanta, quanta, quanta_per_femtofarad }
+
+pub type Ohms = Decimal(3)
+pub type MilliampsPerVolt = Decimal(6)
+
+pub type Frequency = Int where it > 0
+pub type Resistance = Ohms where it > 0
+pub type Transconductance = MilliampsPerVolt where it > 0
+
+// A miss is measured as a multiple of this, so it can't be zero.
+pub type Deviation = Capacitance where it > 0
+
+pub data Crystal {
+  frequency_hz: Frequency,
+  motional_resistance_ohms: Resistance,
+  shunt_pf: Capacitance,
+  target_load_pf: Capacitance,
+}
+
+// Everything about the oscillator except its two capacitors.
+pub data Design {
+  crystal: Crystal,
+  stray_pf: Capacitance,  // as the crystal sees it, across its pins
+  transconductance_ma_per_v: Transconductance,
+  allowed_deviation_pf: Deviation,  // of the load from its target, in either direction
+}
+
+// A gain margin has to be above this.
+pub const required_margin = 5
+
+// Rounded up, so that a margin is never taken for more than it is.
+const pi_billionths = 3_141_592_654
+
+// Returns C1 and C2 in series, plus the stray capacitance. It's rounded away from the target, so
+// it's within the allowed deviation exactly when the unrounded load is.
+pub fn load(design: Design, c1: Quanta, c2: Quanta) -> Picofarads {
+  if c1 + c2 == 0 { return design.stray_pf }
+
+  product = i128(c1) * c2
+  divisor = i128(c1 + c2) * quanta_per_femtofarad
+  series = product / divisor
+  below = design.stray_pf + Picofarads.units(Int(series))
+  if series * divisor == product or below < design.crystal.target_load_pf { return below }
+  below + 0.001
+}
+
+// Returns the amplifier's transconductance over the least that would sustain oscillation, which is
+// ω² Rm (C1 C2 + C3 (C1 + C2))² / (C1 C2), where C3 is all the capacitance across the crystal.
+// The usual 4 Rm ω² (C0 + CL)² is the case of C1 = C2, and would flatter an unequal pair.
+pub fn gain_margin(design: Design, c1: Quanta, c2: Quanta) -> F64 {
+  if c1 == 0 or c2 == 0 { return 0.0 }
+
+  omega = tau * F64(design.crystal.frequency_hz)
+  product = farads(c1) * farads(c2)
+  coupling = product + farads(across_crystal(design)) * (farads(c1) + farads(c2))
+  resistance = F64(design.crystal.motional_resistance_ohms)
+  critical = omega * omega * resistance * coupling * coupling / product
+  F64(design.transconductance_ma_per_v) / 1000.0 / critical
+}
+
+// Says whether the gain margin is above the required one. This is `gain_margin`'s formula in whole
+// numbers, so that a float's rounding never decides what's recommended.
+pub fn has_enough_gain(design: Design, c1: Quanta, c2: Quanta) -> Bool {
+  product = Integer.from_int(c1).mul_int(c2)
+  coupling = product.add(Integer.from_int(across_crystal(design)).mul_int(c1 + c2))
+  scaled = coupling.mul_int(2 * pi_billionths).mul_int(design.crystal.frequency_hz)
+  needed = scaled.mul(scaled).mul_int(design.crystal.motional_resistance_ohms.units)
+
+  // The units of the two sides differ by 10^50.
+  scale = Integer.from_i128(10_000_000_000_000_000_000_000_000)
+  offered = product.mul_int(design.transconductance_ma_per_v.units).mul(scale).mul(scale)
+  offered.compare(needed.mul_int(required_margin)) > 0
+}
+
+fn across_crystal(design: Design) -> Quanta {
+  quanta(design.crystal.shunt_pf) + quanta(design.stray_pf)
+}
+
+fn farads(capacitance: Quanta) -> F64 { F64(capacitance) * 1e-19 }

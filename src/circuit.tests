@@ -1,0 +1,66 @@
+import ./samples { is_close, mcu, watch }
+
+test "the load is the series capacitance plus the stray" {
+  expect load(mcu, quanta(18), quanta(18)) == 12
+  expect load(mcu, quanta(12), quanta(36)) == 12
+  expect load(mcu, 0, quanta(18)) == 3
+  expect load(mcu, 0, 0) == 3
+}
+
+test "the load is rounded away from the target" {
+  expect load(mcu, quanta(15), quanta(22)) == 11.918  // 11.9189…
+  expect load(mcu, quanta(18), quanta(20)) == 12.474  // 12.4736…
+  expect load(mcu, quanta(18), quanta(18) + 1) == 12.001
+  expect load(mcu, quanta(18), quanta(18) - 1) == 11.999
+}
+
+test "an equal pair has the data sheets' margin, 4 Rm ω² (C0 + CL)²" {
+  expect is_close(gain_margin(mcu, quanta(18), quanta(18)), 5.0 / 0.291874995306)
+  expect is_close(gain_margin(watch, quanta(10), quanta(10)), 5.0 / 0.817662014870)
+}
+
+test "an unequal pair has less margin than an equal one with the same load" {
+  equal = gain_margin(mcu, quanta(18), quanta(18))
+  expect is_close(gain_margin(mcu, quanta(12), quanta(36)), equal * 0.75)
+}
+
+// The resistance that the crystal's motional arm sees, from the circuit's impedances. It's
+// negative when the amplifier feeds the oscillation.
+fn resistance_seen(omega: F64, gm: F64, c1: F64, c2: F64, c3: F64) -> F64 {
+  // The amplifier's branch is Z1 + Z2 + gm Z1 Z2, and C3 is in parallel with it.
+  real = -gm / (omega * c1) / (omega * c2)
+  imaginary = -1.0 / (omega * c1) - 1.0 / (omega * c2)
+  size = real * real + imaginary * imaginary
+  conductance = real / size
+  susceptance = -imaginary / size + omega * c3
+  conductance / (conductance * conductance + susceptance * susceptance)
+}
+
+// The critical transconductance is defined to first order in the crystal's loss. The next term is
+// 1.2% at 70 kΩ and 5 pF, so a low resistance lets the comparison be tight.
+test "at a margin of one, the amplifier just cancels the crystal's loss" {
+  c1 = each(5, 10, 22)
+  c2 = each(5, 15, 100)
+  design = Design { ..watch, crystal: Crystal { ..watch.crystal, motional_resistance_ohms: 7 } }
+  margin = gain_margin(design, quanta(Picofarads(c1)), quanta(Picofarads(c2)))
+  seen = resistance_seen(tau * 32_768.0, 5e-6 / margin, F64(c1) * 1e-12, F64(c2) * 1e-12, 3.3e-12)
+  expect is_close(seen, -7.0)
+}
+
+test "a margin has to be above five" {
+  // Five times the critical transconductance is 1.45937498 mA/V.
+  c = quanta(18)
+  expect not has_enough_gain(Design { ..mcu, transconductance_ma_per_v: 1.459374 }, c, c)
+  expect has_enough_gain(Design { ..mcu, transconductance_ma_per_v: 1.459375 }, c, c)
+}
+
+test "there's no gain without both capacitors" {
+  c2 = each(0, quanta(18))
+  expect gain_margin(mcu, 0, c2) == 0.0 and not has_enough_gain(mcu, 0, c2)
+}
+
+test "the exact decision agrees with the reported margin" (design: Design, c1: Quanta, c2: Quanta) {
+  margin = gain_margin(design, c1, c2)
+  expect margin.is_finite()
+  expect if has_enough_gain(design, c1, c2) { margin > 5.0 } else { margin < 5.00000001 }
+}

@@ -1,0 +1,31 @@
+// Designs and parts that several files of tests use.
+
+import ./circuit { Crystal, Design }
+
+// An 8 MHz crystal on a microcontroller's main oscillator.
+pub const mcu = Design {
+  crystal: Crystal {
+    frequency_hz: 8_000_000,
+    motional_resistance_ohms: 80,
+    shunt_pf: 7,
+    target_load_pf: 12,
+  },
+  stray_pf: 3,
+  transconductance_ma_per_v: 5,
+  allowed_deviation_pf: 0.5,
+}
+
+// A watch crystal on a low-power amplifier.
+pub const watch = Design {
+  crystal: Crystal {
+    frequency_hz: 32_768,
+    motional_resistance_ohms: 70_000,
+    shunt_pf: 1.3,
+    target_load_pf: 7,
+  },
+  stray_pf: 2,
+  transconductance_ma_per_v: 0.005,
+  allowed_deviation_pf: 0.5,
+}
+
+pub fn is_close(a: F64, b: F64, share: F64 = 1e-9) -> Bool { (a - b).abs() <= b.abs() * share }
