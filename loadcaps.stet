@@ -4,6 +4,7 @@ pub module
 
 import ./src/capacitor
 import ./src/circuit
+import ./src/pair
 
 pub type Picofarads = capacitor.Picofarads
 pub type Capacitance = capacitor.Capacitance
@@ -21,3 +22,8 @@ pub type Transconductance = circuit.Transconductance
 pub type Deviation = circuit.Deviation
 pub type Crystal = circuit.Crystal
 pub type Design = circuit.Design
+
+pub type Corner = pair.Corner
+pub type Requirement = pair.Requirement
+pub type Limit = pair.Limit
+pub type Pair = pair.Pair

@@ -1,5 +1,6 @@
 // Designs and parts that several files of tests use.
 
+import ./capacitor { Capacitance, Capacitor, Share }
 import ./circuit { Crystal, Design }
 
 // An 8 MHz crystal on a microcontroller's main oscillator.
@@ -26,6 +27,10 @@ pub const watch = Design {
   stray_pf: 2,
   transconductance_ma_per_v: 0.005,
   allowed_deviation_pf: 0.5,
+}
+
+pub fn part(value_pf: Capacitance, percent: Share) -> Capacitor {
+  Capacitor { value_pf, tolerance: :percent(percent) }
 }
 
 pub fn is_close(a: F64, b: F64, share: F64 = 1e-9) -> Bool { (a - b).abs() <= b.abs() * share }

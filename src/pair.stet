@@ -1,0 +1,83 @@
+// How a pair of capacitors does at the corners of its tolerances.
+
+import ./capacitor { Capacitor, End, Picofarads, quanta_at }
+import ./circuit { Design, required_margin }
+
+pub data Corner {
+  c1: End,
+  c2: End,
+  load_pf: Picofarads,  // rounded away from the target
+  gain_margin: F64,
+}
+
+pub type Requirement = load | gain_margin
+
+// The place where a pair comes closest to breaking a requirement, or breaks one by the most.
+pub data Limit {
+  corner: Corner,
+  requirement: Requirement,
+
+  // How much of the requirement's allowance is used, where 1 is all of it. That's the load's
+  // deviation over the allowed one, or five over the gain margin.
+  usage: F64,
+}
+
+pub data Pair {
+  c1: Capacitor,
+  c2: Capacitor,
+  corners: [Corner; 4],
+  worst_deviation_pf: Picofarads,
+  worst_gain_margin: F64,
+  limit: Limit,
+}
+
+pub fn evaluate(design: Design, c1: Capacitor, c2: Capacitor) -> Pair {
+  corners = [
+    corner_at(design, c1, :low, c2, :low),
+    corner_at(design, c1, :low, c2, :high),
+    corner_at(design, c1, :high, c2, :low),
+    corner_at(design, c1, :high, c2, :high),
+  ]
+
+  // With unequal values, the weakest corner isn't always the one where both are high.
+  farthest = corners.max_by(corner => deviation(design, corner)) else never
+  weakest = corners.min_by(corner => corner.gain_margin) else never
+
+  worst_deviation_pf = deviation(design, farthest)
+  load_usage = F64(worst_deviation_pf.units) / F64(design.allowed_deviation_pf.units)
+  gain_usage = F64(required_margin) / weakest.gain_margin
+  limit = if load_usage > gain_usage {
+    Limit { corner: farthest, requirement: :load, usage: load_usage }
+  } else {
+    Limit { corner: weakest, requirement: :gain_margin, usage: gain_usage }
+  }
+
+  Pair { c1, c2, corners, worst_deviation_pf, worst_gain_margin: weakest.gain_margin, limit }
+}
+
+// Says whether both requirements are met at every corner.
+pub fn qualifies(design: Design, pair: Pair) -> Bool {
+  pair.worst_deviation_pf <= design.allowed_deviation_pf
+    and pair.corners.all(
+      corner => circuit.has_enough_gain(
+        design,
+        quanta_at(pair.c1, corner.c1),
+        quanta_at(pair.c2, corner.c2),
+      )
+    )
+}
+
+fn corner_at(design: Design, c1: Capacitor, end1: End, c2: Capacitor, end2: End) -> Corner {
+  actual1 = quanta_at(c1, end1)
+  actual2 = quanta_at(c2, end2)
+  Corner {
+    c1: end1,
+    c2: end2,
+    load_pf: circuit.load(design, actual1, actual2),
+    gain_margin: circuit.gain_margin(design, actual1, actual2),
+  }
+}
+
+fn deviation(design: Design, corner: Corner) -> Picofarads {
+  (corner.load_pf - design.crystal.target_load_pf).abs()
+}

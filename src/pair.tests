@@ -1,0 +1,68 @@
+import ./circuit { Crystal }
+import ./samples { is_close, mcu, part }
+
+fn place(limit: Limit) -> (End, End, Requirement) {
+  (limit.corner.c1, limit.corner.c2, limit.requirement)
+}
+
+test "each corner has its own load and margin" {
+  pair = evaluate(mcu, part(15, 5), part(22, 10))
+  expect pair.corners.map(corner => "{corner.c1}/{corner.c2} {corner.load_pf}")
+    == ["low/low 11.286", "low/high 11.968", "high/low 11.772", "high/high 12.541"]
+
+  expect pair.corners.map(corner => corner.gain_margin.to_fixed(4))
+    == ["18.0025", "16.0361", "17.3212", "15.4712"]
+
+  expect pair.worst_deviation_pf == 0.714
+  expect is_close(pair.worst_gain_margin, 15.471182268801)
+}
+
+test "the load limits a pair that has gain to spare" {
+  under = evaluate(mcu, part(15, 5), part(22, 10))
+  expect place(under.limit) == (:low, :low, :load) and is_close(under.limit.usage, 1.428)
+
+  over = evaluate(mcu, part(18, 1), part(19, 1))
+  expect place(over.limit) == (:high, :high, :load)
+}
+
+test "the gain limits a pair whose load has room to spare" {
+  pair = evaluate(Design { ..mcu, transconductance_ma_per_v: 1.6 }, part(18, 1), part(18, 1))
+  expect place(pair.limit) == (:high, :high, :gain_margin)
+}
+
+test "a lopsided pair is weakest when its small capacitor is low" {
+  design = Design {
+    ..mcu,
+    crystal: Crystal { ..mcu.crystal, target_load_pf: 7.5 },
+    transconductance_ma_per_v: 2.7,
+    allowed_deviation_pf: 1,
+  }
+
+  pair = evaluate(design, part(5, 10), part(47, 10))
+  expect place(pair.limit) == (:low, :high, :gain_margin)
+  expect pair.corners.map(corner => corner.gain_margin > 5.0) == [true, false, true, true]
+  expect not qualifies(design, pair)
+}
+
+test "a load that's exactly at the allowed deviation qualifies" {
+  pair = evaluate(mcu, part(18, 5), part(18, 5))
+  expect qualifies(Design { ..mcu, allowed_deviation_pf: 0.45 }, pair)
+  expect not qualifies(Design { ..mcu, allowed_deviation_pf: 0.449 }, pair)
+}
+
+test "a capacitor that may be zero leaves no margin" {
+  pair = evaluate(mcu, Capacitor { value_pf: 0.2, tolerance: :pf(0.25) }, part(18, 5))
+  expect pair.worst_gain_margin == 0.0 and place(pair.limit) == (:low, :low, :gain_margin)
+}
+
+test "the limit says whether a pair qualifies" (design: Design, c1: Capacitor, c2: Capacitor) {
+  pair = evaluate(design, c1, c2)
+  expect pair.corners.has(pair.limit.corner)
+
+  // The decision rounds π up, so it refuses a margin within a billionth of the required one.
+  expect if qualifies(design, pair) {
+    pair.limit.usage <= 1.0
+  } else {
+    pair.limit.usage > 0.999999999
+  }
+}
