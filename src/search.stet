@@ -1,0 +1,57 @@
+// Tries every pair of a list of capacitors.
+
+import ./capacitor { Capacitor }
+import ./circuit { Design }
+import ./pair { Pair, evaluate, qualifies }
+
+pub type Count = Int where it >= 1
+
+// Returns the parts from the smallest to the largest, without repeats.
+pub fn catalog(parts: [Capacitor]) -> List<Capacitor> {
+  var sorted = parts.sorted_by(catalog_key)
+  sorted.dedup()
+  sorted
+}
+
+// Returns up to `count` pairs that qualify, with the best first. Swapping C1 and C2 changes neither
+// the load nor the margin, so each pair is tried once, with the earlier part as C1.
+pub fn best_pairs(design: Design, parts: [Capacitor], count: Count) -> List<Pair> {
+  var kept = Heap<Pair>()  // with the worst on top
+  for j, c2 in parts {
+    for c1 in parts[..=j] {
+      pair = evaluate(design, c1, c2)
+      if kept.size == count and kept.peek() is some(worst) and not is_better(pair, worst) {
+        continue
+      }
+
+      if not qualifies(design, pair) { continue }
+      kept.push(pair, is_worse)
+      if kept.size > count { _ = kept.pop(is_worse) }
+    }
+  }
+
+  var best = kept.into_list()
+  best.sort_with(is_better)
+  best
+}
+
+// The load decides, since it sets the frequency, and then the margin. The parts break any tie, so
+// that the order of the stock never matters.
+fn is_better(a: Pair, b: Pair) -> Bool {
+  if a.worst_deviation_pf != b.worst_deviation_pf {
+    return a.worst_deviation_pf < b.worst_deviation_pf
+  }
+
+  if a.worst_gain_margin != b.worst_gain_margin { return a.worst_gain_margin > b.worst_gain_margin }
+  (catalog_key(a.c1), catalog_key(a.c2)) < (catalog_key(b.c1), catalog_key(b.c2))
+}
+
+fn is_worse(a: Pair, b: Pair) -> Bool { is_better(b, a) }
+
+// Different parts have different keys, even 10 pF ±1% and 10 pF ±0.1 pF.
+fn catalog_key(part: Capacitor) -> (Int, Int, Int) {
+  match part.tolerance {
+    :percent(share) => (part.value_pf.units, 0, share.units)
+    :pf(amount) => (part.value_pf.units, 1, amount.units)
+  }
+}

@@ -1,0 +1,32 @@
+import ./capacitor { Picofarads }
+import ./samples { mcu, part }
+
+fn values(pairs: [Pair]) -> List<(Picofarads, Picofarads)> {
+  pairs.map(pair => (pair.c1.value_pf, pair.c2.value_pf))
+}
+
+test "a catalog is in order, and has each part once" {
+  fixed = Capacitor { value_pf: 10, tolerance: :pf(0.1) }
+  expect catalog([part(22, 5), part(10, 1), fixed, part(10, 1), part(22, 1)])
+    == [part(10, 1), fixed, part(22, 1), part(22, 5)]
+}
+
+test "the pairs that stay closest to the target come first" {
+  parts = [part(12, 1), part(15, 1), part(18, 1), part(22, 1), part(33, 1)]
+  expect values(best_pairs(mcu, parts, 9)) == [(18, 18), (15, 22), (12, 33)]
+  expect values(best_pairs(mcu, parts, 2)) == [(18, 18), (15, 22)]
+}
+
+test "an unequal pair is found when no equal one will do" {
+  expect values(best_pairs(mcu, [part(15, 2), part(22, 2)], 9)) == [(15, 22)]
+}
+
+test "of two pairs with the same load, the one with more margin comes first" {
+  parts = [part(12, 1), part(18, 1), part(36, 1)]
+  expect values(best_pairs(mcu, parts, 9)) == [(18, 18), (12, 36)]
+}
+
+test "a pair that's on target is dropped if its margin is too small" {
+  weak = Design { ..mcu, transconductance_ma_per_v: 1.6 }
+  expect values(best_pairs(weak, [part(12, 1), part(19, 0), part(36, 1)], 9)) == [(19, 19)]
+}
