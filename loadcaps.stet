@@ -5,6 +5,7 @@ pub module
 import ./src/capacitor
 import ./src/circuit
 import ./src/pair
+import ./src/search
 
 pub type Picofarads = capacitor.Picofarads
 pub type Capacitance = capacitor.Capacitance
@@ -27,3 +28,16 @@ pub type Corner = pair.Corner
 pub type Requirement = pair.Requirement
 pub type Limit = pair.Limit
 pub type Pair = pair.Pair
+
+pub type Count = search.Count
+pub type Outcome = search.Outcome
+
+// Tries every pair of the capacitors that `stock` reports, and returns the best `count` of those
+// that qualify, or else the nearest miss. `stock` is called once, and its failure is passed on.
+pub fn pick<E>(
+  design: Design,
+  stock: readonly fn() -> List<Capacitor> fails E,
+  count: Count = 3,
+) -> Outcome fails E {
+  search.search(design, stock(), count)
+}

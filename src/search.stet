@@ -6,8 +6,20 @@ import ./pair { Pair, evaluate, qualifies }
 
 pub type Count = Int where it >= 1
 
+pub type Outcome =
+  | recommended(List<Pair>)  // at least one, with the best first
+  | nearest_miss(Pair)       // No pair qualifies, and this one came closest.
+  | empty_stock
+
+pub fn search(design: Design, stocked: [Capacitor], count: Count) -> Outcome {
+  parts = catalog(stocked)
+  best = best_pairs(design, parts, count)
+  if not best.is_empty() { return :recommended(best) }
+  if nearest_pair(design, parts) is some(pair) { :nearest_miss(pair) } else { :empty_stock }
+}
+
 // Returns the parts from the smallest to the largest, without repeats.
-pub fn catalog(parts: [Capacitor]) -> List<Capacitor> {
+fn catalog(parts: [Capacitor]) -> List<Capacitor> {
   var sorted = parts.sorted_by(catalog_key)
   sorted.dedup()
   sorted
@@ -15,7 +27,7 @@ pub fn catalog(parts: [Capacitor]) -> List<Capacitor> {
 
 // Returns up to `count` pairs that qualify, with the best first. Swapping C1 and C2 changes neither
 // the load nor the margin, so each pair is tried once, with the earlier part as C1.
-pub fn best_pairs(design: Design, parts: [Capacitor], count: Count) -> List<Pair> {
+fn best_pairs(design: Design, parts: [Capacitor], count: Count) -> List<Pair> {
   var kept = Heap<Pair>()  // with the worst on top
   for j, c2 in parts {
     for c1 in parts[..=j] {
@@ -33,6 +45,24 @@ pub fn best_pairs(design: Design, parts: [Capacitor], count: Count) -> List<Pair
   var best = kept.into_list()
   best.sort_with(is_better)
   best
+}
+
+// Returns the pair that uses the least of the allowance that limits it.
+fn nearest_pair(design: Design, parts: [Capacitor]) -> Pair? {
+  var nearest: Pair? = none
+  for j, c2 in parts {
+    for c1 in parts[..=j] {
+      pair = evaluate(design, c1, c2)
+      if nearest is some(rival) and not is_nearer(pair, rival) { continue }
+      nearest = pair
+    }
+  }
+
+  nearest
+}
+
+fn is_nearer(a: Pair, b: Pair) -> Bool {
+  if a.limit.usage != b.limit.usage { a.limit.usage < b.limit.usage } else { is_better(a, b) }
 }
 
 // The load decides, since it sets the frequency, and then the margin. The parts break any tie, so

@@ -1,0 +1,62 @@
+import ./src/samples { mcu, part }
+
+fn parts_of(pair: Pair) -> (Capacitor, Capacitor) { (pair.c1, pair.c2) }
+
+fn nearest_miss(design: Design, parts: [Capacitor]) -> Pair {
+  :nearest_miss(miss) = pick(design, () => parts) else panic("expected a miss")
+  miss
+}
+
+test "the best three pairs are recommended, unless the caller asks for another number" {
+  parts = [part(36, 1), part(33, 1), part(22, 1), part(18, 1), part(15, 1), part(12, 1)]
+  expect pick(mcu, () => parts) is :recommended(three)
+    and three.map(parts_of)
+      == [(part(18, 1), part(18, 1)), (part(12, 1), part(36, 1)), (part(15, 1), part(22, 1))]
+
+  expect pick(mcu, () => parts, count: 1) is :recommended(one) and one.size == 1
+  expect pick(mcu, () => parts, count: Int.max_value()) is :recommended(all) and all.size == 4
+}
+
+test "when no load is close enough, the nearest miss is reported" {
+  miss = nearest_miss(mcu, [part(10, 5), part(22, 5), part(47, 5), part(100_000, 10)])
+  expect parts_of(miss) == (part(10, 5), part(47, 5))
+  expect miss.limit.requirement == :load and miss.limit.corner.load_pf == 10.833
+}
+
+test "when the amplifier is too weak, the nearest miss is limited by its gain" {
+  weak = Design { ..mcu, transconductance_ma_per_v: 1 }
+  miss = nearest_miss(weak, [part(10, 1), part(18, 1), part(22, 1)])
+  expect parts_of(miss) == (part(18, 1), part(18, 1))
+  expect miss.limit.requirement == :gain_margin and miss.worst_gain_margin < 5.0
+}
+
+test "a stock of one useless part still gives a miss" {
+  only = each(part(0, 0), part(10, 100), part(100_000_000_000, 100))
+  expect parts_of(nearest_miss(mcu, [only])) == (only, only)
+}
+
+test "an empty stock is reported as that" { expect pick(mcu, () => []) == :empty_stock }
+
+port Warehouse {
+  capacitors() readonly -> List<Capacitor>?
+}
+
+data Offline {}
+
+fn look_up() -> List<Capacitor> { Warehouse.capacitors() else fail Offline {} }
+
+type FakeWarehouse { parts: List<Capacitor>? }
+
+FakeWarehouse is Warehouse {
+  fn capacitors(self) -> List<Capacitor>? { @parts }
+}
+
+test "a lookup can ask a port, and is called once"
+    with Warehouse = FakeWarehouse { parts: [part(18, 1)] } {
+  expect pick(mcu, look_up) is :recommended(_)
+  expect Warehouse.capacitors.calls.size == 1
+}
+
+test "a lookup's failure reaches the caller" with Warehouse = FakeWarehouse { parts: none } {
+  expect pick(mcu, look_up) fails Offline {}
+}
