@@ -33,3 +33,14 @@ pub fn quanta_at(part: Capacitor, end: End) -> Quanta {
     :high => quanta(part.value_pf) + spread
   }
 }
+
+pub Capacitor is Shown {
+  fn text(self) -> Text {
+    tolerance = match @tolerance {
+      :percent(share) => "{share.text().without_trailing_zeros()}%"
+      :pf(amount) => "{amount.text().without_trailing_zeros()} pF"
+    }
+
+    "{@value_pf.text().without_trailing_zeros()} pF ±{tolerance}"
+  }
+}

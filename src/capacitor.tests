@@ -20,3 +20,8 @@ test "a tolerance that's wider than the value reaches down to zero" {
 test "the value lies between the two ends" (part: Capacitor) {
   expect quanta_at(part, :low) <= quanta(part.value_pf) <= quanta_at(part, :high)
 }
+
+test "a capacitor is shown as a catalog would show it" {
+  expect Capacitor { value_pf: 100, tolerance: :percent(10) }.text() == "100 pF ±10%"
+  expect Capacitor { value_pf: 4.7, tolerance: :pf(0.25) }.text() == "4.7 pF ±0.25 pF"
+}

@@ -10,7 +10,10 @@ pub data Corner {
   gain_margin: F64,
 }
 
-pub type Requirement = load | gain_margin
+pub table Requirement | title: Str {
+  load                | "load"
+  gain_margin         | "gain margin"
+}
 
 // The place where a pair comes closest to breaking a requirement, or breaks one by the most.
 pub data Limit {
@@ -80,4 +83,24 @@ fn corner_at(design: Design, c1: Capacitor, end1: End, c2: Capacitor, end2: End)
 
 fn deviation(design: Design, corner: Corner) -> Picofarads {
   (corner.load_pf - design.crystal.target_load_pf).abs()
+}
+
+// A heading, and then a line for each corner.
+pub Pair is Shown {
+  fn text(self) -> Text {
+    var lines: List<Text> = ["C1 = {@c1}, C2 = {@c2}", "  C1    C2    load (pF)  gain margin"]
+    for corner in @corners {
+      note = if corner == @limit.corner { "  <- limited by {@limit.requirement.title}" } else { "" }
+      lines.push("  {corner_row(corner)}{note}")
+    }
+
+    lines.join("\n")
+  }
+}
+
+fn corner_row(corner: Corner) -> Text {
+  // Rounded down, so that a margin that falls just short isn't shown as 5.00.
+  margin = ((corner.gain_margin * 100.0).floor() / 100.0).to_fixed(2)
+  ends = "{corner.c1.name.pad_end(5)} {corner.c2.name.pad_end(5)}"
+  "{ends} {corner.load_pf.text().pad_start(9)}  {margin.pad_start(11)}"
 }

@@ -66,3 +66,8 @@ test "the limit says whether a pair qualifies" (design: Design, c1: Capacitor, c
     pair.limit.usage > 0.999999999
   }
 }
+
+test "a margin that falls just short isn't shown as five" {
+  expect corner_row(Corner { c1: :low, c2: :high, load_pf: 12, gain_margin: 4.999 })
+    == "low   high     12.000         4.99"
+}

@@ -11,6 +11,16 @@ pub type Outcome =
   | nearest_miss(Pair)       // No pair qualifies, and this one came closest.
   | empty_stock
 
+pub Outcome is Shown {
+  fn text(self) -> Text {
+    match self {
+      :recommended(pairs) => pairs.map(pair => pair.text()).join("\n\n")
+      :nearest_miss(pair) => "No stocked pair qualifies. The nearest miss is:\n{pair}"
+      :empty_stock => "No pair qualifies, because the stock has no capacitors."
+    }
+  }
+}
+
 pub fn search(design: Design, stocked: [Capacitor], count: Count) -> Outcome {
   parts = catalog(stocked)
   best = best_pairs(design, parts, count)
