@@ -1,5 +1,7 @@
 // A stocked capacitor, and the range of values that its tolerance allows.
 
+import ./rules
+
 pub type Picofarads = Decimal(3)
 pub type Percent = Decimal(2)
 
@@ -22,6 +24,8 @@ pub type End = low | high
 pub fn quanta(capacitance: Capacitance) -> Quanta { capacitance.units * quanta_per_femtofarad }
 
 pub fn quanta_at(part: Capacitor, end: End) -> Quanta {
+  claim result == if end is :low { rules.lowest(part) } else { rules.highest(part) }
+
   spread = match part.tolerance {
     :percent(share) => part.value_pf.units * share.units
     :pf(amount) => quanta(amount)

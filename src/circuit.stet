@@ -3,6 +3,7 @@
 import big { Integer }
 import math { tau }
 import ./capacitor { Capacitance, Picofarads, Quanta, quanta, quanta_per_femtofarad }
+import ./rules
 
 pub type Ohms = Decimal(3)
 pub type MilliampsPerVolt = Decimal(6)
@@ -38,6 +39,11 @@ const pi_billionths = 3_141_592_654
 // Returns C1 and C2 in series, plus the stray capacitance. It's rounded away from the target, so
 // it's within the allowed deviation exactly when the unrounded load is.
 pub fn load(design: Design, c1: Quanta, c2: Quanta) -> Picofarads {
+  spec off = result.units - design.crystal.target_load_pf.units
+  spec allowed = design.allowed_deviation_pf.units
+
+  claim (-allowed <= off <= allowed) == rules.load_is_allowed(design, c1, c2)
+
   if c1 + c2 == 0 { return design.stray_pf }
 
   product = i128(c1) * c2
@@ -65,15 +71,34 @@ pub fn gain_margin(design: Design, c1: Quanta, c2: Quanta) -> F64 {
 // Says whether the gain margin is above the required one. This is `gain_margin`'s formula in whole
 // numbers, so that a float's rounding never decides what's recommended.
 pub fn has_enough_gain(design: Design, c1: Quanta, c2: Quanta) -> Bool {
+  claim result == rules.margin_is_above_five(design, c1, c2)
+
   product = Integer.from_int(c1).mul_int(c2)
   coupling = product.add(Integer.from_int(across_crystal(design)).mul_int(c1 + c2))
-  scaled = coupling.mul_int(2 * pi_billionths).mul_int(design.crystal.frequency_hz)
-  needed = scaled.mul(scaled).mul_int(design.crystal.motional_resistance_ohms.units)
+  offered = drive(design).mul(product)
+  needed = loss(design).mul(coupling.mul(coupling))
 
-  // The units of the two sides differ by 10^50.
-  scale = Integer.from_i128(10_000_000_000_000_000_000_000_000)
-  offered = product.mul_int(design.transconductance_ma_per_v.units).mul(scale).mul(scale)
+  spec exact = c1 * c2 + rules.shunt_and_stray(design) * (c1 + c2)
+  prove coupling.value() == exact
+  prove offered.value() == rules.drive(design) * (c1 * c2)
+  prove needed.value() == rules.loss(design) * (exact * exact)
   offered.compare(needed.mul_int(required_margin)) > 0
+}
+
+// Returns ω² Rm.
+fn loss(design: Design) -> Integer {
+  claim result.value() == rules.loss(design)
+
+  omega = Integer.from_int(2 * pi_billionths).mul_int(design.crystal.frequency_hz)
+  omega.mul(omega).mul_int(design.crystal.motional_resistance_ohms.units)
+}
+
+// Returns gm times 10^50, which gives both sides of the comparison the same unit.
+fn drive(design: Design) -> Integer {
+  claim result.value() == rules.drive(design)
+
+  scale = Integer.from_i128(10_000_000_000_000_000_000_000_000)
+  scale.mul(scale).mul_int(design.transconductance_ma_per_v.units)
 }
 
 fn across_crystal(design: Design) -> Quanta {

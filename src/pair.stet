@@ -2,6 +2,7 @@
 
 import ./capacitor { Capacitor, End, Picofarads, quanta_at }
 import ./circuit { Design, required_margin }
+import ./rules
 
 pub data Corner {
   c1: End,
@@ -35,6 +36,9 @@ pub data Pair {
 }
 
 pub fn evaluate(design: Design, c1: Capacitor, c2: Capacitor) -> Pair {
+  claim result.c1 == c1 and result.c2 == c2
+  claim qualifies(design, result) == rules.works_at_every_corner(design, c1, c2)
+
   corners = [
     corner_at(design, c1, :low, c2, :low),
     corner_at(design, c1, :low, c2, :high),

@@ -1,0 +1,59 @@
+// The two requirements in exact arithmetic, for claims to use. They call none of the code that
+// they judge. A capacitance here is a whole number of 1e-19 F, and a `units` of pF is 1e-15 F.
+
+import ./capacitor { Capacitor }
+import ./circuit { Design }
+
+pub spec fn lowest(part: Capacitor) -> Int { max(part.value_pf.units * 10_000 - spread(part), 0) }
+pub spec fn highest(part: Capacitor) -> Int { part.value_pf.units * 10_000 + spread(part) }
+
+spec fn spread(part: Capacitor) -> Int {
+  match part.tolerance {
+    :percent(share) => part.value_pf.units * share.units
+    :pf(amount) => amount.units * 10_000
+  }
+}
+
+// target - allowed <= C1 C2 / (C1 + C2) + stray <= target + allowed
+pub spec fn load_is_allowed(design: Design, c1: Int, c2: Int) -> Bool {
+  ideal = (design.crystal.target_load_pf.units - design.stray_pf.units) * 10_000
+  allowed = design.allowed_deviation_pf.units * 10_000
+  if c1 + c2 == 0 { return ideal - allowed <= 0 <= ideal + allowed }
+  (ideal - allowed) * (c1 + c2) <= c1 * c2 <= (ideal + allowed) * (c1 + c2)
+}
+
+// gm C1 C2 > 5 ω² Rm (C1 C2 + C3 (C1 + C2))²
+pub spec fn margin_is_above_five(design: Design, c1: Int, c2: Int) -> Bool {
+  coupling = c1 * c2 + shunt_and_stray(design) * (c1 + c2)
+  drive(design) * (c1 * c2) > 5 * (loss(design) * (coupling * coupling))
+}
+
+pub spec fn shunt_and_stray(design: Design) -> Int {
+  (design.crystal.shunt_pf.units + design.stray_pf.units) * 10_000
+}
+
+// ω² Rm in units of 1e-21, with π rounded up to 3.141592654.
+pub spec fn loss(design: Design) -> Int {
+  opaque
+  omega = 2 * 3_141_592_654 * design.crystal.frequency_hz
+  omega * omega * design.crystal.motional_resistance_ohms.units
+}
+
+// gm, scaled to match. Its own unit is 1e-9, and the other side has two more capacitances, so the
+// scale is 10^(21 + 38 - 9).
+pub spec fn drive(design: Design) -> Int {
+  opaque
+  design.transconductance_ma_per_v.units * 10_000_000_000_000_000_000_000_000
+    * 10_000_000_000_000_000_000_000_000
+}
+
+pub spec fn works_at(design: Design, c1: Int, c2: Int) -> Bool {
+  load_is_allowed(design, c1, c2) and margin_is_above_five(design, c1, c2)
+}
+
+pub spec fn works_at_every_corner(design: Design, c1: Capacitor, c2: Capacitor) -> Bool {
+  works_at(design, lowest(c1), lowest(c2))
+    and works_at(design, lowest(c1), highest(c2))
+    and works_at(design, highest(c1), lowest(c2))
+    and works_at(design, highest(c1), highest(c2))
+}
