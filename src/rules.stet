@@ -1,6 +1,8 @@
 // The two requirements in exact arithmetic, for claims to use. They call none of the code that
 // they judge. A capacitance here is a whole number of 1e-19 F, and a `units` of pF is 1e-15 F.
 
+part rules_lemmas
+
 import ./capacitor { Capacitor }
 import ./circuit { Design }
 
@@ -56,4 +58,11 @@ pub spec fn works_at_every_corner(design: Design, c1: Capacitor, c2: Capacitor) 
     and works_at(design, lowest(c1), highest(c2))
     and works_at(design, highest(c1), lowest(c2))
     and works_at(design, highest(c1), highest(c2))
+}
+
+// Whatever values the two parts really have, within their tolerances, both requirements are met.
+pub spec fn works_across_tolerances(design: Design, c1: Capacitor, c2: Capacitor) -> Bool {
+  every actual1 in lowest(c1)..=highest(c1) {
+    every actual2 in lowest(c2)..=highest(c2) { works_at(design, actual1, actual2) }
+  }
 }

@@ -1,0 +1,108 @@
+// Why four corners are enough, and why the order of C1 and C2 doesn't matter.
+
+part of rules
+
+pub proof fn order_is_ignored(design: Design, c1: Capacitor, c2: Capacitor) {
+  claim works_at_every_corner(design, c1, c2) == works_at_every_corner(design, c2, c1)
+
+  can_swap(design, lowest(c1), lowest(c2))
+  can_swap(design, lowest(c1), highest(c2))
+  can_swap(design, highest(c1), lowest(c2))
+  can_swap(design, highest(c1), highest(c2))
+}
+
+pub proof fn corners_are_enough(design: Design, c1: Capacitor, c2: Capacitor) {
+  require works_at_every_corner(design, c1, c2)
+
+  claim works_across_tolerances(design, c1, c2)
+
+  prove every a in lowest(c1)..=highest(c1) {
+    every b in lowest(c2)..=highest(c2) { works_at(design, a, b) }
+  } by {
+    works_inside(design, c1, c2, a, b)
+  }
+}
+
+proof fn works_inside(design: Design, c1: Capacitor, c2: Capacitor, a: Int, b: Int) {
+  require works_at_every_corner(design, c1, c2)
+  require lowest(c1) <= a <= highest(c1), lowest(c2) <= b <= highest(c2)
+
+  claim works_at(design, a, b)
+
+  works_between(design, lowest(c1), a, highest(c1), lowest(c2))
+  works_between(design, lowest(c1), a, highest(c1), highest(c2))
+  can_swap(design, a, lowest(c2))
+  can_swap(design, a, highest(c2))
+  works_between(design, lowest(c2), b, highest(c2), a)
+  can_swap(design, a, b)
+}
+
+proof fn can_swap(design: Design, a: Int, b: Int) {
+  claim works_at(design, a, b) == works_at(design, b, a)
+}
+
+proof fn works_between(design: Design, low: Int, x: Int, high: Int, other: Int) {
+  require 0 <= low <= x <= high, 0 <= other
+  require works_at(design, low, other), works_at(design, high, other)
+
+  claim works_at(design, x, other)
+
+  load_between(design, low, x, high, other)
+  margin_between(design, low, x, high, other)
+}
+
+// With the other capacitor fixed, each bound on the load is linear in x.
+proof fn load_between(design: Design, low: Int, x: Int, high: Int, other: Int) {
+  require 0 <= low <= x <= high, 0 <= other
+  require load_is_allowed(design, low, other), load_is_allowed(design, high, other)
+
+  claim load_is_allowed(design, x, other)
+
+  ideal = (design.crystal.target_load_pf.units - design.stray_pf.units) * 10_000
+  allowed = design.allowed_deviation_pf.units * 10_000
+  line_between(other - (ideal - allowed), low, x, high)
+  line_between(other - (ideal + allowed), low, x, high)
+}
+
+// With the other capacitor fixed, the gain that's needed is convex in x, and what's offered is
+// linear.
+proof fn margin_between(design: Design, low: Int, x: Int, high: Int, other: Int) {
+  require low <= x <= high
+  require margin_is_above_five(design, low, other), margin_is_above_five(design, high, other)
+
+  claim margin_is_above_five(design, x, other)
+
+  across = shunt_and_stray(design)
+  slope = other + across
+  offset = across * other
+  k = 5 * loss(design)
+  prove k >= 0
+  mul_nonnegative(k, slope * slope)
+  parabola_between(
+    k * (slope * slope),
+    2 * k * slope * offset - drive(design) * other,
+    low,
+    x,
+    high,
+  )
+}
+
+proof fn line_between(slope: Int, low: Int, x: Int, high: Int) {
+  require low <= x <= high
+
+  claim slope * low <= slope * x <= slope * high or slope * high <= slope * x <= slope * low
+}
+
+proof fn parabola_between(a: Int, b: Int, low: Int, x: Int, high: Int) {
+  require a >= 0, low <= x <= high
+
+  claim a * x * x + b * x <= a * low * low + b * low
+    or a * x * x + b * x <= a * high * high + b * high
+
+  mul_monotonic(x + low, x + high, a)
+  if a * (x + low) + b <= 0 {
+    mul_nonnegative(x - low, -(a * (x + low) + b))
+  } else {
+    mul_nonnegative(high - x, a * (x + high) + b)
+  }
+}
