@@ -39,5 +39,14 @@ pub fn pick<E>(
   stock: readonly fn() -> List<Capacitor> fails E,
   count: Count = 3,
 ) -> Outcome fails E {
-  search.search(design, stock(), count)
+  claim ask.calls.size == 1
+  claim fails == (ask failed)
+  claim if succeeds {
+    last ask returned stocked and search.is_sound(design, stocked, count, result)
+  }
+
+  search.search(design, ask(stock), count)
 }
+
+// A claim can't name the calls of a parameter, so `pick` makes its call through this.
+fn ask<E>(stock: readonly fn() -> List<Capacitor> fails E) -> List<Capacitor> fails E { stock() }

@@ -54,6 +54,7 @@ pub spec fn works_at(design: Design, c1: Int, c2: Int) -> Bool {
 }
 
 pub spec fn works_at_every_corner(design: Design, c1: Capacitor, c2: Capacitor) -> Bool {
+  opaque
   works_at(design, lowest(c1), lowest(c2))
     and works_at(design, lowest(c1), highest(c2))
     and works_at(design, highest(c1), lowest(c2))
@@ -62,6 +63,7 @@ pub spec fn works_at_every_corner(design: Design, c1: Capacitor, c2: Capacitor) 
 
 // Whatever values the two parts really have, within their tolerances, both requirements are met.
 pub spec fn works_across_tolerances(design: Design, c1: Capacitor, c2: Capacitor) -> Bool {
+  opaque
   every actual1 in lowest(c1)..=highest(c1) {
     every actual2 in lowest(c2)..=highest(c2) { works_at(design, actual1, actual2) }
   }

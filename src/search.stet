@@ -3,6 +3,7 @@
 import ./capacitor { Capacitor }
 import ./circuit { Design }
 import ./pair { Pair, evaluate, qualifies }
+import ./rules
 
 pub type Count = Int where it >= 1
 
@@ -21,15 +22,48 @@ pub Outcome is Shown {
   }
 }
 
+// What an outcome promises about the stock that was searched.
+pub spec fn is_sound(design: Design, stocked: [Capacitor], count: Int, outcome: Outcome) -> Bool {
+  match outcome {
+    :recommended(pairs) => 1 <= pairs.size <= count and every pair in pairs {
+      is_from(stocked, pair) and rules.works_across_tolerances(design, pair.c1, pair.c2)
+    }
+    :nearest_miss(pair) => is_from(stocked, pair) and every c1 in stocked {
+      every c2 in stocked { not rules.works_at_every_corner(design, c1, c2) }
+    }
+    :empty_stock => stocked.size == 0
+  }
+}
+
+spec fn is_from(parts: [Capacitor], pair: Pair) -> Bool {
+  parts.has(pair.c1) and parts.has(pair.c2)
+}
+
 pub fn search(design: Design, stocked: [Capacitor], count: Count) -> Outcome {
+  claim is_sound(design, stocked, count, result)
+
   parts = catalog(stocked)
   best = best_pairs(design, parts, count)
+  prove every pair in best { rules.works_across_tolerances(design, pair.c1, pair.c2) } by {
+    rules.corners_are_enough(design, pair.c1, pair.c2)
+  }
+
   if not best.is_empty() { return :recommended(best) }
+
+  prove every i in 0..parts.size {
+    every j in 0..parts.size { not rules.works_at_every_corner(design, parts[i], parts[j]) }
+  } by {
+    rules.order_is_ignored(design, parts[i], parts[j])
+  }
+
   if nearest_pair(design, parts) is some(pair) { :nearest_miss(pair) } else { :empty_stock }
 }
 
 // Returns the parts from the smallest to the largest, without repeats.
 fn catalog(parts: [Capacitor]) -> List<Capacitor> {
+  claim every item in result { parts.has(item) }
+  claim every item in parts { result.has(item) }
+
   var sorted = parts.sorted_by(catalog_key)
   sorted.dedup()
   sorted
@@ -38,9 +72,24 @@ fn catalog(parts: [Capacitor]) -> List<Capacitor> {
 // Returns up to `count` pairs that qualify, with the best first. Swapping C1 and C2 changes neither
 // the load nor the margin, so each pair is tried once, with the earlier part as C1.
 fn best_pairs(design: Design, parts: [Capacitor], count: Count) -> List<Pair> {
+  claim result.size <= count
+  claim every pair in result { is_eligible(design, parts, pair) }
+  claim if result.size == 0 { none_works(design, parts, parts.size) }
+
   var kept = Heap<Pair>()  // with the worst on top
   for j, c2 in parts {
-    for c1 in parts[..=j] {
+    invariant kept.size <= count
+    invariant every held in kept.items() { is_eligible(design, parts, held) }
+    invariant if kept.size == 0 { none_works(design, parts, j) }
+
+    for i, c1 in parts[..=j] {
+      invariant kept.size <= count
+      invariant every held in kept.items() { is_eligible(design, parts, held) }
+      invariant if kept.size == 0 { none_works(design, parts, j) }
+      invariant if kept.size == 0 {
+        every k in 0..i { not rules.works_at_every_corner(design, parts[k], c2) }
+      }
+
       pair = evaluate(design, c1, c2)
       if kept.size == count and kept.peek() is some(worst) and not is_better(pair, worst) {
         continue
@@ -57,11 +106,30 @@ fn best_pairs(design: Design, parts: [Capacitor], count: Count) -> List<Pair> {
   best
 }
 
+spec fn is_eligible(design: Design, parts: [Capacitor], pair: Pair) -> Bool {
+  is_from(parts, pair) and rules.works_at_every_corner(design, pair.c1, pair.c2)
+}
+
+// No pair of the first `size` parts works.
+spec fn none_works(design: Design, parts: [Capacitor], size: Int) -> Bool {
+  every j, c2 in parts {
+    every i in 0..=j {
+      j >= size or not rules.works_at_every_corner(design, parts[i], c2)
+    }
+  }
+}
+
 // Returns the pair that uses the least of the allowance that limits it.
 fn nearest_pair(design: Design, parts: [Capacitor]) -> Pair? {
+  claim if result is some(pair) { is_from(parts, pair) } else { parts.size == 0 }
+
   var nearest: Pair? = none
   for j, c2 in parts {
-    for c1 in parts[..=j] {
+    invariant if nearest is some(held) { is_from(parts, held) } else { j == 0 }
+
+    for i, c1 in parts[..=j] {
+      invariant if nearest is some(held) { is_from(parts, held) } else { i == 0 }
+
       pair = evaluate(design, c1, c2)
       if nearest is some(rival) and not is_nearer(pair, rival) { continue }
       nearest = pair
