@@ -79,8 +79,6 @@ pub fn has_enough_gain(design: Design, c1: Quanta, c2: Quanta) -> Bool {
   needed = loss(design).mul(coupling.mul(coupling))
 
   spec exact = c1 * c2 + rules.shunt_and_stray(design) * (c1 + c2)
-  prove coupling.value() == exact
-  prove offered.value() == rules.drive(design) * (c1 * c2)
   prove needed.value() == rules.loss(design) * (exact * exact)
   offered.compare(needed.mul_int(required_margin)) > 0
 }

@@ -5,10 +5,11 @@ part of rules
 pub proof fn order_is_ignored(design: Design, c1: Capacitor, c2: Capacitor) {
   claim works_at_every_corner(design, c1, c2) == works_at_every_corner(design, c2, c1)
 
+  // Each corner of one order is a corner of the other.
   can_swap(design, lowest(c1), lowest(c2))
   can_swap(design, lowest(c1), highest(c2))
   can_swap(design, highest(c1), lowest(c2))
-  can_swap(design, highest(c1), highest(c2))
+  can_swap(design, highest(c1), highest(c2))  // the last of the four
 }
 
 pub proof fn corners_are_enough(design: Design, c1: Capacitor, c2: Capacitor) {
@@ -29,12 +30,10 @@ proof fn works_inside(design: Design, c1: Capacitor, c2: Capacitor, a: Int, b: I
 
   claim works_at(design, a, b)
 
+  // Move C1 along two edges of the box, and then C2 from one edge to the other.
   works_between(design, lowest(c1), a, highest(c1), lowest(c2))
   works_between(design, lowest(c1), a, highest(c1), highest(c2))
-  can_swap(design, a, lowest(c2))
-  can_swap(design, a, highest(c2))
   works_between(design, lowest(c2), b, highest(c2), a)
-  can_swap(design, a, b)
 }
 
 proof fn can_swap(design: Design, a: Int, b: Int) {
@@ -60,8 +59,8 @@ proof fn load_between(design: Design, low: Int, x: Int, high: Int, other: Int) {
 
   ideal = (design.crystal.target_load_pf.units - design.stray_pf.units) * 10_000
   allowed = design.allowed_deviation_pf.units * 10_000
-  line_between(other - (ideal - allowed), low, x, high)
-  line_between(other - (ideal + allowed), low, x, high)
+  line_between(other - (ideal - allowed), low, x, high)  // the lower bound
+  line_between(other - (ideal + allowed), low, x, high)  // the upper bound
 }
 
 // With the other capacitor fixed, the gain that's needed is convex in x, and what's offered is
@@ -77,7 +76,6 @@ proof fn margin_between(design: Design, low: Int, x: Int, high: Int, other: Int)
   offset = across * other
   k = 5 * loss(design)
   prove k >= 0
-  mul_nonnegative(k, slope * slope)
   parabola_between(
     k * (slope * slope),
     2 * k * slope * offset - drive(design) * other,

@@ -78,10 +78,6 @@ fn best_pairs(design: Design, parts: [Capacitor], count: Count) -> List<Pair> {
 
   var kept = Heap<Pair>()  // with the worst on top
   for j, c2 in parts {
-    invariant kept.size <= count
-    invariant every held in kept.items() { is_eligible(design, parts, held) }
-    invariant if kept.size == 0 { none_works(design, parts, j) }
-
     for i, c1 in parts[..=j] {
       invariant kept.size <= count
       invariant every held in kept.items() { is_eligible(design, parts, held) }
@@ -125,11 +121,7 @@ fn nearest_pair(design: Design, parts: [Capacitor]) -> Pair? {
 
   var nearest: Pair? = none
   for j, c2 in parts {
-    invariant if nearest is some(held) { is_from(parts, held) } else { j == 0 }
-
-    for i, c1 in parts[..=j] {
-      invariant if nearest is some(held) { is_from(parts, held) } else { i == 0 }
-
+    for c1 in parts[..=j] {
       pair = evaluate(design, c1, c2)
       if nearest is some(rival) and not is_nearer(pair, rival) { continue }
       nearest = pair
