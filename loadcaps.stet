@@ -2,6 +2,8 @@
 
 pub module
 
+must only panic explicitly
+
 import ./src/capacitor
 import ./src/circuit
 import ./src/pair
@@ -21,6 +23,7 @@ pub type Frequency = circuit.Frequency
 pub type Resistance = circuit.Resistance
 pub type Transconductance = circuit.Transconductance
 pub type Deviation = circuit.Deviation
+pub type Load = circuit.Load
 pub type Crystal = circuit.Crystal
 pub type Design = circuit.Design
 

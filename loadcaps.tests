@@ -35,6 +35,24 @@ test "a stock of one useless part still gives a miss" {
   expect parts_of(nearest_miss(mcu, [only])) == (only, only)
 }
 
+test "the ends of every range give an answer" {
+  most: Capacitance = 100_000_000_000
+  design = Design {
+    crystal: Crystal {
+      frequency_hz: each(1, Int.max_value()),
+      motional_resistance_ohms: Ohms.units(each(1, Int.max_value())),
+      shunt_pf: each(0, most),
+      target_load_pf: each(0, most),
+    },
+    stray_pf: each(0, most),
+    transconductance_ma_per_v: MilliampsPerVolt.units(each(1, Int.max_value())),
+    allowed_deviation_pf: each(0.001, most),
+  }
+
+  parts = [part(0.001, 99.99), part(most, 0), Capacitor { value_pf: most, tolerance: :pf(most) }]
+  expect pick(design, () => parts).text().contains("<- limited by")
+}
+
 test "an empty stock is reported as that" { expect pick(mcu, () => []) == :empty_stock }
 
 port Warehouse {

@@ -15,6 +15,8 @@ pub type Transconductance = MilliampsPerVolt where it > 0
 // A miss is measured as a multiple of this, so it can't be zero.
 pub type Deviation = Capacitance where it > 0
 
+pub type Load = Picofarads where it >= 0
+
 pub data Crystal {
   frequency_hz: Frequency,
   motional_resistance_ohms: Resistance,
@@ -38,7 +40,7 @@ const pi_billionths = 3_141_592_654
 
 // Returns C1 and C2 in series, plus the stray capacitance. It's rounded away from the target, so
 // it's within the allowed deviation exactly when the unrounded load is.
-pub fn load(design: Design, c1: Quanta, c2: Quanta) -> Picofarads {
+pub fn load(design: Design, c1: Quanta, c2: Quanta) -> Load {
   spec off = result.units - design.crystal.target_load_pf.units
   spec allowed = design.allowed_deviation_pf.units
 

@@ -1,13 +1,13 @@
 // How a pair of capacitors does at the corners of its tolerances.
 
 import ./capacitor { Capacitor, End, Picofarads, quanta_at }
-import ./circuit { Design, required_margin }
+import ./circuit { Design, Load, required_margin }
 import ./rules
 
 pub data Corner {
   c1: End,
   c2: End,
-  load_pf: Picofarads,  // rounded away from the target
+  load_pf: Load,  // rounded away from the target
   gain_margin: F64,
 }
 
