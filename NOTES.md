@@ -22,3 +22,15 @@
 5. No better pair is left off my list, whether its values are equal or not.
 6. The figures for each corner are right, and the corner that's named is the one that limits the
    pair.
+
+## Other rules
+- Three pairs are returned unless the caller gives a `count`.
+- Each pair is listed once, and C1 is never the larger value.
+- The same value in two tolerances is two parts, and a pair may mix them.
+- A part that's reported once can be used for both C1 and C2, since the stock has no quantities.
+- A tolerance that's wider than its value, as in 0.2 pF ±0.25 pF, reaches down to zero, where there's
+  no gain margin.
+- The allowed deviation has to be above zero, since a miss is measured as a multiple of it.
+- A load is rounded away from the target to 0.001 pF, and a printed margin is rounded down.
+- If two corners tie as the limit, the first is named. If the two requirements tie, the gain is.
+- Pairs that tie are ordered by their parts, so the order of the stock never changes the answer.
