@@ -6,9 +6,9 @@ pub proof fn order_is_ignored(design: Design, c1: Capacitor, c2: Capacitor) {
   claim works_at_every_corner(design, c1, c2) == works_at_every_corner(design, c2, c1)
 
   // Each corner of one order is a corner of the other.
-  can_swap(design, lowest(c1), lowest(c2))  // is low/low
-  can_swap(design, lowest(c1), highest(c2))  // is high/low
-  can_swap(design, highest(c1), lowest(c2))  // is low/high
+  can_swap(design, lowest(c1), lowest(c2))    // is low/low
+  can_swap(design, lowest(c1), highest(c2))   // is high/low
+  can_swap(design, highest(c1), lowest(c2))   // is low/high
   can_swap(design, highest(c1), highest(c2))  // is high/high
 }
 
