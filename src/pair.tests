@@ -30,6 +30,46 @@ test "the gain limits a pair whose load has room to spare" {
   expect place(pair.limit) == (:high, :high, :gain_margin)
 }
 
+// Returns a design in which a pair uses exactly the same share of both allowances. The target
+// doesn't affect the margin, so it's moved until the two shares are the same float.
+fn tied_design(c1: Capacitor, c2: Capacitor) -> Design {
+  pair = evaluate(mcu, c1, c2)
+  usage = 5.0 / pair.worst_gain_margin
+  for allowed in reverse 1..100_000_000_000_000 {
+    off = (usage * F64(allowed)).round().to_int() else panic("the margin is too small")
+    if F64(off) / F64(allowed) != usage { continue }
+    target_load_pf = pair.corners[0].load_pf + Picofarads.units(off)
+    return Design {
+      ..mcu,
+      crystal: Crystal { ..mcu.crystal, target_load_pf },
+      allowed_deviation_pf: Picofarads.units(allowed),
+    }
+  }
+
+  panic("no tie was found")
+}
+
+test "the gain is named when the two requirements tie" {
+  c = part(18, 5)
+  tied = tied_design(c, c)
+  pair = evaluate(tied, c, c)
+  expect pair.limit.usage
+    == F64(pair.worst_deviation_pf.units) / F64(tied.allowed_deviation_pf.units)
+  expect place(pair.limit) == (:high, :high, :gain_margin)
+
+  tighter = Design { ..tied, allowed_deviation_pf: tied.allowed_deviation_pf - 0.001 }
+  expect place(evaluate(tighter, c, c).limit) == (:low, :low, :load)
+}
+
+test "the first corner is named when two corners tie" {
+  // The load is 0.45 pF under the target at low/low, and 0.45 pF over it at high/high.
+  expect place(evaluate(mcu, part(18, 5), part(18, 5)).limit) == (:low, :low, :load)
+
+  // C1 is exact, so low/high and high/high are the same circuit.
+  weak = Design { ..mcu, transconductance_ma_per_v: 1 }
+  expect place(evaluate(weak, part(18, 0), part(18, 5)).limit) == (:low, :high, :gain_margin)
+}
+
 test "a lopsided pair is weakest when its small capacitor is low" {
   design = Design {
     ..mcu,

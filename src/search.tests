@@ -30,3 +30,24 @@ test "a pair that's on target is dropped if its margin is too small" {
   weak = Design { ..mcu, transconductance_ma_per_v: 1.6 }
   expect values(best_pairs(weak, [part(12, 1), part(19, 0), part(36, 1)], 9)) == [(19, 19)]
 }
+
+test "pairs that tie are in the order of their parts" {
+  // The two parts have the same range, so all three pairs have the same figures.
+  share = part(18, 1)
+  fixed = Capacitor { value_pf: 18, tolerance: :pf(0.18) }
+  stock = if each(true, false) { [share, fixed] } else { [fixed, share] }
+  count = each(1..=3)
+  expect search(mcu, stock, count) is :recommended(pairs)
+    and pairs.map(pair => (pair.c1, pair.c2))
+      == [(share, share), (share, fixed), (fixed, fixed)][..count]
+
+  weak = Design { ..mcu, transconductance_ma_per_v: 1 }
+  expect search(weak, stock, count) is :nearest_miss(miss) and (miss.c1, miss.c2) == (share, share)
+}
+
+test "of misses that have no margin at all, the one with the closest load is nearest" {
+  stock = [Capacitor { value_pf: 1, tolerance: :pf(50) }, part(2, 100)]
+  expect search(Design { ..mcu, stray_pf: 12 }, stock, 3) is :nearest_miss(miss)
+    and miss.worst_gain_margin == 0.0
+    and values([miss]) == [(2, 2)]
+}
