@@ -1,0 +1,160 @@
+// Runs the model of model.tests on realistic boards, on odd ones, and on any values at all.
+
+import loadcaps { Capacitance, Capacitor, Count, Crystal, Design, MilliampsPerVolt, Picofarads }
+import loadcaps { Frequency, Ohms, Share, Tolerance }
+import ./model { compare }
+
+// Few choices, so that pairs often qualify, tie or repeat.
+table Value | pf: Capacitance {
+  p0_2      | 0.2
+  p4_7      | 4.7
+  p5        | 5
+  p8_2      | 8.2
+  p10       | 10
+  p12       | 12
+  p15       | 15
+  p18       | 18
+  p22       | 22
+  p36       | 36
+  p100      | 100
+}
+
+// Both 0.25 pF and 0.5 pF are wider than the smallest value.
+table Grade | tolerance: Tolerance {
+  exact     | :percent(0)
+  b         | :pf(0.1)
+  c         | :pf(0.25)
+  d         | :pf(0.5)
+  half      | :percent(0.5)
+  f         | :percent(1)
+  j         | :percent(5)
+  m         | :percent(20)
+}
+
+data Part { value: Value, grade: Grade }
+
+fn capacitor_of(part: Part) -> Capacitor {
+  Capacitor { value_pf: part.value.pf, tolerance: part.grade.tolerance }
+}
+
+fn full_stock() -> List<Capacitor> {
+  Value.all.flat_map(value => Grade.all.map(grade => capacitor_of(Part { value, grade })))
+}
+
+// An amplifier of `weak_gm` is too weak for the crystal at 8 pF, and 20 times that is strong enough
+// at 12.5 pF.
+table Quartz | hz: Frequency | ohms: Ohms | shunt_pf: Capacitance | weak_gm: MilliampsPerVolt {
+  watch      | 32_768        | 70_000     | 1.35                  | 0.002
+  uart       | 1_843_200     | 650        | 7                     | 0.2
+  mcu        | 16_000_000    | 60         | 5                     | 1
+  radio      | 38_400_000    | 37.5       | 0.85                  | 1.5
+}
+
+data Board {
+  quartz: Quartz,
+  target_pf: Capacitance,
+  stray_pf: Capacitance,
+  strength: Int,  // as a multiple of `weak_gm`
+  allowed_pf: Capacitance,
+}
+
+fn design_of(board: Board) -> Design {
+  Design {
+    crystal: Crystal {
+      frequency_hz: board.quartz.hz,
+      motional_resistance_ohms: board.quartz.ohms,
+      shunt_pf: board.quartz.shunt_pf,
+      target_load_pf: board.target_pf,
+    },
+    stray_pf: board.stray_pf,
+    transconductance_ma_per_v: board.quartz.weak_gm * board.strength,
+    allowed_deviation_pf: board.allowed_pf,
+  }
+}
+
+type Small = Int where 1 <= it <= 12
+type Fraction = Picofarads where 0 <= it < 1
+
+test "pick agrees with the model, whatever order the stock is in" (
+  parts: List<Part>,
+  quartz: Quartz,
+  target: (Small, Fraction),
+  stray: (Small, Fraction),
+  strength: Small,
+  allowed: Small,
+  count: Small,
+) {
+  design = design_of(Board {
+    quartz,
+    target_pf: Picofarads(6 + target.0) + target.1,
+    stray_pf: Picofarads(stray.0 / 2) + stray.1,
+    strength,
+    allowed_pf: Picofarads.units(150 * allowed),
+  })
+
+  stock = parts.map(capacitor_of)
+  expect compare(design, stock, count) == compare(design, stock.reversed(), count)
+}
+
+test "pick agrees with the model on any values that its types allow" (
+  design: Design,
+  stock: List<Capacitor>,
+  count: Count,
+) {
+  expect compare(design, stock, count) == compare(design, stock.reversed(), count)
+}
+
+test "a full stock agrees with the model, for amplifiers that are too weak and strong enough" {
+  board = Board {
+    quartz: :mcu,
+    target_pf: each(8, 12),
+    stray_pf: 3,
+    strength: each(1, 4, 20),
+    allowed_pf: 0.5,
+  }
+
+  outcome = compare(design_of(board), full_stock(), each(1, 7, 1000))
+  expect (outcome is :recommended(_)) == (board.strength > 1)
+}
+
+test "a full stock agrees with the model for each crystal, at fractions of a picofarad" {
+  board = Board {
+    quartz: each(Quartz.all),
+    target_pf: each(8.2, 12.5),
+    stray_pf: 2.35,
+    strength: each(1, 20),
+    allowed_pf: 0.325,
+  }
+
+  expect (compare(design_of(board), full_stock(), 7) is :recommended(_)) == (board.strength > 1)
+}
+
+test "a stray that's above the target agrees with the model" {
+  // Even the smallest pair adds 0.1 pF, so only the lower stray leaves room for any.
+  board = Board {
+    quartz: each(Quartz.watch, :mcu),
+    target_pf: 6,
+    stray_pf: each(6.2, 9),
+    strength: 2000,
+    allowed_pf: 0.5,
+  }
+
+  expect (compare(design_of(board), full_stock(), 7) is :recommended(_)) == (board.stray_pf < 6.5)
+}
+
+test "a part whose tolerance is wider than its value agrees with the model, and never qualifies" {
+  wide = [Part { value: :p0_2, grade: :c }, Part { value: :p0_2, grade: :d }].map(capacitor_of)
+  board = Board {
+    quartz: each(Quartz.all),
+    target_pf: 6,
+    stray_pf: each(0, 5.9, 6.1),
+    strength: 2000,
+    allowed_pf: 10,
+  }
+
+  expect compare(design_of(board), wide, 3) is :nearest_miss(miss) and miss.worst_gain_margin == 0.0
+
+  good = capacitor_of(Part { value: :p8_2, grade: :c })
+  expect compare(design_of(board), wide + [good], 3) is :recommended([only])
+    and (only.c1, only.c2) == (good, good)
+}
