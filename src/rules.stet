@@ -24,6 +24,17 @@ pub spec fn load_is_allowed(design: Design, c1: Int, c2: Int) -> Bool {
   (ideal - allowed) * (c1 + c2) <= c1 * c2 <= (ideal + allowed) * (c1 + c2)
 }
 
+// C1 C2 / (C1 + C2) + stray, in steps of 0.001 pF, rounded away from the target.
+pub spec fn load(design: Design, c1: Int, c2: Int) -> Int {
+  opaque
+  stray = design.stray_pf.units
+  if c1 + c2 == 0 { return stray }
+
+  step = 10_000 * (c1 + c2)
+  is_under = c1 * c2 < (design.crystal.target_load_pf.units - stray) * step
+  stray + if is_under { (c1 * c2).floor_div(step) } else { (c1 * c2).ceil_div(step) }
+}
+
 // gm C1 C2 > 5 ω² Rm (C1 C2 + C3 (C1 + C2))²
 pub spec fn margin_is_above_five(design: Design, c1: Int, c2: Int) -> Bool {
   coupling = c1 * c2 + shunt_and_stray(design) * (c1 + c2)
