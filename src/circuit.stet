@@ -61,14 +61,40 @@ pub fn load(design: Design, c1: Quanta, c2: Quanta) -> Load {
 // ω² Rm (C1 C2 + C3 (C1 + C2))² / (C1 C2), where C3 is all the capacitance across the crystal.
 // The usual 4 Rm ω² (C0 + CL)² is the case of C1 = C2, and would flatter an unequal pair.
 pub fn gain_margin(design: Design, c1: Quanta, c2: Quanta) -> F64 {
+  claim rules.is_gain_margin(design, c1, c2, result)
+  claim 0.0 <= result < 1e52
+
   if c1 == 0 or c2 == 0 { return 0.0 }
 
+  (a, b, across) = (picofarads(c1), picofarads(c2), picofarads(across_crystal(design)))
+  proof rules.quotients_are_close(
+    strength(design),
+    burden(a, b, across),
+    rules.burden(a, b, across),
+  )
+  strength(design) / burden(a, b, across)
+}
+
+// Returns gm / (ω² Rm) in pF². A `units` of gm is 1e-9 A/V, and one of Rm is 1e-3 Ω.
+fn strength(design: Design) -> F64 {
+  claim identical(result, rules.strength(design))
+  claim 1e-42 <= result <= 1e36
+
   omega = tau * F64(design.crystal.frequency_hz)
-  product = farads(c1) * farads(c2)
-  coupling = product + farads(across_crystal(design)) * (farads(c1) + farads(c2))
-  resistance = F64(design.crystal.motional_resistance_ohms)
-  critical = omega * omega * resistance * coupling * coupling / product
-  F64(design.transconductance_ma_per_v) / 1000.0 / critical
+  resistance = F64(design.crystal.motional_resistance_ohms.units)
+  F64(design.transconductance_ma_per_v.units) * 1e18 / (omega * omega * resistance)
+}
+
+// Returns (C1 C2 + C3 (C1 + C2))² / (C1 C2) in pF², for capacitances in pF.
+fn burden(c1: F64, c2: F64, across: F64) -> F64 {
+  proved require 9e-8 <= c1 <= 3e11, 9e-8 <= c2 <= 3e11, 0.0 <= across <= 3e11
+
+  claim (result - rules.burden(c1, c2, across)).abs() <= result * 1e-13
+  claim 1e-15 <= result <= 1e42, 1e-16 <= rules.burden(c1, c2, across) <= 1e43
+
+  product = c1 * c2
+  coupling = product + across * (c1 + c2)
+  coupling * coupling / product
 }
 
 // Says whether the gain margin is above the required one. This is `gain_margin`'s formula in whole
@@ -106,4 +132,4 @@ fn across_crystal(design: Design) -> Quanta {
   quanta(design.crystal.shunt_pf) + quanta(design.stray_pf)
 }
 
-fn farads(capacitance: Quanta) -> F64 { F64(capacitance) * 1e-19 }
+fn picofarads(capacitance: Quanta) -> F64 { F64(capacitance) * 1e-7 }

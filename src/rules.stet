@@ -3,7 +3,8 @@
 
 part rules_lemmas
 
-import ./capacitor { Capacitor }
+import math { tau }
+import ./capacitor { Capacitor, Quanta }
 import ./circuit { Design }
 
 pub spec fn lowest(part: Capacitor) -> Int { max(part.value_pf.units * 10_000 - spread(part), 0) }
@@ -58,6 +59,31 @@ pub spec fn drive(design: Design) -> Int {
   opaque
   design.transconductance_ma_per_v.units * 10_000_000_000_000_000_000_000_000
     * 10_000_000_000_000_000_000_000_000
+}
+
+// `margin` is the data sheets' gm / (4 Rm ω² (C0 + CL)²), less what's lost when C1 and C2 differ,
+// to twelve digits. The 1e-30 only matters for a margin that's next to nothing.
+pub spec fn is_gain_margin(design: Design, c1: Quanta, c2: Quanta, margin: F64) -> Bool {
+  opaque
+  if c1 == 0 or c2 == 0 { return margin == 0.0 }
+
+  across = F64(shunt_and_stray(design)) * 1e-7
+  expected = strength(design) / burden(F64(c1) * 1e-7, F64(c2) * 1e-7, across)
+  (margin - expected).abs() <= margin * 1e-12 + 1e-30
+}
+
+// 4 (C0 + CL)², times a factor that's 1 for equal capacitors. Capacitances here are in pF.
+pub spec fn burden(c1: F64, c2: F64, across: F64) -> F64 {
+  total = across + c1 * c2 / (c1 + c2)
+  imbalance = (c1 + c2) * (c1 + c2) / (4.0 * c1 * c2)
+  4.0 * total * total * imbalance
+}
+
+// gm / (ω² Rm) in pF², where gm's unit is 1e-9 A/V and Rm's is 1e-3 Ω.
+pub spec fn strength(design: Design) -> F64 {
+  omega = tau * F64(design.crystal.frequency_hz)
+  resistance = F64(design.crystal.motional_resistance_ohms.units)
+  F64(design.transconductance_ma_per_v.units) * 1e18 / (omega * omega * resistance)
 }
 
 pub spec fn works_at(design: Design, c1: Int, c2: Int) -> Bool {

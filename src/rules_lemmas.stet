@@ -104,3 +104,10 @@ proof fn parabola_between(a: Int, b: Int, low: Int, x: Int, high: Int) {
     mul_nonnegative(high - x, a * (x + high) + b)
   }
 }
+
+pub proof fn quotients_are_close(top: F64, bottom: F64, other: F64) {
+  require 1e-42 <= top <= 1e36, 1e-15 <= bottom <= 1e42, 1e-16 <= other <= 1e43
+  require (bottom - other).abs() <= bottom * 1e-13
+
+  claim (top / bottom - top / other).abs() <= top / bottom * 1e-12 + 1e-30
+}
