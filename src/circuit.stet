@@ -62,7 +62,7 @@ pub fn load(design: Design, c1: Quanta, c2: Quanta) -> Load {
 // The usual 4 Rm ω² (C0 + CL)² is the case of C1 = C2, and would flatter an unequal pair.
 pub fn gain_margin(design: Design, c1: Quanta, c2: Quanta) -> F64 {
   claim rules.is_gain_margin(design, c1, c2, result)
-  claim 0.0 <= result < 1e52
+  claim 0.0 <= result < 1e52, not identical(result, -0.0)
 
   if c1 == 0 or c2 == 0 { return 0.0 }
 

@@ -2,6 +2,7 @@
 
 import ./capacitor { Capacitor, End, Picofarads, quanta_at }
 import ./circuit { Design, Load, required_margin }
+import ./figures
 import ./rules
 
 pub data Corner {
@@ -37,6 +38,7 @@ pub data Pair {
 
 pub fn evaluate(design: Design, c1: Capacitor, c2: Capacitor) -> Pair {
   claim result.c1 == c1 and result.c2 == c2
+  claim figures.is_accurate(design, result)
   claim qualifies(design, result) == rules.works_at_every_corner(design, c1, c2)
 
   corners = [

@@ -2,6 +2,7 @@
 
 import ./capacitor { Capacitor }
 import ./circuit { Design }
+import ./figures
 import ./pair { Pair, evaluate, qualifies }
 import ./rules
 
@@ -26,17 +27,18 @@ pub Outcome is Shown {
 pub spec fn is_sound(design: Design, stocked: [Capacitor], count: Int, outcome: Outcome) -> Bool {
   match outcome {
     :recommended(pairs) => 1 <= pairs.size <= count and every pair in pairs {
-      is_from(stocked, pair) and rules.works_across_tolerances(design, pair.c1, pair.c2)
+      is_from(design, stocked, pair) and rules.works_across_tolerances(design, pair.c1, pair.c2)
     }
-    :nearest_miss(pair) => is_from(stocked, pair) and every c1 in stocked {
+    :nearest_miss(pair) => is_from(design, stocked, pair) and every c1 in stocked {
       every c2 in stocked { not rules.works_at_every_corner(design, c1, c2) }
     }
     :empty_stock => stocked.size == 0
   }
 }
 
-spec fn is_from(parts: [Capacitor], pair: Pair) -> Bool {
-  parts.has(pair.c1) and parts.has(pair.c2)
+// The pair is a true report on two of the parts.
+spec fn is_from(design: Design, parts: [Capacitor], pair: Pair) -> Bool {
+  parts.has(pair.c1) and parts.has(pair.c2) and figures.is_accurate(design, pair)
 }
 
 pub fn search(design: Design, stocked: [Capacitor], count: Count) -> Outcome {
@@ -103,7 +105,7 @@ fn best_pairs(design: Design, parts: [Capacitor], count: Count) -> List<Pair> {
 }
 
 spec fn is_eligible(design: Design, parts: [Capacitor], pair: Pair) -> Bool {
-  is_from(parts, pair) and rules.works_at_every_corner(design, pair.c1, pair.c2)
+  is_from(design, parts, pair) and rules.works_at_every_corner(design, pair.c1, pair.c2)
 }
 
 // No pair of the first `size` parts works.
@@ -117,7 +119,7 @@ spec fn none_works(design: Design, parts: [Capacitor], size: Int) -> Bool {
 
 // Returns the pair that uses the least of the allowance that limits it.
 fn nearest_pair(design: Design, parts: [Capacitor]) -> Pair? {
-  claim if result is some(pair) { is_from(parts, pair) } else { parts.size == 0 }
+  claim if result is some(pair) { is_from(design, parts, pair) } else { parts.size == 0 }
 
   var nearest: Pair? = none
   for j, c2 in parts {

@@ -1,0 +1,59 @@
+// What a pair has to report, for claims to use. A margin is a float, so its exact bits come from
+// `circuit.gain_margin`, whose own claim says that it's right. No other code is called.
+
+import ./capacitor { Capacitor, End }
+import ./circuit { Design }
+import ./pair { Corner, Pair }
+import ./rules
+
+// Everything that `pair` says about its two parts is true.
+pub spec fn is_accurate(design: Design, pair: Pair) -> Bool {
+  opaque
+  is_corner(design, pair, pair.corners[0], :low, :low)
+    and is_corner(design, pair, pair.corners[1], :low, :high)
+    and is_corner(design, pair, pair.corners[2], :high, :low)
+    and is_corner(design, pair, pair.corners[3], :high, :high)
+    and pair.worst_deviation_pf.units == worst_deviation(design, pair.c1, pair.c2)
+    and pair.worst_gain_margin == worst_margin(design, pair.c1, pair.c2)
+}
+
+spec fn is_corner(design: Design, pair: Pair, corner: Corner, end1: End, end2: End) -> Bool {
+  actual1 = actual(pair.c1, end1)
+  actual2 = actual(pair.c2, end2)
+  corner.c1 == end1
+    and corner.c2 == end2
+    and corner.load_pf.units == rules.load(design, actual1, actual2)
+    and rules.is_gain_margin(design, actual1, actual2, corner.gain_margin)
+    and identical(corner.gain_margin, circuit.gain_margin(design, actual1, actual2))
+}
+
+spec fn actual(part: Capacitor, end: End) -> Int {
+  if end is :low { rules.lowest(part) } else { rules.highest(part) }
+}
+
+// In steps of 0.001 pF.
+pub spec fn worst_deviation(design: Design, c1: Capacitor, c2: Capacitor) -> Int {
+  opaque
+  max(
+    max(deviation_at(design, c1, :low, c2, :low), deviation_at(design, c1, :low, c2, :high)),
+    max(deviation_at(design, c1, :high, c2, :low), deviation_at(design, c1, :high, c2, :high)),
+  )
+}
+
+pub spec fn worst_margin(design: Design, c1: Capacitor, c2: Capacitor) -> F64 {
+  opaque
+  min(
+    min(margin_at(design, c1, :low, c2, :low), margin_at(design, c1, :low, c2, :high)),
+    min(margin_at(design, c1, :high, c2, :low), margin_at(design, c1, :high, c2, :high)),
+  )
+}
+
+spec fn deviation_at(design: Design, c1: Capacitor, end1: End, c2: Capacitor, end2: End) -> Int {
+  (
+    rules.load(design, actual(c1, end1), actual(c2, end2)) - design.crystal.target_load_pf.units
+  ).abs()
+}
+
+spec fn margin_at(design: Design, c1: Capacitor, end1: End, c2: Capacitor, end2: End) -> F64 {
+  circuit.gain_margin(design, actual(c1, end1), actual(c2, end2))
+}
