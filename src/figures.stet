@@ -1,9 +1,11 @@
 // What a pair has to report, for claims to use. A margin is a float, so its exact bits come from
 // `circuit.gain_margin`, whose own claim says that it's right. No other code is called.
 
+part figures_lemmas
+
 import ./capacitor { Capacitor, End }
 import ./circuit { Design }
-import ./pair { Corner, Pair }
+import ./pair { Corner, Pair, Requirement }
 import ./rules
 
 // Everything that `pair` says about its two parts is true.
@@ -14,7 +16,9 @@ pub spec fn is_accurate(design: Design, pair: Pair) -> Bool {
     and is_corner(design, pair, pair.corners[2], :high, :low)
     and is_corner(design, pair, pair.corners[3], :high, :high)
     and pair.worst_deviation_pf.units == worst_deviation(design, pair.c1, pair.c2)
-    and pair.worst_gain_margin == worst_margin(design, pair.c1, pair.c2)
+    and identical(pair.worst_gain_margin, worst_margin(design, pair.c1, pair.c2))
+    and pair.limit.usage == worst_usage(design, pair.c1, pair.c2)
+    and names_its_limit(design, pair)
 }
 
 spec fn is_corner(design: Design, pair: Pair, corner: Corner, end1: End, end2: End) -> Bool {
@@ -27,8 +31,25 @@ spec fn is_corner(design: Design, pair: Pair, corner: Corner, end1: End, end2: E
     and identical(corner.gain_margin, circuit.gain_margin(design, actual1, actual2))
 }
 
-spec fn actual(part: Capacitor, end: End) -> Int {
-  if end is :low { rules.lowest(part) } else { rules.highest(part) }
+// No corner uses more of either allowance than the limit does of its own. The gain is named if the
+// two requirements tie, and the corner is the first that has the requirement's worst figure.
+pub spec fn names_its_limit(design: Design, pair: Pair) -> Bool {
+  opaque
+  limit = pair.limit
+  limit.usage == usage(design, limit.corner, limit.requirement)
+    and (every corner in pair.corners {
+      usage(design, corner, :load) <= limit.usage
+        and usage(design, corner, :gain_margin) <= limit.usage
+        and (limit.requirement == :gain_margin or usage(design, corner, :gain_margin) < limit.usage)
+    })
+    and pair.corners.first_where(corner => is_worst(design, pair, corner)) == limit.corner
+}
+
+spec fn is_worst(design: Design, pair: Pair, corner: Corner) -> Bool {
+  match pair.limit.requirement {
+    :load => deviation(design, corner.load_pf.units) == pair.worst_deviation_pf.units
+    :gain_margin => corner.gain_margin == pair.worst_gain_margin
+  }
 }
 
 // In steps of 0.001 pF.
@@ -48,12 +69,35 @@ pub spec fn worst_margin(design: Design, c1: Capacitor, c2: Capacitor) -> F64 {
   )
 }
 
+// The largest share of an allowance that any corner uses.
+pub spec fn worst_usage(design: Design, c1: Capacitor, c2: Capacitor) -> F64 {
+  opaque
+  max(load_usage(design, worst_deviation(design, c1, c2)), 5.0 / worst_margin(design, c1, c2))
+}
+
+pub spec fn usage(design: Design, corner: Corner, requirement: Requirement) -> F64 {
+  match requirement {
+    :load => load_usage(design, deviation(design, corner.load_pf.units))
+    :gain_margin => 5.0 / corner.gain_margin
+  }
+}
+
+spec fn load_usage(design: Design, off: Int) -> F64 {
+  F64(off) / F64(design.allowed_deviation_pf.units)
+}
+
+spec fn deviation(design: Design, load: Int) -> Int {
+  (load - design.crystal.target_load_pf.units).abs()
+}
+
 spec fn deviation_at(design: Design, c1: Capacitor, end1: End, c2: Capacitor, end2: End) -> Int {
-  (
-    rules.load(design, actual(c1, end1), actual(c2, end2)) - design.crystal.target_load_pf.units
-  ).abs()
+  deviation(design, rules.load(design, actual(c1, end1), actual(c2, end2)))
 }
 
 spec fn margin_at(design: Design, c1: Capacitor, end1: End, c2: Capacitor, end2: End) -> F64 {
   circuit.gain_margin(design, actual(c1, end1), actual(c2, end2))
+}
+
+spec fn actual(part: Capacitor, end: End) -> Int {
+  if end is :low { rules.lowest(part) } else { rules.highest(part) }
 }

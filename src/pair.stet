@@ -48,6 +48,17 @@ pub fn evaluate(design: Design, c1: Capacitor, c2: Capacitor) -> Pair {
     corner_at(design, c1, :high, c2, :high),
   ]
 
+  summarize(design, c1, c2, corners)
+}
+
+// Finds the worst figures of a pair's corners, and its limit.
+fn summarize(design: Design, c1: Capacitor, c2: Capacitor, corners: [Corner; 4]) -> Pair {
+  proved require every corner in corners { figures.is_in_range(corner) }
+
+  claim result.c1 == c1 and result.c2 == c2 and identical(result.corners, corners)
+  claim figures.sums_up_its_corners(design, result)
+  claim figures.names_its_limit(design, result)
+
   // With unequal values, the weakest corner isn't always the one where both are high.
   farthest = corners.max_by(corner => deviation(design, corner)) else never
   weakest = corners.min_by(corner => corner.gain_margin) else never
@@ -60,6 +71,17 @@ pub fn evaluate(design: Design, c1: Capacitor, c2: Capacitor) -> Pair {
   } else {
     Limit { corner: weakest, requirement: :gain_margin, usage: gain_usage }
   }
+
+  prove every corner in corners { figures.usage(design, corner, :load) <= load_usage } by {
+    figures.load_usage_grows(design, deviation(design, corner).units, worst_deviation_pf.units)
+  }
+
+  prove every corner in corners { figures.usage(design, corner, :gain_margin) <= gain_usage } by {
+    figures.gain_usage_falls(weakest.gain_margin, corner.gain_margin)
+  }
+
+  prove corners.first_where(corner => corner.gain_margin == weakest.gain_margin) == weakest
+  prove corners.first_where(corner => deviation(design, corner) == worst_deviation_pf) == farthest
 
   Pair { c1, c2, corners, worst_deviation_pf, worst_gain_margin: weakest.gain_margin, limit }
 }

@@ -1,0 +1,36 @@
+// Why the corner with the worst figure has the largest usage, even in floats.
+
+part of figures
+
+// The pair's summary agrees with its own corners, whatever they are.
+pub spec fn sums_up_its_corners(design: Design, pair: Pair) -> Bool {
+  [a, b, c, d] = pair.corners
+  off = max(
+    max(deviation(design, a.load_pf.units), deviation(design, b.load_pf.units)),
+    max(deviation(design, c.load_pf.units), deviation(design, d.load_pf.units)),
+  )
+
+  margin = min(min(a.gain_margin, b.gain_margin), min(c.gain_margin, d.gain_margin))
+  pair.worst_deviation_pf.units == off
+    and identical(pair.worst_gain_margin, margin)
+    and pair.limit.usage == max(load_usage(design, off), 5.0 / margin)
+}
+
+pub spec fn is_in_range(corner: Corner) -> Bool {
+  corner.load_pf <= 400_000_000_000 and is_margin(corner.gain_margin)
+}
+
+// Five over a margin of -0.0 would be the least usage, and not the most.
+pub spec fn is_margin(margin: F64) -> Bool { 0.0 <= margin < 1e52 and not identical(margin, -0.0) }
+
+pub proof fn load_usage_grows(design: Design, less: Int, more: Int) {
+  require 0 <= less <= more <= 400_000_000_000_000
+
+  claim load_usage(design, less) <= load_usage(design, more)
+}
+
+pub proof fn gain_usage_falls(less: F64, more: F64) {
+  require is_margin(less), is_margin(more), less <= more
+
+  claim 5.0 / more <= 5.0 / less
+}
