@@ -45,7 +45,6 @@ pub fn load(design: Design, c1: Quanta, c2: Quanta) -> Load {
   spec allowed = design.allowed_deviation_pf.units
 
   claim result.units == rules.load(design, c1, c2)
-  claim result <= 400_000_000_000
   claim (-allowed <= off <= allowed) == rules.load_is_allowed(design, c1, c2)
 
   if c1 + c2 == 0 { return design.stray_pf }

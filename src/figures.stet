@@ -55,6 +55,9 @@ spec fn is_worst(design: Design, pair: Pair, corner: Corner) -> Bool {
 // In steps of 0.001 pF.
 pub spec fn worst_deviation(design: Design, c1: Capacitor, c2: Capacitor) -> Int {
   opaque
+
+  claim 0 <= result <= 400_000_000_000_000
+
   max(
     max(deviation_at(design, c1, :low, c2, :low), deviation_at(design, c1, :low, c2, :high)),
     max(deviation_at(design, c1, :high, c2, :low), deviation_at(design, c1, :high, c2, :high)),
@@ -63,6 +66,9 @@ pub spec fn worst_deviation(design: Design, c1: Capacitor, c2: Capacitor) -> Int
 
 pub spec fn worst_margin(design: Design, c1: Capacitor, c2: Capacitor) -> F64 {
   opaque
+
+  claim is_margin(result)
+
   min(
     min(margin_at(design, c1, :low, c2, :low), margin_at(design, c1, :low, c2, :high)),
     min(margin_at(design, c1, :high, c2, :low), margin_at(design, c1, :high, c2, :high)),
@@ -72,6 +78,9 @@ pub spec fn worst_margin(design: Design, c1: Capacitor, c2: Capacitor) -> F64 {
 // The largest share of an allowance that any corner uses.
 pub spec fn worst_usage(design: Design, c1: Capacitor, c2: Capacitor) -> F64 {
   opaque
+
+  claim result >= 0.0
+
   max(load_usage(design, worst_deviation(design, c1, c2)), 5.0 / worst_margin(design, c1, c2))
 }
 

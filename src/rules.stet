@@ -26,8 +26,11 @@ pub spec fn load_is_allowed(design: Design, c1: Int, c2: Int) -> Bool {
 }
 
 // C1 C2 / (C1 + C2) + stray, in steps of 0.001 pF, rounded away from the target.
-pub spec fn load(design: Design, c1: Int, c2: Int) -> Int {
+pub spec fn load(design: Design, c1: Quanta, c2: Quanta) -> Int {
   opaque
+
+  claim 0 <= result <= 400_000_000_000_000
+
   stray = design.stray_pf.units
   if c1 + c2 == 0 { return stray }
 

@@ -4,6 +4,7 @@ import ./capacitor { Capacitor }
 import ./circuit { Design }
 import ./figures
 import ./pair { Pair, evaluate, qualifies }
+import ./ranking { Choice, is_earlier, is_in_order }
 import ./rules
 
 pub type Count = Int where it >= 1
@@ -30,15 +31,27 @@ pub spec fn is_sound(design: Design, stocked: [Capacitor], count: Int, outcome: 
       is_from(design, stocked, pair) and rules.works_across_tolerances(design, pair.c1, pair.c2)
     }
     :nearest_miss(pair) => is_from(design, stocked, pair) and every c1 in stocked {
-      every c2 in stocked { not rules.works_at_every_corner(design, c1, c2) }
+      every c2 in stocked {
+        not rules.works_at_every_corner(design, c1, c2)
+          and (not is_in_order(c1, c2) or is_as_near(design, pair, (c1, c2)))
+      }
     }
     :empty_stock => stocked.size == 0
   }
 }
 
-// The pair is a true report on two of the parts.
+spec fn is_as_near(design: Design, pair: Pair, other: Choice) -> Bool {
+  choice(pair) == other or ranking.is_nearer(design, choice(pair), other)
+}
+
+spec fn choice(pair: Pair) -> Choice { (pair.c1, pair.c2) }
+
+// The pair is a true report on two of the parts, and C1 isn't the larger.
 spec fn is_from(design: Design, parts: [Capacitor], pair: Pair) -> Bool {
-  parts.has(pair.c1) and parts.has(pair.c2) and figures.is_accurate(design, pair)
+  parts.has(pair.c1)
+    and parts.has(pair.c2)
+    and is_in_order(pair.c1, pair.c2)
+    and figures.is_accurate(design, pair)
 }
 
 pub fn search(design: Design, stocked: [Capacitor], count: Count) -> Outcome {
@@ -65,15 +78,24 @@ pub fn search(design: Design, stocked: [Capacitor], count: Count) -> Outcome {
 fn catalog(parts: [Capacitor]) -> List<Capacitor> {
   claim every item in result { parts.has(item) }
   claim every item in parts { result.has(item) }
+  claim is_catalog(result)
 
   var sorted = parts.sorted_by(catalog_key)
   sorted.dedup()
   sorted
 }
 
+spec fn is_catalog(parts: [Capacitor]) -> Bool {
+  every j in 0..parts.size {
+    every i in 0..j { is_earlier(parts[i], parts[j]) }
+  }
+}
+
 // Returns up to `count` pairs that qualify, with the best first. Swapping C1 and C2 changes neither
 // the load nor the margin, so each pair is tried once, with the earlier part as C1.
 fn best_pairs(design: Design, parts: [Capacitor], count: Count) -> List<Pair> {
+  proved require is_catalog(parts)
+
   claim result.size <= count
   claim every pair in result { is_eligible(design, parts, pair) }
   claim if result.size == 0 { none_works(design, parts, parts.size) }
@@ -119,11 +141,26 @@ spec fn none_works(design: Design, parts: [Capacitor], size: Int) -> Bool {
 
 // Returns the pair that uses the least of the allowance that limits it.
 fn nearest_pair(design: Design, parts: [Capacitor]) -> Pair? {
+  proved require is_catalog(parts)
+
   claim if result is some(pair) { is_from(design, parts, pair) } else { parts.size == 0 }
+  claim if result is some(pair) { is_nearest(design, parts, parts.size, 0, pair) }
 
   var nearest: Pair? = none
   for j, c2 in parts {
-    for c1 in parts[..=j] {
+    invariant if nearest is some(held) {
+      is_from(design, parts, held) and is_nearest(design, parts, j, 0, held)
+    } else {
+      j == 0
+    }
+
+    for i, c1 in parts[..=j] {
+      invariant if nearest is some(held) {
+        is_from(design, parts, held) and is_nearest(design, parts, j, i, held)
+      } else {
+        j == 0 and i == 0
+      }
+
       pair = evaluate(design, c1, c2)
       if nearest is some(rival) and not is_nearer(pair, rival) { continue }
       nearest = pair
@@ -133,13 +170,34 @@ fn nearest_pair(design: Design, parts: [Capacitor]) -> Pair? {
   nearest
 }
 
+// No pair that's tried before `parts[i]` and `parts[j]` is nearer.
+spec fn is_nearest(design: Design, parts: [Capacitor], j: Int, i: Int, pair: Pair) -> Bool {
+  every b in 0..parts.size {
+    every a in 0..=b {
+      (b, a) >= (j, i) or is_as_near(design, pair, (parts[a], parts[b]))
+    }
+  }
+}
+
 fn is_nearer(a: Pair, b: Pair) -> Bool {
+  claim every design: Design {
+    if figures.is_accurate(design, a) and figures.is_accurate(design, b) {
+      result == ranking.is_nearer(design, choice(a), choice(b))
+    }
+  }
+
   if a.limit.usage != b.limit.usage { a.limit.usage < b.limit.usage } else { is_better(a, b) }
 }
 
 // The load decides, since it sets the frequency, and then the margin. The parts break any tie, so
 // that the order of the stock never matters.
 fn is_better(a: Pair, b: Pair) -> Bool {
+  claim every design: Design {
+    if figures.is_accurate(design, a) and figures.is_accurate(design, b) {
+      result == ranking.is_better(design, choice(a), choice(b))
+    }
+  }
+
   if a.worst_deviation_pf != b.worst_deviation_pf {
     return a.worst_deviation_pf < b.worst_deviation_pf
   }

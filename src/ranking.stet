@@ -1,0 +1,66 @@
+// The order of parts, of pairs and of misses, for claims to use. It calls none of the search's
+// code.
+
+import ./capacitor { Capacitor }
+import ./circuit { Design }
+import ./figures { worst_deviation, worst_margin, worst_usage }
+
+// C1 and C2.
+pub type Choice = (Capacitor, Capacitor)
+
+// The smaller value, then a tolerance in percent before one in pF, and then the tighter one.
+pub spec fn is_earlier(a: Capacitor, b: Capacitor) -> Bool {
+  if a.value_pf != b.value_pf { return a.value_pf < b.value_pf }
+  match (a.tolerance, b.tolerance) {
+    (:percent(x), :percent(y)) => x < y
+    (:pf(x), :pf(y)) => x < y
+    (:percent(_), :pf(_)) => true
+    (:pf(_), :percent(_)) => false
+  }
+}
+
+// Of the two ways to write a pair, this is the one that's returned.
+pub spec fn is_in_order(c1: Capacitor, c2: Capacitor) -> Bool { c1 == c2 or is_earlier(c1, c2) }
+
+// The smaller worst deviation, then the larger worst margin, and then the earlier parts.
+pub spec fn is_better(design: Design, a: Choice, b: Choice) -> Bool {
+  opaque
+  (off_a, off_b) = (worst_deviation(design, a.0, a.1), worst_deviation(design, b.0, b.1))
+  (margin_a, margin_b) = (worst_margin(design, a.0, a.1), worst_margin(design, b.0, b.1))
+  if off_a != off_b { return off_a < off_b }
+  if margin_a != margin_b { return margin_a > margin_b }
+  if a.0 != b.0 { is_earlier(a.0, b.0) } else { is_earlier(a.1, b.1) }
+}
+
+// The smaller usage, and then the better pair.
+pub spec fn is_nearer(design: Design, a: Choice, b: Choice) -> Bool {
+  opaque
+  (usage_a, usage_b) = (worst_usage(design, a.0, a.1), worst_usage(design, b.0, b.1))
+  if usage_a != usage_b { usage_a < usage_b } else { is_better(design, a, b) }
+}
+
+pub proof fn better_is_total(design: Design, a: Choice, b: Choice) {
+  about is_better(design, a, b)
+  claim if a == b {
+    not is_better(design, a, b)
+  } else {
+    is_better(design, a, b) != is_better(design, b, a)
+  }
+}
+
+pub proof fn better_is_transitive(design: Design, a: Choice, b: Choice, c: Choice) {
+  about is_better(design, a, b), is_better(design, b, c)
+  claim if is_better(design, a, b) and is_better(design, b, c) { is_better(design, a, c) }
+}
+
+pub proof fn nearer_is_total(design: Design, a: Choice, b: Choice) {
+  about is_nearer(design, a, b)
+  claim a == b or is_nearer(design, a, b) or is_nearer(design, b, a)
+  better_is_total(design, a, b)
+}
+
+pub proof fn nearer_is_transitive(design: Design, a: Choice, b: Choice, c: Choice) {
+  about is_nearer(design, a, b), is_nearer(design, b, c)
+  claim if is_nearer(design, a, b) and is_nearer(design, b, c) { is_nearer(design, a, c) }
+  better_is_transitive(design, a, b, c)
+}
