@@ -4,6 +4,8 @@
 import ./capacitor { Capacitor }
 import ./circuit { Design }
 import ./figures { worst_deviation, worst_margin, worst_usage }
+import ./pair { Pair }
+import ./rules
 
 // C1 and C2.
 pub type Choice = (Capacitor, Capacitor)
@@ -38,6 +40,31 @@ pub spec fn is_nearer(design: Design, a: Choice, b: Choice) -> Bool {
   (usage_a, usage_b) = (worst_usage(design, a.0, a.1), worst_usage(design, b.0, b.1))
   if usage_a != usage_b { usage_a < usage_b } else { is_better(design, a, b) }
 }
+
+// Each pair is strictly better than those after it, so none is there twice.
+pub spec fn is_ranked(design: Design, pairs: [Pair]) -> Bool {
+  every j in 0..pairs.size {
+    every i in 0..j { is_better(design, choice(pairs[i]), choice(pairs[j])) }
+  }
+}
+
+// A pair that qualifies is on the list, unless the list is full of better ones.
+pub spec fn is_accounted_for(design: Design, pairs: [Pair], count: Int, other: Choice) -> Bool {
+  opaque
+  not rules.works_at_every_corner(design, other.0, other.1)
+    or is_listed(pairs, other)
+    or (pairs.size == count and every pair in pairs { is_better(design, choice(pair), other) })
+}
+
+pub spec fn is_listed(pairs: [Pair], other: Choice) -> Bool {
+  any pair in pairs { choice(pair) == other }
+}
+
+pub spec fn is_as_near(design: Design, pair: Pair, other: Choice) -> Bool {
+  choice(pair) == other or is_nearer(design, choice(pair), other)
+}
+
+pub spec fn choice(pair: Pair) -> Choice { (pair.c1, pair.c2) }
 
 pub proof fn better_is_total(design: Design, a: Choice, b: Choice) {
   about is_better(design, a, b)

@@ -1,10 +1,14 @@
 // Tries every pair of a list of capacitors.
 
+part search_lemmas
+
 import ./capacitor { Capacitor }
 import ./circuit { Design }
 import ./figures
 import ./pair { Pair, evaluate, qualifies }
-import ./ranking { Choice, is_earlier, is_in_order }
+import ./ranking {
+  Choice, choice, is_accounted_for, is_as_near, is_earlier, is_in_order, is_listed,
+}
 import ./rules
 
 pub type Count = Int where it >= 1
@@ -27,9 +31,16 @@ pub Outcome is Shown {
 // What an outcome promises about the stock that was searched.
 pub spec fn is_sound(design: Design, stocked: [Capacitor], count: Int, outcome: Outcome) -> Bool {
   match outcome {
-    :recommended(pairs) => 1 <= pairs.size <= count and every pair in pairs {
-      is_from(design, stocked, pair) and rules.works_across_tolerances(design, pair.c1, pair.c2)
-    }
+    :recommended(pairs) => 1 <= pairs.size <= count
+      and (every pair in pairs {
+        is_from(design, stocked, pair) and rules.works_across_tolerances(design, pair.c1, pair.c2)
+      })
+      and ranking.is_ranked(design, pairs)
+      and every c1 in stocked {
+        every c2 in stocked {
+          not is_in_order(c1, c2) or is_accounted_for(design, pairs, count, (c1, c2))
+        }
+      }
     :nearest_miss(pair) => is_from(design, stocked, pair) and every c1 in stocked {
       every c2 in stocked {
         not rules.works_at_every_corner(design, c1, c2)
@@ -39,12 +50,6 @@ pub spec fn is_sound(design: Design, stocked: [Capacitor], count: Int, outcome: 
     :empty_stock => stocked.size == 0
   }
 }
-
-spec fn is_as_near(design: Design, pair: Pair, other: Choice) -> Bool {
-  choice(pair) == other or ranking.is_nearer(design, choice(pair), other)
-}
-
-spec fn choice(pair: Pair) -> Choice { (pair.c1, pair.c2) }
 
 // The pair is a true report on two of the parts, and C1 isn't the larger.
 spec fn is_from(design: Design, parts: [Capacitor], pair: Pair) -> Bool {
@@ -85,12 +90,6 @@ fn catalog(parts: [Capacitor]) -> List<Capacitor> {
   sorted
 }
 
-spec fn is_catalog(parts: [Capacitor]) -> Bool {
-  every j in 0..parts.size {
-    every i in 0..j { is_earlier(parts[i], parts[j]) }
-  }
-}
-
 // Returns up to `count` pairs that qualify, with the best first. Swapping C1 and C2 changes neither
 // the load nor the margin, so each pair is tried once, with the earlier part as C1.
 fn best_pairs(design: Design, parts: [Capacitor], count: Count) -> List<Pair> {
@@ -98,44 +97,74 @@ fn best_pairs(design: Design, parts: [Capacitor], count: Count) -> List<Pair> {
 
   claim result.size <= count
   claim every pair in result { is_eligible(design, parts, pair) }
-  claim if result.size == 0 { none_works(design, parts, parts.size) }
+  claim ranking.is_ranked(design, result)
+  claim covers(design, parts, parts.size, 0, result, count)
 
   var kept = Heap<Pair>()  // with the worst on top
   for j, c2 in parts {
+    invariant is_shortlist(design, kept.items(), count)
+    invariant every held in kept.items() {
+      is_eligible(design, parts, held) and any b in 0..j { held.c2 == parts[b] }
+    }
+
+    invariant covers(design, parts, j, 0, kept.items(), count)
+
     for i, c1 in parts[..=j] {
-      invariant kept.size <= count
+      invariant is_shortlist(design, kept.items(), count)
       invariant every held in kept.items() { is_eligible(design, parts, held) }
-      invariant if kept.size == 0 { none_works(design, parts, j) }
-      invariant if kept.size == 0 {
-        every k in 0..i { not rules.works_at_every_corner(design, parts[k], c2) }
+      invariant every held in kept.items() {
+        is_earlier(held.c2, c2) or (held.c2 == c2 and any a in 0..i { held.c1 == parts[a] })
       }
 
-      pair = evaluate(design, c1, c2)
-      if kept.size == count and kept.peek() is some(worst) and not is_better(pair, worst) {
-        continue
-      }
+      invariant covers(design, parts, j, i, kept.items(), count)
 
-      if not qualifies(design, pair) { continue }
-      kept.push(pair, is_worse)
-      if kept.size > count { _ = kept.pop(is_worse) }
+      offer(design, edit kept, count, c1, c2)
     }
   }
 
   var best = kept.into_list()
+  spec unsorted = best
+  proof orders_are_valid(design, best)
   best.sort_with(is_better)
+  proof reordering_loses_nothing(design, unsorted, best, count)
+  prove best.all_distinct(choice)
   best
 }
 
-spec fn is_eligible(design: Design, parts: [Capacitor], pair: Pair) -> Bool {
-  is_from(design, parts, pair) and rules.works_at_every_corner(design, pair.c1, pair.c2)
-}
+// Keeps the pair if it qualifies, and is among the best `count` so far.
+fn offer(design: Design, edit kept: Heap<Pair>, count: Count, c1: Capacitor, c2: Capacitor) {
+  proved require is_shortlist(design, kept.items(), count) and not is_listed(kept.items(), (c1, c2))
 
-// No pair of the first `size` parts works.
-spec fn none_works(design: Design, parts: [Capacitor], size: Int) -> Bool {
-  every j, c2 in parts {
-    every i in 0..=j {
-      j >= size or not rules.works_at_every_corner(design, parts[i], c2)
-    }
+  spec was = (old kept).items()
+
+  claim is_shortlist(design, kept.items(), count)
+  claim every held in kept.items() {
+    is_listed(was, choice(held))
+      or (choice(held) == (c1, c2) and rules.works_at_every_corner(design, c1, c2))
+  }
+
+  claim is_accounted_for(design, kept.items(), count, (c1, c2))
+  claim every other: Choice {
+    not is_accounted_for(design, was, count, other)
+      or is_accounted_for(design, kept.items(), count, other)
+  }
+
+  pair = evaluate(design, c1, c2)
+  proof orders_are_valid(design, was)
+  proof heap_root_is_minimum(was, is_worse)
+  if kept.size == count and kept.peek() is some(worst) and not is_better(pair, worst) { return }
+  if not qualifies(design, pair) { return }
+
+  spec added = pair
+  proof orders_are_valid(design, was + [pair])
+  kept.push(pair, is_worse)
+  proof orders_are_valid(design, kept.items())
+  prove kept.items().all_distinct(choice)
+  if kept.size > count {
+    spec worst = kept.items()[0]
+    _ = kept.pop(is_worse)
+    prove (kept.items() + [worst]).all_distinct(choice)
+    proof dropping_the_worst_loses_nothing(design, was, added, kept.items(), worst)
   }
 }
 
@@ -168,15 +197,6 @@ fn nearest_pair(design: Design, parts: [Capacitor]) -> Pair? {
   }
 
   nearest
-}
-
-// No pair that's tried before `parts[i]` and `parts[j]` is nearer.
-spec fn is_nearest(design: Design, parts: [Capacitor], j: Int, i: Int, pair: Pair) -> Bool {
-  every b in 0..parts.size {
-    every a in 0..=b {
-      (b, a) >= (j, i) or is_as_near(design, pair, (parts[a], parts[b]))
-    }
-  }
 }
 
 fn is_nearer(a: Pair, b: Pair) -> Bool {

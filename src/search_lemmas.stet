@@ -1,0 +1,96 @@
+// What the search's loops keep true, and why.
+
+part of search
+
+spec fn is_catalog(parts: [Capacitor]) -> Bool {
+  every j in 0..parts.size {
+    every i in 0..j { is_earlier(parts[i], parts[j]) }
+  }
+}
+
+spec fn is_eligible(design: Design, parts: [Capacitor], pair: Pair) -> Bool {
+  is_from(design, parts, pair) and rules.works_at_every_corner(design, pair.c1, pair.c2)
+}
+
+// `pairs` is a heap of up to `count` different pairs, with the worst on top.
+spec fn is_shortlist(design: Design, pairs: [Pair], count: Int) -> Bool {
+  pairs.size <= count
+    and is_heap(pairs, is_worse)
+    and pairs.all_distinct(choice)
+    and every pair in pairs { figures.is_accurate(design, pair) }
+}
+
+// `pairs` accounts for every pair that's tried before `parts[i]` and `parts[j]`.
+spec fn covers(
+  design: Design,
+  parts: [Capacitor],
+  j: Int,
+  i: Int,
+  pairs: [Pair],
+  count: Int,
+) -> Bool {
+  every b in 0..parts.size {
+    every a in 0..=b {
+      (b, a) >= (j, i) or is_accounted_for(design, pairs, count, (parts[a], parts[b]))
+    }
+  }
+}
+
+// No pair that's tried before `parts[i]` and `parts[j]` is nearer.
+spec fn is_nearest(design: Design, parts: [Capacitor], j: Int, i: Int, pair: Pair) -> Bool {
+  every b in 0..parts.size {
+    every a in 0..=b {
+      (b, a) >= (j, i) or is_as_near(design, pair, (parts[a], parts[b]))
+    }
+  }
+}
+
+// The heap and the sort only keep their order if the comparison is a valid one.
+proof fn orders_are_valid(design: Design, pairs: [Pair]) {
+  require every pair in pairs { figures.is_accurate(design, pair) }
+
+  claim is_strict_weak_order(pairs, is_better)
+  claim is_strict_weak_order(pairs, is_worse)
+}
+
+proof fn reordering_loses_nothing(design: Design, pairs: [Pair], reordered: [Pair], count: Int) {
+  require is_permutation(reordered, pairs)
+
+  claim every other: Choice { is_listed(pairs, other) == is_listed(reordered, other) }
+  claim every other: Choice {
+    not is_accounted_for(design, pairs, count, other)
+      or is_accounted_for(design, reordered, count, other)
+  }
+}
+
+// Says why it's safe to add `added` to a full list, and then drop the worst of them all.
+proof fn dropping_the_worst_loses_nothing(
+  design: Design,
+  was: [Pair],
+  added: Pair,
+  now: [Pair],
+  worst: Pair,
+) {
+  require is_permutation(now + [worst], was + [added])
+  require every pair in now { ranking.is_better(design, choice(pair), choice(worst)) }
+  require any pair in was { ranking.is_better(design, choice(added), choice(pair)) }
+
+  claim is_accounted_for(design, now, was.size, choice(added))
+  claim every other: Choice {
+    not is_accounted_for(design, was, was.size, other)
+      or is_accounted_for(design, now, was.size, other)
+  }
+
+  reordering_loses_nothing(design, was + [added], now + [worst], 0)
+  prove now.size == was.size
+  prove is_listed(was + [added], choice(added))
+  prove every other: Choice { not is_listed(was, other) or is_listed(was + [added], other) }
+  prove every other: Choice {
+    not is_listed(now + [worst], other) or is_listed(now, other) or other == choice(worst)
+  }
+
+  prove every pair in now { is_listed(now + [worst], choice(pair)) }
+  prove every pair in now {
+    choice(pair) == choice(added) or is_listed(was, choice(pair))
+  }
+}
