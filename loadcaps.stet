@@ -6,6 +6,7 @@ must only panic explicitly
 
 import ./src/capacitor
 import ./src/circuit
+import ./src/harms
 import ./src/pair
 import ./src/search
 
@@ -45,7 +46,9 @@ pub fn pick<E>(
   claim ask.calls.size == 1
   claim fails == (ask failed)
   claim if succeeds {
-    last ask returned stocked and search.is_sound(design, stocked, count, result)
+    last ask returned stocked
+      and search.is_sound(design, stocked, count, result)
+      and harms.is_harmless(design, stocked, count, result)
   }
 
   search.search(design, ask(stock), count)

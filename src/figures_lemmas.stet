@@ -1,4 +1,4 @@
-// Why the corner with the worst figure has the largest usage, even in floats.
+// Why the worst figure has the largest usage, even in floats, and why C1 and C2 can be swapped.
 
 part of figures
 
@@ -33,4 +33,22 @@ pub proof fn gain_usage_falls(less: F64, more: F64) {
   require is_margin(less), is_margin(more), less <= more
 
   claim 5.0 / more <= 5.0 / less
+}
+
+// The search only tries each pair one way round, and this is why that loses nothing.
+pub proof fn order_is_ignored(design: Design, c1: Capacitor, c2: Capacitor) {
+  claim worst_deviation(design, c1, c2) == worst_deviation(design, c2, c1)
+  claim identical(worst_margin(design, c1, c2), worst_margin(design, c2, c1))
+  claim worst_usage(design, c1, c2) == worst_usage(design, c2, c1)
+
+  // Each corner of one order is a corner of the other.
+  can_swap(design, c1, :low, c2, :low)
+  can_swap(design, c1, :low, c2, :high)
+  can_swap(design, c1, :high, c2, :low)
+  can_swap(design, c1, :high, c2, :high)
+}
+
+proof fn can_swap(design: Design, c1: Capacitor, end1: End, c2: Capacitor, end2: End) {
+  claim deviation_at(design, c1, end1, c2, end2) == deviation_at(design, c2, end2, c1, end1)
+  claim identical(margin_at(design, c1, end1, c2, end2), margin_at(design, c2, end2, c1, end1))
 }

@@ -1,4 +1,4 @@
-// Why four corners are enough, and why the order of C1 and C2 doesn't matter.
+// Why four corners are enough, why the order of C1 and C2 doesn't matter, and what rounding keeps.
 
 part of rules
 
@@ -110,4 +110,11 @@ pub proof fn quotients_are_close(top: F64, bottom: F64, other: F64) {
   require (bottom - other).abs() <= bottom * 1e-13
 
   claim (top / bottom - top / other).abs() <= top / bottom * 1e-12 + 1e-30
+}
+
+pub proof fn rounding_keeps_a_load_allowed(design: Design, c1: Quanta, c2: Quanta) {
+  require load_is_allowed(design, c1, c2)
+
+  claim (load(design, c1, c2) - design.crystal.target_load_pf.units).abs()
+    <= design.allowed_deviation_pf.units
 }

@@ -5,6 +5,7 @@ part search_lemmas
 import ./capacitor { Capacitor }
 import ./circuit { Design }
 import ./figures
+import ./harms
 import ./pair { Pair, evaluate, qualifies }
 import ./ranking {
   Choice, choice, is_accounted_for, is_as_near, is_earlier, is_in_order, is_listed,
@@ -61,6 +62,9 @@ spec fn is_from(design: Design, parts: [Capacitor], pair: Pair) -> Bool {
 
 pub fn search(design: Design, stocked: [Capacitor], count: Count) -> Outcome {
   claim is_sound(design, stocked, count, result)
+  claim harms.is_harmless(design, stocked, count, result) by {
+    harms.sound_is_harmless(design, stocked, count, result)
+  }
 
   parts = catalog(stocked)
   best = best_pairs(design, parts, count)
