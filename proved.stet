@@ -1,0 +1,31 @@
+// `pick` is only proved for the lookups that this project gives it. So these give it one that
+// returns any list at all, and one that asks a port, which may answer anything or fail.
+
+import ./loadcaps { Capacitor, Count, Design, Outcome, pick }
+import ./src/harms
+import ./src/search
+
+pub fn pick_from_list(design: Design, stocked: List<Capacitor>, count: Count) -> Outcome {
+  claim search.is_sound(design, stocked, count, result)
+  claim harms.is_harmless(design, stocked, count, result)
+
+  pick(design, () => stocked, count)
+}
+
+pub port Stock {
+  capacitors() readonly -> List<Capacitor>?
+}
+
+pub data Unavailable {}
+
+pub fn pick_from_port(design: Design, count: Count) -> Outcome fails Unavailable {
+  claim Stock.capacitors.calls.size == 1
+  claim fails == (Stock.capacitors returned none)
+  claim if succeeds {
+    last Stock.capacitors returned some(stocked)
+      and search.is_sound(design, stocked, count, result)
+      and harms.is_harmless(design, stocked, count, result)
+  }
+
+  pick(design, () => Stock.capacitors() else fail Unavailable {}, count)
+}
