@@ -83,6 +83,15 @@ pub fn search(design: Design, stocked: [Capacitor], count: Count) -> Outcome {
   if nearest_pair(design, parts) is some(pair) { :nearest_miss(pair) } else { :empty_stock }
 }
 
+// Neither the order of the stock nor its repeats change the answer.
+pub proof fn stock_order_is_ignored(design: Design, a: [Capacitor], b: [Capacitor], count: Count) {
+  require every item in a { b.has(item) }, every item in b { a.has(item) }
+
+  claim identical(search(design, a, count), search(design, b, count))
+
+  same_members_sorted(catalog(a), catalog(b), is_earlier)
+}
+
 // Returns the parts from the smallest to the largest, without repeats.
 fn catalog(parts: [Capacitor]) -> List<Capacitor> {
   claim every item in result { parts.has(item) }
