@@ -64,3 +64,30 @@ test "the exact decision agrees with the reported margin" (design: Design, c1: Q
   expect margin.is_finite()
   expect if has_enough_gain(design, c1, c2) { margin > 5.0 } else { margin < 5.00000001 }
 }
+
+fn with_gm(design: Design, units: Int) -> Design {
+  Design { ..design, transconductance_ma_per_v: MilliampsPerVolt.units(units) }
+}
+
+// Generated designs are rarely near a margin of five, so this one looks for the edge. A resistance
+// that's far too high needs so much gm that one step of it is finer than the rounding of π.
+test "the exact decision agrees with the reported margin, at the weakest amplifier that passes" {
+  base = each(mcu, watch)
+  ohms = base.crystal.motional_resistance_ohms * each(1, 1_000_000_000)
+  design = Design { ..base, crystal: Crystal { ..base.crystal, motional_resistance_ohms: ohms } }
+  c1 = each(quanta(0.2), quanta(8.2) + 1, quanta(18))
+  c2 = each(quanta(4.7), quanta(18), quanta(470))
+
+  var failing = 1, passing = Int.max_value()
+  while passing - failing > 1 {
+    middle = failing + (passing - failing) / 2
+    if has_enough_gain(with_gm(design, middle), c1, c2) {
+      passing = middle
+    } else {
+      failing = middle
+    }
+  }
+
+  expect gain_margin(with_gm(design, passing), c1, c2) > 5.0
+  expect gain_margin(with_gm(design, failing), c1, c2) < 5.000000002
+}
