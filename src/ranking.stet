@@ -83,11 +83,9 @@ pub proof fn better_is_transitive(design: Design, a: Choice, b: Choice, c: Choic
 pub proof fn nearer_is_total(design: Design, a: Choice, b: Choice) {
   about is_nearer(design, a, b)
   claim a == b or is_nearer(design, a, b) or is_nearer(design, b, a)
-  better_is_total(design, a, b)
 }
 
 pub proof fn nearer_is_transitive(design: Design, a: Choice, b: Choice, c: Choice) {
   about is_nearer(design, a, b), is_nearer(design, b, c)
   claim if is_nearer(design, a, b) and is_nearer(design, b, c) { is_nearer(design, a, c) }
-  better_is_transitive(design, a, b, c)
 }

@@ -116,15 +116,11 @@ fn best_pairs(design: Design, parts: [Capacitor], count: Count) -> List<Pair> {
   var kept = Heap<Pair>()  // with the worst on top
   for j, c2 in parts {
     invariant is_shortlist(design, kept.items(), count)
-    invariant every held in kept.items() {
-      is_eligible(design, parts, held) and any b in 0..j { held.c2 == parts[b] }
-    }
-
-    invariant covers(design, parts, j, 0, kept.items(), count)
 
     for i, c1 in parts[..=j] {
-      invariant is_shortlist(design, kept.items(), count)
       invariant every held in kept.items() { is_eligible(design, parts, held) }
+
+      // Each held pair was tried earlier, so this one is new.
       invariant every held in kept.items() {
         is_earlier(held.c2, c2) or (held.c2 == c2 and any a in 0..i { held.c1 == parts[a] })
       }

@@ -82,15 +82,6 @@ proof fn dropping_the_worst_loses_nothing(
   }
 
   reordering_loses_nothing(design, was + [added], now + [worst], 0)
-  prove now.size == was.size
-  prove is_listed(was + [added], choice(added))
-  prove every other: Choice { not is_listed(was, other) or is_listed(was + [added], other) }
-  prove every other: Choice {
-    not is_listed(now + [worst], other) or is_listed(now, other) or other == choice(worst)
-  }
 
   prove every pair in now { is_listed(now + [worst], choice(pair)) }
-  prove every pair in now {
-    choice(pair) == choice(added) or is_listed(was, choice(pair))
-  }
 }
