@@ -33,4 +33,6 @@
 - The allowed deviation has to be above zero, since a miss is measured as a multiple of it.
 - A load is rounded away from the target to 0.001 pF, and a printed margin is rounded down.
 - If two corners tie as the limit, the first is named. If the two requirements tie, the gain is.
-- Pairs that tie are ordered by their parts, so the order of the stock never changes the answer.
+- Pairs that tie are ordered by C1 and then C2, so the order of the stock never changes the answer.
+  The smaller value comes first, then a tolerance in percent before one in pF, then the tighter one.
+- Of misses that tie, as all those with no gain margin do, the better pair is the nearest.

@@ -64,18 +64,45 @@ about 0.1 s for 1,000, and 5 to 30 s for 10,000.
 - **The nearest miss** is the pair with the smallest such share.
 
 ## What's proved
-For any design and any stock, by the formulas above:
-- A recommended pair's margin is above five, and its load is within the allowed deviation, at all
-  four corners and everywhere between them.
-- Both parts of a recommended pair or a nearest miss are ones that the lookup returned.
-- You get a nearest miss only when no stocked pair qualifies, and `:empty_stock` only when the
-  lookup returned nothing. A recommendation has from one to `count` pairs.
+For any design, any `count` and any list of parts, by the formulas above:
+- **A recommended pair works.** Its margin is above five, and its load is within the allowed
+  deviation, at all four corners and everywhere between them.
+- **Its parts are in the list,** as are a nearest miss's, and C1 is never the larger value.
+- **You get the best pairs,** from one to `count` of them, best first, and none twice. A pair that
+  qualifies is left off only when there are `count` better ones.
+- **You get a nearest miss only when no pair qualifies,** and no other pair is nearer. You get
+  `:empty_stock` only when the list is empty.
+- **A pair's figures are right.** It has all four corners. Each load is the exact one, rounded away
+  from the target to 0.001 pF. Each margin is within one part in 10¹², plus 10⁻³⁰, of the data
+  sheets' formula with its correction for unequal capacitors. The worst figures are the worst of
+  those.
+- **The limit is the right one.** No corner uses more of either allowance than `limit.usage`, and
+  the corner and requirement that are named use just that. A tie between the requirements goes to
+  the gain, and one between corners goes to the first.
+- **The order of the list and its repeats don't change the answer.**
 
-These decisions are made in whole numbers, with π rounded up to 3.141592654. So a margin that
-clears five by less than two billionths may be refused.
+## Where the proofs stop
+- **`pick` itself is proved only for the lookups that this project passes.** The search behind it is
+  proved for any list, and `pick` just calls the lookup once, passes on its failure and searches
+  what it returned. proved.stet gives it a lookup that returns any list, and one that asks a port
+  which may answer anything or fail. To cover your own lookup, put a claim on the function that
+  calls `pick`.
+- Whether a pair qualifies is decided in whole numbers, with π rounded up to 3.141592654. So a
+  margin that clears five by less than two billionths may be refused.
+- "Best", "nearest" and the limit go by the reported figures. So two deviations that round to the
+  same 0.001 pF tie, and a float's rounding can decide between margins or usages that are equal on
+  paper.
+- The formulas are taken as given, and so are the claims of Stet's own libraries.
 
 ## What's only tested
-The order of the pairs and which ones make the list, which miss is nearest, the figures that are
-reported for each corner, and the limiting corner are compared with a plain model. The margin's
-formula is compared with the data sheets' and with the circuit's impedances. The ranges of the
-numbers that you pass are checked at run time, and one that's outside its type's range panics.
+- That a recommended pair's *reported* margin is above five too. The decision is exact and the
+  figure is a float, and tests compare the two at the weakest amplifier that passes.
+- The reported margin's factor `gm / (ω² Rm)` and its units, which the claim writes just as the code
+  does. Tests compare the whole margin with worked examples and with the circuit's impedances.
+- The printed tables.
+
+Whole answers are also compared with a plain model, for crystals from 32.768 kHz to 38.4 MHz and for
+generated values of every input.
+
+## What's checked at run time
+The ranges of the numbers that you pass. One that's outside its type's range panics.
