@@ -17,6 +17,15 @@ test "the best three pairs are recommended, unless the caller asks for another n
   expect pick(mcu, () => parts, count: Int.max_value()) is :recommended(all) and all.size == 4
 }
 
+test "a recommended pair isn't printed with a margin of just five" {
+  // The margin at high/high is 5.0022.
+  barely = Design { ..mcu, transconductance_ma_per_v: 1.53 }
+  outcome = pick(barely, () => [part(18, 5)])
+  expect outcome is :recommended(_)
+  expect outcome.text().lines()[5]
+    == "  high  high     12.450        >5.00  <- limited by gain margin"
+}
+
 test "when no load is close enough, the nearest miss is reported" {
   miss = nearest_miss(mcu, [part(10, 5), part(22, 5), part(47, 5), part(100_000, 10)])
   expect parts_of(miss) == (part(10, 5), part(47, 5))
