@@ -31,7 +31,8 @@
 - A tolerance that's wider than its value, as in 0.2 pF ±0.25 pF, reaches down to zero, where there's
   no gain margin.
 - The allowed deviation has to be above zero, since a miss is measured as a multiple of it.
-- A load is rounded away from the target to 0.001 pF, and a printed margin is rounded down.
+- A load is rounded away from the target to 0.001 pF, and a printed margin is rounded down to
+  0.01. One that's above five by less than that is printed as `>5.00`.
 - If two corners tie as the limit, the first is named. If the two requirements tie, the gain is.
 - Pairs that tie are ordered by C1 and then C2, so the order of the stock never changes the answer.
   The smaller value comes first, then a tolerance in percent before one in pF, then the tighter one.

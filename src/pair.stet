@@ -127,8 +127,15 @@ pub Pair is Shown {
 }
 
 fn corner_row(corner: Corner) -> Text {
-  // Rounded down, so that a margin that falls just short isn't shown as 5.00.
-  margin = ((corner.gain_margin * 100.0).floor() / 100.0).to_fixed(2)
+  margin = margin_text(corner.gain_margin)
   ends = "{corner.c1.name.pad_end(5)} {corner.c2.name.pad_end(5)}"
   "{ends} {corner.load_pf.text().pad_start(9)}  {margin.pad_start(11)}"
+}
+
+// Rounds down, so that a margin is never overstated. One that only just passes would then look like
+// a failing 5.00, so it's shown as >5.00.
+fn margin_text(margin: F64) -> Text {
+  rounded = (margin * 100.0).floor() / 100.0
+  sign = if rounded <= F64(required_margin) < margin { ">" } else { "" }
+  "{sign}{rounded.to_fixed(2)}"
 }
