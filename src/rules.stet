@@ -4,8 +4,17 @@
 part rules_lemmas
 
 import math { tau }
-import ./capacitor { Capacitor, Quanta }
-import ./circuit { Design }
+import ./capacitor { Capacitor, Percent, Picofarads, Quanta }
+import ./circuit { Design, MilliampsPerVolt, Ohms }
+
+// The rules count in each type's `units`, as the code does. If a type gained or lost a decimal
+// place, the two would still agree, and both be wrong by a factor of ten.
+pub proof fn units_are_as_assumed() {
+  claim Picofarads(1).units == 1_000
+  claim Percent(100).units == 10_000
+  claim Ohms(1).units == 1_000
+  claim MilliampsPerVolt(1).units == 1_000_000
+}
 
 pub spec fn lowest(part: Capacitor) -> Int { max(part.value_pf.units * 10_000 - spread(part), 0) }
 pub spec fn highest(part: Capacitor) -> Int { part.value_pf.units * 10_000 + spread(part) }
