@@ -63,10 +63,19 @@ about 0.1 s for 1,000, and 5 to 30 s for 10,000.
   the allowed one, or five over its margin. That share is `limit.usage`.
 - **The nearest miss** is the pair with the smallest such share.
 
+## What it doesn't check
+A margin above five is the data sheets' rule, and doesn't by itself mean that the circuit starts.
+- **An amplifier can be too strong.** A watch crystal on 1 mA/V gets a margin of over 1,000 and
+  won't oscillate. Drive level isn't checked either.
+- **The margin's formula is first order in Rm, and errs high.** That's 1% for the example above,
+  but a fast, lossy crystal with a large shunt capacitance can pass and never start.
+- **All the stray capacitance is taken to be across the crystal.** If yours is mostly from each pin
+  to ground, an unequal pair's real load is higher than the reported one.
+
 ## What's proved
 For any design, any `count` and any list of parts, by the formulas above:
-- **A recommended pair works.** Its margin is above five, and its load is within the allowed
-  deviation, at all four corners and everywhere between them.
+- **A recommended pair meets both requirements.** Its margin is above five, and its load is within
+  the allowed deviation, at all four corners and everywhere between them.
 - **Its parts are in the list,** as are a nearest miss's, and C1 is never the larger value.
 - **You get the best pairs,** from one to `count` of them, best first, and none twice. A pair that
   qualifies is left off only when there are `count` better ones.
@@ -97,9 +106,10 @@ For any design, any `count` and any list of parts, by the formulas above:
 ## What's only tested
 - That a recommended pair's *reported* margin is above five too. The decision is exact and the
   figure is a float, and tests compare the two at the weakest amplifier that passes.
-- The reported margin's factor `gm / (ω² Rm)` and its units, which the claim writes just as the code
-  does. Tests compare the whole margin with worked examples and with the circuit's impedances.
-- The printed tables.
+- The margin's factor `gm / (ω² Rm)` and its powers of ten, both in the decision and in the reported
+  figure. The claims write those just as the code does. Tests compare the whole margin with worked
+  examples and with the circuit's impedances.
+- The printed tables, which tests read back and compare with the figures.
 
 Whole answers are also compared with a plain model, for crystals from 32.768 kHz to 38.4 MHz and for
 generated values of every input.

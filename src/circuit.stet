@@ -59,7 +59,8 @@ pub fn load(design: Design, c1: Quanta, c2: Quanta) -> Load {
 
 // Returns the amplifier's transconductance over the least that would sustain oscillation, which is
 // ω² Rm (C1 C2 + C3 (C1 + C2))² / (C1 C2), where C3 is all the capacitance across the crystal.
-// The usual 4 Rm ω² (C0 + CL)² is the case of C1 = C2, and would flatter an unequal pair.
+// The usual 4 Rm ω² (C0 + CL)² is the case of C1 = C2, and would flatter an unequal pair. Both are
+// first order in Rm.
 pub fn gain_margin(design: Design, c1: Quanta, c2: Quanta) -> F64 {
   claim rules.is_gain_margin(design, c1, c2, result)
   claim 0.0 <= result < 1e52, not identical(result, -0.0)
