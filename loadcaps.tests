@@ -1,4 +1,4 @@
-import ./src/samples { mcu, part }
+import ./src/samples { fast, mcu, part, watch }
 
 fn parts_of(pair: Pair) -> (Capacitor, Capacitor) { (pair.c1, pair.c2) }
 
@@ -24,6 +24,11 @@ test "a recommended pair isn't printed with a margin of just five" {
   expect outcome is :recommended(_)
   expect outcome.text().lines()[5]
     == "  high  high     12.450        >5.00  <- limited by gain margin"
+}
+
+test "a pair isn't recommended if the circuit can't start, whatever its margin" {
+  design = each(Design { ..watch, transconductance_ma_per_v: 1 }, fast)
+  expect pick(design, () => [part(10, 5)]) is :nearest_miss(_)
 }
 
 test "when no load is close enough, the nearest miss is reported" {

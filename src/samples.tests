@@ -29,6 +29,19 @@ pub const watch = Design {
   allowed_deviation_pf: 0.5,
 }
 
+// A fast, lossy crystal with a large shunt capacitance, on a strong amplifier.
+pub const fast = Design {
+  crystal: Crystal {
+    frequency_hz: 48_000_000,
+    motional_resistance_ohms: 80,
+    shunt_pf: 7,
+    target_load_pf: 8,
+  },
+  stray_pf: 3,
+  transconductance_ma_per_v: 35,
+  allowed_deviation_pf: 0.5,
+}
+
 pub fn part(value_pf: Capacitance, percent: Share) -> Capacitor {
   Capacitor { value_pf, tolerance: :percent(percent) }
 }
