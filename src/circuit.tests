@@ -1,4 +1,4 @@
-import ./samples { is_close, mcu, watch }
+import ./samples { is_close, mcu, resistance_seen, watch }
 
 test "the load is the series capacitance plus the stray" {
   expect load(mcu, quanta(18), quanta(18)) == 12
@@ -22,18 +22,6 @@ test "an equal pair has the data sheets' margin, 4 Rm ω² (C0 + CL)²" {
 test "an unequal pair has less margin than an equal one with the same load" {
   equal = gain_margin(mcu, quanta(18), quanta(18))
   expect is_close(gain_margin(mcu, quanta(12), quanta(36)), equal * 0.75)
-}
-
-// The resistance that the crystal's motional arm sees, from the circuit's impedances. It's
-// negative when the amplifier feeds the oscillation.
-fn resistance_seen(omega: F64, gm: F64, c1: F64, c2: F64, c3: F64) -> F64 {
-  // The amplifier's branch is Z1 + Z2 + gm Z1 Z2, and C3 is in parallel with it.
-  real = -gm / (omega * c1) / (omega * c2)
-  imaginary = -1.0 / (omega * c1) - 1.0 / (omega * c2)
-  size = real * real + imaginary * imaginary
-  conductance = real / size
-  susceptance = -imaginary / size + omega * c3
-  conductance / (conductance * conductance + susceptance * susceptance)
 }
 
 // The critical transconductance is defined to first order in the crystal's loss. The next term is

@@ -1,4 +1,4 @@
-// The two requirements in exact arithmetic, for claims to use. They call none of the code that
+// The three requirements in exact arithmetic, for claims to use. They call none of the code that
 // they judge. A capacitance here is a whole number of 1e-19 F, and a `units` of pF is 1e-15 F.
 
 part rules_lemmas
@@ -54,6 +54,12 @@ pub spec fn margin_is_above_five(design: Design, c1: Int, c2: Int) -> Bool {
   drive(design) * (c1 * c2) > 5 * (loss(design) * (coupling * coupling))
 }
 
+// gm C1 C2 > Rm ((gm C3)² + ω² (C1 C2 + C3 (C1 + C2))²)
+pub spec fn start_ratio_is_above_one(design: Design, c1: Int, c2: Int) -> Bool {
+  coupling = c1 * c2 + shunt_and_stray(design) * (c1 + c2)
+  drive(design) * (c1 * c2) > feedthrough(design) + loss(design) * (coupling * coupling)
+}
+
 pub spec fn shunt_and_stray(design: Design) -> Int {
   (design.crystal.shunt_pf.units + design.stray_pf.units) * 10_000
 }
@@ -71,6 +77,15 @@ pub spec fn drive(design: Design) -> Int {
   opaque
   design.transconductance_ma_per_v.units * 10_000_000_000_000_000_000_000_000
     * 10_000_000_000_000_000_000_000_000
+}
+
+// Rm (gm C3)², scaled to match. Its own unit is 10^-(3 + 18 + 38), and the other terms' is
+// 10^-(21 + 76), so the scale is 10^38.
+pub spec fn feedthrough(design: Design) -> Int {
+  opaque
+  gm_c3 = design.transconductance_ma_per_v.units * shunt_and_stray(design)
+  design.crystal.motional_resistance_ohms.units * (gm_c3 * gm_c3)
+    * 100_000_000_000_000_000_000_000_000_000_000_000_000
 }
 
 // `margin` is the data sheets' gm / (4 Rm ω² (C0 + CL)²), less what's lost when C1 and C2 differ,
@@ -99,7 +114,9 @@ pub spec fn strength(design: Design) -> F64 {
 }
 
 pub spec fn works_at(design: Design, c1: Int, c2: Int) -> Bool {
-  load_is_allowed(design, c1, c2) and margin_is_above_five(design, c1, c2)
+  load_is_allowed(design, c1, c2)
+    and margin_is_above_five(design, c1, c2)
+    and start_ratio_is_above_one(design, c1, c2)
 }
 
 pub spec fn works_at_every_corner(design: Design, c1: Capacitor, c2: Capacitor) -> Bool {
@@ -110,7 +127,7 @@ pub spec fn works_at_every_corner(design: Design, c1: Capacitor, c2: Capacitor) 
     and works_at(design, highest(c1), highest(c2))
 }
 
-// Whatever values the two parts really have, within their tolerances, both requirements are met.
+// Whatever values the two parts really have, within their tolerances, every requirement is met.
 pub spec fn works_across_tolerances(design: Design, c1: Capacitor, c2: Capacitor) -> Bool {
   opaque
   every actual1 in lowest(c1)..=highest(c1) {

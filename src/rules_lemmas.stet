@@ -48,6 +48,7 @@ proof fn works_between(design: Design, low: Int, x: Int, high: Int, other: Int) 
 
   load_between(design, low, x, high, other)
   margin_between(design, low, x, high, other)
+  start_between(design, low, x, high, other)
 }
 
 // With the other capacitor fixed, each bound on the load is linear in x.
@@ -75,6 +76,28 @@ proof fn margin_between(design: Design, low: Int, x: Int, high: Int, other: Int)
   slope = other + across
   offset = across * other
   k = 5 * loss(design)
+  prove k >= 0
+  parabola_between(
+    k * (slope * slope),
+    2 * k * slope * offset - drive(design) * other,
+    low,
+    x,
+    high,
+  )
+}
+
+// The same goes for the start ratio, since its extra term doesn't depend on x.
+proof fn start_between(design: Design, low: Int, x: Int, high: Int, other: Int) {
+  require low <= x <= high
+  require start_ratio_is_above_one(design, low, other)
+  require start_ratio_is_above_one(design, high, other)
+
+  claim start_ratio_is_above_one(design, x, other)
+
+  across = shunt_and_stray(design)
+  slope = other + across
+  offset = across * other
+  k = loss(design)
   prove k >= 0
   parabola_between(
     k * (slope * slope),

@@ -1,4 +1,4 @@
-// Designs and parts that several files of tests use.
+// Designs, parts and helpers that several files of tests use.
 
 import ./capacitor { Capacitance, Capacitor, Share }
 import ./circuit { Crystal, Design }
@@ -47,3 +47,15 @@ pub fn part(value_pf: Capacitance, percent: Share) -> Capacitor {
 }
 
 pub fn is_close(a: F64, b: F64, share: F64 = 1e-9) -> Bool { (a - b).abs() <= b.abs() * share }
+
+// The resistance that the crystal's motional arm sees, from the circuit's impedances. It's
+// negative when the amplifier feeds the oscillation.
+pub fn resistance_seen(omega: F64, gm: F64, c1: F64, c2: F64, c3: F64) -> F64 {
+  // The amplifier's branch is Z1 + Z2 + gm Z1 Z2, and C3 is in parallel with it.
+  real = -gm / (omega * c1) / (omega * c2)
+  imaginary = -1.0 / (omega * c1) - 1.0 / (omega * c2)
+  size = real * real + imaginary * imaginary
+  conductance = real / size
+  susceptance = -imaginary / size + omega * c3
+  conductance / (conductance * conductance + susceptance * susceptance)
+}
