@@ -26,9 +26,50 @@ test "a recommended pair isn't printed with a margin of just five" {
     == "  high  high     12.450        >5.00  <- limited by gain margin"
 }
 
+fn place(limit: Limit) -> (End, End, Requirement) {
+  (limit.corner.c1, limit.corner.c2, limit.requirement)
+}
+
+fn watch_at(transconductance_ma_per_v: Transconductance) -> Design {
+  Design { ..watch, transconductance_ma_per_v }
+}
+
 test "a pair isn't recommended if the circuit can't start, whatever its margin" {
-  design = each(Design { ..watch, transconductance_ma_per_v: 1 }, fast)
-  expect pick(design, () => [part(10, 5)]) is :nearest_miss(_)
+  (design, margin, usage) = each((watch_at(1), "1152.52", "8.447"), (fast, "5.17", "3.283"))
+  miss = nearest_miss(design, [part(10, 5)])
+  expect parts_of(miss) == (part(10, 5), part(10, 5))
+  expect miss.worst_gain_margin.to_fixed(2) == margin
+  expect place(miss.limit) == (:low, :low, :start_ratio) and miss.limit.usage.to_fixed(3) == usage
+}
+
+test "a weaker amplifier starts the watch crystal" {
+  expect pick(watch_at(0.02), () => [part(10, 5)]) is :recommended([pair])
+    and place(pair.limit) == (:low, :low, :load)
+    and pair.limit.usage == 0.5
+}
+
+test "a pair that can't start is dropped, and the others keep their order" {
+  (ten, twelve) = (part(10, 2), part(12, 2))
+  design = Design { ..watch_at(0.15), allowed_deviation_pf: 1.5 }
+  expect pick(design, () => [ten, twelve]) is :recommended(pairs)
+    and pairs.map(parts_of) == [(ten, twelve), (twelve, twelve)]
+    and pairs.all(pair => place(pair.limit) == (:low, :low, :start_ratio))
+}
+
+test "the start ratio's share counts in choosing the nearest miss" {
+  (ten, twelve) = (part(10, 2), part(12, 2))
+  misses = [[ten, twelve][..], [ten], [twelve]].map(stock => nearest_miss(watch_at(0.25), stock))
+  expect misses.map(parts_of) == [(ten, twelve), (ten, ten), (twelve, twelve)]
+  expect misses.map(miss => miss.limit.usage.to_fixed(3)) == ["1.657", "1.988", "2.240"]
+  expect misses.map(miss => place(miss.limit))
+    == [(:low, :low, :start_ratio), (:low, :low, :start_ratio), (:high, :high, :load)]
+}
+
+test "a miss with no margin and no start ratio is limited by its gain margin" {
+  design = Design { ..mcu, crystal: Crystal { ..mcu.crystal, target_load_pf: 3 } }
+  miss = nearest_miss(design, [Capacitor { value_pf: 0.2, tolerance: :pf(0.25) }])
+  expect miss.corners[0].gain_margin == 0.0 and miss.corners[0].start_ratio == 0.0
+  expect place(miss.limit) == (:low, :low, :gain_margin)
 }
 
 test "when no load is close enough, the nearest miss is reported" {

@@ -1,4 +1,4 @@
-// The load and the gain margin of a Pierce oscillator, for exact values of C1 and C2.
+// The load, gain margin and start ratio of a Pierce oscillator, for exact values of C1 and C2.
 
 import big { Integer }
 import math { tau }
@@ -35,7 +35,10 @@ pub data Design {
 // A gain margin has to be above this.
 pub const required_margin = 5
 
-// Rounded up, so that a margin is never taken for more than it is.
+// A start ratio has to be above this.
+pub const required_start_ratio = 1
+
+// Rounded up, so that a margin or a start ratio is never taken for more than it is.
 const pi_billionths = 3_141_592_654
 
 // Returns C1 and C2 in series, plus the stray capacitance. It's rounded away from the target, so
@@ -98,19 +101,49 @@ fn burden(c1: F64, c2: F64, across: F64) -> F64 {
   coupling * coupling / product
 }
 
+// Returns the amplifier's negative resistance over Rm, which is
+// gm C1 C2 / (Rm ((gm C3)² + ω² (C1 C2 + C3 (C1 + C2))²)). Without its (gm C3)², that's the gain
+// margin. With it, the ratio falls again once the amplifier is strong.
+pub fn start_ratio(design: Design, c1: Quanta, c2: Quanta) -> F64 {
+  if c1 == 0 or c2 == 0 { return 0.0 }
+
+  (a, b, across) = (picofarads(c1), picofarads(c2), picofarads(across_crystal(design)))
+  overdrive = gm_over_omega(design) * (across / (a * b + across * (a + b)))
+  gain_margin(design, c1, c2) / (1.0 + overdrive * overdrive)
+}
+
+// Returns gm / ω in pF.
+fn gm_over_omega(design: Design) -> F64 {
+  F64(design.transconductance_ma_per_v.units) * 1e3 / (tau * F64(design.crystal.frequency_hz))
+}
+
 // Says whether the gain margin is above the required one. This is `gain_margin`'s formula in whole
 // numbers, so that a float's rounding never decides what's recommended.
 pub fn has_enough_gain(design: Design, c1: Quanta, c2: Quanta) -> Bool {
   claim result == rules.margin_is_above_five(design, c1, c2)
 
+  (offered, needed) = offered_and_needed(design, c1, c2)
+  offered.compare(needed.mul_int(required_margin)) > 0
+}
+
+// Says whether the start ratio is above one, in whole numbers too.
+pub fn can_start(design: Design, c1: Quanta, c2: Quanta) -> Bool {
+  claim result == rules.start_ratio_is_above_one(design, c1, c2)
+
+  (offered, needed) = offered_and_needed(design, c1, c2)
+  offered.compare(needed.add(feedthrough(design))) > 0
+}
+
+// Returns gm C1 C2 and ω² Rm (C1 C2 + C3 (C1 + C2))², whose quotient is the gain margin.
+fn offered_and_needed(design: Design, c1: Quanta, c2: Quanta) -> (Integer, Integer) {
+  spec exact = c1 * c2 + rules.shunt_and_stray(design) * (c1 + c2)
+
+  claim result.0.value() == rules.drive(design) * (c1 * c2)
+  claim result.1.value() == rules.loss(design) * (exact * exact)
+
   product = Integer.from_int(c1).mul_int(c2)
   coupling = product.add(Integer.from_int(across_crystal(design)).mul_int(c1 + c2))
-  offered = drive(design).mul(product)
-  needed = loss(design).mul(coupling.mul(coupling))
-
-  spec exact = c1 * c2 + rules.shunt_and_stray(design) * (c1 + c2)
-  prove needed.value() == rules.loss(design) * (exact * exact)
-  offered.compare(needed.mul_int(required_margin)) > 0
+  (drive(design).mul(product), loss(design).mul(coupling.mul(coupling)))
 }
 
 // Returns ω² Rm.
@@ -127,6 +160,15 @@ fn drive(design: Design) -> Integer {
 
   scale = Integer.from_i128(10_000_000_000_000_000_000_000_000)
   scale.mul(scale).mul_int(design.transconductance_ma_per_v.units)
+}
+
+// Returns Rm (gm C3)² times 10^38, which gives it that unit too.
+fn feedthrough(design: Design) -> Integer {
+  claim result.value() == rules.feedthrough(design)
+
+  gm_c3 = Integer.from_int(design.transconductance_ma_per_v.units).mul_int(across_crystal(design))
+  scale = Integer.from_i128(100_000_000_000_000_000_000_000_000_000_000_000_000)
+  gm_c3.mul(gm_c3).mul_int(design.crystal.motional_resistance_ohms.units).mul(scale)
 }
 
 fn across_crystal(design: Design) -> Quanta {

@@ -49,6 +49,7 @@ spec fn is_worst(design: Design, pair: Pair, corner: Corner) -> Bool {
   match pair.limit.requirement {
     :load => deviation(design, corner.load_pf.units) == pair.worst_deviation_pf.units
     :gain_margin => corner.gain_margin == pair.worst_gain_margin
+    :start_ratio => corner.start_ratio == pair.worst_start_ratio
   }
 }
 
@@ -88,6 +89,7 @@ pub spec fn usage(design: Design, corner: Corner, requirement: Requirement) -> F
   match requirement {
     :load => load_usage(design, deviation(design, corner.load_pf.units))
     :gain_margin => 5.0 / corner.gain_margin
+    :start_ratio => 1.0 / corner.start_ratio
   }
 }
 

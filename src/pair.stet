@@ -1,7 +1,7 @@
 // How a pair of capacitors does at the corners of its tolerances.
 
 import ./capacitor { Capacitor, End, Picofarads, quanta_at }
-import ./circuit { Design, Load, required_margin }
+import ./circuit { Design, Load, required_margin, required_start_ratio }
 import ./figures
 import ./rules
 
@@ -10,11 +10,13 @@ pub data Corner {
   c2: End,
   load_pf: Load,  // rounded away from the target
   gain_margin: F64,
+  start_ratio: F64,
 }
 
 pub table Requirement | title: Str {
   load                | "load"
   gain_margin         | "gain margin"
+  start_ratio         | "start ratio"
 }
 
 // The place where a pair comes closest to breaking a requirement, or breaks one by the most.
@@ -23,7 +25,7 @@ pub data Limit {
   requirement: Requirement,
 
   // How much of the requirement's allowance is used, where 1 is all of it. That's the load's
-  // deviation over the allowed one, or five over the gain margin.
+  // deviation over the allowed one, five over the gain margin, or one over the start ratio.
   usage: F64,
 }
 
@@ -33,6 +35,7 @@ pub data Pair {
   corners: [Corner; 4],
   worst_deviation_pf: Picofarads,
   worst_gain_margin: F64,
+  worst_start_ratio: F64,
   limit: Limit,
 }
 
@@ -62,14 +65,18 @@ fn summarize(design: Design, c1: Capacitor, c2: Capacitor, corners: [Corner; 4])
   // With unequal values, the weakest corner isn't always the one where both are high.
   farthest = corners.max_by(corner => deviation(design, corner)) else never
   weakest = corners.min_by(corner => corner.gain_margin) else never
+  slowest = corners.min_by(corner => corner.start_ratio) else never
 
   worst_deviation_pf = deviation(design, farthest)
   load_usage = F64(worst_deviation_pf.units) / F64(design.allowed_deviation_pf.units)
   gain_usage = F64(required_margin) / weakest.gain_margin
-  limit = if load_usage > gain_usage {
-    Limit { corner: farthest, requirement: :load, usage: load_usage }
-  } else {
+  start_usage = F64(required_start_ratio) / slowest.start_ratio
+  limit = if gain_usage >= start_usage and gain_usage >= load_usage {
     Limit { corner: weakest, requirement: :gain_margin, usage: gain_usage }
+  } else if start_usage >= load_usage {
+    Limit { corner: slowest, requirement: :start_ratio, usage: start_usage }
+  } else {
+    Limit { corner: farthest, requirement: :load, usage: load_usage }
   }
 
   prove every corner in corners { figures.usage(design, corner, :load) <= load_usage } by {
@@ -83,19 +90,27 @@ fn summarize(design: Design, c1: Capacitor, c2: Capacitor, corners: [Corner; 4])
   prove corners.first_where(corner => corner.gain_margin == weakest.gain_margin) == weakest
   prove corners.first_where(corner => deviation(design, corner) == worst_deviation_pf) == farthest
 
-  Pair { c1, c2, corners, worst_deviation_pf, worst_gain_margin: weakest.gain_margin, limit }
+  Pair {
+    c1,
+    c2,
+    corners,
+    worst_deviation_pf,
+    worst_gain_margin: weakest.gain_margin,
+    worst_start_ratio: slowest.start_ratio,
+    limit,
+  }
 }
 
-// Says whether both requirements are met at every corner.
+// Says whether all three requirements are met at every corner. The reported start ratio has to pass
+// as well as the exact one. So it never contradicts a recommendation, and a stock that can't start
+// is refused without the slow exact arithmetic.
 pub fn qualifies(design: Design, pair: Pair) -> Bool {
   pair.worst_deviation_pf <= design.allowed_deviation_pf
-    and pair.corners.all(
-      corner => circuit.has_enough_gain(
-        design,
-        quanta_at(pair.c1, corner.c1),
-        quanta_at(pair.c2, corner.c2),
-      )
-    )
+    and pair.worst_start_ratio > F64(required_start_ratio)
+    and pair.corners.all(corner => {
+      (c1, c2) = (quanta_at(pair.c1, corner.c1), quanta_at(pair.c2, corner.c2))
+      circuit.has_enough_gain(design, c1, c2) and circuit.can_start(design, c1, c2)
+    })
 }
 
 fn corner_at(design: Design, c1: Capacitor, end1: End, c2: Capacitor, end2: End) -> Corner {
@@ -106,6 +121,7 @@ fn corner_at(design: Design, c1: Capacitor, end1: End, c2: Capacitor, end2: End)
     c2: end2,
     load_pf: circuit.load(design, actual1, actual2),
     gain_margin: circuit.gain_margin(design, actual1, actual2),
+    start_ratio: circuit.start_ratio(design, actual1, actual2),
   }
 }
 

@@ -108,8 +108,13 @@ test "the limit says whether a pair qualifies" (design: Design, c1: Capacitor, c
 }
 
 test "a margin that falls just short isn't shown as five" {
-  expect corner_row(Corner { c1: :low, c2: :high, load_pf: 12, gain_margin: 4.999 })
-    == "low   high     12.000         4.99"
+  expect corner_row(Corner {
+    c1: :low,
+    c2: :high,
+    load_pf: 12,
+    gain_margin: 4.999,
+    start_ratio: 0.999,
+  }) == "low   high     12.000         4.99"
 }
 
 test "a margin is only marked as above five where its digits don't show that" {

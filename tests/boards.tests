@@ -72,6 +72,12 @@ fn design_of(board: Board) -> Design {
   }
 }
 
+// The same board with a crystal that has next to no loss, which even tiny capacitors can start.
+fn low_loss_design_of(board: Board) -> Design {
+  design = design_of(board)
+  Design { ..design, crystal: Crystal { ..design.crystal, motional_resistance_ohms: 0.001 } }
+}
+
 type Small = Int where 1 <= it <= 12
 type Fraction = Picofarads where 0 <= it < 1
 
@@ -122,11 +128,13 @@ test "a full stock agrees with the model for each crystal, at fractions of a pic
     quartz: each(Quartz.all),
     target_pf: each(8.2, 12.5),
     stray_pf: 2.35,
-    strength: each(1, 20),
+    strength: each(1, 10, 20),
     allowed_pf: 0.325,
   }
 
-  expect (compare(design_of(board), full_stock(), 7) is :recommended(_)) == (board.strength > 1)
+  is_too_strong = board.quartz == :uart and board.target_pf == 8.2 and board.strength == 20
+  expect (compare(design_of(board), full_stock(), 7) is :recommended(_))
+    == (board.strength > 1 and not is_too_strong)
 }
 
 test "a stray that's above the target agrees with the model" {
@@ -139,7 +147,11 @@ test "a stray that's above the target agrees with the model" {
     allowed_pf: 0.5,
   }
 
-  expect (compare(design_of(board), full_stock(), 7) is :recommended(_)) == (board.stray_pf < 6.5)
+  // The pairs that fit are too small to start a real crystal.
+  expect compare(design_of(board), full_stock(), 7) is :nearest_miss(_)
+
+  low_loss = low_loss_design_of(Board { ..board, strength: 1 })
+  expect (compare(low_loss, full_stock(), 7) is :recommended(_)) == (board.stray_pf < 6.5)
 }
 
 test "a part whose tolerance is wider than its value agrees with the model, and never qualifies" {
@@ -155,6 +167,9 @@ test "a part whose tolerance is wider than its value agrees with the model, and 
   expect compare(design_of(board), wide, 3) is :nearest_miss(miss) and miss.worst_gain_margin == 0.0
 
   good = capacitor_of(Part { value: :p8_2, grade: :c })
-  expect compare(design_of(board), wide + [good], 3) is :recommended([only])
+  expect compare(design_of(board), wide + [good], 3) is :nearest_miss(too_strong)
+    and (too_strong.c1, too_strong.c2, too_strong.limit.requirement) == (good, good, :start_ratio)
+
+  expect compare(low_loss_design_of(board), wide + [good], 3) is :recommended([only])
     and (only.c1, only.c2) == (good, good)
 }

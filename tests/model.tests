@@ -40,16 +40,30 @@ fn margin(design: Design, a: i128, b: i128) -> F64 {
   F64(design.transconductance_ma_per_v) * 1e-3 / (balanced * imbalance)
 }
 
+// The amplifier's negative resistance over Rm.
+fn start_ratio(design: Design, a: i128, b: i128) -> F64 {
+  if a == 0 or b == 0 { return 0.0 }
+
+  crystal = design.crystal
+  (c1, c2) = (F64(a) * 1e-19, F64(b) * 1e-19)
+  c3 = F64(crystal.shunt_pf + design.stray_pf) * 1e-12
+  gm = F64(design.transconductance_ma_per_v) * 1e-3
+  omega = 2.0 * pi * F64(crystal.frequency_hz)
+  divisor = (gm * c3).powi(2) + omega.powi(2) * (c1 * c2 + c3 * (c1 + c2)).powi(2)
+  gm * c1 * c2 / (F64(crystal.motional_resistance_ohms) * divisor)
+}
+
 // The deviation is in femtofarads, rounded up.
-data Figures { deviation: Int, margin: F64 }
+data Figures { deviation: Int, margin: F64, start_ratio: F64 }
 
 fn worst_figures(design: Design, c1: Capacitor, c2: Capacitor) -> Figures {
-  var worst = Figures { deviation: 0, margin: F64.infinity() }
+  var worst = Figures { deviation: 0, margin: F64.infinity(), start_ratio: F64.infinity() }
   for end1 in End.all {
     for end2 in End.all {
       (a, b) = (actual(c1, end1), actual(c2, end2))
       worst.deviation = max(worst.deviation, load_error(design, a, b).abs())
       worst.margin = min(worst.margin, margin(design, a, b))
+      worst.start_ratio = min(worst.start_ratio, start_ratio(design, a, b))
     }
   }
 
@@ -60,11 +74,12 @@ fn usage(design: Design, figures: Figures, requirement: Requirement) -> F64 {
   match requirement {
     :load => F64(figures.deviation) / F64(design.allowed_deviation_pf.units)
     :gain_margin => 5.0 / figures.margin
+    :start_ratio => 1.0 / figures.start_ratio
   }
 }
 
 fn worst_usage(design: Design, figures: Figures) -> F64 {
-  max(usage(design, figures, :load), usage(design, figures, :gain_margin))
+  Requirement.all.map(requirement => usage(design, figures, requirement)).max() else never
 }
 
 // A pair that has no margin has an infinite usage.
@@ -78,7 +93,12 @@ fn checked_corner(design: Design, pair: Pair, corner: Corner) -> Figures {
   error = load_error(design, a, b)
   expect corner.load_pf.units == design.crystal.target_load_pf.units + error
   expect is_close(corner.gain_margin, margin(design, a, b))
-  Figures { deviation: error.abs(), margin: margin(design, a, b) }
+  expect is_close(corner.start_ratio, start_ratio(design, a, b))
+  Figures {
+    deviation: error.abs(),
+    margin: margin(design, a, b),
+    start_ratio: start_ratio(design, a, b),
+  }
 }
 
 // Checks all that a pair reports, and returns the model's figures for it.
@@ -91,6 +111,7 @@ fn checked(design: Design, stock: [Capacitor], pair: Pair) -> Figures {
   worst = worst_figures(design, pair.c1, pair.c2)
   expect pair.worst_deviation_pf.units == worst.deviation
   expect is_close(pair.worst_gain_margin, worst.margin)
+  expect is_close(pair.worst_start_ratio, worst.start_ratio)
 
   limit = pair.limit
   expect pair.corners.has(limit.corner)
@@ -111,6 +132,7 @@ pub fn compare(design: Design, stock: [Capacitor], count: Int) -> Outcome {
 
   good = all
     .filter(each => each.deviation <= design.allowed_deviation_pf.units and each.margin > 5.0)
+    .filter(each => each.start_ratio > 1.0)
     .sorted_by(each => (each.deviation, -each.margin))
 
   outcome = loadcaps.pick(design, () => stock, count)
