@@ -1,4 +1,4 @@
-import ./samples { is_close, mcu, resistance_seen, watch }
+import ./samples { fast, is_close, mcu, resistance_seen, watch }
 
 test "the load is the series capacitance plus the stray" {
   expect load(mcu, quanta(18), quanta(18)) == 12
@@ -53,8 +53,51 @@ test "the exact decision agrees with the reported margin" (design: Design, c1: Q
   expect if has_enough_gain(design, c1, c2) { margin > 5.0 } else { margin < 5.00000001 }
 }
 
+test "the start ratio is the negative resistance over Rm, by the circuit's impedances" {
+  base = each(mcu, watch, fast)
+  design = with_gm(base, base.transconductance_ma_per_v.units * each(1, 30, 1_000))
+  c1 = each(5, 10, 22)
+  c2 = each(5, 15, 100)
+  seen = resistance_seen(
+    tau * F64(design.crystal.frequency_hz),
+    F64(design.transconductance_ma_per_v) * 1e-3,
+    F64(c1) * 1e-12,
+    F64(c2) * 1e-12,
+    F64(design.crystal.shunt_pf + design.stray_pf) * 1e-12,
+  )
+
+  ratio = start_ratio(design, quanta(Picofarads(c1)), quanta(Picofarads(c2)))
+  expect is_close(ratio, -seen / F64(design.crystal.motional_resistance_ohms))
+}
+
+test "nothing starts without both capacitors, even with nothing across the crystal" {
+  bare = Design { ..mcu, crystal: Crystal { ..mcu.crystal, shunt_pf: 0 }, stray_pf: 0 }
+  (design, c2) = (each(mcu, bare), each(0, quanta(18)))
+  expect start_ratio(design, 0, c2) == 0.0 and not can_start(design, 0, c2)
+}
+
+test "the exact decision agrees with the reported start ratio" (
+  design: Design,
+  c1: Quanta,
+  c2: Quanta,
+) {
+  ratio = start_ratio(design, c1, c2)
+  expect if can_start(design, c1, c2) { ratio > 1.0 - 1e-14 } else { ratio < 1.000000001 }
+}
+
 fn with_gm(design: Design, units: Int) -> Design {
   Design { ..design, transconductance_ma_per_v: MilliampsPerVolt.units(units) }
+}
+
+// Narrows a failing number and a passing one, in either order, until they're neighbors.
+fn edge(first_failing: Int, first_passing: Int, passes: fn(Int) -> Bool) -> (Int, Int) {
+  var failing = first_failing, passing = first_passing
+  while (passing - failing).abs() > 1 {
+    middle = failing + (passing - failing) / 2
+    if passes(middle) { passing = middle } else { failing = middle }
+  }
+
+  (failing, passing)
 }
 
 // Generated designs are rarely near a margin of five, so this one looks for the edge. A resistance
@@ -66,16 +109,22 @@ test "the exact decision agrees with the reported margin, at the weakest amplifi
   c1 = each(quanta(0.2), quanta(8.2) + 1, quanta(18))
   c2 = each(quanta(4.7), quanta(18), quanta(470))
 
-  var failing = 1, passing = Int.max_value()
-  while passing - failing > 1 {
-    middle = failing + (passing - failing) / 2
-    if has_enough_gain(with_gm(design, middle), c1, c2) {
-      passing = middle
-    } else {
-      failing = middle
-    }
-  }
-
+  (failing, passing) = edge(1, Int.max_value(), gm => has_enough_gain(with_gm(design, gm), c1, c2))
   expect gain_margin(with_gm(design, passing), c1, c2) > 5.0
   expect gain_margin(with_gm(design, failing), c1, c2) < 5.000000002
+}
+
+test "the exact decision agrees with the reported start ratio, at both ends of the gm that starts" {
+  // Both of these amplifiers start all of these pairs.
+  design = each(mcu, Design { ..watch, transconductance_ma_per_v: 0.05 })
+  c1 = each(quanta(8.2) + 1, quanta(18))
+  c2 = each(quanta(10), quanta(18), quanta(470))
+  (failing, passing) = edge(
+    each(1, Int.max_value()),
+    design.transconductance_ma_per_v.units,
+    gm => can_start(with_gm(design, gm), c1, c2),
+  )
+
+  expect start_ratio(with_gm(design, passing), c1, c2) > 1.0
+  expect start_ratio(with_gm(design, failing), c1, c2) < 1.000000001
 }

@@ -1,5 +1,5 @@
 import ./circuit { Crystal }
-import ./samples { is_close, mcu, part }
+import ./samples { is_close, mcu, part, watch }
 
 fn place(limit: Limit) -> (End, End, Requirement) {
   (limit.corner.c1, limit.corner.c2, limit.requirement)
@@ -30,18 +30,16 @@ test "the gain limits a pair whose load has room to spare" {
   expect place(pair.limit) == (:high, :high, :gain_margin)
 }
 
-// Returns a design in which a pair uses exactly the same share of both allowances. The target
-// doesn't affect the margin, so it's moved until the two shares are the same float.
-fn tied_design(c1: Capacitor, c2: Capacitor) -> Design {
-  pair = evaluate(mcu, c1, c2)
-  usage = 5.0 / pair.worst_gain_margin
+// Returns a design in which a pair's load has exactly the given usage. The target doesn't affect
+// the other two shares, so it's moved until the load's is the same float.
+fn tied_design(base: Design, pair: Pair, usage: F64) -> Design {
   for allowed in reverse 1..100_000_000_000_000 {
-    off = (usage * F64(allowed)).round().to_int() else panic("the margin is too small")
+    off = (usage * F64(allowed)).round().to_int() else panic("the usage is too large")
     if F64(off) / F64(allowed) != usage { continue }
     target_load_pf = pair.corners[0].load_pf + Picofarads.units(off)
     return Design {
-      ..mcu,
-      crystal: Crystal { ..mcu.crystal, target_load_pf },
+      ..base,
+      crystal: Crystal { ..base.crystal, target_load_pf },
       allowed_deviation_pf: Picofarads.units(allowed),
     }
   }
@@ -49,9 +47,10 @@ fn tied_design(c1: Capacitor, c2: Capacitor) -> Design {
   panic("no tie was found")
 }
 
-test "the gain is named when the two requirements tie" {
+test "the gain is named when it ties with the load" {
   c = part(18, 5)
-  tied = tied_design(c, c)
+  untied = evaluate(mcu, c, c)
+  tied = tied_design(mcu, untied, 5.0 / untied.worst_gain_margin)
   pair = evaluate(tied, c, c)
   expect pair.limit.usage
     == F64(pair.worst_deviation_pf.units) / F64(tied.allowed_deviation_pf.units)
@@ -61,6 +60,37 @@ test "the gain is named when the two requirements tie" {
   expect place(evaluate(tighter, c, c).limit) == (:low, :low, :load)
 }
 
+test "the start ratio is named when it ties with the load" {
+  c = part(10, 5)
+  strong = Design { ..watch, transconductance_ma_per_v: 0.05 }
+  untied = evaluate(strong, c, c)
+  tied = tied_design(strong, untied, 1.0 / untied.worst_start_ratio)
+  pair = evaluate(tied, c, c)
+  expect pair.limit.usage
+    == F64(pair.worst_deviation_pf.units) / F64(tied.allowed_deviation_pf.units)
+  expect place(pair.limit) == (:low, :low, :start_ratio)
+
+  tighter = Design { ..tied, allowed_deviation_pf: tied.allowed_deviation_pf - 0.001 }
+  expect place(evaluate(tighter, c, c).limit) == (:low, :low, :load)
+}
+
+test "the gain is named when it ties with the start ratio, even at a later corner" {
+  (start_ratio, expected) = each(
+    (2.0, (End.high, End.high, Requirement.gain_margin)),
+    (1.999, (End.low, End.low, Requirement.start_ratio)),
+  )
+
+  easy = Corner { c1: :low, c2: :low, load_pf: 12, gain_margin: 20.0, start_ratio: 4.0 }
+  corners = [
+    Corner { ..easy, start_ratio },
+    Corner { ..easy, c2: :high },
+    Corner { ..easy, c1: :high },
+    Corner { ..easy, c1: :high, c2: :high, gain_margin: 10.0 },
+  ]
+
+  expect place(summarize(mcu, part(18, 5), part(18, 5), corners).limit) == expected
+}
+
 test "the first corner is named when two corners tie" {
   // The load is 0.45 pF under the target at low/low, and 0.45 pF over it at high/high.
   expect place(evaluate(mcu, part(18, 5), part(18, 5)).limit) == (:low, :low, :load)
@@ -68,6 +98,31 @@ test "the first corner is named when two corners tie" {
   // C1 is exact, so low/high and high/high are the same circuit.
   weak = Design { ..mcu, transconductance_ma_per_v: 1 }
   expect place(evaluate(weak, part(18, 0), part(18, 5)).limit) == (:low, :high, :gain_margin)
+
+  strong = Design { ..mcu, transconductance_ma_per_v: 100 }
+  expect place(evaluate(strong, part(18, 0), part(18, 5)).limit) == (:low, :low, :start_ratio)
+}
+
+test "a start ratio that falls short of one by less than a float can show doesn't qualify" {
+  // Rm gm C3² is exactly C1 C2, and at 1 Hz the rest of the divisor is under 1e-16 of that.
+  c3 = Picofarads(each(1..=40))
+  design = Design {
+    crystal: Crystal {
+      frequency_hz: 1,
+      motional_resistance_ohms: 1,
+      shunt_pf: c3,
+      target_load_pf: 0,
+    },
+    stray_pf: 0,
+    transconductance_ma_per_v: 1_000,
+    allowed_deviation_pf: 100,
+  }
+
+  pair = evaluate(design, part(c3, 0), part(c3, 0))
+  expect is_close(pair.worst_start_ratio, 1.0, 1e-14) and not qualifies(design, pair)
+
+  weaker = Design { ..design, transconductance_ma_per_v: 999.999_999 }
+  expect qualifies(weaker, evaluate(weaker, part(c3, 0), part(c3, 0)))
 }
 
 test "a lopsided pair is weakest when its small capacitor is low" {
@@ -99,7 +154,7 @@ test "the limit says whether a pair qualifies" (design: Design, c1: Capacitor, c
   pair = evaluate(design, c1, c2)
   expect pair.corners.has(pair.limit.corner)
 
-  // The decision rounds π up, so it refuses a margin within a billionth of the required one.
+  // The decision rounds π up, so it refuses a figure within a billionth of the required one.
   expect if qualifies(design, pair) {
     pair.limit.usage <= 1.0
   } else {
