@@ -7,6 +7,18 @@ fn nearest_miss(design: Design, parts: [Capacitor]) -> Pair {
   miss
 }
 
+test "README.md's example prints its table" {
+  drawer = [Capacitor { value_pf: 8.2, tolerance: :pf(0.25) }, part(15, 2), part(22, 2)]
+  expect pick(mcu, () => drawer).text() == """
+    C1 = 15 pF ±2%, C2 = 22 pF ±2%
+      C1    C2    load (pF)  gain margin  start ratio
+      low   low      11.740        16.97         5.40  <- limited by load
+      low   high     11.881        16.59         5.50
+      high  low      11.949        16.72         5.52
+      high  high     12.098        16.34         5.62
+    """
+}
+
 test "the best three pairs are recommended, unless the caller asks for another number" {
   parts = [part(36, 1), part(33, 1), part(22, 1), part(18, 1), part(15, 1), part(12, 1)]
   expect pick(mcu, () => parts) is :recommended(three)
@@ -23,7 +35,7 @@ test "a recommended pair isn't printed with a margin of just five" {
   outcome = pick(barely, () => [part(18, 5)])
   expect outcome is :recommended(_)
   expect outcome.text().lines()[5]
-    == "  high  high     12.450        >5.00  <- limited by gain margin"
+    == "  high  high     12.450        >5.00         4.27  <- limited by gain margin"
 }
 
 fn place(limit: Limit) -> (End, End, Requirement) {
@@ -34,16 +46,25 @@ fn watch_at(transconductance_ma_per_v: Transconductance) -> Design {
   Design { ..watch, transconductance_ma_per_v }
 }
 
+fn printed_ratios(pair: Pair) -> Text {
+  pair.text().lines()[2..].map(row => row.words().get(4) else "").join(" ")
+}
+
 test "a pair isn't recommended if the circuit can't start, whatever its margin" {
-  (design, margin, usage) = each((watch_at(1), "1152.52", "8.447"), (fast, "5.17", "3.283"))
+  (design, margin, ratios, usage) = each(
+    (watch_at(1), "1152.52", "0.11 0.13 0.13 0.14", "8.447"),
+    (fast, "5.17", "0.30 0.33 0.33 0.36", "3.283"),
+  )
+
   miss = nearest_miss(design, [part(10, 5)])
   expect parts_of(miss) == (part(10, 5), part(10, 5))
-  expect miss.worst_gain_margin.to_fixed(2) == margin
+  expect miss.worst_gain_margin.to_fixed(2) == margin and printed_ratios(miss) == ratios
   expect place(miss.limit) == (:low, :low, :start_ratio) and miss.limit.usage.to_fixed(3) == usage
 }
 
 test "a weaker amplifier starts the watch crystal" {
   expect pick(watch_at(0.02), () => [part(10, 5)]) is :recommended([pair])
+    and printed_ratios(pair) == "4.82 5.16 5.16 5.50"
     and place(pair.limit) == (:low, :low, :load)
     and pair.limit.usage == 0.5
 }
@@ -53,6 +74,8 @@ test "a pair that can't start is dropped, and the others keep their order" {
   design = Design { ..watch_at(0.15), allowed_deviation_pf: 1.5 }
   expect pick(design, () => [ten, twelve]) is :recommended(pairs)
     and pairs.map(parts_of) == [(ten, twelve), (twelve, twelve)]
+    and pairs.map(printed_ratios) == [">1.00 1.04 1.04 1.08", "1.19 1.24 1.24 1.29"]
+    and pairs.all(pair => pair.text().lines()[2].ends_with("  <- limited by start ratio"))
     and pairs.all(pair => place(pair.limit) == (:low, :low, :start_ratio))
 }
 

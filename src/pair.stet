@@ -132,7 +132,10 @@ fn deviation(design: Design, corner: Corner) -> Picofarads {
 // A heading, and then a line for each corner.
 pub Pair is Shown {
   fn text(self) -> Text {
-    var lines: List<Text> = ["C1 = {@c1}, C2 = {@c2}", "  C1    C2    load (pF)  gain margin"]
+    var lines: List<Text> = [
+      "C1 = {@c1}, C2 = {@c2}",
+      "  C1    C2    load (pF)  gain margin  start ratio",
+    ]
     for corner in @corners {
       note = if corner == @limit.corner { "  <- limited by {@limit.requirement.title}" } else { "" }
       lines.push("  {corner_row(corner)}{note}")
@@ -143,15 +146,16 @@ pub Pair is Shown {
 }
 
 fn corner_row(corner: Corner) -> Text {
-  margin = margin_text(corner.gain_margin)
+  margin = figure_text(corner.gain_margin, required_margin)
+  ratio = figure_text(corner.start_ratio, required_start_ratio)
   ends = "{corner.c1.name.pad_end(5)} {corner.c2.name.pad_end(5)}"
-  "{ends} {corner.load_pf.text().pad_start(9)}  {margin.pad_start(11)}"
+  "{ends} {corner.load_pf.text().pad_start(9)}  {margin.pad_start(11)}  {ratio.pad_start(11)}"
 }
 
-// Rounds down, so that a margin is never overstated. One that only just passes would then look like
-// a failing 5.00, so it's shown as >5.00.
-fn margin_text(margin: F64) -> Text {
-  rounded = (margin * 100.0).floor() / 100.0
-  sign = if rounded <= F64(required_margin) < margin { ">" } else { "" }
+// Rounds down, so that a figure is never overstated. One that only just passes would then look like
+// a failing 5.00 or 1.00, so it's shown as >5.00 or >1.00.
+fn figure_text(figure: F64, required: Int) -> Text {
+  rounded = (figure * 100.0).floor() / 100.0
+  sign = if rounded <= F64(required) < figure { ">" } else { "" }
   "{sign}{rounded.to_fixed(2)}"
 }

@@ -1,7 +1,7 @@
 // Reads the printed tables back, and checks that they tell a designer what the figures do.
 
 import loadcaps { Capacitance, Capacitor, Corner, Design, Limit, MilliampsPerVolt, Outcome, Pair }
-import loadcaps { Share }
+import loadcaps { Crystal, Ohms, Share }
 import ../src/samples { mcu, part, watch }
 
 fn pairs_of(outcome: Outcome) -> List<Pair> {
@@ -12,22 +12,23 @@ fn pairs_of(outcome: Outcome) -> List<Pair> {
   }
 }
 
-fn check_margin(printed: Str, margin: F64) {
-  figure = printed.trim_prefix(">").to_float() else panic("a margin is a number")
-  reads_above_five = if printed.starts_with(">") { figure >= 5.0 } else { figure > 5.0 }
-  expect reads_above_five == (margin > 5.0)
+fn check_figure(printed: Str, actual: F64, required: F64) {
+  figure = printed.trim_prefix(">").to_float() else panic("a figure is a number")
+  reads_above = if printed.starts_with(">") { figure >= required } else { figure > required }
+  expect reads_above == (actual > required)
 
   // It's rounded down to a hundredth, give or take a float's last digits.
-  slack = margin * 1e-15
-  expect -slack <= margin - figure <= 0.01 + slack
+  slack = actual * 1e-15
+  expect -slack <= actual - figure <= 0.01 + slack
 }
 
 fn check_row(row: Str, corner: Corner, limit: Limit) {
   (cells, note) = row.cut_text("<- limited by ")
-  [end1, end2, load, margin] = cells.words().list() else panic("a row has four cells")
+  [end1, end2, load, margin, ratio] = cells.words().list() else panic("a row has five cells")
   expect end1 == corner.c1.name and end2 == corner.c2.name
   expect load == corner.load_pf.text()
-  check_margin(margin, corner.gain_margin)
+  check_figure(margin, corner.gain_margin, 5.0)
+  check_figure(ratio, corner.start_ratio, 1.0)
   expect (note else "") == if corner == limit.corner { limit.requirement.title } else { "" }
 }
 
@@ -66,4 +67,20 @@ test "the tables agree with the figures, on both sides of a margin of five" (
     else panic("the amplifier is in range")
 
   check_tables(loadcaps.pick(Design { ..base, transconductance_ma_per_v: gm }, () => stock))
+}
+
+// The start ratio is inversely proportional to Rm, so this one sets that.
+test "the tables agree with the figures, on both sides of a start ratio of one" (
+  parts: [(Value, Grade); 2],
+  past_one: Thousandths,
+) {
+  stock = parts.map(((value, grade)) => part(value, grade))
+  base = Design { ..watch, transconductance_ma_per_v: 0.15, allowed_deviation_pf: 100 }
+  ratio = pairs_of(loadcaps.pick(base, () => stock))[0].worst_start_ratio
+  scale = ratio / (1.0 + F64(past_one) / 1000.0)
+  ohms = Ohms.from_float(F64(base.crystal.motional_resistance_ohms) * scale, :half_even)
+    else panic("the resistance is in range")
+
+  design = Design { ..base, crystal: Crystal { ..base.crystal, motional_resistance_ohms: ohms } }
+  check_tables(loadcaps.pick(design, () => stock))
 }
