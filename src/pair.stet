@@ -113,7 +113,8 @@ pub fn qualifies(design: Design, pair: Pair) -> Bool {
     })
 }
 
-fn corner_at(design: Design, c1: Capacitor, end1: End, c2: Capacitor, end2: End) -> Corner {
+// It's inline so that what depends only on the design isn't worked out again for each corner.
+inline fn corner_at(design: Design, c1: Capacitor, end1: End, c2: Capacitor, end2: End) -> Corner {
   actual1 = quanta_at(c1, end1)
   actual2 = quanta_at(c2, end2)
   Corner {

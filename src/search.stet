@@ -67,7 +67,7 @@ pub fn search(design: Design, stocked: [Capacitor], count: Count) -> Outcome {
   }
 
   parts = catalog(stocked)
-  best = best_pairs(design, parts, count)
+  (best, nearest) = try_pairs(design, parts, count)
   prove every pair in best { rules.works_across_tolerances(design, pair.c1, pair.c2) } by {
     rules.corners_are_enough(design, pair.c1, pair.c2)
   }
@@ -80,7 +80,7 @@ pub fn search(design: Design, stocked: [Capacitor], count: Count) -> Outcome {
     rules.order_is_ignored(design, parts[i], parts[j])
   }
 
-  if nearest_pair(design, parts) is some(pair) { :nearest_miss(pair) } else { :empty_stock }
+  if nearest is some(pair) { :nearest_miss(pair) } else { :empty_stock }
 }
 
 // Neither the order of the stock nor its repeats change the answer.
@@ -103,19 +103,23 @@ fn catalog(parts: [Capacitor]) -> List<Capacitor> {
   sorted
 }
 
-// Returns up to `count` pairs that qualify, with the best first. Swapping C1 and C2 changes neither
-// the load nor the margin, so each pair is tried once, with the earlier part as C1.
-fn best_pairs(design: Design, parts: [Capacitor], count: Count) -> List<Pair> {
+// Returns up to `count` pairs that qualify, with the best first, and the pair that uses the least
+// of the allowance that limits it. Swapping C1 and C2 changes none of the figures, so each pair is
+// tried once, with the earlier part as C1.
+fn try_pairs(design: Design, parts: [Capacitor], count: Count) -> (List<Pair>, Pair?) {
   proved require is_catalog(parts)
 
-  claim result.size <= count
-  claim every pair in result { is_eligible(design, parts, pair) }
-  claim ranking.is_ranked(design, result)
-  claim covers(design, parts, parts.size, 0, result, count)
+  claim result.0.size <= count
+  claim every pair in result.0 { is_eligible(design, parts, pair) }
+  claim ranking.is_ranked(design, result.0)
+  claim covers(design, parts, parts.size, 0, result.0, count)
+  claim is_nearest(design, parts, parts.size, 0, result.1)
 
   var kept = Heap<Pair>()  // with the worst on top
+  var nearest: Pair? = none
   for j, c2 in parts {
     invariant is_shortlist(design, kept.items(), count)
+    invariant is_nearest(design, parts, j, 0, nearest)
 
     for i, c1 in parts[..=j] {
       invariant every held in kept.items() { is_eligible(design, parts, held) }
@@ -126,8 +130,12 @@ fn best_pairs(design: Design, parts: [Capacitor], count: Count) -> List<Pair> {
       }
 
       invariant covers(design, parts, j, i, kept.items(), count)
+      invariant is_nearest(design, parts, j, i, nearest)
 
-      offer(design, edit kept, count, c1, c2)
+      pair = evaluate(design, c1, c2)
+      offer(design, edit kept, count, pair)
+      if nearest is some(rival) and not is_nearer(pair, rival) { continue }
+      nearest = pair
     }
   }
 
@@ -137,28 +145,29 @@ fn best_pairs(design: Design, parts: [Capacitor], count: Count) -> List<Pair> {
   best.sort_with(is_better)
   proof reordering_loses_nothing(design, unsorted, best, count)
   prove best.all_distinct(choice)
-  best
+  (best, nearest)
 }
 
 // Keeps the pair if it qualifies, and is among the best `count` so far.
-fn offer(design: Design, edit kept: Heap<Pair>, count: Count, c1: Capacitor, c2: Capacitor) {
-  proved require is_shortlist(design, kept.items(), count) and not is_listed(kept.items(), (c1, c2))
+fn offer(design: Design, edit kept: Heap<Pair>, count: Count, pair: Pair) {
+  proved require is_shortlist(design, kept.items(), count)
+    and not is_listed(kept.items(), choice(pair))
+  proved require figures.is_accurate(design, pair)
 
   spec was = (old kept).items()
 
   claim is_shortlist(design, kept.items(), count)
   claim every held in kept.items() {
     is_listed(was, choice(held))
-      or (choice(held) == (c1, c2) and rules.works_at_every_corner(design, c1, c2))
+      or (choice(held) == choice(pair) and rules.works_at_every_corner(design, pair.c1, pair.c2))
   }
 
-  claim is_accounted_for(design, kept.items(), count, (c1, c2))
+  claim is_accounted_for(design, kept.items(), count, choice(pair))
   claim every other: Choice {
     not is_accounted_for(design, was, count, other)
       or is_accounted_for(design, kept.items(), count, other)
   }
 
-  pair = evaluate(design, c1, c2)
   proof orders_are_valid(design, was)
   proof heap_root_is_minimum(was, is_worse)
   if kept.size == count and kept.peek() is some(worst) and not is_better(pair, worst) { return }
@@ -175,37 +184,6 @@ fn offer(design: Design, edit kept: Heap<Pair>, count: Count, c1: Capacitor, c2:
     prove (kept.items() + [worst]).all_distinct(choice)
     proof dropping_the_worst_loses_nothing(design, was, added, kept.items(), worst)
   }
-}
-
-// Returns the pair that uses the least of the allowance that limits it.
-fn nearest_pair(design: Design, parts: [Capacitor]) -> Pair? {
-  proved require is_catalog(parts)
-
-  claim if result is some(pair) { is_from(design, parts, pair) } else { parts.size == 0 }
-  claim if result is some(pair) { is_nearest(design, parts, parts.size, 0, pair) }
-
-  var nearest: Pair? = none
-  for j, c2 in parts {
-    invariant if nearest is some(held) {
-      is_from(design, parts, held) and is_nearest(design, parts, j, 0, held)
-    } else {
-      j == 0
-    }
-
-    for i, c1 in parts[..=j] {
-      invariant if nearest is some(held) {
-        is_from(design, parts, held) and is_nearest(design, parts, j, i, held)
-      } else {
-        j == 0 and i == 0
-      }
-
-      pair = evaluate(design, c1, c2)
-      if nearest is some(rival) and not is_nearer(pair, rival) { continue }
-      nearest = pair
-    }
-  }
-
-  nearest
 }
 
 fn is_nearer(a: Pair, b: Pair) -> Bool {

@@ -5,6 +5,10 @@ fn values(pairs: [Pair]) -> List<(Picofarads, Picofarads)> {
   pairs.map(pair => (pair.c1.value_pf, pair.c2.value_pf))
 }
 
+fn best_pairs(design: Design, parts: [Capacitor], count: Count) -> List<Pair> {
+  try_pairs(design, parts, count).0
+}
+
 test "a catalog is in order, and has each part once" {
   fixed = Capacitor { value_pf: 10, tolerance: :pf(0.1) }
   expect catalog([part(22, 5), part(10, 1), fixed, part(10, 1), part(22, 1)])

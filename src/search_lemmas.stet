@@ -36,9 +36,10 @@ spec fn covers(
   }
 }
 
-// No pair that's tried before `parts[i]` and `parts[j]` is nearer.
-spec fn is_nearest(design: Design, parts: [Capacitor], j: Int, i: Int, pair: Pair) -> Bool {
-  every b in 0..parts.size {
+// No pair that's tried before `parts[i]` and `parts[j]` is nearer. It's none only if none is tried.
+spec fn is_nearest(design: Design, parts: [Capacitor], j: Int, i: Int, nearest: Pair?) -> Bool {
+  pair = nearest else return j == 0 and i == 0
+  is_from(design, parts, pair) and every b in 0..parts.size {
     every a in 0..=b {
       (b, a) >= (j, i) or is_as_near(design, pair, (parts[a], parts[b]))
     }
