@@ -105,15 +105,37 @@ fn burden(c1: F64, c2: F64, across: F64) -> F64 {
 // gm C1 C2 / (Rm ((gm C3)² + ω² (C1 C2 + C3 (C1 + C2))²)). Without its (gm C3)², that's the gain
 // margin. With it, the ratio falls again once the amplifier is strong.
 pub fn start_ratio(design: Design, c1: Quanta, c2: Quanta) -> F64 {
+  claim rules.is_start_ratio(design, c1, c2, gain_margin(design, c1, c2), result)
+  claim 0.0 <= result < 1e52, not identical(result, -0.0)
+
   if c1 == 0 or c2 == 0 { return 0.0 }
 
   (a, b, across) = (picofarads(c1), picofarads(c2), picofarads(across_crystal(design)))
-  overdrive = gm_over_omega(design) * (across / (a * b + across * (a + b)))
+  overdrive = gm_over_omega(design) * bypass(a, b, across)
+  proof rules.ratios_are_close(
+    gain_margin(design, c1, c2),
+    gm_over_omega(design),
+    bypass(a, b, across),
+    rules.bypass(a, b, across),
+  )
   gain_margin(design, c1, c2) / (1.0 + overdrive * overdrive)
+}
+
+// Returns C3 / (C1 C2 + C3 (C1 + C2)) in 1/pF, for capacitances in pF.
+fn bypass(c1: F64, c2: F64, across: F64) -> F64 {
+  proved require 9e-8 <= c1 <= 3e11, 9e-8 <= c2 <= 3e11, 0.0 <= across <= 3e11
+
+  claim (result - rules.bypass(c1, c2, across)).abs() <= result * 1e-13 + 1e-40
+  claim 0.0 <= result <= 6e6, 0.0 <= rules.bypass(c1, c2, across) <= 7e6
+
+  across / (c1 * c2 + across * (c1 + c2))
 }
 
 // Returns gm / ω in pF.
 fn gm_over_omega(design: Design) -> F64 {
+  claim identical(result, rules.gm_over_omega(design))
+  claim 1e-18 <= result <= 2e21
+
   F64(design.transconductance_ma_per_v.units) * 1e3 / (tau * F64(design.crystal.frequency_hz))
 }
 

@@ -1,5 +1,6 @@
-// What a pair has to report, for claims to use. A margin is a float, so its exact bits come from
-// `circuit.gain_margin`, whose own claim says that it's right. No other code is called.
+// What a pair has to report, for claims to use. A margin and a start ratio are floats, so their
+// exact bits come from `circuit.gain_margin` and `circuit.start_ratio`, whose own claims say that
+// they're right. No other code is called.
 
 part figures_lemmas
 
@@ -7,6 +8,12 @@ import ./capacitor { Capacitor, End }
 import ./circuit { Design }
 import ./pair { Corner, Pair, Requirement }
 import ./rules
+
+// The parts meet all three requirements exactly, and their reported start ratio shows it too.
+pub spec fn qualifies(design: Design, c1: Capacitor, c2: Capacitor) -> Bool {
+  opaque
+  rules.works_at_every_corner(design, c1, c2) and worst_start_ratio(design, c1, c2) > 1.0
+}
 
 // Everything that `pair` says about its two parts is true.
 pub spec fn is_accurate(design: Design, pair: Pair) -> Bool {
@@ -17,6 +24,7 @@ pub spec fn is_accurate(design: Design, pair: Pair) -> Bool {
     and is_corner(design, pair, pair.corners[3], :high, :high)
     and pair.worst_deviation_pf.units == worst_deviation(design, pair.c1, pair.c2)
     and identical(pair.worst_gain_margin, worst_margin(design, pair.c1, pair.c2))
+    and identical(pair.worst_start_ratio, worst_start_ratio(design, pair.c1, pair.c2))
     and pair.limit.usage == worst_usage(design, pair.c1, pair.c2)
     and names_its_limit(design, pair)
 }
@@ -29,10 +37,12 @@ spec fn is_corner(design: Design, pair: Pair, corner: Corner, end1: End, end2: E
     and corner.load_pf.units == rules.load(design, actual1, actual2)
     and rules.is_gain_margin(design, actual1, actual2, corner.gain_margin)
     and identical(corner.gain_margin, circuit.gain_margin(design, actual1, actual2))
+    and rules.is_start_ratio(design, actual1, actual2, corner.gain_margin, corner.start_ratio)
+    and identical(corner.start_ratio, circuit.start_ratio(design, actual1, actual2))
 }
 
-// No corner uses more of either allowance than the limit does of its own. The gain is named if the
-// two requirements tie, and the corner is the first that has the requirement's worst figure.
+// No corner uses more of any allowance than the limit does of its own. A tie goes to the gain, and
+// then to the start ratio, and the corner is the first that has the requirement's worst figure.
 pub spec fn names_its_limit(design: Design, pair: Pair) -> Bool {
   opaque
   limit = pair.limit
@@ -40,7 +50,9 @@ pub spec fn names_its_limit(design: Design, pair: Pair) -> Bool {
     and (every corner in pair.corners {
       usage(design, corner, :load) <= limit.usage
         and usage(design, corner, :gain_margin) <= limit.usage
+        and usage(design, corner, :start_ratio) <= limit.usage
         and (limit.requirement == :gain_margin or usage(design, corner, :gain_margin) < limit.usage)
+        and (limit.requirement != :load or usage(design, corner, :start_ratio) < limit.usage)
     })
     and pair.corners.first_where(corner => is_worst(design, pair, corner)) == limit.corner
 }
@@ -68,11 +80,22 @@ pub spec fn worst_deviation(design: Design, c1: Capacitor, c2: Capacitor) -> Int
 pub spec fn worst_margin(design: Design, c1: Capacitor, c2: Capacitor) -> F64 {
   opaque
 
-  claim is_margin(result)
+  claim is_figure(result)
 
   min(
     min(margin_at(design, c1, :low, c2, :low), margin_at(design, c1, :low, c2, :high)),
     min(margin_at(design, c1, :high, c2, :low), margin_at(design, c1, :high, c2, :high)),
+  )
+}
+
+pub spec fn worst_start_ratio(design: Design, c1: Capacitor, c2: Capacitor) -> F64 {
+  opaque
+
+  claim is_figure(result)
+
+  min(
+    min(ratio_at(design, c1, :low, c2, :low), ratio_at(design, c1, :low, c2, :high)),
+    min(ratio_at(design, c1, :high, c2, :low), ratio_at(design, c1, :high, c2, :high)),
   )
 }
 
@@ -82,7 +105,10 @@ pub spec fn worst_usage(design: Design, c1: Capacitor, c2: Capacitor) -> F64 {
 
   claim result >= 0.0
 
-  max(load_usage(design, worst_deviation(design, c1, c2)), 5.0 / worst_margin(design, c1, c2))
+  max(
+    load_usage(design, worst_deviation(design, c1, c2)),
+    max(5.0 / worst_margin(design, c1, c2), 1.0 / worst_start_ratio(design, c1, c2)),
+  )
 }
 
 pub spec fn usage(design: Design, corner: Corner, requirement: Requirement) -> F64 {
@@ -107,6 +133,10 @@ spec fn deviation_at(design: Design, c1: Capacitor, end1: End, c2: Capacitor, en
 
 spec fn margin_at(design: Design, c1: Capacitor, end1: End, c2: Capacitor, end2: End) -> F64 {
   circuit.gain_margin(design, actual(c1, end1), actual(c2, end2))
+}
+
+spec fn ratio_at(design: Design, c1: Capacitor, end1: End, c2: Capacitor, end2: End) -> F64 {
+  circuit.start_ratio(design, actual(c1, end1), actual(c2, end2))
 }
 
 spec fn actual(part: Capacitor, end: End) -> Int {

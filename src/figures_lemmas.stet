@@ -11,17 +11,21 @@ pub spec fn sums_up_its_corners(design: Design, pair: Pair) -> Bool {
   )
 
   margin = min(min(a.gain_margin, b.gain_margin), min(c.gain_margin, d.gain_margin))
+  ratio = min(min(a.start_ratio, b.start_ratio), min(c.start_ratio, d.start_ratio))
   pair.worst_deviation_pf.units == off
     and identical(pair.worst_gain_margin, margin)
-    and pair.limit.usage == max(load_usage(design, off), 5.0 / margin)
+    and identical(pair.worst_start_ratio, ratio)
+    and pair.limit.usage == max(load_usage(design, off), max(5.0 / margin, 1.0 / ratio))
 }
 
 pub spec fn is_in_range(corner: Corner) -> Bool {
-  corner.load_pf <= 400_000_000_000 and is_margin(corner.gain_margin)
+  corner.load_pf <= 400_000_000_000
+    and is_figure(corner.gain_margin)
+    and is_figure(corner.start_ratio)
 }
 
-// Five over a margin of -0.0 would be the least usage, and not the most.
-pub spec fn is_margin(margin: F64) -> Bool { 0.0 <= margin < 1e52 and not identical(margin, -0.0) }
+// A margin or a start ratio. One of -0.0 would have the least usage, and not the most.
+pub spec fn is_figure(figure: F64) -> Bool { 0.0 <= figure < 1e52 and not identical(figure, -0.0) }
 
 pub proof fn load_usage_grows(design: Design, less: Int, more: Int) {
   require 0 <= less <= more <= 400_000_000_000_000
@@ -29,17 +33,35 @@ pub proof fn load_usage_grows(design: Design, less: Int, more: Int) {
   claim load_usage(design, less) <= load_usage(design, more)
 }
 
-pub proof fn gain_usage_falls(less: F64, more: F64) {
-  require is_margin(less), is_margin(more), less <= more
+pub proof fn usage_falls(less: F64, more: F64) {
+  require is_figure(less), is_figure(more), less <= more
 
   claim 5.0 / more <= 5.0 / less
+  claim 1.0 / more <= 1.0 / less
+}
+
+pub proof fn worst_deviation_decides(design: Design, c1: Capacitor, c2: Capacitor) {
+  claim (worst_deviation(design, c1, c2) <= design.allowed_deviation_pf.units)
+    == (rules.load_is_allowed(design, rules.lowest(c1), rules.lowest(c2))
+      and rules.load_is_allowed(design, rules.lowest(c1), rules.highest(c2))
+      and rules.load_is_allowed(design, rules.highest(c1), rules.lowest(c2))
+      and rules.load_is_allowed(design, rules.highest(c1), rules.highest(c2)))
+
+  rules.rounding_keeps_a_load_allowed(design, rules.lowest(c1), rules.lowest(c2))
+  rules.rounding_keeps_a_load_allowed(design, rules.lowest(c1), rules.highest(c2))
+  rules.rounding_keeps_a_load_allowed(design, rules.highest(c1), rules.lowest(c2))
+  rules.rounding_keeps_a_load_allowed(design, rules.highest(c1), rules.highest(c2))
 }
 
 // The search only tries each pair one way round, and this is why that loses nothing.
 pub proof fn order_is_ignored(design: Design, c1: Capacitor, c2: Capacitor) {
   claim worst_deviation(design, c1, c2) == worst_deviation(design, c2, c1)
   claim identical(worst_margin(design, c1, c2), worst_margin(design, c2, c1))
+  claim identical(worst_start_ratio(design, c1, c2), worst_start_ratio(design, c2, c1))
   claim worst_usage(design, c1, c2) == worst_usage(design, c2, c1)
+  claim qualifies(design, c1, c2) == qualifies(design, c2, c1)
+
+  rules.order_is_ignored(design, c1, c2)
 
   // Each corner of one order is a corner of the other.
   can_swap(design, c1, :low, c2, :low)
@@ -51,4 +73,5 @@ pub proof fn order_is_ignored(design: Design, c1: Capacitor, c2: Capacitor) {
 proof fn can_swap(design: Design, c1: Capacitor, end1: End, c2: Capacitor, end2: End) {
   claim deviation_at(design, c1, end1, c2, end2) == deviation_at(design, c2, end2, c1, end1)
   claim identical(margin_at(design, c1, end1, c2, end2), margin_at(design, c2, end2, c1, end1))
+  claim identical(ratio_at(design, c1, end1, c2, end2), ratio_at(design, c2, end2, c1, end1))
 }

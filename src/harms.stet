@@ -49,7 +49,7 @@ spec fn is_passed_over(
   c1: Capacitor,
   c2: Capacitor,
 ) -> Bool {
-  rules.works_at_every_corner(design, c1, c2)
+  figures.qualifies(design, c1, c2)
     and not (any pair in pairs { is_made_of(pair, c1, c2) })
     and (pairs.size < count or any pair in pairs { does_worse(design, pair, c1, c2) })
 }
@@ -79,7 +79,6 @@ pub proof fn sound_is_harmless(design: Design, stocked: [Capacitor], count: Int,
     prove every c1 in stocked {
       every c2 in stocked { not is_passed_over(design, pairs, count, c1, c2) }
     } by {
-      rules.order_is_ignored(design, c1, c2)
       figures.order_is_ignored(design, c1, c2)
       prove ranking.is_accounted_for(design, pairs, count, (c1, c2))
         or ranking.is_accounted_for(design, pairs, count, (c2, c1))

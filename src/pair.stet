@@ -3,7 +3,6 @@
 import ./capacitor { Capacitor, End, Picofarads, quanta_at }
 import ./circuit { Design, Load, required_margin, required_start_ratio }
 import ./figures
-import ./rules
 
 pub data Corner {
   c1: End,
@@ -42,7 +41,6 @@ pub data Pair {
 pub fn evaluate(design: Design, c1: Capacitor, c2: Capacitor) -> Pair {
   claim result.c1 == c1 and result.c2 == c2
   claim figures.is_accurate(design, result)
-  claim qualifies(design, result) == rules.works_at_every_corner(design, c1, c2)
 
   corners = [
     corner_at(design, c1, :low, c2, :low),
@@ -84,10 +82,15 @@ fn summarize(design: Design, c1: Capacitor, c2: Capacitor, corners: [Corner; 4])
   }
 
   prove every corner in corners { figures.usage(design, corner, :gain_margin) <= gain_usage } by {
-    figures.gain_usage_falls(weakest.gain_margin, corner.gain_margin)
+    figures.usage_falls(weakest.gain_margin, corner.gain_margin)
+  }
+
+  prove every corner in corners { figures.usage(design, corner, :start_ratio) <= start_usage } by {
+    figures.usage_falls(slowest.start_ratio, corner.start_ratio)
   }
 
   prove corners.first_where(corner => corner.gain_margin == weakest.gain_margin) == weakest
+  prove corners.first_where(corner => corner.start_ratio == slowest.start_ratio) == slowest
   prove corners.first_where(corner => deviation(design, corner) == worst_deviation_pf) == farthest
 
   Pair {
@@ -105,6 +108,11 @@ fn summarize(design: Design, c1: Capacitor, c2: Capacitor, corners: [Corner; 4])
 // as well as the exact one. So it never contradicts a recommendation, and a stock that can't start
 // is refused without the slow exact arithmetic.
 pub fn qualifies(design: Design, pair: Pair) -> Bool {
+  claim if figures.is_accurate(design, pair) {
+    result == figures.qualifies(design, pair.c1, pair.c2)
+  }
+
+  proof figures.worst_deviation_decides(design, pair.c1, pair.c2)
   pair.worst_deviation_pf <= design.allowed_deviation_pf
     and pair.worst_start_ratio > F64(required_start_ratio)
     and pair.corners.all(corner => {

@@ -5,7 +5,6 @@ import ./capacitor { Capacitor }
 import ./circuit { Design }
 import ./figures { worst_deviation, worst_margin, worst_usage }
 import ./pair { Pair }
-import ./rules
 
 // C1 and C2.
 pub type Choice = (Capacitor, Capacitor)
@@ -51,7 +50,7 @@ pub spec fn is_ranked(design: Design, pairs: [Pair]) -> Bool {
 // A pair that qualifies is on the list, unless the list is full of better ones.
 pub spec fn is_accounted_for(design: Design, pairs: [Pair], count: Int, other: Choice) -> Bool {
   opaque
-  not rules.works_at_every_corner(design, other.0, other.1)
+  not figures.qualifies(design, other.0, other.1)
     or is_listed(pairs, other)
     or (pairs.size == count and every pair in pairs { is_better(design, choice(pair), other) })
 }

@@ -113,6 +113,33 @@ pub spec fn strength(design: Design) -> F64 {
   F64(design.transconductance_ma_per_v.units) * 1e18 / (omega * omega * resistance)
 }
 
+// `ratio` is the start ratio that goes with a gain margin, to twelve digits. Dividing the one's
+// formula by the other's leaves 1 / (1 + x²), where x is gm C3 / (ω (C1 C2 + C3 (C1 + C2))).
+pub spec fn is_start_ratio(
+  design: Design,
+  c1: Quanta,
+  c2: Quanta,
+  margin: F64,
+  ratio: F64,
+) -> Bool {
+  opaque
+  if c1 == 0 or c2 == 0 { return ratio == 0.0 }
+
+  across = F64(shunt_and_stray(design)) * 1e-7
+  x = gm_over_omega(design) * bypass(F64(c1) * 1e-7, F64(c2) * 1e-7, across)
+  (ratio - margin / (1.0 + x * x)).abs() <= ratio * 1e-12 + 1e-30
+}
+
+// C3's share of C0 + CL, over C1 + C2. Capacitances here are in pF.
+pub spec fn bypass(c1: F64, c2: F64, across: F64) -> F64 {
+  across / (across + c1 * c2 / (c1 + c2)) / (c1 + c2)
+}
+
+// In pF, where gm's unit is 1e-9 A/V.
+pub spec fn gm_over_omega(design: Design) -> F64 {
+  F64(design.transconductance_ma_per_v.units) * 1e3 / (tau * F64(design.crystal.frequency_hz))
+}
+
 pub spec fn works_at(design: Design, c1: Int, c2: Int) -> Bool {
   load_is_allowed(design, c1, c2)
     and margin_is_above_five(design, c1, c2)

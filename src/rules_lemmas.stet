@@ -135,9 +135,35 @@ pub proof fn quotients_are_close(top: F64, bottom: F64, other: F64) {
   claim (top / bottom - top / other).abs() <= top / bottom * 1e-12 + 1e-30
 }
 
-pub proof fn rounding_keeps_a_load_allowed(design: Design, c1: Quanta, c2: Quanta) {
-  require load_is_allowed(design, c1, c2)
+pub proof fn ratios_are_close(margin: F64, scale: F64, share: F64, other: F64) {
+  require 0.0 <= margin <= 1e52, 1e-18 <= scale <= 2e21, 0.0 <= share <= 6e6, 0.0 <= other <= 7e6
+  require (share - other).abs() <= share * 1e-13 + 1e-40
 
-  claim (load(design, c1, c2) - design.crystal.target_load_pf.units).abs()
-    <= design.allowed_deviation_pf.units
+  spec x = scale * share
+  spec y = scale * other
+  spec ratio = margin / (1.0 + x * x)
+
+  claim (ratio - margin / (1.0 + y * y)).abs() <= ratio * 1e-12 + 1e-30
+
+  squares_are_close(x, y)
+  dividing_keeps_close(margin, 1.0 + x * x, 1.0 + y * y)
+}
+
+proof fn squares_are_close(x: F64, y: F64) {
+  require 0.0 <= x <= 2e28, 0.0 <= y <= 2e28, (x - y).abs() <= x * 1.1e-13 + 1e-18
+
+  claim ((1.0 + x * x) - (1.0 + y * y)).abs() <= (1.0 + x * x) * 4e-13
+}
+
+proof fn dividing_keeps_close(top: F64, bottom: F64, other: F64) {
+  require 0.0 <= top <= 1e52, 1.0 <= bottom <= 1e57, 1.0 <= other <= 1e57
+  require (bottom - other).abs() <= bottom * 4e-13
+
+  claim (top / bottom - top / other).abs() <= top / bottom * 1e-12 + 1e-30
+}
+
+pub proof fn rounding_keeps_a_load_allowed(design: Design, c1: Quanta, c2: Quanta) {
+  spec off = (load(design, c1, c2) - design.crystal.target_load_pf.units).abs()
+
+  claim (off <= design.allowed_deviation_pf.units) == load_is_allowed(design, c1, c2)
 }

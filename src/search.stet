@@ -34,7 +34,9 @@ pub spec fn is_sound(design: Design, stocked: [Capacitor], count: Int, outcome: 
   match outcome {
     :recommended(pairs) => 1 <= pairs.size <= count
       and (every pair in pairs {
-        is_from(design, stocked, pair) and rules.works_across_tolerances(design, pair.c1, pair.c2)
+        is_from(design, stocked, pair)
+          and pair.worst_start_ratio > 1.0
+          and rules.works_across_tolerances(design, pair.c1, pair.c2)
       })
       and ranking.is_ranked(design, pairs)
       and every c1 in stocked {
@@ -44,7 +46,7 @@ pub spec fn is_sound(design: Design, stocked: [Capacitor], count: Int, outcome: 
       }
     :nearest_miss(pair) => is_from(design, stocked, pair) and every c1 in stocked {
       every c2 in stocked {
-        not rules.works_at_every_corner(design, c1, c2)
+        not figures.qualifies(design, c1, c2)
           and (not is_in_order(c1, c2) or is_as_near(design, pair, (c1, c2)))
       }
     }
@@ -75,9 +77,9 @@ pub fn search(design: Design, stocked: [Capacitor], count: Count) -> Outcome {
   if not best.is_empty() { return :recommended(best) }
 
   prove every i in 0..parts.size {
-    every j in 0..parts.size { not rules.works_at_every_corner(design, parts[i], parts[j]) }
+    every j in 0..parts.size { not figures.qualifies(design, parts[i], parts[j]) }
   } by {
-    rules.order_is_ignored(design, parts[i], parts[j])
+    figures.order_is_ignored(design, parts[i], parts[j])
   }
 
   if nearest is some(pair) { :nearest_miss(pair) } else { :empty_stock }
@@ -159,7 +161,7 @@ fn offer(design: Design, edit kept: Heap<Pair>, count: Count, pair: Pair) {
   claim is_shortlist(design, kept.items(), count)
   claim every held in kept.items() {
     is_listed(was, choice(held))
-      or (choice(held) == choice(pair) and rules.works_at_every_corner(design, pair.c1, pair.c2))
+      or (choice(held) == choice(pair) and figures.qualifies(design, pair.c1, pair.c2))
   }
 
   claim is_accounted_for(design, kept.items(), count, choice(pair))

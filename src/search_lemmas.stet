@@ -9,7 +9,7 @@ spec fn is_catalog(parts: [Capacitor]) -> Bool {
 }
 
 spec fn is_eligible(design: Design, parts: [Capacitor], pair: Pair) -> Bool {
-  is_from(design, parts, pair) and rules.works_at_every_corner(design, pair.c1, pair.c2)
+  is_from(design, parts, pair) and figures.qualifies(design, pair.c1, pair.c2)
 }
 
 // `pairs` is a heap of up to `count` different pairs, with the worst on top.
