@@ -47,6 +47,7 @@ pub proof fn worst_deviation_decides(design: Design, c1: Capacitor, c2: Capacito
       and rules.load_is_allowed(design, rules.highest(c1), rules.lowest(c2))
       and rules.load_is_allowed(design, rules.highest(c1), rules.highest(c2)))
 
+  // The worst load is allowed just when all four are, and rounding changes that for none of them.
   rules.rounding_keeps_a_load_allowed(design, rules.lowest(c1), rules.lowest(c2))
   rules.rounding_keeps_a_load_allowed(design, rules.lowest(c1), rules.highest(c2))
   rules.rounding_keeps_a_load_allowed(design, rules.highest(c1), rules.lowest(c2))

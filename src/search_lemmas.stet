@@ -82,7 +82,9 @@ proof fn dropping_the_worst_loses_nothing(
       or is_accounted_for(design, now, was.size, other)
   }
 
+  // Whatever was listed is now either still listed, or is the worst.
   reordering_loses_nothing(design, was + [added], now + [worst], 0)
 
+  // So each pair that's kept was listed before, or is the added one.
   prove every pair in now { is_listed(now + [worst], choice(pair)) }
 }
