@@ -1,8 +1,9 @@
 # loadcaps
 
 Picks C1 and C2 for a Pierce oscillator from the capacitors that you stock. It tries every pair,
-equal or not, and returns the best few whose load stays near the crystal's target and whose gain
-margin stays above five at every tolerance corner. If none does, it returns the nearest miss.
+equal or not, and returns the best few whose load stays near the crystal's target, whose gain margin
+stays above five and whose start ratio stays above one, at every tolerance corner. If none does, it
+returns the nearest miss.
 
 ## Use it
 Add it to your project with `stet add DIR parts/loadcaps`, where DIR is this folder.
@@ -40,14 +41,15 @@ fn main() {
 ```
 ```text
 C1 = 15 pF ±2%, C2 = 22 pF ±2%
-  C1    C2    load (pF)  gain margin
-  low   low      11.740        16.97  <- limited by load
-  low   high     11.881        16.59
-  high  low      11.949        16.72
-  high  high     12.098        16.34
+  C1    C2    load (pF)  gain margin  start ratio
+  low   low      11.740        16.97         5.40  <- limited by load
+  low   high     11.881        16.59         5.50
+  high  low      11.949        16.72         5.52
+  high  high     12.098        16.34         5.62
 ```
 A `Pair` has the same facts as fields: `c1`, `c2`, `corners`, `worst_deviation_pf`,
-`worst_gain_margin` and `limit`. `stet run demo/main.stet` runs a longer example.
+`worst_gain_margin`, `worst_start_ratio` and `limit`. `stet run demo/main.stet` runs a longer
+example.
 
 The lookup is called once. It may read a file or ask a `readonly` port, but can't change anything,
 and if it fails, so does `pick`. It may list parts in any order, and with repeats. Capacitances go
@@ -58,24 +60,34 @@ about 0.1 s for 1,000, and 5 to 30 s for 10,000.
 - **Load** is `C1 C2 / (C1 + C2) + stray`. Exactly the allowed deviation is still allowed.
 - **Gain margin** is gm over `ω² Rm (C1 C2 + C3 (C1 + C2))² / (C1 C2)`, where C3 is shunt plus
   stray. For equal capacitors that's the usual `4 Rm ω² (C0 + CL)²`, and unequal ones need more.
+- **Start ratio** is the amplifier's negative resistance over Rm, which is
+  `gm C1 C2 / (Rm ((gm C3)² + ω² (C1 C2 + C3 (C1 + C2))²))`. At one or less, the amplifier doesn't
+  make up for the crystal's loss, and the circuit can't oscillate.
 - **The best pair** has the smallest worst-case deviation, and then the largest worst-case margin.
-- **The limiting corner** uses the largest share of an allowance, which is either its deviation over
-  the allowed one, or five over its margin. That share is `limit.usage`.
+- **The limiting corner** uses the largest share of an allowance, which is its deviation over the
+  allowed one, five over its margin, or one over its start ratio. That share is `limit.usage`.
 - **The nearest miss** is the pair with the smallest such share.
 
+**A low start ratio beside a high margin calls for a weaker amplifier.** The margin only grows with
+gm, but the start ratio peaks and then falls. With 10 and 10 pF, a watch crystal on 1 mA/V has a
+margin of over 1,100 and a start ratio of 0.11. On 0.02 mA/V its start ratio is 4.82. For a fast,
+lossy crystal with a large shunt capacitance, even the peak can be below one, and then no amplifier
+starts that pair.
+
 ## What it doesn't check
-A margin above five is the data sheets' rule, and doesn't by itself mean that the circuit starts.
-- **An amplifier can be too strong.** A watch crystal on 1 mA/V gets a margin of over 1,000 and
-  won't oscillate. Drive level isn't checked either.
-- **The margin's formula is first order in Rm, and errs high.** That's 1% for the example above,
-  but a fast, lossy crystal with a large shunt capacitance can pass and never start.
+- **How well the circuit starts.** A start ratio of 1.01 passes, and leaves nothing spare for a gm
+  or an Rm that differs from yours. Only the two capacitors have tolerances. Start-up time and drive
+  level aren't checked, and the start ratio is the only upper limit on gain.
+- **The margin is the data sheets' figure,** which is first order in Rm and errs high, by 1% for the
+  example above. The limit of five applies to that figure alone, and not to the start ratio.
 - **All the stray capacitance is taken to be across the crystal.** If yours is mostly from each pin
   to ground, an unequal pair's real load is higher than the reported one.
 
 ## What's proved
 For any design, any `count` and any list of parts, by the formulas above:
-- **A recommended pair meets both requirements.** Its margin is above five, and its load is within
-  the allowed deviation, at all four corners and everywhere between them.
+- **A recommended pair meets all three requirements.** Its margin is above five, its start ratio is
+  above one, and its load is within the allowed deviation, at all four corners and everywhere
+  between them. Its reported start ratios are above one too, which is checked on every call.
 - **Its parts are in the list,** as are a nearest miss's, and C1 is never the larger value.
 - **You get the best pairs,** from one to `count` of them, best first, and none twice. A pair that
   qualifies is left off only when there are `count` better ones.
@@ -83,11 +95,12 @@ For any design, any `count` and any list of parts, by the formulas above:
   `:empty_stock` only when the list is empty.
 - **A pair's figures are right.** It has all four corners. Each load is the exact one, rounded away
   from the target to 0.001 pF. Each margin is within one part in 10¹², plus 10⁻³⁰, of the data
-  sheets' formula with its correction for unequal capacitors. The worst figures are the worst of
-  those.
-- **The limit is the right one.** No corner uses more of either allowance than `limit.usage`, and
-  the corner and requirement that are named use just that. A tie between the requirements goes to
-  the gain, and one between corners goes to the first.
+  sheets' formula with its correction for unequal capacitors. Each start ratio is as close to that
+  margin over `1 + (gm C3 / (ω (C1 C2 + C3 (C1 + C2))))²`, which is the start ratio's formula
+  rearranged. The worst figures are the worst of those.
+- **The limit is the right one.** No corner uses more of any allowance than `limit.usage`, and
+  the corner and requirement that are named use just that. A tie between requirements goes to the
+  gain margin, then to the start ratio, and then to the load. One between corners goes to the first.
 - **The order of the list and its repeats don't change the answer.**
 
 ## Where the proofs stop
@@ -97,7 +110,9 @@ For any design, any `count` and any list of parts, by the formulas above:
   which may answer anything or fail. To cover your own lookup, put a claim on the function that
   calls `pick`.
 - Whether a pair qualifies is decided in whole numbers, with π rounded up to 3.141592654. So a
-  margin that clears five by less than two billionths may be refused.
+  margin that clears five by less than two billionths may be refused, and so may a start ratio that
+  clears one by less than a billionth. A pair whose *reported* start ratio is one or less also
+  counts as not qualifying.
 - "Best", "nearest" and the limit go by the reported figures. So two deviations that round to the
   same 0.001 pF tie, and a float's rounding can decide between margins or usages that are equal on
   paper.
@@ -106,9 +121,12 @@ For any design, any `count` and any list of parts, by the formulas above:
 ## What's only tested
 - That a recommended pair's *reported* margin is above five too. The decision is exact and the
   figure is a float, and tests compare the two at the weakest amplifier that passes.
-- The margin's factor `gm / (ω² Rm)` and its powers of ten, both in the decision and in the reported
-  figure. The claims write those just as the code does. Tests compare the whole margin with worked
-  examples and with the circuit's impedances.
+- That the reported start ratio agrees with the one in whole numbers, and so refuses no pair that
+  clears one by more than a billionth. Tests compare the two at the weakest and the strongest
+  amplifier that starts.
+- The factors `gm / (ω² Rm)`, `gm / ω` and `Rm (gm C3)²` and their powers of ten, both in the
+  decision and in the reported figures. The claims write those just as the code does. Tests compare
+  the whole margin and start ratio with worked examples and with the circuit's impedances.
 - The printed tables, which tests read back and compare with the figures.
 
 Whole answers are also compared with a plain model, for crystals from 32.768 kHz to 38.4 MHz and for
