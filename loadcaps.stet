@@ -4,6 +4,7 @@ pub module
 
 must only panic explicitly
 
+import ./src/boards
 import ./src/capacitor
 import ./src/circuit
 import ./src/harms
@@ -26,7 +27,8 @@ pub type Transconductance = circuit.Transconductance
 pub type Deviation = circuit.Deviation
 pub type Load = circuit.Load
 pub type Crystal = circuit.Crystal
-pub type Design = circuit.Design
+
+pub type Design = boards.Design
 
 pub type Corner = pair.Corner
 pub type Requirement = pair.Requirement

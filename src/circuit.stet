@@ -24,12 +24,12 @@ pub data Crystal {
   target_load_pf: Capacitance,
 }
 
-// Everything about the oscillator except its two capacitors.
-pub data Design {
+// One oscillator as it's built, apart from C1 and C2, and the deviation that it's judged by.
+pub data Board {
   crystal: Crystal,
-  stray_pf: Capacitance,  // as the crystal sees it, across its pins
+  stray_pf: Capacitance,
   transconductance_ma_per_v: Transconductance,
-  allowed_deviation_pf: Deviation,  // of the load from its target, in either direction
+  allowed_deviation_pf: Deviation,
 }
 
 // A gain margin has to be above this.
@@ -43,20 +43,20 @@ const pi_billionths = 3_141_592_654
 
 // Returns C1 and C2 in series, plus the stray capacitance. It's rounded away from the target, so
 // it's within the allowed deviation exactly when the unrounded load is.
-pub fn load(design: Design, c1: Quanta, c2: Quanta) -> Load {
-  spec off = result.units - design.crystal.target_load_pf.units
-  spec allowed = design.allowed_deviation_pf.units
+pub fn load(board: Board, c1: Quanta, c2: Quanta) -> Load {
+  spec off = result.units - board.crystal.target_load_pf.units
+  spec allowed = board.allowed_deviation_pf.units
 
-  claim result.units == rules.load(design, c1, c2)
-  claim (-allowed <= off <= allowed) == rules.load_is_allowed(design, c1, c2)
+  claim result.units == rules.load(board, c1, c2)
+  claim (-allowed <= off <= allowed) == rules.load_is_allowed(board, c1, c2)
 
-  if c1 + c2 == 0 { return design.stray_pf }
+  if c1 + c2 == 0 { return board.stray_pf }
 
   product = i128(c1) * c2
   divisor = i128(c1 + c2) * quanta_per_femtofarad
   series = product / divisor
-  below = design.stray_pf + Picofarads.units(Int(series))
-  if series * divisor == product or below < design.crystal.target_load_pf { return below }
+  below = board.stray_pf + Picofarads.units(Int(series))
+  if series * divisor == product or below < board.crystal.target_load_pf { return below }
   below + 0.001
 }
 
@@ -64,29 +64,25 @@ pub fn load(design: Design, c1: Quanta, c2: Quanta) -> Load {
 // ω² Rm (C1 C2 + C3 (C1 + C2))² / (C1 C2), where C3 is all the capacitance across the crystal.
 // The usual 4 Rm ω² (C0 + CL)² is the case of C1 = C2, and would flatter an unequal pair. Both are
 // first order in Rm.
-pub fn gain_margin(design: Design, c1: Quanta, c2: Quanta) -> F64 {
-  claim rules.is_gain_margin(design, c1, c2, result)
+pub fn gain_margin(board: Board, c1: Quanta, c2: Quanta) -> F64 {
+  claim rules.is_gain_margin(board, c1, c2, result)
   claim 0.0 <= result < 1e52, not identical(result, -0.0)
 
   if c1 == 0 or c2 == 0 { return 0.0 }
 
-  (a, b, across) = (picofarads(c1), picofarads(c2), picofarads(across_crystal(design)))
-  proof rules.quotients_are_close(
-    strength(design),
-    burden(a, b, across),
-    rules.burden(a, b, across),
-  )
-  strength(design) / burden(a, b, across)
+  (a, b, across) = (picofarads(c1), picofarads(c2), picofarads(across_crystal(board)))
+  proof rules.quotients_are_close(strength(board), burden(a, b, across), rules.burden(a, b, across))
+  strength(board) / burden(a, b, across)
 }
 
 // Returns gm / (ω² Rm) in pF². A `units` of gm is 1e-9 A/V, and one of Rm is 1e-3 Ω.
-fn strength(design: Design) -> F64 {
-  claim identical(result, rules.strength(design))
+fn strength(board: Board) -> F64 {
+  claim identical(result, rules.strength(board))
   claim 1e-42 <= result <= 1e36
 
-  omega = tau * F64(design.crystal.frequency_hz)
-  resistance = F64(design.crystal.motional_resistance_ohms.units)
-  F64(design.transconductance_ma_per_v.units) * 1e18 / (omega * omega * resistance)
+  omega = tau * F64(board.crystal.frequency_hz)
+  resistance = F64(board.crystal.motional_resistance_ohms.units)
+  F64(board.transconductance_ma_per_v.units) * 1e18 / (omega * omega * resistance)
 }
 
 // Returns (C1 C2 + C3 (C1 + C2))² / (C1 C2) in pF², for capacitances in pF.
@@ -104,21 +100,21 @@ fn burden(c1: F64, c2: F64, across: F64) -> F64 {
 // Returns the amplifier's negative resistance over Rm, which is
 // gm C1 C2 / (Rm ((gm C3)² + ω² (C1 C2 + C3 (C1 + C2))²)). Without its (gm C3)², that's the gain
 // margin. With it, the ratio falls again once the amplifier is strong.
-pub fn start_ratio(design: Design, c1: Quanta, c2: Quanta) -> F64 {
-  claim rules.is_start_ratio(design, c1, c2, gain_margin(design, c1, c2), result)
+pub fn start_ratio(board: Board, c1: Quanta, c2: Quanta) -> F64 {
+  claim rules.is_start_ratio(board, c1, c2, gain_margin(board, c1, c2), result)
   claim 0.0 <= result < 1e52, not identical(result, -0.0)
 
   if c1 == 0 or c2 == 0 { return 0.0 }
 
-  (a, b, across) = (picofarads(c1), picofarads(c2), picofarads(across_crystal(design)))
-  overdrive = gm_over_omega(design) * bypass(a, b, across)
+  (a, b, across) = (picofarads(c1), picofarads(c2), picofarads(across_crystal(board)))
+  overdrive = gm_over_omega(board) * bypass(a, b, across)
   proof rules.ratios_are_close(
-    gain_margin(design, c1, c2),
-    gm_over_omega(design),
+    gain_margin(board, c1, c2),
+    gm_over_omega(board),
     bypass(a, b, across),
     rules.bypass(a, b, across),
   )
-  gain_margin(design, c1, c2) / (1.0 + overdrive * overdrive)
+  gain_margin(board, c1, c2) / (1.0 + overdrive * overdrive)
 }
 
 // Returns C3 / (C1 C2 + C3 (C1 + C2)) in 1/pF, for capacitances in pF.
@@ -132,69 +128,69 @@ fn bypass(c1: F64, c2: F64, across: F64) -> F64 {
 }
 
 // Returns gm / ω in pF.
-fn gm_over_omega(design: Design) -> F64 {
-  claim identical(result, rules.gm_over_omega(design))
+fn gm_over_omega(board: Board) -> F64 {
+  claim identical(result, rules.gm_over_omega(board))
   claim 1e-18 <= result <= 2e21
 
-  F64(design.transconductance_ma_per_v.units) * 1e3 / (tau * F64(design.crystal.frequency_hz))
+  F64(board.transconductance_ma_per_v.units) * 1e3 / (tau * F64(board.crystal.frequency_hz))
 }
 
 // Says whether the gain margin is above the required one. This is `gain_margin`'s formula in whole
 // numbers, so that a float's rounding never decides what's recommended.
-pub fn has_enough_gain(design: Design, c1: Quanta, c2: Quanta) -> Bool {
-  claim result == rules.margin_is_above_five(design, c1, c2)
+pub fn has_enough_gain(board: Board, c1: Quanta, c2: Quanta) -> Bool {
+  claim result == rules.margin_is_above_five(board, c1, c2)
 
-  (offered, needed) = offered_and_needed(design, c1, c2)
+  (offered, needed) = offered_and_needed(board, c1, c2)
   offered.compare(needed.mul_int(required_margin)) > 0
 }
 
 // Says whether the start ratio is above one, in whole numbers too.
-pub fn can_start(design: Design, c1: Quanta, c2: Quanta) -> Bool {
-  claim result == rules.start_ratio_is_above_one(design, c1, c2)
+pub fn can_start(board: Board, c1: Quanta, c2: Quanta) -> Bool {
+  claim result == rules.start_ratio_is_above_one(board, c1, c2)
 
-  (offered, needed) = offered_and_needed(design, c1, c2)
-  offered.compare(needed.add(feedthrough(design))) > 0
+  (offered, needed) = offered_and_needed(board, c1, c2)
+  offered.compare(needed.add(feedthrough(board))) > 0
 }
 
 // Returns gm C1 C2 and ω² Rm (C1 C2 + C3 (C1 + C2))², whose quotient is the gain margin.
-fn offered_and_needed(design: Design, c1: Quanta, c2: Quanta) -> (Integer, Integer) {
-  spec exact = c1 * c2 + rules.shunt_and_stray(design) * (c1 + c2)
+fn offered_and_needed(board: Board, c1: Quanta, c2: Quanta) -> (Integer, Integer) {
+  spec exact = c1 * c2 + rules.shunt_and_stray(board) * (c1 + c2)
 
-  claim result.0.value() == rules.drive(design) * (c1 * c2)
-  claim result.1.value() == rules.loss(design) * (exact * exact)
+  claim result.0.value() == rules.drive(board) * (c1 * c2)
+  claim result.1.value() == rules.loss(board) * (exact * exact)
 
   product = Integer.from_int(c1).mul_int(c2)
-  coupling = product.add(Integer.from_int(across_crystal(design)).mul_int(c1 + c2))
-  (drive(design).mul(product), loss(design).mul(coupling.mul(coupling)))
+  coupling = product.add(Integer.from_int(across_crystal(board)).mul_int(c1 + c2))
+  (drive(board).mul(product), loss(board).mul(coupling.mul(coupling)))
 }
 
 // Returns ω² Rm.
-fn loss(design: Design) -> Integer {
-  claim result.value() == rules.loss(design)
+fn loss(board: Board) -> Integer {
+  claim result.value() == rules.loss(board)
 
-  omega = Integer.from_int(2 * pi_billionths).mul_int(design.crystal.frequency_hz)
-  omega.mul(omega).mul_int(design.crystal.motional_resistance_ohms.units)
+  omega = Integer.from_int(2 * pi_billionths).mul_int(board.crystal.frequency_hz)
+  omega.mul(omega).mul_int(board.crystal.motional_resistance_ohms.units)
 }
 
 // Returns gm times 10^50, which gives both sides of the comparison the same unit.
-fn drive(design: Design) -> Integer {
-  claim result.value() == rules.drive(design)
+fn drive(board: Board) -> Integer {
+  claim result.value() == rules.drive(board)
 
   scale = Integer.from_i128(10_000_000_000_000_000_000_000_000)
-  scale.mul(scale).mul_int(design.transconductance_ma_per_v.units)
+  scale.mul(scale).mul_int(board.transconductance_ma_per_v.units)
 }
 
 // Returns Rm (gm C3)² times 10^38, which gives it that unit too.
-fn feedthrough(design: Design) -> Integer {
-  claim result.value() == rules.feedthrough(design)
+fn feedthrough(board: Board) -> Integer {
+  claim result.value() == rules.feedthrough(board)
 
-  gm_c3 = Integer.from_int(design.transconductance_ma_per_v.units).mul_int(across_crystal(design))
+  gm_c3 = Integer.from_int(board.transconductance_ma_per_v.units).mul_int(across_crystal(board))
   scale = Integer.from_i128(100_000_000_000_000_000_000_000_000_000_000_000_000)
-  gm_c3.mul(gm_c3).mul_int(design.crystal.motional_resistance_ohms.units).mul(scale)
+  gm_c3.mul(gm_c3).mul_int(board.crystal.motional_resistance_ohms.units).mul(scale)
 }
 
-fn across_crystal(design: Design) -> Quanta {
-  quanta(design.crystal.shunt_pf) + quanta(design.stray_pf)
+fn across_crystal(board: Board) -> Quanta {
+  quanta(board.crystal.shunt_pf) + quanta(board.stray_pf)
 }
 
 fn picofarads(capacitance: Quanta) -> F64 { F64(capacitance) * 1e-7 }

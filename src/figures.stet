@@ -4,8 +4,9 @@
 
 part figures_lemmas
 
+import ./boards { Design }
 import ./capacitor { Capacitor, End }
-import ./circuit { Design }
+import ./circuit
 import ./pair { Corner, Pair, Requirement }
 import ./rules
 
@@ -34,11 +35,17 @@ spec fn is_corner(design: Design, pair: Pair, corner: Corner, end1: End, end2: E
   actual2 = actual(pair.c2, end2)
   corner.c1 == end1
     and corner.c2 == end2
-    and corner.load_pf.units == rules.load(design, actual1, actual2)
-    and rules.is_gain_margin(design, actual1, actual2, corner.gain_margin)
-    and identical(corner.gain_margin, circuit.gain_margin(design, actual1, actual2))
-    and rules.is_start_ratio(design, actual1, actual2, corner.gain_margin, corner.start_ratio)
-    and identical(corner.start_ratio, circuit.start_ratio(design, actual1, actual2))
+    and corner.load_pf.units == rules.load(rules.board_of(design), actual1, actual2)
+    and rules.is_gain_margin(rules.board_of(design), actual1, actual2, corner.gain_margin)
+    and identical(corner.gain_margin, circuit.gain_margin(rules.board_of(design), actual1, actual2))
+    and rules.is_start_ratio(
+      rules.board_of(design),
+      actual1,
+      actual2,
+      corner.gain_margin,
+      corner.start_ratio,
+    )
+    and identical(corner.start_ratio, circuit.start_ratio(rules.board_of(design), actual1, actual2))
 }
 
 // No corner uses more of any allowance than the limit does of its own. A tie goes to the gain, and
@@ -128,15 +135,15 @@ spec fn deviation(design: Design, load: Int) -> Int {
 }
 
 spec fn deviation_at(design: Design, c1: Capacitor, end1: End, c2: Capacitor, end2: End) -> Int {
-  deviation(design, rules.load(design, actual(c1, end1), actual(c2, end2)))
+  deviation(design, rules.load(rules.board_of(design), actual(c1, end1), actual(c2, end2)))
 }
 
 spec fn margin_at(design: Design, c1: Capacitor, end1: End, c2: Capacitor, end2: End) -> F64 {
-  circuit.gain_margin(design, actual(c1, end1), actual(c2, end2))
+  circuit.gain_margin(rules.board_of(design), actual(c1, end1), actual(c2, end2))
 }
 
 spec fn ratio_at(design: Design, c1: Capacitor, end1: End, c2: Capacitor, end2: End) -> F64 {
-  circuit.start_ratio(design, actual(c1, end1), actual(c2, end2))
+  circuit.start_ratio(rules.board_of(design), actual(c1, end1), actual(c2, end2))
 }
 
 spec fn actual(part: Capacitor, end: End) -> Int {

@@ -42,16 +42,16 @@ pub proof fn usage_falls(less: F64, more: F64) {
 
 pub proof fn worst_deviation_decides(design: Design, c1: Capacitor, c2: Capacitor) {
   claim (worst_deviation(design, c1, c2) <= design.allowed_deviation_pf.units)
-    == (rules.load_is_allowed(design, rules.lowest(c1), rules.lowest(c2))
-      and rules.load_is_allowed(design, rules.lowest(c1), rules.highest(c2))
-      and rules.load_is_allowed(design, rules.highest(c1), rules.lowest(c2))
-      and rules.load_is_allowed(design, rules.highest(c1), rules.highest(c2)))
+    == (rules.load_is_allowed(rules.board_of(design), rules.lowest(c1), rules.lowest(c2))
+      and rules.load_is_allowed(rules.board_of(design), rules.lowest(c1), rules.highest(c2))
+      and rules.load_is_allowed(rules.board_of(design), rules.highest(c1), rules.lowest(c2))
+      and rules.load_is_allowed(rules.board_of(design), rules.highest(c1), rules.highest(c2)))
 
   // The worst load is allowed just when all four are, and rounding changes that for none of them.
-  rules.rounding_keeps_a_load_allowed(design, rules.lowest(c1), rules.lowest(c2))
-  rules.rounding_keeps_a_load_allowed(design, rules.lowest(c1), rules.highest(c2))
-  rules.rounding_keeps_a_load_allowed(design, rules.highest(c1), rules.lowest(c2))
-  rules.rounding_keeps_a_load_allowed(design, rules.highest(c1), rules.highest(c2))
+  rules.rounding_keeps_a_load_allowed(rules.board_of(design), rules.lowest(c1), rules.lowest(c2))
+  rules.rounding_keeps_a_load_allowed(rules.board_of(design), rules.lowest(c1), rules.highest(c2))
+  rules.rounding_keeps_a_load_allowed(rules.board_of(design), rules.highest(c1), rules.lowest(c2))
+  rules.rounding_keeps_a_load_allowed(rules.board_of(design), rules.highest(c1), rules.highest(c2))
 }
 
 // The search only tries each pair one way round, and this is why that loses nothing.

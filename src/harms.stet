@@ -1,8 +1,8 @@
 // What a designer must never be told, in her own terms. None of it depends on how ties are broken,
 // or on which part is called C1.
 
+import ./boards { Design }
 import ./capacitor { Capacitor }
-import ./circuit { Design }
 import ./figures { worst_deviation, worst_margin, worst_usage }
 import ./pair { Pair }
 import ./ranking
@@ -100,8 +100,24 @@ proof fn loads_are_allowed(design: Design, pair: Pair) {
 
   claim shows_allowed_loads(design, pair)
 
-  rules.rounding_keeps_a_load_allowed(design, rules.lowest(pair.c1), rules.lowest(pair.c2))
-  rules.rounding_keeps_a_load_allowed(design, rules.lowest(pair.c1), rules.highest(pair.c2))
-  rules.rounding_keeps_a_load_allowed(design, rules.highest(pair.c1), rules.lowest(pair.c2))
-  rules.rounding_keeps_a_load_allowed(design, rules.highest(pair.c1), rules.highest(pair.c2))
+  rules.rounding_keeps_a_load_allowed(
+    rules.board_of(design),
+    rules.lowest(pair.c1),
+    rules.lowest(pair.c2),
+  )
+  rules.rounding_keeps_a_load_allowed(
+    rules.board_of(design),
+    rules.lowest(pair.c1),
+    rules.highest(pair.c2),
+  )
+  rules.rounding_keeps_a_load_allowed(
+    rules.board_of(design),
+    rules.highest(pair.c1),
+    rules.lowest(pair.c2),
+  )
+  rules.rounding_keeps_a_load_allowed(
+    rules.board_of(design),
+    rules.highest(pair.c1),
+    rules.highest(pair.c2),
+  )
 }

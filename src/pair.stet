@@ -1,7 +1,8 @@
 // How a pair of capacitors does at the corners of its tolerances.
 
+import ./boards { Design, board_of }
 import ./capacitor { Capacitor, End, Picofarads, quanta_at }
-import ./circuit { Design, Load, required_margin, required_start_ratio }
+import ./circuit { Load, required_margin, required_start_ratio }
 import ./figures
 
 pub data Corner {
@@ -116,21 +117,23 @@ pub fn qualifies(design: Design, pair: Pair) -> Bool {
   pair.worst_deviation_pf <= design.allowed_deviation_pf
     and pair.worst_start_ratio > F64(required_start_ratio)
     and pair.corners.all(corner => {
+      board = board_of(design)
       (c1, c2) = (quanta_at(pair.c1, corner.c1), quanta_at(pair.c2, corner.c2))
-      circuit.has_enough_gain(design, c1, c2) and circuit.can_start(design, c1, c2)
+      circuit.has_enough_gain(board, c1, c2) and circuit.can_start(board, c1, c2)
     })
 }
 
 // It's inline so that what depends only on the design isn't worked out again for each corner.
 inline fn corner_at(design: Design, c1: Capacitor, end1: End, c2: Capacitor, end2: End) -> Corner {
+  board = board_of(design)
   actual1 = quanta_at(c1, end1)
   actual2 = quanta_at(c2, end2)
   Corner {
     c1: end1,
     c2: end2,
-    load_pf: circuit.load(design, actual1, actual2),
-    gain_margin: circuit.gain_margin(design, actual1, actual2),
-    start_ratio: circuit.start_ratio(design, actual1, actual2),
+    load_pf: circuit.load(board, actual1, actual2),
+    gain_margin: circuit.gain_margin(board, actual1, actual2),
+    start_ratio: circuit.start_ratio(board, actual1, actual2),
   }
 }
 

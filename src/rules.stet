@@ -4,8 +4,9 @@
 part rules_lemmas
 
 import math { tau }
+import ./boards { Design }
 import ./capacitor { Capacitor, Percent, Picofarads, Quanta }
-import ./circuit { Design, MilliampsPerVolt, Ohms }
+import ./circuit { Board, MilliampsPerVolt, Ohms }
 
 // The rules count in each type's `units`, as the code does. If a type gained or lost a decimal
 // place, the two would still agree, and both be wrong by a factor of ten.
@@ -27,75 +28,75 @@ spec fn spread(part: Capacitor) -> Int {
 }
 
 // target - allowed <= C1 C2 / (C1 + C2) + stray <= target + allowed
-pub spec fn load_is_allowed(design: Design, c1: Int, c2: Int) -> Bool {
-  ideal = (design.crystal.target_load_pf.units - design.stray_pf.units) * 10_000
-  allowed = design.allowed_deviation_pf.units * 10_000
+pub spec fn load_is_allowed(board: Board, c1: Int, c2: Int) -> Bool {
+  ideal = (board.crystal.target_load_pf.units - board.stray_pf.units) * 10_000
+  allowed = board.allowed_deviation_pf.units * 10_000
   if c1 + c2 == 0 { return ideal - allowed <= 0 <= ideal + allowed }
   (ideal - allowed) * (c1 + c2) <= c1 * c2 <= (ideal + allowed) * (c1 + c2)
 }
 
 // C1 C2 / (C1 + C2) + stray, in steps of 0.001 pF, rounded away from the target.
-pub spec fn load(design: Design, c1: Quanta, c2: Quanta) -> Int {
+pub spec fn load(board: Board, c1: Quanta, c2: Quanta) -> Int {
   opaque
 
   claim 0 <= result <= 400_000_000_000_000
 
-  stray = design.stray_pf.units
+  stray = board.stray_pf.units
   if c1 + c2 == 0 { return stray }
 
   step = 10_000 * (c1 + c2)
-  is_under = c1 * c2 < (design.crystal.target_load_pf.units - stray) * step
+  is_under = c1 * c2 < (board.crystal.target_load_pf.units - stray) * step
   stray + if is_under { (c1 * c2).floor_div(step) } else { (c1 * c2).ceil_div(step) }
 }
 
 // gm C1 C2 > 5 ω² Rm (C1 C2 + C3 (C1 + C2))²
-pub spec fn margin_is_above_five(design: Design, c1: Int, c2: Int) -> Bool {
-  coupling = c1 * c2 + shunt_and_stray(design) * (c1 + c2)
-  drive(design) * (c1 * c2) > 5 * (loss(design) * (coupling * coupling))
+pub spec fn margin_is_above_five(board: Board, c1: Int, c2: Int) -> Bool {
+  coupling = c1 * c2 + shunt_and_stray(board) * (c1 + c2)
+  drive(board) * (c1 * c2) > 5 * (loss(board) * (coupling * coupling))
 }
 
 // gm C1 C2 > Rm ((gm C3)² + ω² (C1 C2 + C3 (C1 + C2))²)
-pub spec fn start_ratio_is_above_one(design: Design, c1: Int, c2: Int) -> Bool {
-  coupling = c1 * c2 + shunt_and_stray(design) * (c1 + c2)
-  drive(design) * (c1 * c2) > feedthrough(design) + loss(design) * (coupling * coupling)
+pub spec fn start_ratio_is_above_one(board: Board, c1: Int, c2: Int) -> Bool {
+  coupling = c1 * c2 + shunt_and_stray(board) * (c1 + c2)
+  drive(board) * (c1 * c2) > feedthrough(board) + loss(board) * (coupling * coupling)
 }
 
-pub spec fn shunt_and_stray(design: Design) -> Int {
-  (design.crystal.shunt_pf.units + design.stray_pf.units) * 10_000
+pub spec fn shunt_and_stray(board: Board) -> Int {
+  (board.crystal.shunt_pf.units + board.stray_pf.units) * 10_000
 }
 
 // ω² Rm in units of 1e-21, with π rounded up to 3.141592654.
-pub spec fn loss(design: Design) -> Int {
+pub spec fn loss(board: Board) -> Int {
   opaque
-  omega = 2 * 3_141_592_654 * design.crystal.frequency_hz
-  omega * omega * design.crystal.motional_resistance_ohms.units
+  omega = 2 * 3_141_592_654 * board.crystal.frequency_hz
+  omega * omega * board.crystal.motional_resistance_ohms.units
 }
 
 // gm, scaled to match. Its own unit is 1e-9, and the other side has two more capacitances, so the
 // scale is 10^(21 + 38 - 9).
-pub spec fn drive(design: Design) -> Int {
+pub spec fn drive(board: Board) -> Int {
   opaque
-  design.transconductance_ma_per_v.units * 10_000_000_000_000_000_000_000_000
+  board.transconductance_ma_per_v.units * 10_000_000_000_000_000_000_000_000
     * 10_000_000_000_000_000_000_000_000
 }
 
 // Rm (gm C3)², scaled to match. Its own unit is 10^-(3 + 18 + 38), and the other terms' is
 // 10^-(21 + 76), so the scale is 10^38.
-pub spec fn feedthrough(design: Design) -> Int {
+pub spec fn feedthrough(board: Board) -> Int {
   opaque
-  gm_c3 = design.transconductance_ma_per_v.units * shunt_and_stray(design)
-  design.crystal.motional_resistance_ohms.units * (gm_c3 * gm_c3)
+  gm_c3 = board.transconductance_ma_per_v.units * shunt_and_stray(board)
+  board.crystal.motional_resistance_ohms.units * (gm_c3 * gm_c3)
     * 100_000_000_000_000_000_000_000_000_000_000_000_000
 }
 
 // `margin` is the data sheets' gm / (4 Rm ω² (C0 + CL)²), less what's lost when C1 and C2 differ,
 // to twelve digits. The 1e-30 only matters for a margin that's next to nothing.
-pub spec fn is_gain_margin(design: Design, c1: Quanta, c2: Quanta, margin: F64) -> Bool {
+pub spec fn is_gain_margin(board: Board, c1: Quanta, c2: Quanta, margin: F64) -> Bool {
   opaque
   if c1 == 0 or c2 == 0 { return margin == 0.0 }
 
-  across = F64(shunt_and_stray(design)) * 1e-7
-  expected = strength(design) / burden(F64(c1) * 1e-7, F64(c2) * 1e-7, across)
+  across = F64(shunt_and_stray(board)) * 1e-7
+  expected = strength(board) / burden(F64(c1) * 1e-7, F64(c2) * 1e-7, across)
   (margin - expected).abs() <= margin * 1e-12 + 1e-30
 }
 
@@ -107,26 +108,20 @@ pub spec fn burden(c1: F64, c2: F64, across: F64) -> F64 {
 }
 
 // gm / (ω² Rm) in pF², where gm's unit is 1e-9 A/V and Rm's is 1e-3 Ω.
-pub spec fn strength(design: Design) -> F64 {
-  omega = tau * F64(design.crystal.frequency_hz)
-  resistance = F64(design.crystal.motional_resistance_ohms.units)
-  F64(design.transconductance_ma_per_v.units) * 1e18 / (omega * omega * resistance)
+pub spec fn strength(board: Board) -> F64 {
+  omega = tau * F64(board.crystal.frequency_hz)
+  resistance = F64(board.crystal.motional_resistance_ohms.units)
+  F64(board.transconductance_ma_per_v.units) * 1e18 / (omega * omega * resistance)
 }
 
 // `ratio` is the start ratio that goes with a gain margin, to twelve digits. Dividing the one's
 // formula by the other's leaves 1 / (1 + x²), where x is gm C3 / (ω (C1 C2 + C3 (C1 + C2))).
-pub spec fn is_start_ratio(
-  design: Design,
-  c1: Quanta,
-  c2: Quanta,
-  margin: F64,
-  ratio: F64,
-) -> Bool {
+pub spec fn is_start_ratio(board: Board, c1: Quanta, c2: Quanta, margin: F64, ratio: F64) -> Bool {
   opaque
   if c1 == 0 or c2 == 0 { return ratio == 0.0 }
 
-  across = F64(shunt_and_stray(design)) * 1e-7
-  x = gm_over_omega(design) * bypass(F64(c1) * 1e-7, F64(c2) * 1e-7, across)
+  across = F64(shunt_and_stray(board)) * 1e-7
+  x = gm_over_omega(board) * bypass(F64(c1) * 1e-7, F64(c2) * 1e-7, across)
   (ratio - margin / (1.0 + x * x)).abs() <= ratio * 1e-12 + 1e-30
 }
 
@@ -136,28 +131,37 @@ pub spec fn bypass(c1: F64, c2: F64, across: F64) -> F64 {
 }
 
 // In pF, where gm's unit is 1e-9 A/V.
-pub spec fn gm_over_omega(design: Design) -> F64 {
-  F64(design.transconductance_ma_per_v.units) * 1e3 / (tau * F64(design.crystal.frequency_hz))
+pub spec fn gm_over_omega(board: Board) -> F64 {
+  F64(board.transconductance_ma_per_v.units) * 1e3 / (tau * F64(board.crystal.frequency_hz))
 }
 
-pub spec fn works_at(design: Design, c1: Int, c2: Int) -> Bool {
-  load_is_allowed(design, c1, c2)
-    and margin_is_above_five(design, c1, c2)
-    and start_ratio_is_above_one(design, c1, c2)
+pub spec fn works_at(board: Board, c1: Int, c2: Int) -> Bool {
+  load_is_allowed(board, c1, c2)
+    and margin_is_above_five(board, c1, c2)
+    and start_ratio_is_above_one(board, c1, c2)
+}
+
+pub spec fn board_of(design: Design) -> Board {
+  Board {
+    crystal: design.crystal,
+    stray_pf: design.stray_pf,
+    transconductance_ma_per_v: design.transconductance_ma_per_v,
+    allowed_deviation_pf: design.allowed_deviation_pf,
+  }
 }
 
 pub spec fn works_at_every_corner(design: Design, c1: Capacitor, c2: Capacitor) -> Bool {
   opaque
-  works_at(design, lowest(c1), lowest(c2))
-    and works_at(design, lowest(c1), highest(c2))
-    and works_at(design, highest(c1), lowest(c2))
-    and works_at(design, highest(c1), highest(c2))
+  works_at(board_of(design), lowest(c1), lowest(c2))
+    and works_at(board_of(design), lowest(c1), highest(c2))
+    and works_at(board_of(design), highest(c1), lowest(c2))
+    and works_at(board_of(design), highest(c1), highest(c2))
 }
 
 // Whatever values the two parts really have, within their tolerances, every requirement is met.
 pub spec fn works_across_tolerances(design: Design, c1: Capacitor, c2: Capacitor) -> Bool {
   opaque
   every actual1 in lowest(c1)..=highest(c1) {
-    every actual2 in lowest(c2)..=highest(c2) { works_at(design, actual1, actual2) }
+    every actual2 in lowest(c2)..=highest(c2) { works_at(board_of(design), actual1, actual2) }
   }
 }

@@ -6,10 +6,10 @@ pub proof fn order_is_ignored(design: Design, c1: Capacitor, c2: Capacitor) {
   claim works_at_every_corner(design, c1, c2) == works_at_every_corner(design, c2, c1)
 
   // Each corner of one order is a corner of the other.
-  can_swap(design, lowest(c1), lowest(c2))    // is low/low
-  can_swap(design, lowest(c1), highest(c2))   // is high/low
-  can_swap(design, highest(c1), lowest(c2))   // is low/high
-  can_swap(design, highest(c1), highest(c2))  // is high/high
+  can_swap(board_of(design), lowest(c1), lowest(c2))    // is low/low
+  can_swap(board_of(design), lowest(c1), highest(c2))   // is high/low
+  can_swap(board_of(design), highest(c1), lowest(c2))   // is low/high
+  can_swap(board_of(design), highest(c1), highest(c2))  // is high/high
 }
 
 pub proof fn corners_are_enough(design: Design, c1: Capacitor, c2: Capacitor) {
@@ -18,7 +18,7 @@ pub proof fn corners_are_enough(design: Design, c1: Capacitor, c2: Capacitor) {
   claim works_across_tolerances(design, c1, c2)
 
   prove every a in lowest(c1)..=highest(c1) {
-    every b in lowest(c2)..=highest(c2) { works_at(design, a, b) }
+    every b in lowest(c2)..=highest(c2) { works_at(board_of(design), a, b) }
   } by {
     works_inside(design, c1, c2, a, b)
   }
@@ -28,84 +28,72 @@ proof fn works_inside(design: Design, c1: Capacitor, c2: Capacitor, a: Int, b: I
   require works_at_every_corner(design, c1, c2)
   require lowest(c1) <= a <= highest(c1), lowest(c2) <= b <= highest(c2)
 
-  claim works_at(design, a, b)
+  claim works_at(board_of(design), a, b)
 
   // Move C1 along two edges of the box, and then C2 from one edge to the other.
-  works_between(design, lowest(c1), a, highest(c1), lowest(c2))
-  works_between(design, lowest(c1), a, highest(c1), highest(c2))
-  works_between(design, lowest(c2), b, highest(c2), a)
+  works_between(board_of(design), lowest(c1), a, highest(c1), lowest(c2))
+  works_between(board_of(design), lowest(c1), a, highest(c1), highest(c2))
+  works_between(board_of(design), lowest(c2), b, highest(c2), a)
 }
 
-proof fn can_swap(design: Design, a: Int, b: Int) {
-  claim works_at(design, a, b) == works_at(design, b, a)
+proof fn can_swap(board: Board, a: Int, b: Int) {
+  claim works_at(board, a, b) == works_at(board, b, a)
 }
 
-proof fn works_between(design: Design, low: Int, x: Int, high: Int, other: Int) {
+proof fn works_between(board: Board, low: Int, x: Int, high: Int, other: Int) {
   require 0 <= low <= x <= high, 0 <= other
-  require works_at(design, low, other), works_at(design, high, other)
+  require works_at(board, low, other), works_at(board, high, other)
 
-  claim works_at(design, x, other)
+  claim works_at(board, x, other)
 
-  load_between(design, low, x, high, other)
-  margin_between(design, low, x, high, other)
-  start_between(design, low, x, high, other)
+  load_between(board, low, x, high, other)
+  margin_between(board, low, x, high, other)
+  start_between(board, low, x, high, other)
 }
 
 // With the other capacitor fixed, each bound on the load is linear in x.
-proof fn load_between(design: Design, low: Int, x: Int, high: Int, other: Int) {
+proof fn load_between(board: Board, low: Int, x: Int, high: Int, other: Int) {
   require 0 <= low <= x <= high, 0 <= other
-  require load_is_allowed(design, low, other), load_is_allowed(design, high, other)
+  require load_is_allowed(board, low, other), load_is_allowed(board, high, other)
 
-  claim load_is_allowed(design, x, other)
+  claim load_is_allowed(board, x, other)
 
-  ideal = (design.crystal.target_load_pf.units - design.stray_pf.units) * 10_000
-  allowed = design.allowed_deviation_pf.units * 10_000
+  ideal = (board.crystal.target_load_pf.units - board.stray_pf.units) * 10_000
+  allowed = board.allowed_deviation_pf.units * 10_000
   line_between(other - (ideal - allowed), low, x, high)  // the lower bound
   line_between(other - (ideal + allowed), low, x, high)  // the upper bound
 }
 
 // With the other capacitor fixed, the gain that's needed is convex in x, and what's offered is
 // linear.
-proof fn margin_between(design: Design, low: Int, x: Int, high: Int, other: Int) {
+proof fn margin_between(board: Board, low: Int, x: Int, high: Int, other: Int) {
   require low <= x <= high
-  require margin_is_above_five(design, low, other), margin_is_above_five(design, high, other)
+  require margin_is_above_five(board, low, other), margin_is_above_five(board, high, other)
 
-  claim margin_is_above_five(design, x, other)
+  claim margin_is_above_five(board, x, other)
 
-  across = shunt_and_stray(design)
+  across = shunt_and_stray(board)
   slope = other + across
   offset = across * other
-  k = 5 * loss(design)
+  k = 5 * loss(board)
   prove k >= 0
-  parabola_between(
-    k * (slope * slope),
-    2 * k * slope * offset - drive(design) * other,
-    low,
-    x,
-    high,
-  )
+  parabola_between(k * (slope * slope), 2 * k * slope * offset - drive(board) * other, low, x, high)
 }
 
 // The same goes for the start ratio, since its extra term doesn't depend on x.
-proof fn start_between(design: Design, low: Int, x: Int, high: Int, other: Int) {
+proof fn start_between(board: Board, low: Int, x: Int, high: Int, other: Int) {
   require low <= x <= high
-  require start_ratio_is_above_one(design, low, other)
-  require start_ratio_is_above_one(design, high, other)
+  require start_ratio_is_above_one(board, low, other)
+  require start_ratio_is_above_one(board, high, other)
 
-  claim start_ratio_is_above_one(design, x, other)
+  claim start_ratio_is_above_one(board, x, other)
 
-  across = shunt_and_stray(design)
+  across = shunt_and_stray(board)
   slope = other + across
   offset = across * other
-  k = loss(design)
+  k = loss(board)
   prove k >= 0
-  parabola_between(
-    k * (slope * slope),
-    2 * k * slope * offset - drive(design) * other,
-    low,
-    x,
-    high,
-  )
+  parabola_between(k * (slope * slope), 2 * k * slope * offset - drive(board) * other, low, x, high)
 }
 
 proof fn line_between(slope: Int, low: Int, x: Int, high: Int) {
@@ -162,8 +150,8 @@ proof fn dividing_keeps_close(top: F64, bottom: F64, other: F64) {
   claim (top / bottom - top / other).abs() <= top / bottom * 1e-12 + 1e-30
 }
 
-pub proof fn rounding_keeps_a_load_allowed(design: Design, c1: Quanta, c2: Quanta) {
-  spec off = (load(design, c1, c2) - design.crystal.target_load_pf.units).abs()
+pub proof fn rounding_keeps_a_load_allowed(board: Board, c1: Quanta, c2: Quanta) {
+  spec off = (load(board, c1, c2) - board.crystal.target_load_pf.units).abs()
 
-  claim (off <= design.allowed_deviation_pf.units) == load_is_allowed(design, c1, c2)
+  claim (off <= board.allowed_deviation_pf.units) == load_is_allowed(board, c1, c2)
 }

@@ -1,7 +1,8 @@
 // Designs, parts and helpers that several files of tests use.
 
+import ./boards { Design }
 import ./capacitor { Capacitance, Capacitor, Share }
-import ./circuit { Crystal, Design }
+import ./circuit { Crystal }
 
 // An 8 MHz crystal on a microcontroller's main oscillator.
 pub const mcu = Design {

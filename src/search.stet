@@ -2,8 +2,8 @@
 
 part search_lemmas
 
+import ./boards { Design }
 import ./capacitor { Capacitor }
-import ./circuit { Design }
 import ./figures
 import ./harms
 import ./pair { Pair, evaluate, qualifies }
