@@ -1,9 +1,9 @@
-import ./boards { board_of }
+import ./boards { board_at }
 import ./samples { is_close, resistance_seen }
 
-const mcu = board_of(samples.mcu)
-const watch = board_of(samples.watch)
-const fast = board_of(samples.fast)
+const mcu = board_at(samples.mcu, none, none)
+const watch = board_at(samples.watch, none, none)
+const fast = board_at(samples.fast, none, none)
 
 test "the load is the series capacitance plus the stray" {
   expect load(mcu, quanta(18), quanta(18)) == 12

@@ -4,7 +4,7 @@
 
 part figures_lemmas
 
-import ./boards { Design }
+import ./boards { Design, Ends }
 import ./capacitor { Capacitor, End }
 import ./circuit
 import ./pair { Corner, Pair, Requirement }
@@ -19,10 +19,7 @@ pub spec fn qualifies(design: Design, c1: Capacitor, c2: Capacitor) -> Bool {
 // Everything that `pair` says about its two parts is true.
 pub spec fn is_accurate(design: Design, pair: Pair) -> Bool {
   opaque
-  is_corner(design, pair, pair.corners[0], :low, :low)
-    and is_corner(design, pair, pair.corners[1], :low, :high)
-    and is_corner(design, pair, pair.corners[2], :high, :low)
-    and is_corner(design, pair, pair.corners[3], :high, :high)
+  has_its_corners(design, pair.c1, pair.c2, pair.corners)
     and pair.worst_deviation_pf.units == worst_deviation(design, pair.c1, pair.c2)
     and identical(pair.worst_gain_margin, worst_margin(design, pair.c1, pair.c2))
     and identical(pair.worst_start_ratio, worst_start_ratio(design, pair.c1, pair.c2))
@@ -30,22 +27,57 @@ pub spec fn is_accurate(design: Design, pair: Pair) -> Bool {
     and names_its_limit(design, pair)
 }
 
-spec fn is_corner(design: Design, pair: Pair, corner: Corner, end1: End, end2: End) -> Bool {
-  actual1 = actual(pair.c1, end1)
-  actual2 = actual(pair.c2, end2)
-  corner.c1 == end1
-    and corner.c2 == end2
-    and corner.load_pf.units == rules.load(rules.board_of(design), actual1, actual2)
-    and rules.is_gain_margin(rules.board_of(design), actual1, actual2, corner.gain_margin)
-    and identical(corner.gain_margin, circuit.gain_margin(rules.board_of(design), actual1, actual2))
-    and rules.is_start_ratio(
-      rules.board_of(design),
-      actual1,
-      actual2,
-      corner.gain_margin,
-      corner.start_ratio,
-    )
-    and identical(corner.start_ratio, circuit.start_ratio(rules.board_of(design), actual1, actual2))
+// Every corner is there once, in order, with the right figures.
+pub spec fn has_its_corners(
+  design: Design,
+  c1: Capacitor,
+  c2: Capacitor,
+  corners: [Corner],
+) -> Bool {
+  corners.size == 4 * stray_ends(design) * gm_ends(design) and every i, corner in corners {
+    is_at(design, ends_of(corner), i) and is_corner(design, c1, c2, corner)
+  }
+}
+
+// The corner has an end for just the inputs that are ranges, and comes at `index` in the order.
+pub spec fn is_at(design: Design, ends: Ends, index: Int) -> Bool {
+  (ends.stray is none) == (stray_ends(design) == 1)
+    and (ends.gm is none) == (gm_ends(design) == 1)
+    and position(design, ends) == index
+}
+
+// Corners are ordered by C1's end, then C2's, the stray's and the transconductance's.
+spec fn position(design: Design, ends: Ends) -> Int {
+  parts = 2 * rank(ends.c1) + rank(ends.c2)
+  with_stray = if stray_ends(design) == 2 { 2 * parts + rank(ends.stray) } else { parts }
+  if gm_ends(design) == 2 { 2 * with_stray + rank(ends.gm) } else { with_stray }
+}
+
+spec fn rank(end: End?) -> Int {
+  if end == :high { 1 } else { 0 }
+}
+
+spec fn stray_ends(design: Design) -> Int {
+  if design.stray_pf < rules.most_stray(design) { 2 } else { 1 }
+}
+
+spec fn gm_ends(design: Design) -> Int {
+  if design.transconductance_ma_per_v < rules.most_gm(design) { 2 } else { 1 }
+}
+
+pub spec fn ends_of(corner: Corner) -> Ends {
+  Ends { c1: corner.c1, c2: corner.c2, stray: corner.stray, gm: corner.gm }
+}
+
+pub spec fn is_corner(design: Design, c1: Capacitor, c2: Capacitor, corner: Corner) -> Bool {
+  board = rules.board_at(design, corner.stray, corner.gm)
+  actual1 = rules.actual(c1, corner.c1)
+  actual2 = rules.actual(c2, corner.c2)
+  corner.load_pf.units == rules.load(board, actual1, actual2)
+    and rules.is_gain_margin(board, actual1, actual2, corner.gain_margin)
+    and identical(corner.gain_margin, circuit.gain_margin(board, actual1, actual2))
+    and rules.is_start_ratio(board, actual1, actual2, corner.gain_margin, corner.start_ratio)
+    and identical(corner.start_ratio, circuit.start_ratio(board, actual1, actual2))
 }
 
 // No corner uses more of any allowance than the limit does of its own. A tie goes to the gain, and
@@ -78,10 +110,7 @@ pub spec fn worst_deviation(design: Design, c1: Capacitor, c2: Capacitor) -> Int
 
   claim 0 <= result <= 400_000_000_000_000
 
-  max(
-    max(deviation_at(design, c1, :low, c2, :low), deviation_at(design, c1, :low, c2, :high)),
-    max(deviation_at(design, c1, :high, c2, :low), deviation_at(design, c1, :high, c2, :high)),
-  )
+  most(ends => deviation_at(design, c1, c2, ends))
 }
 
 pub spec fn worst_margin(design: Design, c1: Capacitor, c2: Capacitor) -> F64 {
@@ -89,10 +118,7 @@ pub spec fn worst_margin(design: Design, c1: Capacitor, c2: Capacitor) -> F64 {
 
   claim is_figure(result)
 
-  min(
-    min(margin_at(design, c1, :low, c2, :low), margin_at(design, c1, :low, c2, :high)),
-    min(margin_at(design, c1, :high, c2, :low), margin_at(design, c1, :high, c2, :high)),
-  )
+  least(ends => margin_at(design, c1, c2, ends))
 }
 
 pub spec fn worst_start_ratio(design: Design, c1: Capacitor, c2: Capacitor) -> F64 {
@@ -100,10 +126,7 @@ pub spec fn worst_start_ratio(design: Design, c1: Capacitor, c2: Capacitor) -> F
 
   claim is_figure(result)
 
-  min(
-    min(ratio_at(design, c1, :low, c2, :low), ratio_at(design, c1, :low, c2, :high)),
-    min(ratio_at(design, c1, :high, c2, :low), ratio_at(design, c1, :high, c2, :high)),
-  )
+  least(ends => ratio_at(design, c1, c2, ends))
 }
 
 // The largest share of an allowance that any corner uses.
@@ -134,18 +157,39 @@ spec fn deviation(design: Design, load: Int) -> Int {
   (load - design.crystal.target_load_pf.units).abs()
 }
 
-spec fn deviation_at(design: Design, c1: Capacitor, end1: End, c2: Capacitor, end2: End) -> Int {
-  deviation(design, rules.load(rules.board_of(design), actual(c1, end1), actual(c2, end2)))
+spec fn deviation_at(design: Design, c1: Capacitor, c2: Capacitor, ends: Ends) -> Int {
+  board = rules.board_at(design, ends.stray, ends.gm)
+  deviation(design, rules.load(board, rules.actual(c1, ends.c1), rules.actual(c2, ends.c2)))
 }
 
-spec fn margin_at(design: Design, c1: Capacitor, end1: End, c2: Capacitor, end2: End) -> F64 {
-  circuit.gain_margin(rules.board_of(design), actual(c1, end1), actual(c2, end2))
+spec fn margin_at(design: Design, c1: Capacitor, c2: Capacitor, ends: Ends) -> F64 {
+  board = rules.board_at(design, ends.stray, ends.gm)
+  circuit.gain_margin(board, rules.actual(c1, ends.c1), rules.actual(c2, ends.c2))
 }
 
-spec fn ratio_at(design: Design, c1: Capacitor, end1: End, c2: Capacitor, end2: End) -> F64 {
-  circuit.start_ratio(rules.board_of(design), actual(c1, end1), actual(c2, end2))
+spec fn ratio_at(design: Design, c1: Capacitor, c2: Capacitor, ends: Ends) -> F64 {
+  board = rules.board_at(design, ends.stray, ends.gm)
+  circuit.start_ratio(board, rules.actual(c1, ends.c1), rules.actual(c2, ends.c2))
 }
 
-spec fn actual(part: Capacitor, end: End) -> Int {
-  if end is :low { rules.lowest(part) } else { rules.highest(part) }
+// The largest figure of all sixteen corners. Without a range, some of those are the same board.
+spec fn most(figure: fn(Ends) -> Int) -> Int {
+  over_ends(c1 => over_ends(c2 => over_ends(stray => over_ends(gm => figure(Ends {
+    c1,
+    c2,
+    stray,
+    gm,
+  })))))
 }
+
+spec fn least(figure: fn(Ends) -> F64) -> F64 {
+  under_ends(c1 => under_ends(c2 => under_ends(stray => under_ends(gm => figure(Ends {
+    c1,
+    c2,
+    stray,
+    gm,
+  })))))
+}
+
+spec fn over_ends(figure: fn(End) -> Int) -> Int { max(figure(:low), figure(:high)) }
+spec fn under_ends(figure: fn(End) -> F64) -> F64 { min(figure(:low), figure(:high)) }

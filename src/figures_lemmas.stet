@@ -4,17 +4,16 @@ part of figures
 
 // The pair's summary agrees with its own corners, whatever they are.
 pub spec fn sums_up_its_corners(design: Design, pair: Pair) -> Bool {
-  [a, b, c, d] = pair.corners
-  off = max(
-    max(deviation(design, a.load_pf.units), deviation(design, b.load_pf.units)),
-    max(deviation(design, c.load_pf.units), deviation(design, d.load_pf.units)),
-  )
-
-  margin = min(min(a.gain_margin, b.gain_margin), min(c.gain_margin, d.gain_margin))
-  ratio = min(min(a.start_ratio, b.start_ratio), min(c.start_ratio, d.start_ratio))
-  pair.worst_deviation_pf.units == off
-    and identical(pair.worst_gain_margin, margin)
-    and identical(pair.worst_start_ratio, ratio)
+  off = pair.worst_deviation_pf.units
+  (margin, ratio) = (pair.worst_gain_margin, pair.worst_start_ratio)
+  (every corner in pair.corners {
+    deviation(design, corner.load_pf.units) <= off
+      and margin <= corner.gain_margin
+      and ratio <= corner.start_ratio
+  })
+    and (any corner in pair.corners { deviation(design, corner.load_pf.units) == off })
+    and (any corner in pair.corners { identical(corner.gain_margin, margin) })
+    and (any corner in pair.corners { identical(corner.start_ratio, ratio) })
     and pair.limit.usage == max(load_usage(design, off), max(5.0 / margin, 1.0 / ratio))
 }
 
@@ -42,16 +41,12 @@ pub proof fn usage_falls(less: F64, more: F64) {
 
 pub proof fn worst_deviation_decides(design: Design, c1: Capacitor, c2: Capacitor) {
   claim (worst_deviation(design, c1, c2) <= design.allowed_deviation_pf.units)
-    == (rules.load_is_allowed(rules.board_of(design), rules.lowest(c1), rules.lowest(c2))
-      and rules.load_is_allowed(rules.board_of(design), rules.lowest(c1), rules.highest(c2))
-      and rules.load_is_allowed(rules.board_of(design), rules.highest(c1), rules.lowest(c2))
-      and rules.load_is_allowed(rules.board_of(design), rules.highest(c1), rules.highest(c2)))
+    == every ends: Ends { load_is_allowed_at(design, c1, c2, ends) }
+}
 
-  // The worst load is allowed just when all four are, and rounding changes that for none of them.
-  rules.rounding_keeps_a_load_allowed(rules.board_of(design), rules.lowest(c1), rules.lowest(c2))
-  rules.rounding_keeps_a_load_allowed(rules.board_of(design), rules.lowest(c1), rules.highest(c2))
-  rules.rounding_keeps_a_load_allowed(rules.board_of(design), rules.highest(c1), rules.lowest(c2))
-  rules.rounding_keeps_a_load_allowed(rules.board_of(design), rules.highest(c1), rules.highest(c2))
+spec fn load_is_allowed_at(design: Design, c1: Capacitor, c2: Capacitor, ends: Ends) -> Bool {
+  board = rules.board_at(design, ends.stray, ends.gm)
+  rules.load_is_allowed(board, rules.actual(c1, ends.c1), rules.actual(c2, ends.c2))
 }
 
 // The search only tries each pair one way round, and this is why that loses nothing.
@@ -65,14 +60,16 @@ pub proof fn order_is_ignored(design: Design, c1: Capacitor, c2: Capacitor) {
   rules.order_is_ignored(design, c1, c2)
 
   // Each corner of one order is a corner of the other.
-  can_swap(design, c1, :low, c2, :low)
-  can_swap(design, c1, :low, c2, :high)
-  can_swap(design, c1, :high, c2, :low)
-  can_swap(design, c1, :high, c2, :high)
+  prove every ends: Ends { is_mirrored(design, c1, c2, ends) } by { can_swap(design, c1, c2, ends) }
 }
 
-proof fn can_swap(design: Design, c1: Capacitor, end1: End, c2: Capacitor, end2: End) {
-  claim deviation_at(design, c1, end1, c2, end2) == deviation_at(design, c2, end2, c1, end1)
-  claim identical(margin_at(design, c1, end1, c2, end2), margin_at(design, c2, end2, c1, end1))
-  claim identical(ratio_at(design, c1, end1, c2, end2), ratio_at(design, c2, end2, c1, end1))
+spec fn is_mirrored(design: Design, c1: Capacitor, c2: Capacitor, ends: Ends) -> Bool {
+  swapped = rules.swapped(ends)
+  deviation_at(design, c1, c2, ends) == deviation_at(design, c2, c1, swapped)
+    and identical(margin_at(design, c1, c2, ends), margin_at(design, c2, c1, swapped))
+    and identical(ratio_at(design, c1, c2, ends), ratio_at(design, c2, c1, swapped))
+}
+
+proof fn can_swap(design: Design, c1: Capacitor, c2: Capacitor, ends: Ends) {
+  claim is_mirrored(design, c1, c2, ends)
 }

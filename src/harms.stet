@@ -99,25 +99,4 @@ proof fn loads_are_allowed(design: Design, pair: Pair) {
   require figures.is_accurate(design, pair), rules.works_across_tolerances(design, pair.c1, pair.c2)
 
   claim shows_allowed_loads(design, pair)
-
-  rules.rounding_keeps_a_load_allowed(
-    rules.board_of(design),
-    rules.lowest(pair.c1),
-    rules.lowest(pair.c2),
-  )
-  rules.rounding_keeps_a_load_allowed(
-    rules.board_of(design),
-    rules.lowest(pair.c1),
-    rules.highest(pair.c2),
-  )
-  rules.rounding_keeps_a_load_allowed(
-    rules.board_of(design),
-    rules.highest(pair.c1),
-    rules.lowest(pair.c2),
-  )
-  rules.rounding_keeps_a_load_allowed(
-    rules.board_of(design),
-    rules.highest(pair.c1),
-    rules.highest(pair.c2),
-  )
 }

@@ -1,6 +1,6 @@
-// How a pair of capacitors does at the corners of its tolerances.
+// How a pair of capacitors does at the corners of its tolerances and of the design's ranges.
 
-import ./boards { Design, board_of }
+import ./boards { Design, Ends, board_at, corner_count, ends_at }
 import ./capacitor { Capacitor, End, Picofarads, quanta_at }
 import ./circuit { Load, required_margin, required_start_ratio }
 import ./figures
@@ -8,7 +8,9 @@ import ./figures
 pub data Corner {
   c1: End,
   c2: End,
-  load_pf: Load,  // rounded away from the target
+  stray: End? = none,  // none unless the stray is a range
+  gm: End? = none,     // none unless the transconductance is a range
+  load_pf: Load,       // rounded away from the target
   gain_margin: F64,
   start_ratio: F64,
 }
@@ -32,7 +34,7 @@ pub data Limit {
 pub data Pair {
   c1: Capacitor,
   c2: Capacitor,
-  corners: [Corner; 4],
+  corners: List<Corner>,  // 4, 8 or 16
   worst_deviation_pf: Picofarads,
   worst_gain_margin: F64,
   worst_start_ratio: F64,
@@ -43,18 +45,13 @@ pub fn evaluate(design: Design, c1: Capacitor, c2: Capacitor) -> Pair {
   claim result.c1 == c1 and result.c2 == c2
   claim figures.is_accurate(design, result)
 
-  corners = [
-    corner_at(design, c1, :low, c2, :low),
-    corner_at(design, c1, :low, c2, :high),
-    corner_at(design, c1, :high, c2, :low),
-    corner_at(design, c1, :high, c2, :high),
-  ]
-
+  corners = List.filled_by(corner_count(design), i => corner_at(design, c1, c2, ends_at(design, i)))
   summarize(design, c1, c2, corners)
 }
 
 // Finds the worst figures of a pair's corners, and its limit.
-fn summarize(design: Design, c1: Capacitor, c2: Capacitor, corners: [Corner; 4]) -> Pair {
+fn summarize(design: Design, c1: Capacitor, c2: Capacitor, take corners: List<Corner>) -> Pair {
+  proved require corners.size > 0
   proved require every corner in corners { figures.is_in_range(corner) }
 
   claim result.c1 == c1 and result.c2 == c2 and identical(result.corners, corners)
@@ -117,20 +114,22 @@ pub fn qualifies(design: Design, pair: Pair) -> Bool {
   pair.worst_deviation_pf <= design.allowed_deviation_pf
     and pair.worst_start_ratio > F64(required_start_ratio)
     and pair.corners.all(corner => {
-      board = board_of(design)
+      board = board_at(design, corner.stray, corner.gm)
       (c1, c2) = (quanta_at(pair.c1, corner.c1), quanta_at(pair.c2, corner.c2))
       circuit.has_enough_gain(board, c1, c2) and circuit.can_start(board, c1, c2)
     })
 }
 
 // It's inline so that what depends only on the design isn't worked out again for each corner.
-inline fn corner_at(design: Design, c1: Capacitor, end1: End, c2: Capacitor, end2: End) -> Corner {
-  board = board_of(design)
-  actual1 = quanta_at(c1, end1)
-  actual2 = quanta_at(c2, end2)
+inline fn corner_at(design: Design, c1: Capacitor, c2: Capacitor, ends: Ends) -> Corner {
+  board = board_at(design, ends.stray, ends.gm)
+  actual1 = quanta_at(c1, ends.c1)
+  actual2 = quanta_at(c2, ends.c2)
   Corner {
-    c1: end1,
-    c2: end2,
+    c1: ends.c1,
+    c2: ends.c2,
+    stray: ends.stray,
+    gm: ends.gm,
     load_pf: circuit.load(board, actual1, actual2),
     gain_margin: circuit.gain_margin(board, actual1, actual2),
     start_ratio: circuit.start_ratio(board, actual1, actual2),
@@ -144,9 +143,11 @@ fn deviation(design: Design, corner: Corner) -> Picofarads {
 // A heading, and then a line for each corner.
 pub Pair is Shown {
   fn text(self) -> Text {
+    stray = if @limit.corner.stray is none { "" } else { "stray " }
+    gm = if @limit.corner.gm is none { "" } else { "gm    " }
     var lines: List<Text> = [
       "C1 = {@c1}, C2 = {@c2}",
-      "  C1    C2    load (pF)  gain margin  start ratio",
+      "  C1    C2    {stray}{gm}load (pF)  gain margin  start ratio",
     ]
     for corner in @corners {
       note = if corner == @limit.corner { "  <- limited by {@limit.requirement.title}" } else { "" }
@@ -160,8 +161,8 @@ pub Pair is Shown {
 fn corner_row(corner: Corner) -> Text {
   margin = figure_text(corner.gain_margin, required_margin)
   ratio = figure_text(corner.start_ratio, required_start_ratio)
-  ends = "{corner.c1.name.pad_end(5)} {corner.c2.name.pad_end(5)}"
-  "{ends} {corner.load_pf.text().pad_start(9)}  {margin.pad_start(11)}  {ratio.pad_start(11)}"
+  ends = [corner.c1, corner.c2, corner.stray, corner.gm].filter_map(end => end?.name.pad_end(5))
+  "{ends.join(" ")} {corner.load_pf.text().pad_start(9)}  {margin.pad_start(11)}  {ratio.pad_start(11)}"
 }
 
 // Rounds down, so that a figure is never overstated. One that only just passes would then look like

@@ -81,7 +81,7 @@ test "the gain is named when it ties with the start ratio, even at a later corne
   )
 
   easy = Corner { c1: :low, c2: :low, load_pf: 12, gain_margin: 20.0, start_ratio: 4.0 }
-  corners = [
+  corners: List<Corner> = [
     Corner { ..easy, start_ratio },
     Corner { ..easy, c2: :high },
     Corner { ..easy, c1: :high },

@@ -4,9 +4,9 @@
 part rules_lemmas
 
 import math { tau }
-import ./boards { Design }
-import ./capacitor { Capacitor, Percent, Picofarads, Quanta }
-import ./circuit { Board, MilliampsPerVolt, Ohms }
+import ./boards { Design, Ends }
+import ./capacitor { Capacitance, Capacitor, End, Percent, Picofarads, Quanta }
+import ./circuit { Board, MilliampsPerVolt, Ohms, Transconductance }
 
 // The rules count in each type's `units`, as the code does. If a type gained or lost a decimal
 // place, the two would still agree, and both be wrong by a factor of ten.
@@ -141,27 +141,57 @@ pub spec fn works_at(board: Board, c1: Int, c2: Int) -> Bool {
     and start_ratio_is_above_one(board, c1, c2)
 }
 
-pub spec fn board_of(design: Design) -> Board {
+pub spec fn most_stray(design: Design) -> Capacitance { design.max_stray_pf else design.stray_pf }
+
+pub spec fn most_gm(design: Design) -> Transconductance {
+  design.max_transconductance_ma_per_v else design.transconductance_ma_per_v
+}
+
+spec fn board_with(design: Design, stray: Capacitance, gm: Transconductance) -> Board {
   Board {
     crystal: design.crystal,
-    stray_pf: design.stray_pf,
-    transconductance_ma_per_v: design.transconductance_ma_per_v,
+    stray_pf: stray,
+    transconductance_ma_per_v: gm,
     allowed_deviation_pf: design.allowed_deviation_pf,
   }
 }
 
-pub spec fn works_at_every_corner(design: Design, c1: Capacitor, c2: Capacitor) -> Bool {
-  opaque
-  works_at(board_of(design), lowest(c1), lowest(c2))
-    and works_at(board_of(design), lowest(c1), highest(c2))
-    and works_at(board_of(design), highest(c1), lowest(c2))
-    and works_at(board_of(design), highest(c1), highest(c2))
+// An input that has no end is at its least.
+pub spec fn board_at(design: Design, stray: End?, gm: End?) -> Board {
+  board_with(
+    design,
+    if stray == :high { most_stray(design) } else { design.stray_pf },
+    if gm == :high { most_gm(design) } else { design.transconductance_ma_per_v },
+  )
 }
 
-// Whatever values the two parts really have, within their tolerances, every requirement is met.
+pub spec fn actual(part: Capacitor, end: End) -> Int {
+  if end is :low { lowest(part) } else { highest(part) }
+}
+
+pub spec fn works_at_corner(design: Design, c1: Capacitor, c2: Capacitor, ends: Ends) -> Bool {
+  works_at(board_at(design, ends.stray, ends.gm), actual(c1, ends.c1), actual(c2, ends.c2))
+}
+
+pub spec fn works_at_every_corner(design: Design, c1: Capacitor, c2: Capacitor) -> Bool {
+  opaque
+  every ends: Ends { works_at_corner(design, c1, c2, ends) }
+}
+
+// Whatever values the parts and the board really have, within their tolerances and the design's
+// ranges, every requirement is met.
 pub spec fn works_across_tolerances(design: Design, c1: Capacitor, c2: Capacitor) -> Bool {
   opaque
-  every actual1 in lowest(c1)..=highest(c1) {
-    every actual2 in lowest(c2)..=highest(c2) { works_at(board_of(design), actual1, actual2) }
+  every board: Board {
+    not allows(design, board) or every actual1 in lowest(c1)..=highest(c1) {
+      every actual2 in lowest(c2)..=highest(c2) { works_at(board, actual1, actual2) }
+    }
   }
+}
+
+spec fn allows(design: Design, board: Board) -> Bool {
+  board.crystal == design.crystal
+    and board.allowed_deviation_pf == design.allowed_deviation_pf
+    and design.stray_pf <= board.stray_pf <= most_stray(design)
+    and design.transconductance_ma_per_v <= board.transconductance_ma_per_v <= most_gm(design)
 }

@@ -1,4 +1,4 @@
-// Why four corners are enough, why the order of C1 and C2 doesn't matter, and what rounding keeps.
+// Why the corners are enough, why the order of C1 and C2 doesn't matter, and what rounding keeps.
 
 part of rules
 
@@ -6,34 +6,35 @@ pub proof fn order_is_ignored(design: Design, c1: Capacitor, c2: Capacitor) {
   claim works_at_every_corner(design, c1, c2) == works_at_every_corner(design, c2, c1)
 
   // Each corner of one order is a corner of the other.
-  can_swap(board_of(design), lowest(c1), lowest(c2))    // is low/low
-  can_swap(board_of(design), lowest(c1), highest(c2))   // is high/low
-  can_swap(board_of(design), highest(c1), lowest(c2))   // is low/high
-  can_swap(board_of(design), highest(c1), highest(c2))  // is high/high
+  prove every ends: Ends {
+    works_at_corner(design, c1, c2, ends) == works_at_corner(design, c2, c1, swapped(ends))
+      and works_at_corner(design, c2, c1, ends) == works_at_corner(design, c1, c2, swapped(ends))
+  } by {
+    can_swap(board_at(design, ends.stray, ends.gm), actual(c1, ends.c1), actual(c2, ends.c2))
+    can_swap(board_at(design, ends.stray, ends.gm), actual(c2, ends.c1), actual(c1, ends.c2))
+  }
 }
+
+pub spec fn swapped(ends: Ends) -> Ends { Ends { ..ends, c1: ends.c2, c2: ends.c1 } }
 
 pub proof fn corners_are_enough(design: Design, c1: Capacitor, c2: Capacitor) {
   require works_at_every_corner(design, c1, c2)
 
   claim works_across_tolerances(design, c1, c2)
-
-  prove every a in lowest(c1)..=highest(c1) {
-    every b in lowest(c2)..=highest(c2) { works_at(board_of(design), a, b) }
-  } by {
-    works_inside(design, c1, c2, a, b)
-  }
 }
 
-proof fn works_inside(design: Design, c1: Capacitor, c2: Capacitor, a: Int, b: Int) {
-  require works_at_every_corner(design, c1, c2)
-  require lowest(c1) <= a <= highest(c1), lowest(c2) <= b <= highest(c2)
+// If the four corners of a box of capacitances work, so does all of it.
+pub proof fn works_inside(board: Board, low: (Int, Int), a: Int, b: Int, high: (Int, Int)) {
+  require 0 <= low.0 <= a <= high.0, 0 <= low.1 <= b <= high.1
+  require works_at(board, low.0, low.1), works_at(board, low.0, high.1)
+  require works_at(board, high.0, low.1), works_at(board, high.0, high.1)
 
-  claim works_at(board_of(design), a, b)
+  claim works_at(board, a, b)
 
   // Move C1 along two edges of the box, and then C2 from one edge to the other.
-  works_between(board_of(design), lowest(c1), a, highest(c1), lowest(c2))
-  works_between(board_of(design), lowest(c1), a, highest(c1), highest(c2))
-  works_between(board_of(design), lowest(c2), b, highest(c2), a)
+  works_between(board, low.0, a, high.0, low.1)
+  works_between(board, low.0, a, high.0, high.1)
+  works_between(board, low.1, b, high.1, a)
 }
 
 proof fn can_swap(board: Board, a: Int, b: Int) {

@@ -102,6 +102,42 @@ test "pick agrees with the model, whatever order the stock is in" (
   expect compare(design, stock, count) == compare(design, stock.reversed(), count)
 }
 
+type Spread = Int where 0 <= it <= 3
+
+// A spread of zero is a range whose ends are equal.
+data Spreads { stray: Spread?, gm: Spread? }
+
+fn with_ranges(design: Design, spreads: Spreads) -> Design {
+  gm = design.transconductance_ma_per_v
+  Design {
+    ..design,
+    max_stray_pf: spreads.stray.map(spread => design.stray_pf + Picofarads.units(250 * spread)),
+    max_transconductance_ma_per_v: spreads.gm.map(spread => gm * (1 + spread * spread)),
+  }
+}
+
+test "pick agrees with the model on boards with ranges" (
+  parts: List<Part>,
+  quartz: Quartz,
+  target: Small,
+  strength: Small,
+  allowed: Small,
+  spreads: Spreads,
+  count: Small,
+) {
+  board = Board {
+    quartz,
+    target_pf: Picofarads(6 + target),
+    stray_pf: 1,
+    strength,
+    allowed_pf: Picofarads.units(300 * allowed),
+  }
+
+  design = with_ranges(design_of(board), spreads)
+  stock = parts.map(capacitor_of)
+  expect compare(design, stock, count) == compare(design, stock.reversed(), count)
+}
+
 test "pick agrees with the model on any values that its types allow" (
   design: Design,
   stock: List<Capacitor>,

@@ -1,6 +1,7 @@
 // Compares the package, as a user sees it, with a plain model that shares none of its code.
 
-import loadcaps { Capacitor, Corner, Design, End, Outcome, Pair, Requirement }
+import loadcaps { Capacitor, Capacitance, Corner, Crystal, Design, End, Outcome, Pair, Requirement }
+import loadcaps { Transconductance }
 import math { pi }
 
 // The model counts capacitance in 1e-19 F, so that the ends of every tolerance are exact.
@@ -16,9 +17,50 @@ fn actual(part: Capacitor, end: End) -> i128 {
   if end is :high { value + spread } else if spread > value { 0 } else { value - spread }
 }
 
+data Board { crystal: Crystal, stray_pf: Capacitance, gm: Transconductance }
+
+// The ends of C1, C2, the stray and the transconductance.
+type Place = (End, End, End?, End?)
+
+fn ends_of(is_range: Bool) -> List<End?> {
+  if is_range { [:low, :high] } else { [none] }
+}
+
+// Lists a pair's corners in the order that they have to be reported in.
+fn places(design: Design) -> List<Place> {
+  has_strays = design.max_stray_pf is some(most) and most > design.stray_pf
+  has_gms =
+    design.max_transconductance_ma_per_v is some(most) and most > design.transconductance_ma_per_v
+
+  var all = List<Place>()
+  for end1 in End.all {
+    for end2 in End.all {
+      for stray in ends_of(has_strays) {
+        for gm in ends_of(has_gms) { all.push((end1, end2, stray, gm)) }
+      }
+    }
+  }
+
+  all
+}
+
+fn place_of(corner: Corner) -> Place { (corner.c1, corner.c2, corner.stray, corner.gm) }
+
+fn board_at(design: Design, place: Place) -> Board {
+  var board = Board {
+    crystal: design.crystal,
+    stray_pf: design.stray_pf,
+    gm: design.transconductance_ma_per_v,
+  }
+
+  if place.2 == :high and design.max_stray_pf is some(most) { board.stray_pf = most }
+  if place.3 == :high and design.max_transconductance_ma_per_v is some(most) { board.gm = most }
+  board
+}
+
 // Returns how far the load is above the target in femtofarads, rounded away from zero.
-fn load_error(design: Design, a: i128, b: i128) -> Int {
-  bare = design.stray_pf.units - design.crystal.target_load_pf.units
+fn load_error(board: Board, a: i128, b: i128) -> Int {
+  bare = board.stray_pf.units - board.crystal.target_load_pf.units
   if a + b == 0 { return bare }
 
   divisor = (a + b) * per_femtofarad
@@ -27,27 +69,27 @@ fn load_error(design: Design, a: i128, b: i128) -> Int {
 }
 
 // The data sheets' margin, less what's lost when the capacitors differ.
-fn margin(design: Design, a: i128, b: i128) -> F64 {
+fn margin(board: Board, a: i128, b: i128) -> F64 {
   if a == 0 or b == 0 { return 0.0 }
 
-  crystal = design.crystal
-  load = F64(a * b) / F64(a + b) * 1e-19 + F64(design.stray_pf) * 1e-12
+  crystal = board.crystal
+  load = F64(a * b) / F64(a + b) * 1e-19 + F64(board.stray_pf) * 1e-12
   balanced = 4.0 * F64(crystal.motional_resistance_ohms)
     * (2.0 * pi * F64(crystal.frequency_hz)).powi(2)
     * (F64(crystal.shunt_pf) * 1e-12 + load).powi(2)
 
   imbalance = F64((a + b) * (a + b)) / F64(4 * a * b)
-  F64(design.transconductance_ma_per_v) * 1e-3 / (balanced * imbalance)
+  F64(board.gm) * 1e-3 / (balanced * imbalance)
 }
 
 // The amplifier's negative resistance over Rm.
-fn start_ratio(design: Design, a: i128, b: i128) -> F64 {
+fn start_ratio(board: Board, a: i128, b: i128) -> F64 {
   if a == 0 or b == 0 { return 0.0 }
 
-  crystal = design.crystal
+  crystal = board.crystal
   (c1, c2) = (F64(a) * 1e-19, F64(b) * 1e-19)
-  c3 = F64(crystal.shunt_pf + design.stray_pf) * 1e-12
-  gm = F64(design.transconductance_ma_per_v) * 1e-3
+  c3 = F64(crystal.shunt_pf + board.stray_pf) * 1e-12
+  gm = F64(board.gm) * 1e-3
   omega = 2.0 * pi * F64(crystal.frequency_hz)
   divisor = (gm * c3).powi(2) + omega.powi(2) * (c1 * c2 + c3 * (c1 + c2)).powi(2)
   gm * c1 * c2 / (F64(crystal.motional_resistance_ohms) * divisor)
@@ -58,13 +100,12 @@ data Figures { deviation: Int, margin: F64, start_ratio: F64 }
 
 fn worst_figures(design: Design, c1: Capacitor, c2: Capacitor) -> Figures {
   var worst = Figures { deviation: 0, margin: F64.infinity(), start_ratio: F64.infinity() }
-  for end1 in End.all {
-    for end2 in End.all {
-      (a, b) = (actual(c1, end1), actual(c2, end2))
-      worst.deviation = max(worst.deviation, load_error(design, a, b).abs())
-      worst.margin = min(worst.margin, margin(design, a, b))
-      worst.start_ratio = min(worst.start_ratio, start_ratio(design, a, b))
-    }
+  for place in places(design) {
+    board = board_at(design, place)
+    (a, b) = (actual(c1, place.0), actual(c2, place.1))
+    worst.deviation = max(worst.deviation, load_error(board, a, b).abs())
+    worst.margin = min(worst.margin, margin(board, a, b))
+    worst.start_ratio = min(worst.start_ratio, start_ratio(board, a, b))
   }
 
   worst
@@ -89,15 +130,16 @@ fn is_close(a: F64, b: F64) -> Bool {
 
 // Checks what a corner reports, and returns the model's figures for it.
 fn checked_corner(design: Design, pair: Pair, corner: Corner) -> Figures {
+  board = board_at(design, place_of(corner))
   (a, b) = (actual(pair.c1, corner.c1), actual(pair.c2, corner.c2))
-  error = load_error(design, a, b)
+  error = load_error(board, a, b)
   expect corner.load_pf.units == design.crystal.target_load_pf.units + error
-  expect is_close(corner.gain_margin, margin(design, a, b))
-  expect is_close(corner.start_ratio, start_ratio(design, a, b))
+  expect is_close(corner.gain_margin, margin(board, a, b))
+  expect is_close(corner.start_ratio, start_ratio(board, a, b))
   Figures {
     deviation: error.abs(),
-    margin: margin(design, a, b),
-    start_ratio: start_ratio(design, a, b),
+    margin: margin(board, a, b),
+    start_ratio: start_ratio(board, a, b),
   }
 }
 
@@ -105,7 +147,7 @@ fn checked_corner(design: Design, pair: Pair, corner: Corner) -> Figures {
 fn checked(design: Design, stock: [Capacitor], pair: Pair) -> Figures {
   expect stock.has(pair.c1) and stock.has(pair.c2)
   expect pair.c1.value_pf <= pair.c2.value_pf
-  expect Set.of(pair.corners.map(corner => (corner.c1, corner.c2))).size == 4
+  expect pair.corners.map(place_of) == places(design)
   for corner in pair.corners { _ = checked_corner(design, pair, corner) }
 
   worst = worst_figures(design, pair.c1, pair.c2)

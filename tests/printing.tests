@@ -24,8 +24,10 @@ fn check_figure(printed: Str, actual: F64, required: F64) {
 
 fn check_row(row: Str, corner: Corner, limit: Limit) {
   (cells, note) = row.cut_text("<- limited by ")
-  [end1, end2, load, margin, ratio] = cells.words().list() else panic("a row has five cells")
-  expect end1 == corner.c1.name and end2 == corner.c2.name
+  words = cells.words().list()
+  ends = [corner.c1, corner.c2, corner.stray, corner.gm].filter_map(end => end?.name)
+  expect words[..ends.size] == ends
+  [load, margin, ratio] = words[ends.size..] else panic("a row has three figures")
   expect load == corner.load_pf.text()
   check_figure(margin, corner.gain_margin, 5.0)
   check_figure(ratio, corner.start_ratio, 1.0)
@@ -36,9 +38,13 @@ fn check_tables(outcome: Outcome) {
   text = outcome.text()
   rows = text.lines().filter(line => line.starts_with("  low") or line.starts_with("  high"))
   pairs = pairs_of(outcome)
-  expect rows.size == 4 * pairs.size
-  for i, pair in pairs {
-    for j, corner in pair.corners { check_row(rows[4 * i + j], corner, pair.limit) }
+  expect rows.size == pairs.sum(pair => pair.corners.size)
+  var at = 0
+  for pair in pairs {
+    for corner in pair.corners {
+      check_row(rows[at], corner, pair.limit)
+      at += 1
+    }
   }
 }
 
@@ -46,7 +52,17 @@ test "the tables agree with the figures, for any values that the types allow" (
   design: Design,
   stock: List<Capacitor>,
 ) {
-  check_tables(loadcaps.pick(design, () => stock))
+  outcome = loadcaps.pick(design, () => stock)
+  check_tables(outcome)
+
+  has_strays = (design.max_stray_pf else design.stray_pf) != design.stray_pf
+  gm = design.transconductance_ma_per_v
+  has_gms = (design.max_transconductance_ma_per_v else gm) != gm
+  for pair in pairs_of(outcome) {
+    expect pair.text().lines()[1].words().list().join(" ")
+      == "C1 C2 {if has_strays { "stray " } else { "" }}{if has_gms { "gm " } else { "" }}"
+        + "load (pF) gain margin start ratio"
+  }
 }
 
 type Value = Capacitance where 5 <= it <= 47
