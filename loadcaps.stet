@@ -28,6 +28,7 @@ pub type Deviation = circuit.Deviation
 pub type Load = circuit.Load
 pub type Crystal = circuit.Crystal
 
+pub type PinCapacitance = boards.PinCapacitance
 pub type Design = boards.Design
 
 pub type Corner = pair.Corner
@@ -38,8 +39,9 @@ pub type Pair = pair.Pair
 pub type Count = search.Count
 pub type Outcome = search.Outcome
 
-// Tries every pair of the capacitors that `stock` reports, and returns the best `count` of those
-// that qualify, or else the nearest miss. `stock` is called once, and its failure is passed on.
+// Tries every pair of the capacitors that `stock` reports, either way round, and returns the best
+// `count` of those that qualify, or else the nearest miss. `stock` is called once, and its failure
+// is passed on.
 pub fn pick<E>(
   design: Design,
   stock: readonly fn() -> List<Capacitor> fails E,

@@ -127,8 +127,17 @@ test "the ends of every range give an answer" {
     allowed_deviation_pf: each(0.001, most),
   }
 
+  ranged = Design {
+    ..design,
+    max_stray_pf: most,
+    input_pin_pf: 1_000,
+    max_output_pin_pf: 1_000,
+    max_transconductance_ma_per_v: MilliampsPerVolt.units(Int.max_value()),
+  }
+
   parts = [part(0.001, 99.99), part(most, 0), Capacitor { value_pf: most, tolerance: :pf(most) }]
   expect pick(design, () => parts).text().contains("<- limited by")
+  expect pick(ranged, () => parts).text().contains("<- limited by")
 }
 
 test "an empty stock is reported as that" { expect pick(mcu, () => []) == :empty_stock }

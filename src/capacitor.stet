@@ -9,8 +9,9 @@ pub type Percent = Decimal(2)
 pub type Capacitance = Picofarads where 0 <= it <= 100_000_000_000
 pub type Share = Percent where 0 <= it <= 100
 
-// A quantum is 0.01% of 0.001 pF, or 1e-19 F, so both ends of any tolerance are whole numbers.
-pub type Quanta = Int where 0 <= it <= 2_000_000_000_000_000_000
+// A quantum is 0.01% of 0.001 pF, or 1e-19 F, so both ends of any tolerance are whole numbers. The
+// limit is the largest part at the top of the widest tolerance, on the largest pin.
+pub type Quanta = Int where 0 <= it <= 2_000_000_010_000_000_000
 pub const quanta_per_femtofarad = 10_000
 
 // How far a capacitor may be from its value, in either direction.
@@ -18,7 +19,7 @@ pub type Tolerance = percent(Share) | pf(Capacitance)
 
 pub data Capacitor { value_pf: Capacitance, tolerance: Tolerance }
 
-// One end of a capacitor's tolerance.
+// One end of a capacitor's tolerance, or of a range.
 pub type End = low | high
 
 pub fn quanta(capacitance: Capacitance) -> Quanta { capacitance.units * quanta_per_femtofarad }

@@ -1,4 +1,5 @@
 // The load, gain margin and start ratio of a Pierce oscillator, for exact values of C1 and C2.
+// Each of those includes the capacitance of its pin.
 
 import big { Integer }
 import math { tau }

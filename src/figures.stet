@@ -71,8 +71,8 @@ pub spec fn ends_of(corner: Corner) -> Ends {
 
 pub spec fn is_corner(design: Design, c1: Capacitor, c2: Capacitor, corner: Corner) -> Bool {
   board = rules.board_at(design, corner.stray, corner.gm)
-  actual1 = rules.actual(c1, corner.c1)
-  actual2 = rules.actual(c2, corner.c2)
+  actual1 = rules.input_at(design, c1, corner.c1)
+  actual2 = rules.output_at(design, c2, corner.c2)
   corner.load_pf.units == rules.load(board, actual1, actual2)
     and rules.is_gain_margin(board, actual1, actual2, corner.gain_margin)
     and identical(corner.gain_margin, circuit.gain_margin(board, actual1, actual2))
@@ -159,17 +159,28 @@ spec fn deviation(design: Design, load: Int) -> Int {
 
 spec fn deviation_at(design: Design, c1: Capacitor, c2: Capacitor, ends: Ends) -> Int {
   board = rules.board_at(design, ends.stray, ends.gm)
-  deviation(design, rules.load(board, rules.actual(c1, ends.c1), rules.actual(c2, ends.c2)))
+  deviation(
+    design,
+    rules.load(board, rules.input_at(design, c1, ends.c1), rules.output_at(design, c2, ends.c2)),
+  )
 }
 
 spec fn margin_at(design: Design, c1: Capacitor, c2: Capacitor, ends: Ends) -> F64 {
   board = rules.board_at(design, ends.stray, ends.gm)
-  circuit.gain_margin(board, rules.actual(c1, ends.c1), rules.actual(c2, ends.c2))
+  circuit.gain_margin(
+    board,
+    rules.input_at(design, c1, ends.c1),
+    rules.output_at(design, c2, ends.c2),
+  )
 }
 
 spec fn ratio_at(design: Design, c1: Capacitor, c2: Capacitor, ends: Ends) -> F64 {
   board = rules.board_at(design, ends.stray, ends.gm)
-  circuit.start_ratio(board, rules.actual(c1, ends.c1), rules.actual(c2, ends.c2))
+  circuit.start_ratio(
+    board,
+    rules.input_at(design, c1, ends.c1),
+    rules.output_at(design, c2, ends.c2),
+  )
 }
 
 // The largest figure of all sixteen corners. Without a range, some of those are the same board.

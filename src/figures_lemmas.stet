@@ -1,4 +1,4 @@
-// Why the worst figure has the largest usage, even in floats, and why C1 and C2 can be swapped.
+// Why the worst figure has the largest usage, even in floats, and when C1 and C2 can be swapped.
 
 part of figures
 
@@ -46,11 +46,18 @@ pub proof fn worst_deviation_decides(design: Design, c1: Capacitor, c2: Capacito
 
 spec fn load_is_allowed_at(design: Design, c1: Capacitor, c2: Capacitor, ends: Ends) -> Bool {
   board = rules.board_at(design, ends.stray, ends.gm)
-  rules.load_is_allowed(board, rules.actual(c1, ends.c1), rules.actual(c2, ends.c2))
+  rules.load_is_allowed(
+    board,
+    rules.input_at(design, c1, ends.c1),
+    rules.output_at(design, c2, ends.c2),
+  )
 }
 
-// The search only tries each pair one way round, and this is why that loses nothing.
+// With the same pins, the search only tries each pair one way round, and this is why that loses
+// nothing.
 pub proof fn order_is_ignored(design: Design, c1: Capacitor, c2: Capacitor) {
+  require rules.has_same_pins(design)
+
   claim worst_deviation(design, c1, c2) == worst_deviation(design, c2, c1)
   claim identical(worst_margin(design, c1, c2), worst_margin(design, c2, c1))
   claim identical(worst_start_ratio(design, c1, c2), worst_start_ratio(design, c2, c1))
@@ -71,5 +78,7 @@ spec fn is_mirrored(design: Design, c1: Capacitor, c2: Capacitor, ends: Ends) ->
 }
 
 proof fn can_swap(design: Design, c1: Capacitor, c2: Capacitor, ends: Ends) {
+  require rules.has_same_pins(design)
+
   claim is_mirrored(design, c1, c2, ends)
 }

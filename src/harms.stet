@@ -1,5 +1,4 @@
-// What a designer must never be told, in her own terms. None of it depends on how ties are broken,
-// or on which part is called C1.
+// What a designer must never be told, in her own terms. None of it depends on how ties are broken.
 
 import ./boards { Design }
 import ./capacitor { Capacitor }
@@ -41,7 +40,8 @@ spec fn shows_allowed_loads(design: Design, pair: Pair) -> Bool {
   }
 }
 
-// Two parts that work are left off, though the list has room, or has a pair that does worse.
+// Two parts work this way round, but they're left off a list that has room, or they'd do better
+// than the place that they have on it, or than a pair that kept them off it.
 spec fn is_passed_over(
   design: Design,
   pairs: [Pair],
@@ -50,8 +50,13 @@ spec fn is_passed_over(
   c2: Capacitor,
 ) -> Bool {
   figures.qualifies(design, c1, c2)
-    and not (any pair in pairs { is_made_of(pair, c1, c2) })
-    and (pairs.size < count or any pair in pairs { does_worse(design, pair, c1, c2) })
+    and if any pair in pairs { is_made_of(pair, c1, c2) } {
+      any pair in pairs {
+        is_made_of(pair, c1, c2) and does_worse(design, pair, c1, c2)
+      }
+    } else {
+      pairs.size < count or any pair in pairs { does_worse(design, pair, c1, c2) }
+    }
 }
 
 spec fn does_worse(design: Design, pair: Pair, c1: Capacitor, c2: Capacitor) -> Bool {
@@ -79,7 +84,6 @@ pub proof fn sound_is_harmless(design: Design, stocked: [Capacitor], count: Int,
     prove every c1 in stocked {
       every c2 in stocked { not is_passed_over(design, pairs, count, c1, c2) }
     } by {
-      figures.order_is_ignored(design, c1, c2)
       prove ranking.is_accounted_for(design, pairs, count, (c1, c2))
         or ranking.is_accounted_for(design, pairs, count, (c2, c1))
     }
@@ -89,7 +93,6 @@ pub proof fn sound_is_harmless(design: Design, stocked: [Capacitor], count: Int,
     prove every c1 in stocked {
       every c2 in stocked { pair.limit.usage <= worst_usage(design, c1, c2) }
     } by {
-      figures.order_is_ignored(design, c1, c2)
       prove ranking.is_as_near(design, pair, (c1, c2)) or ranking.is_as_near(design, pair, (c2, c1))
     }
   }

@@ -1,7 +1,7 @@
 // How a pair of capacitors does at the corners of its tolerances and of the design's ranges.
 
-import ./boards { Design, Ends, board_at, corner_count, ends_at }
-import ./capacitor { Capacitor, End, Picofarads, quanta_at }
+import ./boards { Design, Ends, board_at, corner_count, ends_at, input_at, output_at }
+import ./capacitor { Capacitor, End, Picofarads }
 import ./circuit { Load, required_margin, required_start_ratio }
 import ./figures
 
@@ -32,8 +32,8 @@ pub data Limit {
 }
 
 pub data Pair {
-  c1: Capacitor,
-  c2: Capacitor,
+  c1: Capacitor,          // the stocked part for the input pin
+  c2: Capacitor,          // the stocked part for the output pin
   corners: List<Corner>,  // 4, 8 or 16
   worst_deviation_pf: Picofarads,
   worst_gain_margin: F64,
@@ -115,7 +115,7 @@ pub fn qualifies(design: Design, pair: Pair) -> Bool {
     and pair.worst_start_ratio > F64(required_start_ratio)
     and pair.corners.all(corner => {
       board = board_at(design, corner.stray, corner.gm)
-      (c1, c2) = (quanta_at(pair.c1, corner.c1), quanta_at(pair.c2, corner.c2))
+      (c1, c2) = (input_at(design, pair.c1, corner.c1), output_at(design, pair.c2, corner.c2))
       circuit.has_enough_gain(board, c1, c2) and circuit.can_start(board, c1, c2)
     })
 }
@@ -123,8 +123,8 @@ pub fn qualifies(design: Design, pair: Pair) -> Bool {
 // It's inline so that what depends only on the design isn't worked out again for each corner.
 inline fn corner_at(design: Design, c1: Capacitor, c2: Capacitor, ends: Ends) -> Corner {
   board = board_at(design, ends.stray, ends.gm)
-  actual1 = quanta_at(c1, ends.c1)
-  actual2 = quanta_at(c2, ends.c2)
+  actual1 = input_at(design, c1, ends.c1)
+  actual2 = output_at(design, c2, ends.c2)
   Corner {
     c1: ends.c1,
     c2: ends.c2,

@@ -177,3 +177,16 @@ test "a margin is only marked as above five where its digits don't show that" {
   expect margins.map(margin => figure_text(margin, 5))
     == ["4.99", "5.00", ">5.00", ">5.00", "5.01", "6.00"]
 }
+
+test "each placement of two parts has its own figures" {
+  design = Design { ..mcu, stray_pf: 1, input_pin_pf: 3, output_pin_pf: 7, allowed_deviation_pf: 1 }
+  placed = [(22, 15), (15, 18)].map(
+    ((c1, c2)) => evaluate(design, part(Picofarads(c1), 2), part(Picofarads(c2), 2))
+  )
+  expect placed.map(pair => pair.worst_deviation_pf) == [0.884, 0.7]
+  expect placed.all(pair => qualifies(design, pair))
+
+  weak = Design { ..design, transconductance_ma_per_v: 1.443 }
+  pair = evaluate(weak, part(18, 2), part(15, 2))
+  expect figure_text(pair.worst_gain_margin, 5) == "4.98" and not qualifies(weak, pair)
+}

@@ -5,6 +5,7 @@ import ./boards { Design }
 import ./capacitor { Capacitor }
 import ./figures { worst_deviation, worst_margin, worst_usage }
 import ./pair { Pair }
+import ./rules
 
 // C1 and C2.
 pub type Choice = (Capacitor, Capacitor)
@@ -20,8 +21,10 @@ pub spec fn is_earlier(a: Capacitor, b: Capacitor) -> Bool {
   }
 }
 
-// Of the two ways to write a pair, this is the one that's returned.
-pub spec fn is_in_order(c1: Capacitor, c2: Capacitor) -> Bool { c1 == c2 or is_earlier(c1, c2) }
+// When the pins are the same, C1 is never the later part.
+pub spec fn is_in_order(design: Design, c1: Capacitor, c2: Capacitor) -> Bool {
+  not rules.has_same_pins(design) or c1 == c2 or is_earlier(c1, c2)
+}
 
 // The smaller worst deviation, then the larger worst margin, and then the earlier parts.
 pub spec fn is_better(design: Design, a: Choice, b: Choice) -> Bool {
@@ -47,10 +50,17 @@ pub spec fn is_ranked(design: Design, pairs: [Pair]) -> Bool {
   }
 }
 
-// A pair that qualifies is on the list, unless the list is full of better ones.
+// Two parts are listed in the placement that qualifies, or in the better one if both do.
+pub spec fn is_candidate(design: Design, a: Choice) -> Bool {
+  opaque
+  figures.qualifies(design, a.0, a.1)
+    and not (figures.qualifies(design, a.1, a.0) and is_better(design, (a.1, a.0), a))
+}
+
+// A candidate is on the list, unless the list is full of better ones.
 pub spec fn is_accounted_for(design: Design, pairs: [Pair], count: Int, other: Choice) -> Bool {
   opaque
-  not figures.qualifies(design, other.0, other.1)
+  not is_candidate(design, other)
     or is_listed(pairs, other)
     or (pairs.size == count and every pair in pairs { is_better(design, choice(pair), other) })
 }

@@ -165,12 +165,33 @@ pub spec fn board_at(design: Design, stray: End?, gm: End?) -> Board {
   )
 }
 
-pub spec fn actual(part: Capacitor, end: End) -> Int {
-  if end is :low { lowest(part) } else { highest(part) }
+// C1 counts together with the input pin, and C2 with the output pin.
+pub spec fn input_at(design: Design, c1: Capacitor, end: End) -> Int {
+  match end {
+    :low => lowest(c1) + design.input_pin_pf.units * 10_000
+    :high => highest(c1) + (design.max_input_pin_pf else design.input_pin_pf).units * 10_000
+  }
+}
+
+pub spec fn output_at(design: Design, c2: Capacitor, end: End) -> Int {
+  match end {
+    :low => lowest(c2) + design.output_pin_pf.units * 10_000
+    :high => highest(c2) + (design.max_output_pin_pf else design.output_pin_pf).units * 10_000
+  }
+}
+
+pub spec fn has_same_pins(design: Design) -> Bool {
+  design.input_pin_pf == design.output_pin_pf
+    and (design.max_input_pin_pf else design.input_pin_pf)
+      == (design.max_output_pin_pf else design.output_pin_pf)
 }
 
 pub spec fn works_at_corner(design: Design, c1: Capacitor, c2: Capacitor, ends: Ends) -> Bool {
-  works_at(board_at(design, ends.stray, ends.gm), actual(c1, ends.c1), actual(c2, ends.c2))
+  works_at(
+    board_at(design, ends.stray, ends.gm),
+    input_at(design, c1, ends.c1),
+    output_at(design, c2, ends.c2),
+  )
 }
 
 pub spec fn works_at_every_corner(design: Design, c1: Capacitor, c2: Capacitor) -> Bool {
@@ -178,14 +199,17 @@ pub spec fn works_at_every_corner(design: Design, c1: Capacitor, c2: Capacitor) 
   every ends: Ends { works_at_corner(design, c1, c2, ends) }
 }
 
-// Whatever values the parts and the board really have, within their tolerances and the design's
-// ranges, every requirement is met.
+// Whatever values the parts, the pins and the board really have, within their tolerances and the
+// design's ranges, every requirement is met.
 pub spec fn works_across_tolerances(design: Design, c1: Capacitor, c2: Capacitor) -> Bool {
   opaque
   every board: Board {
-    not allows(design, board) or every actual1 in lowest(c1)..=highest(c1) {
-      every actual2 in lowest(c2)..=highest(c2) { works_at(board, actual1, actual2) }
-    }
+    not allows(design, board)
+      or every actual1 in input_at(design, c1, :low)..=input_at(design, c1, :high) {
+        every actual2 in output_at(design, c2, :low)..=output_at(design, c2, :high) {
+          works_at(board, actual1, actual2)
+        }
+      }
   }
 }
 

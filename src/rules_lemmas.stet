@@ -1,8 +1,10 @@
-// Why the corners are enough, why the order of C1 and C2 doesn't matter, and what rounding keeps.
+// Why the corners are enough, when the order of C1 and C2 doesn't matter, and what rounding keeps.
 
 part of rules
 
 pub proof fn order_is_ignored(design: Design, c1: Capacitor, c2: Capacitor) {
+  require has_same_pins(design)
+
   claim works_at_every_corner(design, c1, c2) == works_at_every_corner(design, c2, c1)
 
   // Each corner of one order is a corner of the other.
@@ -10,8 +12,16 @@ pub proof fn order_is_ignored(design: Design, c1: Capacitor, c2: Capacitor) {
     works_at_corner(design, c1, c2, ends) == works_at_corner(design, c2, c1, swapped(ends))
       and works_at_corner(design, c2, c1, ends) == works_at_corner(design, c1, c2, swapped(ends))
   } by {
-    can_swap(board_at(design, ends.stray, ends.gm), actual(c1, ends.c1), actual(c2, ends.c2))
-    can_swap(board_at(design, ends.stray, ends.gm), actual(c2, ends.c1), actual(c1, ends.c2))
+    can_swap(
+      board_at(design, ends.stray, ends.gm),
+      input_at(design, c1, ends.c1),
+      output_at(design, c2, ends.c2),
+    )
+    can_swap(
+      board_at(design, ends.stray, ends.gm),
+      input_at(design, c2, ends.c1),
+      output_at(design, c1, ends.c2),
+    )
   }
 }
 

@@ -2,13 +2,13 @@
 
 part search_lemmas
 
-import ./boards { Design }
+import ./boards { Design, has_same_pins }
 import ./capacitor { Capacitor }
 import ./figures
 import ./harms
 import ./pair { Pair, evaluate, qualifies }
 import ./ranking {
-  Choice, choice, is_accounted_for, is_as_near, is_earlier, is_in_order, is_listed,
+  Choice, choice, is_accounted_for, is_as_near, is_candidate, is_earlier, is_in_order, is_listed,
 }
 import ./rules
 
@@ -35,30 +35,28 @@ pub spec fn is_sound(design: Design, stocked: [Capacitor], count: Int, outcome: 
     :recommended(pairs) => 1 <= pairs.size <= count
       and (every pair in pairs {
         is_from(design, stocked, pair)
+          and is_candidate(design, choice(pair))
           and pair.worst_start_ratio > 1.0
           and rules.works_across_tolerances(design, pair.c1, pair.c2)
       })
       and ranking.is_ranked(design, pairs)
       and every c1 in stocked {
-        every c2 in stocked {
-          not is_in_order(c1, c2) or is_accounted_for(design, pairs, count, (c1, c2))
-        }
+        every c2 in stocked { is_accounted_for(design, pairs, count, (c1, c2)) }
       }
     :nearest_miss(pair) => is_from(design, stocked, pair) and every c1 in stocked {
       every c2 in stocked {
-        not figures.qualifies(design, c1, c2)
-          and (not is_in_order(c1, c2) or is_as_near(design, pair, (c1, c2)))
+        not figures.qualifies(design, c1, c2) and is_as_near(design, pair, (c1, c2))
       }
     }
     :empty_stock => stocked.size == 0
   }
 }
 
-// The pair is a true report on two of the parts, and C1 isn't the larger.
+// The pair is a true report on two of the parts. With the same pins, C1 isn't the larger.
 spec fn is_from(design: Design, parts: [Capacitor], pair: Pair) -> Bool {
   parts.has(pair.c1)
     and parts.has(pair.c2)
-    and is_in_order(pair.c1, pair.c2)
+    and is_in_order(design, pair.c1, pair.c2)
     and figures.is_accurate(design, pair)
 }
 
@@ -106,8 +104,8 @@ fn catalog(parts: [Capacitor]) -> List<Capacitor> {
 }
 
 // Returns up to `count` pairs that qualify, with the best first, and the pair that uses the least
-// of the allowance that limits it. Swapping C1 and C2 changes none of the figures, so each pair is
-// tried once, with the earlier part as C1.
+// of the allowance that limits it. With the same pins, swapping C1 and C2 changes none of the
+// figures, so each pair is only tried with the earlier part as C1.
 fn try_pairs(design: Design, parts: [Capacitor], count: Count) -> (List<Pair>, Pair?) {
   proved require is_catalog(parts)
 
@@ -123,7 +121,7 @@ fn try_pairs(design: Design, parts: [Capacitor], count: Count) -> (List<Pair>, P
     invariant is_shortlist(design, kept.items(), count)
     invariant is_nearest(design, parts, j, 0, nearest)
 
-    for i, c1 in parts[..=j] {
+    for i, c1 in parts[..tried_with(design, parts, j)] {
       invariant every held in kept.items() { is_eligible(design, parts, held) }
 
       // Each held pair was tried earlier, so this one is new.
@@ -150,18 +148,23 @@ fn try_pairs(design: Design, parts: [Capacitor], count: Count) -> (List<Pair>, P
   (best, nearest)
 }
 
-// Keeps the pair if it qualifies, and is among the best `count` so far.
+// Returns how many parts, from the first, are tried as C1 when C2 is `parts[j]`.
+fn tried_with(design: Design, parts: [Capacitor], j: Size) -> Int {
+  if has_same_pins(design) { j + 1 } else { parts.size }
+}
+
+// Keeps the pair if it qualifies, is the right way round, and is among the best `count` so far.
 fn offer(design: Design, edit kept: Heap<Pair>, count: Count, pair: Pair) {
   proved require is_shortlist(design, kept.items(), count)
     and not is_listed(kept.items(), choice(pair))
-  proved require figures.is_accurate(design, pair)
+  proved require figures.is_accurate(design, pair), is_in_order(design, pair.c1, pair.c2)
 
   spec was = (old kept).items()
 
   claim is_shortlist(design, kept.items(), count)
   claim every held in kept.items() {
     is_listed(was, choice(held))
-      or (choice(held) == choice(pair) and figures.qualifies(design, pair.c1, pair.c2))
+      or (choice(held) == choice(pair) and is_candidate(design, choice(pair)))
   }
 
   claim is_accounted_for(design, kept.items(), count, choice(pair))
@@ -173,7 +176,7 @@ fn offer(design: Design, edit kept: Heap<Pair>, count: Count, pair: Pair) {
   proof orders_are_valid(design, was)
   proof heap_root_is_minimum(was, is_worse)
   if kept.size == count and kept.peek() is some(worst) and not is_better(pair, worst) { return }
-  if not qualifies(design, pair) { return }
+  if not qualifies(design, pair) or is_better_swapped(design, pair) { return }
 
   spec added = pair
   proof orders_are_valid(design, was + [pair])
@@ -186,6 +189,23 @@ fn offer(design: Design, edit kept: Heap<Pair>, count: Count, pair: Pair) {
     prove (kept.items() + [worst]).all_distinct(choice)
     proof dropping_the_worst_loses_nothing(design, was, added, kept.items(), worst)
   }
+}
+
+// Says whether the two parts qualify the other way round, and do better there.
+fn is_better_swapped(design: Design, pair: Pair) -> Bool {
+  proved require figures.is_accurate(design, pair), is_in_order(design, pair.c1, pair.c2)
+
+  claim result
+    == (figures.qualifies(design, pair.c2, pair.c1)
+      and ranking.is_better(design, (pair.c2, pair.c1), choice(pair)))
+
+  if has_same_pins(design) {
+    proof figures.order_is_ignored(design, pair.c1, pair.c2)
+    return false
+  }
+
+  swapped = evaluate(design, pair.c2, pair.c1)
+  is_better(swapped, pair) and qualifies(design, swapped)
 }
 
 fn is_nearer(a: Pair, b: Pair) -> Bool {

@@ -9,7 +9,7 @@ spec fn is_catalog(parts: [Capacitor]) -> Bool {
 }
 
 spec fn is_eligible(design: Design, parts: [Capacitor], pair: Pair) -> Bool {
-  is_from(design, parts, pair) and figures.qualifies(design, pair.c1, pair.c2)
+  is_from(design, parts, pair) and is_candidate(design, choice(pair))
 }
 
 // `pairs` is a heap of up to `count` different pairs, with the worst on top.
@@ -30,7 +30,7 @@ spec fn covers(
   count: Int,
 ) -> Bool {
   every b in 0..parts.size {
-    every a in 0..=b {
+    every a in 0..if rules.has_same_pins(design) { b + 1 } else { parts.size } {
       (b, a) >= (j, i) or is_accounted_for(design, pairs, count, (parts[a], parts[b]))
     }
   }
@@ -40,7 +40,7 @@ spec fn covers(
 spec fn is_nearest(design: Design, parts: [Capacitor], j: Int, i: Int, nearest: Pair?) -> Bool {
   pair = nearest else return j == 0 and i == 0
   is_from(design, parts, pair) and every b in 0..parts.size {
-    every a in 0..=b {
+    every a in 0..if rules.has_same_pins(design) { b + 1 } else { parts.size } {
       (b, a) >= (j, i) or is_as_near(design, pair, (parts[a], parts[b]))
     }
   }

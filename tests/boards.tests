@@ -105,18 +105,23 @@ test "pick agrees with the model, whatever order the stock is in" (
 type Spread = Int where 0 <= it <= 3
 
 // A spread of zero is a range whose ends are equal.
-data Spreads { stray: Spread?, gm: Spread? }
+data Spreads { stray: Spread?, gm: Spread?, input: (Spread, Spread?), output: (Spread, Spread?) }
 
 fn with_ranges(design: Design, spreads: Spreads) -> Design {
   gm = design.transconductance_ma_per_v
+  (input, output) = (2 * spreads.input.0, 2 * spreads.output.0)
   Design {
     ..design,
+    input_pin_pf: Picofarads(input),
+    max_input_pin_pf: spreads.input.1.map(spread => Picofarads(input + spread)),
+    output_pin_pf: Picofarads(output),
+    max_output_pin_pf: spreads.output.1.map(spread => Picofarads(output + spread)),
     max_stray_pf: spreads.stray.map(spread => design.stray_pf + Picofarads.units(250 * spread)),
     max_transconductance_ma_per_v: spreads.gm.map(spread => gm * (1 + spread * spread)),
   }
 }
 
-test "pick agrees with the model on boards with ranges" (
+test "pick agrees with the model on boards with ranges and pins" (
   parts: List<Part>,
   quartz: Quartz,
   target: Small,
@@ -171,6 +176,20 @@ test "a full stock agrees with the model for each crystal, at fractions of a pic
   is_too_strong = board.quartz == :uart and board.target_pf == 8.2 and board.strength == 20
   expect (compare(design_of(board), full_stock(), 7) is :recommended(_))
     == (board.strength > 1 and not is_too_strong)
+}
+
+test "a full stock agrees with the model, with every range and different pins" {
+  board = Board {
+    quartz: :mcu,
+    target_pf: 12,
+    stray_pf: 1,
+    strength: each(1, 4, 10),
+    allowed_pf: 1.5,
+  }
+
+  spreads = Spreads { stray: 1, gm: 1, input: (1, 1), output: each((1, 2), (3, 1)) }
+  outcome = compare(with_ranges(design_of(board), spreads), full_stock(), each(7, 1000))
+  expect (outcome is :recommended(_)) == (board.strength > 1)
 }
 
 test "a stray that's above the target agrees with the model" {

@@ -7,7 +7,7 @@ import math { pi }
 // The model counts capacitance in 1e-19 F, so that the ends of every tolerance are exact.
 const per_femtofarad = 10_000
 
-fn actual(part: Capacitor, end: End) -> i128 {
+fn value_at(part: Capacitor, end: End) -> i128 {
   value = i128(part.value_pf.units) * per_femtofarad
   spread = match part.tolerance {
     :percent(share) => value * share.units / (100 * 100)
@@ -15,6 +15,19 @@ fn actual(part: Capacitor, end: End) -> i128 {
   }
 
   if end is :high { value + spread } else if spread > value { 0 } else { value - spread }
+}
+
+fn with_pin(part: Capacitor, least: Capacitance, most: Capacitance?, end: End) -> i128 {
+  pin = if end is :high { most else least } else { least }
+  value_at(part, end) + i128(pin.units) * per_femtofarad
+}
+
+// Returns what's on the input pin and on the output pin, all told.
+fn actual(design: Design, c1: Capacitor, c2: Capacitor, place: Place) -> (i128, i128) {
+  (
+    with_pin(c1, design.input_pin_pf, design.max_input_pin_pf, place.0),
+    with_pin(c2, design.output_pin_pf, design.max_output_pin_pf, place.1),
+  )
 }
 
 data Board { crystal: Crystal, stray_pf: Capacitance, gm: Transconductance }
@@ -102,7 +115,7 @@ fn worst_figures(design: Design, c1: Capacitor, c2: Capacitor) -> Figures {
   var worst = Figures { deviation: 0, margin: F64.infinity(), start_ratio: F64.infinity() }
   for place in places(design) {
     board = board_at(design, place)
-    (a, b) = (actual(c1, place.0), actual(c2, place.1))
+    (a, b) = actual(design, c1, c2, place)
     worst.deviation = max(worst.deviation, load_error(board, a, b).abs())
     worst.margin = min(worst.margin, margin(board, a, b))
     worst.start_ratio = min(worst.start_ratio, start_ratio(board, a, b))
@@ -131,7 +144,7 @@ fn is_close(a: F64, b: F64) -> Bool {
 // Checks what a corner reports, and returns the model's figures for it.
 fn checked_corner(design: Design, pair: Pair, corner: Corner) -> Figures {
   board = board_at(design, place_of(corner))
-  (a, b) = (actual(pair.c1, corner.c1), actual(pair.c2, corner.c2))
+  (a, b) = actual(design, pair.c1, pair.c2, place_of(corner))
   error = load_error(board, a, b)
   expect corner.load_pf.units == design.crystal.target_load_pf.units + error
   expect is_close(corner.gain_margin, margin(board, a, b))
@@ -146,7 +159,9 @@ fn checked_corner(design: Design, pair: Pair, corner: Corner) -> Figures {
 // Checks all that a pair reports, and returns the model's figures for it.
 fn checked(design: Design, stock: [Capacitor], pair: Pair) -> Figures {
   expect stock.has(pair.c1) and stock.has(pair.c2)
-  expect pair.c1.value_pf <= pair.c2.value_pf
+  input = (design.input_pin_pf, design.max_input_pin_pf else design.input_pin_pf)
+  output = (design.output_pin_pf, design.max_output_pin_pf else design.output_pin_pf)
+  expect input != output or pair.c1.value_pf <= pair.c2.value_pf
   expect pair.corners.map(place_of) == places(design)
   for corner in pair.corners { _ = checked_corner(design, pair, corner) }
 
@@ -164,18 +179,29 @@ fn checked(design: Design, stock: [Capacitor], pair: Pair) -> Figures {
   worst
 }
 
+fn qualifies(design: Design, worst: Figures) -> Bool {
+  worst.deviation <= design.allowed_deviation_pf.units
+    and worst.margin > 5.0
+    and worst.start_ratio > 1.0
+}
+
+fn ranking(worst: Figures) -> (Int, F64) { (worst.deviation, -worst.margin) }
+
 // Checks `pick`'s whole answer against the model, and returns it.
 pub fn compare(design: Design, stock: [Capacitor], count: Int) -> Outcome {
   parts = Set.of(stock).keys()
-  var all = List<Figures>()
+  var all = List<Figures>(), good = List<Figures>()
   for i, a in parts {
-    for b in parts[i..] { all.push(worst_figures(design, a, b)) }
+    for b in parts[i..] {
+      placements = [worst_figures(design, a, b), worst_figures(design, b, a)]
+      all.extend(placements)
+      if placements.filter(each => qualifies(design, each)).min_by(ranking) is some(best) {
+        good.push(best)
+      }
+    }
   }
 
-  good = all
-    .filter(each => each.deviation <= design.allowed_deviation_pf.units and each.margin > 5.0)
-    .filter(each => each.start_ratio > 1.0)
-    .sorted_by(each => (each.deviation, -each.margin))
+  good.sort_by(ranking)
 
   outcome = loadcaps.pick(design, () => stock, count)
   match outcome {
@@ -183,6 +209,7 @@ pub fn compare(design: Design, stock: [Capacitor], count: Int) -> Outcome {
       expect pairs.size > 0 and pairs.size == min(count, good.size)
       for rank, pair in pairs {
         found = checked(design, stock, pair)
+        expect qualifies(design, found)
         expect found.deviation == good[rank].deviation and is_close(found.margin, good[rank].margin)
         expect not pairs[..rank].any(
           other => (other.c1, other.c2) == (pair.c1, pair.c2)

@@ -1,6 +1,7 @@
-// Worked examples of designs with ranges.
+// Worked examples of designs with ranges and pins.
 
 import loadcaps { Capacitance, Capacitor, Design, End, Pair, Requirement, Transconductance, pick }
+import loadcaps { PinCapacitance }
 import sim
 import tasks
 import ../src/samples { mcu, part, watch }
@@ -76,4 +77,147 @@ test "a pair is a miss if the weakest amplifier leaves too little margin" {
     and miss.corners.size == 8
     and limit_of(miss) == (:gain_margin, :high, :high, none, :low)
     and printed(miss.limit.corner.gain_margin) == "4.61"
+}
+
+fn drawer() -> List<Capacitor> { [part(15, 2), part(18, 2), part(22, 2)] }
+
+fn values(pairs: [Pair]) -> Text {
+  pairs.map(pair => "{F64(pair.c1.value_pf)}/{F64(pair.c2.value_pf)}").join(" ")
+}
+
+fn with_pins(input: (Capacitance, Capacitance), output: (Capacitance, Capacitance)) -> Design {
+  Design {
+    ..mcu,
+    stray_pf: 1,
+    input_pin_pf: input.0,
+    max_input_pin_pf: input.1,
+    output_pin_pf: output.0,
+    max_output_pin_pf: output.1,
+  }
+}
+
+test "each capacitor counts together with its pin, which adds no corners" {
+  :recommended(pairs) = pick(with_pins((3.5, 4.5), (3.5, 4.5)), drawer) else panic("expected pairs")
+  expect values(pairs) == "18/18 15/22"
+  expect pairs.map(loads) == ["11.570 11.983 11.983 12.430", "11.543 11.861 12.061 12.413"]
+  expect pairs.all(pair => limit_of(pair) == (:load, :low, :low, none, none))
+}
+
+test "a part's low end stops at zero before its pin is added" {
+  tiny = Capacitor { value_pf: 0.2, tolerance: :pf(0.25) }
+  design = Design {
+    ..with_pins((11, 12), (11, 12)),
+    crystal: watch.crystal,
+    transconductance_ma_per_v: 0.02,
+  }
+
+  expect pick(design, () => [tiny]) is :recommended([pair])
+    and parts_of(pair) == (tiny, tiny)
+    and loads(pair) == "6.500 6.840 6.840 7.225"
+    and limit_of(pair) == (:load, :low, :low, none, none)
+    and pair.limit.usage == 1.0
+}
+
+test "a pin's range is refused if it's backward, or goes outside 0 to 1,000 pF" {
+  sim.allow_panics(2)
+  bad: (Capacitance, Capacitance) = each((4, 3.999), (0, 1_000.001), (1_000.001, 1_000.001))
+  expect tasks.isolated(() => with_pins(bad, (0, 1_000))) fails _
+  expect tasks.isolated(() => with_pins((0, 1_000), bad)) fails _
+  expect PinCapacitance.of(-0.001) is none
+}
+
+const lopsided = Design {
+  ..mcu,
+  stray_pf: 1,
+  input_pin_pf: 3,
+  output_pin_pf: 7,
+  allowed_deviation_pf: 1,
+}
+
+test "two parts that qualify both ways round are listed once, in the better placement" {
+  :recommended(pairs) = pick(lopsided, drawer, count: 10) else panic("expected pairs")
+  expect values(pairs) == "15/22 18/15 18/18"
+  expect pairs.map(pair => pair.worst_deviation_pf) == [0.286, 0.422, 0.595]
+
+  // They take one place in the count, too.
+  expect pick(lopsided, drawer, count: 3) == :recommended(pairs)
+  expect pick(lopsided, drawer, count: 2) == :recommended(pairs[..2])
+}
+
+test "two parts are listed in the placement that qualifies, even if the other's load is closer" {
+  design = Design { ..lopsided, transconductance_ma_per_v: 1.443 }
+  expect pick(design, drawer, count: each(1, 10)) is :recommended([pair])
+    and values([pair]) == "15/18"
+    and pair.worst_deviation_pf == 0.7
+    and pair.text().lines()[5].contains(" >5.00 ")
+}
+
+test "placements that tie are ordered by C1 and then C2" {
+  // The two parts have the same range, so they have the same figures either way round.
+  (share, fixed) = (part(18, 1), Capacitor { value_pf: 18, tolerance: :pf(0.18) })
+  expect pick(lopsided, () => [fixed, share], count: 10) is :recommended(pairs)
+    and pairs.map(parts_of) == [(share, share), (share, fixed), (fixed, fixed)]
+}
+
+test "pins that differ at only one end are tried both ways round" {
+  (input, output): ((Capacitance, Capacitance), (Capacitance, Capacitance)) =
+    each(((3, 3), (3, 4)), ((3, 4), (4, 4)))
+
+  stock = [part(15, 2), part(22, 2)]
+  design = Design { ..with_pins(input, output), allowed_deviation_pf: 1 }
+  mirrored = Design { ..with_pins(output, input), allowed_deviation_pf: 1 }
+  expect pick(design, () => stock) is :recommended([one])
+    and pick(mirrored, () => stock) is :recommended([mirror])
+    and one.c1 != one.c2
+    and parts_of(one) == (mirror.c2, mirror.c1)
+}
+
+const real_board = Design {
+  crystal: mcu.crystal,
+  stray_pf: 0.8,
+  max_stray_pf: 1.2,
+  input_pin_pf: 2.5,
+  max_input_pin_pf: 3.5,
+  output_pin_pf: 6.5,
+  max_output_pin_pf: 7.5,
+  transconductance_ma_per_v: 2,
+  max_transconductance_ma_per_v: 8,
+  allowed_deviation_pf: 1,
+}
+
+test "README.md's real board prints its sixteen corners" {
+  :recommended([first, second]) = pick(real_board, drawer) else panic("expected two pairs")
+  expect first.text() == """
+    C1 = 15 pF ±2%, C2 = 22 pF ±2%
+      C1    C2    stray gm    load (pF)  gain margin  start ratio
+      low   low   low   low      11.463         6.83         6.00
+      low   low   low   high     11.463        27.35         8.52
+      low   low   high  low      11.863         6.55         5.71
+      low   low   high  high     11.863        26.20         7.85
+      low   high  low   low      11.724         6.54         5.82
+      low   high  low   high     11.724        26.16         8.78
+      low   high  high  low      12.125         6.26         5.54
+      low   high  high  high     12.125        25.07         8.10
+      high  low   low   low      12.058         6.54         5.83
+      high  low   low   high     12.058        26.17         8.92
+      high  low   high  low      12.458         6.27         5.56
+      high  low   high  high     12.458        25.11         8.23
+      high  high  low   low      12.349         6.26         5.65
+      high  high  low   high     12.349        25.04         9.16
+      high  high  high  low      12.749         6.01         5.39  <- limited by gain margin
+      high  high  high  high     12.749        24.04         8.47
+    """
+
+  // The load doesn't depend on gm, so the first two corners tie.
+  expect values([second]) == "18/15" and limit_of(second) == (:load, :low, :low, :low, :low)
+  expect second.corners[0].load_pf == 11.128 and second.corners[1].load_pf == 11.128
+}
+
+test "the nearest miss may have the larger value as C1" {
+  design = Design { ..real_board, transconductance_ma_per_v: 1.4 }
+  expect pick(design, drawer) is :nearest_miss(miss)
+    and values([miss]) == "18/15"
+    and limit_of(miss) == (:gain_margin, :high, :high, :high, :low)
+    and printed(miss.limit.corner.gain_margin) == "4.61"
+    and miss.limit.usage.to_fixed(3) == "1.083"
 }
