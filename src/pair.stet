@@ -113,11 +113,50 @@ pub fn qualifies(design: Design, pair: Pair) -> Bool {
   proof figures.worst_deviation_decides(design, pair.c1, pair.c2)
   pair.worst_deviation_pf <= design.allowed_deviation_pf
     and pair.worst_start_ratio > F64(required_start_ratio)
-    and pair.corners.all(corner => {
-      board = board_at(design, corner.stray, corner.gm)
-      (c1, c2) = (input_at(design, pair.c1, corner.c1), output_at(design, pair.c2, corner.c2))
-      circuit.has_enough_gain(board, c1, c2) and circuit.can_start(board, c1, c2)
-    })
+    and pair.corners.all(corner => passes_exactly(design, pair, corner))
+}
+
+// Checks a corner's margin and start ratio in whole numbers. That's slow, so it leaves out what
+// another corner settles: more stray only lowers both, and less gm only lowers the margin.
+fn passes_exactly(design: Design, pair: Pair, corner: Corner) -> Bool {
+  if corner.stray == :low { return true }
+
+  board = board_at(design, corner.stray, corner.gm)
+  (c1, c2) = (input_at(design, pair.c1, corner.c1), output_at(design, pair.c2, corner.c2))
+  (corner.gm == :high or circuit.has_enough_gain(board, c1, c2))
+    and circuit.can_start(board, c1, c2)
+}
+
+// Says whether one corner is enough to show that a pair's usage is above `usage`, and that the pair
+// either doesn't qualify or has a deviation above `cutoff_pf`.
+pub inline fn is_ruled_out_at(
+  design: Design,
+  c1: Capacitor,
+  c2: Capacitor,
+  ends: Ends,
+  cutoff_pf: Picofarads,
+  usage: F64,
+) -> Bool {
+  claim if result {
+    figures.worst_usage(design, c1, c2) > usage
+      and (figures.worst_deviation(design, c1, c2) > cutoff_pf.units
+        or not figures.qualifies(design, c1, c2))
+  }
+
+  corner = corner_at(design, c1, c2, ends)
+  off = deviation(design, corner)
+  uses_more = F64(off.units) / F64(design.allowed_deviation_pf.units) > usage
+    or F64(required_margin) / corner.gain_margin > usage
+    or F64(required_start_ratio) / corner.start_ratio > usage
+
+  if not uses_more { return false }
+  if off > cutoff_pf or corner.start_ratio <= F64(required_start_ratio) { return true }
+  corner.gain_margin <= F64(required_margin)
+    and not circuit.has_enough_gain(
+      board_at(design, ends.stray, ends.gm),
+      input_at(design, c1, ends.c1),
+      output_at(design, c2, ends.c2),
+    )
 }
 
 // It's inline so that what depends only on the design isn't worked out again for each corner.

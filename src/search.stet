@@ -2,11 +2,11 @@
 
 part search_lemmas
 
-import ./boards { Design, has_same_pins }
+import ./boards { Design, Ends, has_same_pins }
 import ./capacitor { Capacitor }
 import ./figures
 import ./harms
-import ./pair { Pair, evaluate, qualifies }
+import ./pair { Pair, evaluate, is_ruled_out_at, qualifies }
 import ./ranking {
   Choice, choice, is_accounted_for, is_as_near, is_candidate, is_earlier, is_in_order, is_listed,
 }
@@ -132,6 +132,8 @@ fn try_pairs(design: Design, parts: [Capacitor], count: Count) -> (List<Pair>, P
       invariant covers(design, parts, j, i, kept.items(), count)
       invariant is_nearest(design, parts, j, i, nearest)
 
+      if nearest is some(rival) and is_hopeless(design, kept, count, rival, c1, c2) { continue }
+
       pair = evaluate(design, c1, c2)
       offer(design, edit kept, count, pair)
       if nearest is some(rival) and not is_nearer(pair, rival) { continue }
@@ -151,6 +153,37 @@ fn try_pairs(design: Design, parts: [Capacitor], count: Count) -> (List<Pair>, P
 // Returns how many parts, from the first, are tried as C1 when C2 is `parts[j]`.
 fn tried_with(design: Design, parts: [Capacitor], j: Size) -> Int {
   if has_same_pins(design) { j + 1 } else { parts.size }
+}
+
+// The corners that are most often a pair's worst.
+const heaviest = Ends { c1: :high, c2: :high, stray: :high, gm: :low }
+const lightest = Ends { c1: :low, c2: :low, stray: :low, gm: :high }
+
+// Says whether a corner or two show that a pair can be neither kept nor the nearest. Most pairs end
+// here, and are spared the rest of their corners.
+fn is_hopeless(
+  design: Design,
+  kept: Heap<Pair>,
+  count: Count,
+  nearest: Pair,
+  c1: Capacitor,
+  c2: Capacitor,
+) -> Bool {
+  proved require is_shortlist(design, kept.items(), count), figures.is_accurate(design, nearest)
+
+  claim if result {
+    is_accounted_for(design, kept.items(), count, (c1, c2))
+      and ranking.is_nearer(design, choice(nearest), (c1, c2))
+  }
+
+  cutoff_pf = if kept.size == count and kept.peek() is some(worst) {
+    worst.worst_deviation_pf
+  } else {
+    design.allowed_deviation_pf
+  }
+
+  is_ruled_out_at(design, c1, c2, heaviest, cutoff_pf, nearest.limit.usage)
+    or is_ruled_out_at(design, c1, c2, lightest, cutoff_pf, nearest.limit.usage)
 }
 
 // Keeps the pair if it qualifies, is the right way round, and is among the best `count` so far.
@@ -176,7 +209,7 @@ fn offer(design: Design, edit kept: Heap<Pair>, count: Count, pair: Pair) {
   proof orders_are_valid(design, was)
   proof heap_root_is_minimum(was, is_worse)
   if kept.size == count and kept.peek() is some(worst) and not is_better(pair, worst) { return }
-  if not qualifies(design, pair) or is_better_swapped(design, pair) { return }
+  if is_better_swapped(design, pair) or not qualifies(design, pair) { return }
 
   spec added = pair
   proof orders_are_valid(design, was + [pair])
