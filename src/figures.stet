@@ -109,6 +109,8 @@ pub spec fn worst_deviation(design: Design, c1: Capacitor, c2: Capacitor) -> Int
   opaque
 
   claim 0 <= result <= 400_000_000_000_000
+  claim every ends: Ends { deviation_at(design, c1, c2, ends) <= result }
+  claim any ends: Ends { deviation_at(design, c1, c2, ends) == result }
 
   most(ends => deviation_at(design, c1, c2, ends))
 }
@@ -117,6 +119,8 @@ pub spec fn worst_margin(design: Design, c1: Capacitor, c2: Capacitor) -> F64 {
   opaque
 
   claim is_figure(result)
+  claim every ends: Ends { result <= margin_at(design, c1, c2, ends) }
+  claim any ends: Ends { identical(margin_at(design, c1, c2, ends), result) }
 
   least(ends => margin_at(design, c1, c2, ends))
 }
@@ -125,6 +129,8 @@ pub spec fn worst_start_ratio(design: Design, c1: Capacitor, c2: Capacitor) -> F
   opaque
 
   claim is_figure(result)
+  claim every ends: Ends { result <= ratio_at(design, c1, c2, ends) }
+  claim any ends: Ends { identical(ratio_at(design, c1, c2, ends), result) }
 
   least(ends => ratio_at(design, c1, c2, ends))
 }
@@ -157,7 +163,11 @@ spec fn deviation(design: Design, load: Int) -> Int {
   (load - design.crystal.target_load_pf.units).abs()
 }
 
-spec fn deviation_at(design: Design, c1: Capacitor, c2: Capacitor, ends: Ends) -> Int {
+pub spec fn deviation_at(design: Design, c1: Capacitor, c2: Capacitor, ends: Ends) -> Int {
+  opaque
+
+  claim 0 <= result <= 400_000_000_000_000
+
   board = rules.board_at(design, ends.stray, ends.gm)
   deviation(
     design,
@@ -165,7 +175,11 @@ spec fn deviation_at(design: Design, c1: Capacitor, c2: Capacitor, ends: Ends) -
   )
 }
 
-spec fn margin_at(design: Design, c1: Capacitor, c2: Capacitor, ends: Ends) -> F64 {
+pub spec fn margin_at(design: Design, c1: Capacitor, c2: Capacitor, ends: Ends) -> F64 {
+  opaque
+
+  claim is_figure(result)
+
   board = rules.board_at(design, ends.stray, ends.gm)
   circuit.gain_margin(
     board,
@@ -174,7 +188,11 @@ spec fn margin_at(design: Design, c1: Capacitor, c2: Capacitor, ends: Ends) -> F
   )
 }
 
-spec fn ratio_at(design: Design, c1: Capacitor, c2: Capacitor, ends: Ends) -> F64 {
+pub spec fn ratio_at(design: Design, c1: Capacitor, c2: Capacitor, ends: Ends) -> F64 {
+  opaque
+
+  claim is_figure(result)
+
   board = rules.board_at(design, ends.stray, ends.gm)
   circuit.start_ratio(
     board,

@@ -17,6 +17,157 @@ pub spec fn sums_up_its_corners(design: Design, pair: Pair) -> Bool {
     and pair.limit.usage == max(load_usage(design, off), max(5.0 / margin, 1.0 / ratio))
 }
 
+// Returns the listed corner that's the same circuit as `ends`. An input that's a single figure is
+// the same at either end.
+pub spec fn listed_at(design: Design, corners: [Corner], ends: Ends) -> Corner {
+  require corners.size == 4 * stray_ends(design) * gm_ends(design)
+
+  corners[position(design, ends)]
+}
+
+pub proof fn every_corner_is_listed(
+  design: Design,
+  c1: Capacitor,
+  c2: Capacitor,
+  corners: [Corner],
+  ends: Ends,
+) {
+  require has_its_corners(design, c1, c2, corners)
+
+  spec corner = listed_at(design, corners, ends)
+
+  claim corner.c1 == ends.c1 and corner.c2 == ends.c2
+  claim rules.board_at(design, corner.stray, corner.gm)
+    == rules.board_at(design, ends.stray, ends.gm)
+  claim shows_figures_at(design, c1, c2, corner, ends)
+}
+
+spec fn shows_figures_at(
+  design: Design,
+  c1: Capacitor,
+  c2: Capacitor,
+  corner: Corner,
+  ends: Ends,
+) -> Bool {
+  deviation(design, corner.load_pf.units) == deviation_at(design, c1, c2, ends)
+    and identical(corner.gain_margin, margin_at(design, c1, c2, ends))
+    and identical(corner.start_ratio, ratio_at(design, c1, c2, ends))
+}
+
+// The worst of the listed corners is the worst of all sixteen.
+pub proof fn summary_is_accurate(design: Design, pair: Pair) {
+  require has_its_corners(design, pair.c1, pair.c2, pair.corners)
+  require sums_up_its_corners(design, pair), names_its_limit(design, pair)
+
+  claim is_accurate(design, pair)
+
+  prove every corner in pair.corners {
+    shows_figures_at(design, pair.c1, pair.c2, corner, ends_of(corner))
+  }
+
+  prove every ends: Ends {
+    deviation_at(design, pair.c1, pair.c2, ends) <= pair.worst_deviation_pf.units
+      and pair.worst_gain_margin <= margin_at(design, pair.c1, pair.c2, ends)
+      and pair.worst_start_ratio <= ratio_at(design, pair.c1, pair.c2, ends)
+  } by {
+    every_corner_is_listed(design, pair.c1, pair.c2, pair.corners, ends)
+  }
+
+  prove pair.worst_deviation_pf.units == worst_deviation(design, pair.c1, pair.c2)
+  prove identical(pair.worst_gain_margin, worst_margin(design, pair.c1, pair.c2))
+  prove identical(pair.worst_start_ratio, worst_start_ratio(design, pair.c1, pair.c2))
+}
+
+// No corner is worse than the worst figures, or uses more than the worst usage.
+pub proof fn corner_is_a_bound(design: Design, c1: Capacitor, c2: Capacitor, corner: Corner) {
+  require is_corner(design, c1, c2, corner)
+
+  claim deviation(design, corner.load_pf.units) <= worst_deviation(design, c1, c2)
+  claim worst_start_ratio(design, c1, c2) <= corner.start_ratio
+  claim usage(design, corner, :load) <= worst_usage(design, c1, c2)
+  claim usage(design, corner, :gain_margin) <= worst_usage(design, c1, c2)
+  claim usage(design, corner, :start_ratio) <= worst_usage(design, c1, c2)
+
+  prove shows_figures_at(design, c1, c2, corner, ends_of(corner))
+
+  load_usage_grows(design, deviation(design, corner.load_pf.units), worst_deviation(design, c1, c2))
+  usage_falls(worst_margin(design, c1, c2), corner.gain_margin)
+  usage_falls(worst_start_ratio(design, c1, c2), corner.start_ratio)
+}
+
+// What `pair.qualifies` checks in whole numbers at one corner.
+pub spec fn passes_at(design: Design, c1: Capacitor, c2: Capacitor, ends: Ends) -> Bool {
+  opaque
+  board = rules.board_at(design, ends.stray, ends.gm)
+  (a, b) = (rules.input_at(design, c1, ends.c1), rules.output_at(design, c2, ends.c2))
+  ends.stray == :low
+    or ((ends.gm == :high or rules.margin_is_above_five(board, a, b))
+      and rules.start_ratio_is_above_one(board, a, b))
+}
+
+pub proof fn exact_checks_decide(design: Design, pair: Pair) {
+  require is_accurate(design, pair)
+
+  spec allowed = pair.worst_deviation_pf <= design.allowed_deviation_pf
+  spec passes = every corner in pair.corners {
+    passes_at(design, pair.c1, pair.c2, ends_of(corner))
+  }
+
+  claim rules.works_at_every_corner(design, pair.c1, pair.c2) == (allowed and passes)
+
+  worst_deviation_decides(design, pair.c1, pair.c2)
+  if allowed and passes {
+    prove every ends: Ends { rules.works_at_corner(design, pair.c1, pair.c2, ends) } by {
+      prove load_is_allowed_at(design, pair.c1, pair.c2, ends)
+      passing_is_enough(design, pair.c1, pair.c2, pair.corners, ends)
+    }
+  }
+
+  if rules.works_at_every_corner(design, pair.c1, pair.c2) {
+    prove every ends: Ends {
+      passes_at(design, pair.c1, pair.c2, ends)
+        and load_is_allowed_at(design, pair.c1, pair.c2, ends)
+    } by {
+      prove rules.works_at_corner(design, pair.c1, pair.c2, ends)
+    }
+  }
+}
+
+proof fn passing_is_enough(
+  design: Design,
+  c1: Capacitor,
+  c2: Capacitor,
+  corners: [Corner],
+  ends: Ends,
+) {
+  require has_its_corners(design, c1, c2, corners)
+  require every corner in corners { passes_at(design, c1, c2, ends_of(corner)) }
+  require load_is_allowed_at(design, c1, c2, ends)
+
+  claim rules.works_at_corner(design, c1, c2, ends)
+
+  // The most stray settles the start ratio, and with the least gm it settles the margin.
+  (heavy, weak) = (Ends { ..ends, stray: :high }, Ends { ..ends, stray: :high, gm: :low })
+  (a, b) = (rules.input_at(design, c1, ends.c1), rules.output_at(design, c2, ends.c2))
+  (heavy_board, weak_board) =
+    (rules.board_at(design, :high, ends.gm), rules.board_at(design, :high, :low))
+  prove rules.start_ratio_is_above_one(heavy_board, a, b) by {
+    every_corner_is_listed(design, c1, c2, corners, heavy)
+    prove listed_at(design, corners, heavy).stray != :low
+    prove passes_at(design, c1, c2, ends_of(listed_at(design, corners, heavy)))
+  }
+
+  prove rules.margin_is_above_five(weak_board, a, b) by {
+    every_corner_is_listed(design, c1, c2, corners, weak)
+    prove listed_at(design, corners, weak).stray != :low
+      and listed_at(design, corners, weak).gm != :high
+    prove passes_at(design, c1, c2, ends_of(listed_at(design, corners, weak)))
+  }
+
+  rules.more_gm_keeps_the_margin(weak_board, heavy_board, a, b)
+  rules.less_stray_is_safe(rules.board_at(design, ends.stray, ends.gm), heavy_board, a, b)
+}
+
 pub spec fn is_in_range(corner: Corner) -> Bool {
   corner.load_pf <= 400_000_000_000
     and is_figure(corner.gain_margin)
@@ -42,6 +193,31 @@ pub proof fn usage_falls(less: F64, more: F64) {
 pub proof fn worst_deviation_decides(design: Design, c1: Capacitor, c2: Capacitor) {
   claim (worst_deviation(design, c1, c2) <= design.allowed_deviation_pf.units)
     == every ends: Ends { load_is_allowed_at(design, c1, c2, ends) }
+
+  // The worst load is allowed just when all of them are, and rounding changes that for none.
+  prove every ends: Ends {
+    (deviation_at(design, c1, c2, ends) <= design.allowed_deviation_pf.units)
+      == load_is_allowed_at(design, c1, c2, ends)
+  } by {
+    rules.rounding_keeps_a_load_allowed(
+      rules.board_at(design, ends.stray, ends.gm),
+      rules.input_at(design, c1, ends.c1),
+      rules.output_at(design, c2, ends.c2),
+    )
+  }
+}
+
+pub proof fn qualifying_allows_the_load(design: Design, c1: Capacitor, c2: Capacitor) {
+  claim if rules.works_at_every_corner(design, c1, c2) {
+    worst_deviation(design, c1, c2) <= design.allowed_deviation_pf.units
+  }
+
+  worst_deviation_decides(design, c1, c2)
+  if rules.works_at_every_corner(design, c1, c2) {
+    prove every ends: Ends { load_is_allowed_at(design, c1, c2, ends) } by {
+      prove rules.works_at_corner(design, c1, c2, ends)
+    }
+  }
 }
 
 spec fn load_is_allowed_at(design: Design, c1: Capacitor, c2: Capacitor, ends: Ends) -> Bool {
@@ -81,4 +257,19 @@ proof fn can_swap(design: Design, c1: Capacitor, c2: Capacitor, ends: Ends) {
   require rules.has_same_pins(design)
 
   claim is_mirrored(design, c1, c2, ends)
+
+  prove rules.input_at(design, c1, ends.c1) == rules.output_at(design, c1, ends.c1)
+  prove rules.input_at(design, c2, ends.c2) == rules.output_at(design, c2, ends.c2)
+
+  figures_are_symmetric(
+    rules.board_at(design, ends.stray, ends.gm),
+    rules.input_at(design, c1, ends.c1),
+    rules.output_at(design, c2, ends.c2),
+  )
+}
+
+proof fn figures_are_symmetric(board: circuit.Board, a: capacitor.Quanta, b: capacitor.Quanta) {
+  claim rules.load(board, a, b) == rules.load(board, b, a)
+  claim identical(circuit.gain_margin(board, a, b), circuit.gain_margin(board, b, a))
+  claim identical(circuit.start_ratio(board, a, b), circuit.start_ratio(board, b, a))
 }

@@ -5,7 +5,6 @@ import ./capacitor { Capacitor }
 import ./figures { worst_deviation, worst_margin, worst_usage }
 import ./pair { Pair }
 import ./ranking
-import ./rules
 import ./search { Outcome }
 
 pub spec fn is_harmless(
@@ -99,7 +98,15 @@ pub proof fn sound_is_harmless(design: Design, stocked: [Capacitor], count: Int,
 }
 
 proof fn loads_are_allowed(design: Design, pair: Pair) {
-  require figures.is_accurate(design, pair), rules.works_across_tolerances(design, pair.c1, pair.c2)
+  require figures.is_accurate(design, pair), figures.qualifies(design, pair.c1, pair.c2)
 
   claim shows_allowed_loads(design, pair)
+
+  figures.qualifying_allows_the_load(design, pair.c1, pair.c2)
+  prove every corner in pair.corners {
+    (corner.load_pf.units - design.crystal.target_load_pf.units).abs()
+      <= pair.worst_deviation_pf.units
+  } by {
+    figures.corner_is_a_bound(design, pair.c1, pair.c2, corner)
+  }
 }

@@ -4,6 +4,7 @@ import ./boards { Design, Ends, board_at, corner_count, ends_at, input_at, outpu
 import ./capacitor { Capacitor, End, Picofarads }
 import ./circuit { Load, required_margin, required_start_ratio }
 import ./figures
+import ./rules
 
 pub data Corner {
   c1: End,
@@ -46,7 +47,10 @@ pub fn evaluate(design: Design, c1: Capacitor, c2: Capacitor) -> Pair {
   claim figures.is_accurate(design, result)
 
   corners = List.filled_by(corner_count(design), i => corner_at(design, c1, c2, ends_at(design, i)))
-  summarize(design, c1, c2, corners)
+  prove figures.has_its_corners(design, c1, c2, corners)
+  pair = summarize(design, c1, c2, corners)
+  proof figures.summary_is_accurate(design, pair)
+  pair
 }
 
 // Finds the worst figures of a pair's corners, and its limit.
@@ -110,7 +114,7 @@ pub fn qualifies(design: Design, pair: Pair) -> Bool {
     result == figures.qualifies(design, pair.c1, pair.c2)
   }
 
-  proof figures.worst_deviation_decides(design, pair.c1, pair.c2)
+  proof if figures.is_accurate(design, pair) { figures.exact_checks_decide(design, pair) }
   pair.worst_deviation_pf <= design.allowed_deviation_pf
     and pair.worst_start_ratio > F64(required_start_ratio)
     and pair.corners.all(corner => passes_exactly(design, pair, corner))
@@ -119,6 +123,8 @@ pub fn qualifies(design: Design, pair: Pair) -> Bool {
 // Checks a corner's margin and start ratio in whole numbers. That's slow, so it leaves out what
 // another corner settles: more stray only lowers both, and less gm only lowers the margin.
 fn passes_exactly(design: Design, pair: Pair, corner: Corner) -> Bool {
+  claim result == figures.passes_at(design, pair.c1, pair.c2, figures.ends_of(corner))
+
   if corner.stray == :low { return true }
 
   board = board_at(design, corner.stray, corner.gm)
@@ -144,6 +150,7 @@ pub inline fn is_ruled_out_at(
   }
 
   corner = corner_at(design, c1, c2, ends)
+  proof figures.corner_is_a_bound(design, c1, c2, corner)
   off = deviation(design, corner)
   uses_more = F64(off.units) / F64(design.allowed_deviation_pf.units) > usage
     or F64(required_margin) / corner.gain_margin > usage
@@ -151,6 +158,7 @@ pub inline fn is_ruled_out_at(
 
   if not uses_more { return false }
   if off > cutoff_pf or corner.start_ratio <= F64(required_start_ratio) { return true }
+  prove if figures.qualifies(design, c1, c2) { rules.works_at_corner(design, c1, c2, ends) }
   corner.gain_margin <= F64(required_margin)
     and not circuit.has_enough_gain(
       board_at(design, ends.stray, ends.gm),

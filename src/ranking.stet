@@ -98,3 +98,14 @@ pub proof fn nearer_is_transitive(design: Design, a: Choice, b: Choice, c: Choic
   about is_nearer(design, a, b), is_nearer(design, b, c)
   claim if is_nearer(design, a, b) and is_nearer(design, b, c) { is_nearer(design, a, c) }
 }
+
+// The same two parts are better and nearer the other way round.
+pub spec fn is_outdone(design: Design, a: Choice) -> Bool {
+  not is_candidate(design, a) and is_nearer(design, (a.1, a.0), a)
+}
+
+pub proof fn untried_is_outdone(design: Design, c1: Capacitor, c2: Capacitor) {
+  claim is_in_order(design, c1, c2) or is_outdone(design, (c1, c2))
+
+  if rules.has_same_pins(design) { figures.order_is_ignored(design, c1, c2) }
+}

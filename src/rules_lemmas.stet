@@ -31,20 +31,144 @@ pub proof fn corners_are_enough(design: Design, c1: Capacitor, c2: Capacitor) {
   require works_at_every_corner(design, c1, c2)
 
   claim works_across_tolerances(design, c1, c2)
+
+  prove every board: Board {
+    every a in input_at(design, c1, :low)..=input_at(design, c1, :high) {
+      every b in output_at(design, c2, :low)..=output_at(design, c2, :high) {
+        if allows(design, board) { works_at(board, a, b) }
+      }
+    }
+  } by {
+    // The parts and pins may be anywhere on each of the four extreme boards.
+    works_inside(design, c1, c2, :low, :low, a, b)
+    works_inside(design, c1, c2, :low, :high, a, b)
+    works_inside(design, c1, c2, :high, :low, a, b)
+    works_inside(design, c1, c2, :high, :high, a, b)
+
+    // Move the stray with gm at each end, and then gm from one end to the other.
+    weakest = board_with(design, board.stray_pf, design.transconductance_ma_per_v)
+    strongest = board_with(design, board.stray_pf, most_gm(design))
+    stray_between(board_at(design, :low, :low), weakest, board_at(design, :high, :low), a, b)
+    stray_between(board_at(design, :low, :high), strongest, board_at(design, :high, :high), a, b)
+    gm_between(weakest, board, strongest, a, b)
+  }
 }
 
-// If the four corners of a box of capacitances work, so does all of it.
-pub proof fn works_inside(board: Board, low: (Int, Int), a: Int, b: Int, high: (Int, Int)) {
-  require 0 <= low.0 <= a <= high.0, 0 <= low.1 <= b <= high.1
-  require works_at(board, low.0, low.1), works_at(board, low.0, high.1)
-  require works_at(board, high.0, low.1), works_at(board, high.0, high.1)
+proof fn works_inside(
+  design: Design,
+  c1: Capacitor,
+  c2: Capacitor,
+  stray: End,
+  gm: End,
+  a: Int,
+  b: Int,
+) {
+  spec board = board_at(design, stray, gm)
+
+  require works_at_every_corner(design, c1, c2)
+  require input_at(design, c1, :low) <= a <= input_at(design, c1, :high)
+  require output_at(design, c2, :low) <= b <= output_at(design, c2, :high)
 
   claim works_at(board, a, b)
 
+  prove works_at_corner(design, c1, c2, Ends { c1: :low, c2: :low, stray, gm })
+  prove works_at_corner(design, c1, c2, Ends { c1: :low, c2: :high, stray, gm })
+  prove works_at_corner(design, c1, c2, Ends { c1: :high, c2: :low, stray, gm })
+  prove works_at_corner(design, c1, c2, Ends { c1: :high, c2: :high, stray, gm })
+
   // Move C1 along two edges of the box, and then C2 from one edge to the other.
-  works_between(board, low.0, a, high.0, low.1)
-  works_between(board, low.0, a, high.0, high.1)
-  works_between(board, low.1, b, high.1, a)
+  (low1, high1) = (input_at(design, c1, :low), input_at(design, c1, :high))
+  (low2, high2) = (output_at(design, c2, :low), output_at(design, c2, :high))
+  works_between(board, low1, a, high1, low2)
+  works_between(board, low1, a, high1, high2)
+  works_between(board, low2, b, high2, a)
+}
+
+spec fn has_more_stray(board: Board, more: Board) -> Bool {
+  more == Board { ..board, stray_pf: more.stray_pf } and board.stray_pf <= more.stray_pf
+}
+
+spec fn has_more_gm(board: Board, more: Board) -> Bool {
+  gm = more.transconductance_ma_per_v
+  more == Board { ..board, transconductance_ma_per_v: gm } and board.transconductance_ma_per_v <= gm
+}
+
+// The load grows with the stray, and the other two figures fall.
+proof fn stray_between(low: Board, board: Board, high: Board, a: Int, b: Int) {
+  require 0 <= a, 0 <= b, has_more_stray(low, board), has_more_stray(board, high)
+  require works_at(low, a, b), works_at(high, a, b)
+
+  claim works_at(board, a, b)
+
+  line_between(a + b, low.stray_pf.units, board.stray_pf.units, high.stray_pf.units)
+  prove load_is_allowed(board, a, b)
+  less_stray_is_safe(board, high, a, b)
+}
+
+pub proof fn less_stray_is_safe(board: Board, more: Board, a: Int, b: Int) {
+  require 0 <= a, 0 <= b, has_more_stray(board, more)
+
+  claim if margin_is_above_five(more, a, b) { margin_is_above_five(board, a, b) }
+  claim if start_ratio_is_above_one(more, a, b) { start_ratio_is_above_one(board, a, b) }
+
+  (across, across_more) = (shunt_and_stray(board), shunt_and_stray(more))
+  gm = board.transconductance_ma_per_v.units
+  prove loss(board) == loss(more) and loss(board) >= 0 and drive(board) == drive(more)
+  mul_monotonic(across, across_more, a + b)
+  square_grows(loss(board), a * b + across * (a + b), a * b + across_more * (a + b))
+  square_grows(board.crystal.motional_resistance_ohms.units, gm * across, gm * across_more)
+  prove feedthrough(board) <= feedthrough(more)
+}
+
+// The load doesn't depend on gm, and the margin grows with it. For the start ratio, the gain that's
+// needed is convex in gm, and what's offered is linear.
+proof fn gm_between(low: Board, board: Board, high: Board, a: Int, b: Int) {
+  require 0 <= a, 0 <= b, has_more_gm(low, board), has_more_gm(board, high)
+  require works_at(low, a, b), works_at(high, a, b)
+
+  claim works_at(board, a, b)
+
+  more_gm_keeps_the_margin(low, board, a, b)
+  prove loss(low) == loss(board) and loss(high) == loss(board)
+  (square, linear) = gm_terms(board, a * b)
+  prove square >= 0
+  is_quadratic_in_gm(low, a * b, square, linear)
+  is_quadratic_in_gm(board, a * b, square, linear)
+  is_quadratic_in_gm(high, a * b, square, linear)
+  parabola_between(
+    square, linear, low.transconductance_ma_per_v.units, board.transconductance_ma_per_v.units,
+    high.transconductance_ma_per_v.units,
+  )
+
+  prove start_ratio_is_above_one(board, a, b)
+}
+
+// The factors of gm² and of gm in Rm (gm C3)² - gm C1 C2.
+spec fn gm_terms(board: Board, product: Int) -> (Int, Int) {
+  across = shunt_and_stray(board)
+  (
+    board.crystal.motional_resistance_ohms.units * (across * across)
+      * 100_000_000_000_000_000_000_000_000_000_000_000_000,
+    -product * 10_000_000_000_000_000_000_000_000 * 10_000_000_000_000_000_000_000_000,
+  )
+}
+
+proof fn is_quadratic_in_gm(board: Board, product: Int, square: Int, linear: Int) {
+  require (square, linear) == gm_terms(board, product)
+
+  spec gm = board.transconductance_ma_per_v.units
+
+  claim feedthrough(board) - drive(board) * product == square * gm * gm + linear * gm
+}
+
+pub proof fn more_gm_keeps_the_margin(board: Board, more: Board, a: Int, b: Int) {
+  require 0 <= a, 0 <= b, has_more_gm(board, more)
+
+  claim if margin_is_above_five(board, a, b) { margin_is_above_five(more, a, b) }
+
+  prove loss(board) == loss(more)
+
+  mul_monotonic(drive(board), drive(more), a * b)
 }
 
 proof fn can_swap(board: Board, a: Int, b: Int) {
@@ -111,6 +235,12 @@ proof fn line_between(slope: Int, low: Int, x: Int, high: Int) {
   require low <= x <= high
 
   claim slope * low <= slope * x <= slope * high or slope * high <= slope * x <= slope * low
+}
+
+proof fn square_grows(factor: Int, less: Int, more: Int) {
+  require 0 <= factor, 0 <= less <= more
+
+  claim factor * (less * less) <= factor * (more * more)
 }
 
 proof fn parabola_between(a: Int, b: Int, low: Int, x: Int, high: Int) {

@@ -72,12 +72,26 @@ pub fn search(design: Design, stocked: [Capacitor], count: Count) -> Outcome {
     rules.corners_are_enough(design, pair.c1, pair.c2)
   }
 
+  // With the same pins, a placement that wasn't tried ties with one that was, and comes after it.
+  prove every c1 in parts {
+    every c2 in parts {
+      is_in_order(design, c1, c2) or ranking.is_outdone(design, (c1, c2))
+    }
+  } by {
+    ranking.untried_is_outdone(design, c1, c2)
+  }
+
+  prove every c1 in parts {
+    every c2 in parts { is_accounted_for(design, best, count, (c1, c2)) }
+  }
+
   if not best.is_empty() { return :recommended(best) }
 
-  prove every i in 0..parts.size {
-    every j in 0..parts.size { not figures.qualifies(design, parts[i], parts[j]) }
+  prove every c1 in parts {
+    every c2 in parts { not figures.qualifies(design, c1, c2) }
   } by {
-    figures.order_is_ignored(design, parts[i], parts[j])
+    prove is_accounted_for(design, best, count, (c1, c2))
+      and is_accounted_for(design, best, count, (c2, c1))
   }
 
   if nearest is some(pair) { :nearest_miss(pair) } else { :empty_stock }
@@ -176,6 +190,9 @@ fn is_hopeless(
       and ranking.is_nearer(design, choice(nearest), (c1, c2))
   }
 
+  proof figures.qualifying_allows_the_load(design, c1, c2)
+  proof orders_are_valid(design, kept.items())
+  proof heap_root_is_minimum(kept.items(), is_worse)
   cutoff_pf = if kept.size == count and kept.peek() is some(worst) {
     worst.worst_deviation_pf
   } else {
