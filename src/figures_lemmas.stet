@@ -73,7 +73,6 @@ pub proof fn summary_is_accurate(design: Design, pair: Pair) {
     every_corner_is_listed(design, pair.c1, pair.c2, pair.corners, ends)
   }
 
-  prove pair.worst_deviation_pf.units == worst_deviation(design, pair.c1, pair.c2)
   prove identical(pair.worst_gain_margin, worst_margin(design, pair.c1, pair.c2))
   prove identical(pair.worst_start_ratio, worst_start_ratio(design, pair.c1, pair.c2))
 }
@@ -105,6 +104,8 @@ pub spec fn passes_at(design: Design, c1: Capacitor, c2: Capacitor, ends: Ends) 
       and rules.start_ratio_is_above_one(board, a, b))
 }
 
+// Checking only the listed corners, and only what `passes_at` does, gives the same verdict as
+// checking everything.
 pub proof fn exact_checks_decide(design: Design, pair: Pair) {
   require is_accurate(design, pair)
 
@@ -118,17 +119,7 @@ pub proof fn exact_checks_decide(design: Design, pair: Pair) {
   worst_deviation_decides(design, pair.c1, pair.c2)
   if allowed and passes {
     prove every ends: Ends { rules.works_at_corner(design, pair.c1, pair.c2, ends) } by {
-      prove load_is_allowed_at(design, pair.c1, pair.c2, ends)
       passing_is_enough(design, pair.c1, pair.c2, pair.corners, ends)
-    }
-  }
-
-  if rules.works_at_every_corner(design, pair.c1, pair.c2) {
-    prove every ends: Ends {
-      passes_at(design, pair.c1, pair.c2, ends)
-        and load_is_allowed_at(design, pair.c1, pair.c2, ends)
-    } by {
-      prove rules.works_at_corner(design, pair.c1, pair.c2, ends)
     }
   }
 }
@@ -153,15 +144,11 @@ proof fn passing_is_enough(
     (rules.board_at(design, :high, ends.gm), rules.board_at(design, :high, :low))
   prove rules.start_ratio_is_above_one(heavy_board, a, b) by {
     every_corner_is_listed(design, c1, c2, corners, heavy)
-    prove listed_at(design, corners, heavy).stray != :low
     prove passes_at(design, c1, c2, ends_of(listed_at(design, corners, heavy)))
   }
 
   prove rules.margin_is_above_five(weak_board, a, b) by {
     every_corner_is_listed(design, c1, c2, corners, weak)
-    prove listed_at(design, corners, weak).stray != :low
-      and listed_at(design, corners, weak).gm != :high
-    prove passes_at(design, c1, c2, ends_of(listed_at(design, corners, weak)))
   }
 
   rules.more_gm_keeps_the_margin(weak_board, heavy_board, a, b)
@@ -213,11 +200,6 @@ pub proof fn qualifying_allows_the_load(design: Design, c1: Capacitor, c2: Capac
   }
 
   worst_deviation_decides(design, c1, c2)
-  if rules.works_at_every_corner(design, c1, c2) {
-    prove every ends: Ends { load_is_allowed_at(design, c1, c2, ends) } by {
-      prove rules.works_at_corner(design, c1, c2, ends)
-    }
-  }
 }
 
 spec fn load_is_allowed_at(design: Design, c1: Capacitor, c2: Capacitor, ends: Ends) -> Bool {
@@ -242,24 +224,36 @@ pub proof fn order_is_ignored(design: Design, c1: Capacitor, c2: Capacitor) {
 
   rules.order_is_ignored(design, c1, c2)
 
-  // Each corner of one order is a corner of the other.
-  prove every ends: Ends { is_mirrored(design, c1, c2, ends) } by { can_swap(design, c1, c2, ends) }
+  // Neither order's worst figures are worse than the other's.
+  is_no_worse_swapped(design, c1, c2)
+  is_no_worse_swapped(design, c2, c1)
 }
 
-spec fn is_mirrored(design: Design, c1: Capacitor, c2: Capacitor, ends: Ends) -> Bool {
-  swapped = rules.swapped(ends)
-  deviation_at(design, c1, c2, ends) == deviation_at(design, c2, c1, swapped)
-    and identical(margin_at(design, c1, c2, ends), margin_at(design, c2, c1, swapped))
-    and identical(ratio_at(design, c1, c2, ends), ratio_at(design, c2, c1, swapped))
+proof fn is_no_worse_swapped(design: Design, c1: Capacitor, c2: Capacitor) {
+  require rules.has_same_pins(design)
+
+  claim worst_deviation(design, c1, c2) <= worst_deviation(design, c2, c1)
+  claim worst_margin(design, c2, c1) <= worst_margin(design, c1, c2)
+  claim worst_start_ratio(design, c2, c1) <= worst_start_ratio(design, c1, c2)
+
+  // Each corner of one order is a corner of the other.
+  prove every ends: Ends {
+    deviation_at(design, c1, c2, ends) <= worst_deviation(design, c2, c1)
+      and worst_margin(design, c2, c1) <= margin_at(design, c1, c2, ends)
+      and worst_start_ratio(design, c2, c1) <= ratio_at(design, c1, c2, ends)
+  } by {
+    can_swap(design, c1, c2, ends)
+  }
 }
 
 proof fn can_swap(design: Design, c1: Capacitor, c2: Capacitor, ends: Ends) {
   require rules.has_same_pins(design)
 
-  claim is_mirrored(design, c1, c2, ends)
+  spec swapped = rules.swapped(ends)
 
-  prove rules.input_at(design, c1, ends.c1) == rules.output_at(design, c1, ends.c1)
-  prove rules.input_at(design, c2, ends.c2) == rules.output_at(design, c2, ends.c2)
+  claim deviation_at(design, c1, c2, ends) == deviation_at(design, c2, c1, swapped)
+  claim identical(margin_at(design, c1, c2, ends), margin_at(design, c2, c1, swapped))
+  claim identical(ratio_at(design, c1, c2, ends), ratio_at(design, c2, c1, swapped))
 
   figures_are_symmetric(
     rules.board_at(design, ends.stray, ends.gm),

@@ -75,7 +75,6 @@ pub proof fn sound_is_harmless(design: Design, stocked: [Capacitor], count: Int,
   claim is_harmless(design, stocked, count, outcome)
 
   if outcome is :recommended(pairs) {
-    prove has_no_repeats(pairs)
     prove every pair in pairs { shows_allowed_loads(design, pair) } by {
       loads_are_allowed(design, pair)
     }
@@ -91,8 +90,6 @@ pub proof fn sound_is_harmless(design: Design, stocked: [Capacitor], count: Int,
   if outcome is :nearest_miss(pair) {
     prove every c1 in stocked {
       every c2 in stocked { pair.limit.usage <= worst_usage(design, c1, c2) }
-    } by {
-      prove ranking.is_as_near(design, pair, (c1, c2)) or ranking.is_as_near(design, pair, (c2, c1))
     }
   }
 }
@@ -103,10 +100,4 @@ proof fn loads_are_allowed(design: Design, pair: Pair) {
   claim shows_allowed_loads(design, pair)
 
   figures.qualifying_allows_the_load(design, pair.c1, pair.c2)
-  prove every corner in pair.corners {
-    (corner.load_pf.units - design.crystal.target_load_pf.units).abs()
-      <= pair.worst_deviation_pf.units
-  } by {
-    figures.corner_is_a_bound(design, pair.c1, pair.c2, corner)
-  }
 }

@@ -17,11 +17,6 @@ pub proof fn order_is_ignored(design: Design, c1: Capacitor, c2: Capacitor) {
       input_at(design, c1, ends.c1),
       output_at(design, c2, ends.c2),
     )
-    can_swap(
-      board_at(design, ends.stray, ends.gm),
-      input_at(design, c2, ends.c1),
-      output_at(design, c1, ends.c2),
-    )
   }
 }
 
@@ -100,8 +95,8 @@ proof fn stray_between(low: Board, board: Board, high: Board, a: Int, b: Int) {
 
   claim works_at(board, a, b)
 
+  // Each bound on the load is linear in the stray.
   line_between(a + b, low.stray_pf.units, board.stray_pf.units, high.stray_pf.units)
-  prove load_is_allowed(board, a, b)
   less_stray_is_safe(board, high, a, b)
 }
 
@@ -114,10 +109,8 @@ pub proof fn less_stray_is_safe(board: Board, more: Board, a: Int, b: Int) {
   (across, across_more) = (shunt_and_stray(board), shunt_and_stray(more))
   gm = board.transconductance_ma_per_v.units
   prove loss(board) == loss(more) and loss(board) >= 0 and drive(board) == drive(more)
-  mul_monotonic(across, across_more, a + b)
   square_grows(loss(board), a * b + across * (a + b), a * b + across_more * (a + b))
   square_grows(board.crystal.motional_resistance_ohms.units, gm * across, gm * across_more)
-  prove feedthrough(board) <= feedthrough(more)
 }
 
 // The load doesn't depend on gm, and the margin grows with it. For the start ratio, the gain that's
@@ -131,7 +124,6 @@ proof fn gm_between(low: Board, board: Board, high: Board, a: Int, b: Int) {
   more_gm_keeps_the_margin(low, board, a, b)
   prove loss(low) == loss(board) and loss(high) == loss(board)
   (square, linear) = gm_terms(board, a * b)
-  prove square >= 0
   is_quadratic_in_gm(low, a * b, square, linear)
   is_quadratic_in_gm(board, a * b, square, linear)
   is_quadratic_in_gm(high, a * b, square, linear)

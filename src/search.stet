@@ -157,7 +157,7 @@ fn try_pairs(design: Design, parts: [Capacitor], count: Count) -> (List<Pair>, P
 
   var best = kept.into_list()
   spec unsorted = best
-  proof orders_are_valid(design, best)
+  proof orders_are_valid(design, best)  // The sort relies on this.
   best.sort_with(is_better)
   proof reordering_loses_nothing(design, unsorted, best, count)
   prove best.all_distinct(choice)
