@@ -19,12 +19,14 @@ None.
 
 ## Other rules
 - Three pairs are returned unless the caller gives a `count`.
-- The stray, the transconductance and each pin's capacitance may be a range. One whose ends are equal
-  is that one figure, and one whose least exceeds its most is refused, as a negative capacitance is.
+- The stray, the transconductance and each pin's capacitance may be a range. One whose ends are
+  equal is that one figure, and one whose least exceeds its most is refused, as a negative
+  capacitance is.
 - A pin has from 0 to 1,000 pF, and zero if it's left out. C1 counts together with the input pin and
   C2 with the output pin, low end with low end and high with high.
-- A range of stray or of transconductance doubles the corners, and adds a column to the table. They're
-  ordered by C1's end, then C2's, the stray's and the transconductance's, with low before high.
+- A range of stray or of transconductance doubles the corners, and adds a column to the table.
+  They're ordered by C1's end, then C2's, the stray's and the transconductance's, with low before
+  high.
 - Two parts are listed in the placement that qualifies, or in the better one if both do. When the
   pins are the same, C1 is never the larger value.
 - The same value in two tolerances is two parts, and a pair may mix them.
@@ -34,7 +36,7 @@ None.
 - The allowed deviation has to be above zero, since a miss is measured as a multiple of it.
 - A load is rounded away from the target to 0.001 pF, and a printed margin or start ratio is rounded
   down to 0.01. One that passes by less than that is printed as `>5.00` or `>1.00`.
-- Pairs and placements that tie are ordered by C1 and then C2, so the order of the stock never changes
-  the answer. The smaller value comes first, then a tolerance in percent before one in pF, then the
-  tighter one.
+- Pairs and placements that tie are ordered by C1 and then C2, so the order of the stock never
+  changes the answer. The smaller value comes first, then a tolerance in percent before one in pF,
+  then the tighter one.
 - Of misses that tie, as all those with no gain margin do, the better pair is the nearest.

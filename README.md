@@ -2,8 +2,8 @@
 
 Picks C1 and C2 for a Pierce oscillator from the capacitors that you stock. It tries every pair,
 equal or not, and returns the best few whose load stays near the crystal's target, whose gain margin
-stays above five and whose start ratio stays above one, at every tolerance corner. If none does, it
-returns the nearest miss.
+stays above five and whose start ratio stays above one, at every corner of their tolerances and of
+your board's ranges. If none does, it returns the nearest miss.
 
 ## Use it
 Add it to your project with `stet add DIR parts/loadcaps`, where DIR is this folder.
@@ -53,10 +53,73 @@ example.
 
 The lookup is called once. It may read a file or ask a `readonly` port, but can't change anything,
 and if it fails, so does `pick`. It may list parts in any order, and with repeats. Capacitances go
-in steps of 0.001 pF, up to 0.1 F. The time grows with the square of the number of different parts:
-about 0.1 s for 1,000, and 5 to 30 s for 10,000.
+in steps of 0.001 pF, up to 0.1 F. The time grows with the square of the number of different parts.
+3,000 usually take 0.1 to 1 s, or up to 5 s with every range and different pins, and 10,000 take ten
+times that. A `count` that returns millions of pairs takes longer.
+
+## A real board
+The stray, the transconductance and each pin's capacitance may be a range. Give the least in the
+field itself, and the most in its `max_` field.
+
+```stet
+design = Design {
+  crystal: Crystal {
+    frequency_hz: 8_000_000,
+    motional_resistance_ohms: 80,
+    shunt_pf: 7,
+    target_load_pf: 12,
+  },
+  stray_pf: 0.8,
+  max_stray_pf: 1.2,
+  input_pin_pf: 2.5,
+  max_input_pin_pf: 3.5,
+  output_pin_pf: 6.5,
+  max_output_pin_pf: 7.5,
+  transconductance_ma_per_v: 2,
+  max_transconductance_ma_per_v: 8,
+  allowed_deviation_pf: 1,
+}
+```
+From 15, 18 and 22 pF, each ±2%, that gets two pairs. The second is C1 = 18 pF with C2 = 15 pF, and
+this is the first:
+```text
+C1 = 15 pF ±2%, C2 = 22 pF ±2%
+  C1    C2    stray gm    load (pF)  gain margin  start ratio
+  low   low   low   low      11.463         6.83         6.00
+  low   low   low   high     11.463        27.35         8.52
+  low   low   high  low      11.863         6.55         5.71
+  low   low   high  high     11.863        26.20         7.85
+  low   high  low   low      11.724         6.54         5.82
+  low   high  low   high     11.724        26.16         8.78
+  low   high  high  low      12.125         6.26         5.54
+  low   high  high  high     12.125        25.07         8.10
+  high  low   low   low      12.058         6.54         5.83
+  high  low   low   high     12.058        26.17         8.92
+  high  low   high  low      12.458         6.27         5.56
+  high  low   high  high     12.458        25.11         8.23
+  high  high  low   low      12.349         6.26         5.65
+  high  high  low   high     12.349        25.04         9.16
+  high  high  high  low      12.749         6.01         5.39  <- limited by gain margin
+  high  high  high  high     12.749        24.04         8.47
+```
+**Pin capacitance isn't stray.** Stray is *across the crystal*, from one of its leads to the other,
+so all of it adds to the load. Pin capacitance is *from one pin to ground*, with that pin's track,
+so it adds to the capacitor there, and only reaches the load in series with the other side. With
+equal capacitors, 4 pF on each pin adds 2 pF to the load, where 4 pF of stray adds 4. Count each
+capacitance once: if your stray figure allowed for the pins, take them out of it. A pin may have 0
+to 1,000 pF, and has none if you leave it out.
+
+**C1 goes on the amplifier's input pin, and C2 on its output pin.** When the pins differ, two parts
+are tried both ways round, and C1 may be the larger. They're listed once, in the placement that
+qualifies, or in the better one if both do. The other way round may fail.
+
+**A pair has 4, 8 or 16 corners.** A range of stray doubles them, and so does a range of gm. A pin's
+range adds none, since a pin is at its least where its capacitor is low, and at its most where
+that's high. A `Corner` names its ends in `c1`, `c2`, `stray` and `gm`. The last two are none, and
+have no column, for a single figure or a range whose ends are equal.
 
 ## How it decides
+In each formula, C1 and C2 include their pins.
 - **Load** is `C1 C2 / (C1 + C2) + stray`. Exactly the allowed deviation is still allowed.
 - **Gain margin** is gm over `ω² Rm (C1 C2 + C3 (C1 + C2))² / (C1 C2)`, where C3 is shunt plus
   stray. For equal capacitors that's the usual `4 Rm ω² (C0 + CL)²`, and unequal ones need more.
@@ -76,28 +139,34 @@ starts that pair.
 
 ## What it doesn't check
 - **How well the circuit starts.** A start ratio of 1.01 passes, and leaves nothing spare for a gm
-  or an Rm that differs from yours. Only the two capacitors have tolerances. Start-up time and drive
-  level aren't checked, and the start ratio is the only upper limit on gain.
+  outside your range. Start-up time and drive level aren't checked, and the start ratio is the only
+  upper limit on gain.
+- **A crystal that differs from yours.** Its figures are single, so give the largest Rm that it may
+  have.
 - **The margin is the data sheets' figure,** which is first order in Rm and errs high, by 1% for the
-  example above. The limit of five applies to that figure alone, and not to the start ratio.
-- **All the stray capacitance is taken to be across the crystal.** If yours is mostly from each pin
-  to ground, an unequal pair's real load is higher than the reported one.
+  first example. The limit of five applies to that figure alone, and not to the start ratio.
+- **The rest of the amplifier.** It's taken to be a transconductance with a capacitance on each pin.
+  Its output resistance isn't counted, and nor is a feedback or series resistor.
 
 ## What's proved
 For any design, any `count` and any list of parts, by the formulas above:
-- **A recommended pair meets all three requirements.** Its margin is above five, its start ratio is
-  above one, and its load is within the allowed deviation, at all four corners and everywhere
-  between them. Its reported start ratios are above one too, which is checked on every call.
-- **Its parts are in the list,** as are a nearest miss's, and C1 is never the larger value.
-- **You get the best pairs,** from one to `count` of them, best first, and none twice. A pair that
-  qualifies is left off only when there are `count` better ones.
-- **You get a nearest miss only when no pair qualifies,** and no other pair is nearer. You get
-  `:empty_stock` only when the list is empty.
-- **A pair's figures are right.** It has all four corners. Each load is the exact one, rounded away
-  from the target to 0.001 pF. Each margin is within one part in 10¹², plus 10⁻³⁰, of the data
-  sheets' formula with its correction for unequal capacitors. Each start ratio is as close to that
-  margin over `1 + (gm C3 / (ω (C1 C2 + C3 (C1 + C2))))²`, which is the start ratio's formula
-  rearranged. The worst figures are the worst of those.
+- **A recommended pair meets all three requirements,** placed as it's listed. Its margin is above
+  five, its start ratio is above one, and its load is within the allowed deviation, on every board
+  that your ranges and its tolerances allow, between the ends as well as at them. Its reported start
+  ratios are above one too, which is checked on every call.
+- **Its parts are in the list,** as are a nearest miss's. When the pins are the same, C1 is never
+  the larger value.
+- **You get the best pairs,** from one to `count` of them, best first, and no two parts twice. Two
+  parts that qualify in either placement are left off only when there are `count` better pairs. If
+  they qualify in both, you get the better one.
+- **You get a nearest miss only when no pair qualifies in either placement,** and no other pair or
+  placement is nearer. You get `:empty_stock` only when the list is empty.
+- **A pair's figures are right.** It has all of its corners, once each, ordered by C1's end, then
+  C2's, the stray's and gm's, with low before high. Each load is the exact one, rounded away from
+  the target to 0.001 pF. Each margin is within one part in 10¹², plus 10⁻³⁰, of the data sheets'
+  formula with its correction for unequal capacitors. Each start ratio is as close to that margin
+  over `1 + (gm C3 / (ω (C1 C2 + C3 (C1 + C2))))²`, which is the start ratio's formula rearranged.
+  The worst figures are the worst of those.
 - **The limit is the right one.** No corner uses more of any allowance than `limit.usage`, and
   the corner and requirement that are named use just that. A tie between requirements goes to the
   gain margin, then to the start ratio, and then to the load. One between corners goes to the first.
@@ -116,6 +185,8 @@ For any design, any `count` and any list of parts, by the formulas above:
 - "Best", "nearest" and the limit go by the reported figures. So two deviations that round to the
   same 0.001 pF tie, and a float's rounding can decide between margins or usages that are equal on
   paper.
+- "Between the ends" goes in steps, of 0.001 pF for the stray, 0.000001 mA/V for gm, and 10⁻⁷ pF for
+  a capacitor with its pin.
 - The formulas are taken as given, and so are the claims of Stet's own libraries.
 
 ## What's only tested
@@ -128,9 +199,11 @@ For any design, any `count` and any list of parts, by the formulas above:
   decision and in the reported figures. The claims write those just as the code does. Tests compare
   the whole margin and start ratio with worked examples and with the circuit's impedances.
 - The printed tables, which tests read back and compare with the figures.
+- The time that 3,000 parts take, with every range and different pins.
 
 Whole answers are also compared with a plain model, for crystals from 32.768 kHz to 38.4 MHz and for
 generated values of every input.
 
 ## What's checked at run time
-The ranges of the numbers that you pass. One that's outside its type's range panics.
+The numbers that you pass. One that's outside its type's range panics, and so does a `Design` with a
+range whose least exceeds its most.
