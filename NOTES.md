@@ -1,7 +1,11 @@
 # Notes
 
 ## Open questions
-None.
+- **Should my present pair come first when my stock lookup doesn't report one of its parts?** The
+  ticket puts it first whenever it meets the three requirements, and doesn't mention the stock. But
+  SPEC.md and rule 4 say that I'm only offered what the lookup reported. Rule 4 is kept, so I get
+  the answer that I'd get without naming the pair, even if that's a nearest miss or an empty stock.
+  To have the pair considered, I add its parts to what my lookup returns.
 
 ## Rules that must always hold
 1. A pair that I'm recommended, placed as I'm told, has a gain margin above five on every board that
@@ -9,13 +13,17 @@ None.
    and pin capacitance.
 2. It has a start ratio above one on every such board.
 3. Its load stays within my allowed deviation from the target on every such board.
-4. I'm only offered values and tolerances that my stock lookup reported.
-5. I'm told that no pair qualifies only when none meets all three requirements in either placement,
-   and then I get the nearest miss of all pairs in either placement.
+4. I'm only offered values and tolerances that my stock lookup reported, even in my present pair.
+5. I'm told that no pair qualifies only when no stocked one meets all three requirements in either
+   placement, and then I get the nearest miss of all stocked pairs in either placement.
 6. No better pair is left off my list, whether its values are equal or not, and no two parts are on
-   it twice.
+   it twice. My present pair is better than every other if it's stocked and meets all three
+   requirements, placed as I named it.
 7. The figures for each corner are right, and the corner and requirement that are named are the ones
    that limit the pair.
+8. Naming a present pair changes no pair's figures, and the other pairs on my list keep their order.
+9. Unless my present pair comes first, I get just the answer that I'd get without naming one. It has
+   no advantage as a nearest miss.
 
 ## Other rules
 - Three pairs are returned unless the caller gives a `count`.
@@ -28,7 +36,9 @@ None.
   They're ordered by C1's end, then C2's, the stray's and the transconductance's, with low before
   high.
 - Two parts are listed in the placement that qualifies, or in the better one if both do. When the
-  pins are the same, C1 is never the larger value.
+  pins are the same, C1 is never the larger value. The exception to both is a present pair that
+  comes first, which stays the way round that I named it.
+- A present pair that comes first takes one place in my `count`, and has no mark in its table.
 - The same value in two tolerances is two parts, and a pair may mix them.
 - A part that's reported once can be used for both C1 and C2, since the stock has no quantities.
 - A tolerance that's wider than its value, as in 0.2 pF ±0.25 pF, reaches down to zero. Unless its
