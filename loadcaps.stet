@@ -9,6 +9,7 @@ import ./src/capacitor
 import ./src/circuit
 import ./src/harms
 import ./src/pair
+import ./src/present_pair
 import ./src/search
 
 pub type Picofarads = capacitor.Picofarads
@@ -39,23 +40,29 @@ pub type Pair = pair.Pair
 pub type Count = search.Count
 pub type Outcome = search.Outcome
 
+pub type PresentPair = present_pair.PresentPair
+
 // Tries every pair of the capacitors that `stock` reports, either way round, and returns the best
 // `count` of those that qualify, or else the nearest miss. `stock` is called once, and its failure
 // is passed on.
+//
+// The `present` pair comes first, the way round that it's named, if it qualifies that way round and
+// `stock` reports both of its parts. Otherwise naming it changes nothing.
 pub fn pick<E>(
   design: Design,
   stock: readonly fn() -> List<Capacitor> fails E,
   count: Count = 3,
+  present: PresentPair? = none,
 ) -> Outcome fails E {
   claim ask.calls.size == 1
   claim fails == (ask failed)
-  claim if succeeds {
+  claim if succeeds and present is none {
     last ask returned stocked
       and search.is_sound(design, stocked, count, result)
       and harms.is_harmless(design, stocked, count, result)
   }
 
-  search.search(design, ask(stock), count)
+  present_pair.search_keeping(design, ask(stock), count, present)
 }
 
 // A claim can't name the calls of a parameter, so `pick` makes its call through this.

@@ -17,6 +17,29 @@ pub const mcu = Design {
   allowed_deviation_pf: 0.5,
 }
 
+// The same crystal on an amplifier whose pins differ.
+pub const lopsided = Design {
+  ..mcu,
+  stray_pf: 1,
+  input_pin_pf: 3,
+  output_pin_pf: 7,
+  allowed_deviation_pf: 1,
+}
+
+// README.md's real board, which has every range.
+pub const real_board = Design {
+  crystal: mcu.crystal,
+  stray_pf: 0.8,
+  max_stray_pf: 1.2,
+  input_pin_pf: 2.5,
+  max_input_pin_pf: 3.5,
+  output_pin_pf: 6.5,
+  max_output_pin_pf: 7.5,
+  transconductance_ma_per_v: 2,
+  max_transconductance_ma_per_v: 8,
+  allowed_deviation_pf: 1,
+}
+
 // A watch crystal on a low-power amplifier.
 pub const watch = Design {
   crystal: Crystal {

@@ -4,7 +4,7 @@ import loadcaps { Capacitance, Capacitor, Design, End, Pair, Requirement, Transc
 import loadcaps { PinCapacitance }
 import sim
 import tasks
-import ../src/samples { mcu, part, watch }
+import ../src/samples { lopsided, mcu, part, real_board, watch }
 
 fn parts_of(pair: Pair) -> (Capacitor, Capacitor) { (pair.c1, pair.c2) }
 
@@ -126,14 +126,6 @@ test "a pin's range is refused if it's backward, or goes outside 0 to 1,000 pF" 
   expect PinCapacitance.of(-0.001) is none
 }
 
-const lopsided = Design {
-  ..mcu,
-  stray_pf: 1,
-  input_pin_pf: 3,
-  output_pin_pf: 7,
-  allowed_deviation_pf: 1,
-}
-
 test "two parts that qualify both ways round are listed once, in the better placement" {
   :recommended(pairs) = pick(lopsided, drawer, count: 10) else panic("expected pairs")
   expect values(pairs) == "15/22 18/15 18/18"
@@ -170,19 +162,6 @@ test "pins that differ at only one end are tried both ways round" {
     and pick(mirrored, () => stock) is :recommended([mirror])
     and one.c1 != one.c2
     and parts_of(one) == (mirror.c2, mirror.c1)
-}
-
-const real_board = Design {
-  crystal: mcu.crystal,
-  stray_pf: 0.8,
-  max_stray_pf: 1.2,
-  input_pin_pf: 2.5,
-  max_input_pin_pf: 3.5,
-  output_pin_pf: 6.5,
-  max_output_pin_pf: 7.5,
-  transconductance_ma_per_v: 2,
-  max_transconductance_ma_per_v: 8,
-  allowed_deviation_pf: 1,
 }
 
 test "README.md's real board prints its sixteen corners" {
