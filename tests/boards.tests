@@ -1,8 +1,8 @@
 // Runs the model of model.tests on realistic boards, on odd ones, and on any values at all.
 
 import loadcaps { Capacitance, Capacitor, Count, Crystal, Design, MilliampsPerVolt, Picofarads }
-import loadcaps { Frequency, Ohms, Share, Tolerance }
-import ./model { compare }
+import loadcaps { Frequency, Ohms, PresentPair, Share, Tolerance }
+import ./model { compare, compare_naming }
 
 // Few choices, so that pairs often qualify, tie or repeat.
 table Value | pf: Capacitance {
@@ -227,4 +227,56 @@ test "a part whose tolerance is wider than its value agrees with the model, and 
 
   expect compare(low_loss_design_of(board), wide + [good], 3) is :recommended([only])
     and (only.c1, only.c2) == (good, good)
+}
+
+// Every way to name two of the parts.
+fn placements(parts: [Capacitor]) -> List<PresentPair> {
+  parts.flat_map(c1 => parts.map(c2 => PresentPair { c1, c2 }))
+}
+
+test "naming a pair agrees with the model, whether or not its parts are in stock" (
+  parts: List<Part>,
+  other: Part,
+  quartz: Quartz,
+  target: Small,
+  strength: Small,
+  allowed: Small,
+  spreads: Spreads,
+  count: Small,
+) {
+  board = Board {
+    quartz,
+    target_pf: Picofarads(6 + target),
+    stray_pf: 1,
+    strength: 2 * strength,
+    allowed_pf: Picofarads.units(500 * allowed),
+  }
+
+  stock = parts.map(capacitor_of)
+  named = placements([capacitor_of(other)] + stock.first_items(3))
+  _ = compare_naming(with_ranges(design_of(board), spreads), stock, count, named)
+}
+
+test "naming a pair agrees with the model on any values that the types allow" (
+  design: Design,
+  stock: List<Capacitor>,
+  count: Count,
+  present: PresentPair,
+) {
+  _ = compare_naming(design, stock, count, [present])
+  _ = compare_naming(design, stock + [present.c1, present.c2], count, [present])
+}
+
+test "naming each pair of a stock with ties and repeats agrees with the model" {
+  // 10 pF ±1% and 10 pF ±0.1 pF have the same range, so their pairs tie.
+  parts = [Value.p10, :p12, :p15, :p22].flat_map(
+    value => [Grade.b, :f].map(grade => capacitor_of(Part { value, grade }))
+  )
+
+  board = Board { quartz: :mcu, target_pf: 9, stray_pf: 1, strength: 10, allowed_pf: 1.5 }
+  spreads = Spreads { stray: 1, gm: 1, input: (1, 1), output: each((1, 1), (3, 1)) }
+  design = with_ranges(design_of(board), spreads)
+  named = placements(parts)
+  kept = compare_naming(design, parts.reversed() + parts, each(1, 2, 7, 1000), named)
+  expect 7 < kept < named.size
 }

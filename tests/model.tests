@@ -1,7 +1,7 @@
 // Compares the package, as a user sees it, with a plain model that shares none of its code.
 
 import loadcaps { Capacitor, Capacitance, Corner, Crystal, Design, End, Outcome, Pair, Requirement }
-import loadcaps { Transconductance }
+import loadcaps { PresentPair, Transconductance }
 import math { pi }
 
 // The model counts capacitance in 1e-19 F, so that the ends of every tolerance are exact.
@@ -159,9 +159,6 @@ fn checked_corner(design: Design, pair: Pair, corner: Corner) -> Figures {
 // Checks all that a pair reports, and returns the model's figures for it.
 fn checked(design: Design, stock: [Capacitor], pair: Pair) -> Figures {
   expect stock.has(pair.c1) and stock.has(pair.c2)
-  input = (design.input_pin_pf, design.max_input_pin_pf else design.input_pin_pf)
-  output = (design.output_pin_pf, design.max_output_pin_pf else design.output_pin_pf)
-  expect input != output or pair.c1.value_pf <= pair.c2.value_pf
   expect pair.corners.map(place_of) == places(design)
   for corner in pair.corners { _ = checked_corner(design, pair, corner) }
 
@@ -177,6 +174,13 @@ fn checked(design: Design, stock: [Capacitor], pair: Pair) -> Figures {
   expect is_close(limit.usage, usage(design, at_limit, limit.requirement))
 
   worst
+}
+
+// With the same pins, C1 is never the larger value.
+fn is_in_order(design: Design, pair: Pair) -> Bool {
+  input = (design.input_pin_pf, design.max_input_pin_pf else design.input_pin_pf)
+  output = (design.output_pin_pf, design.max_output_pin_pf else design.output_pin_pf)
+  input != output or pair.c1.value_pf <= pair.c2.value_pf
 }
 
 fn qualifies(design: Design, worst: Figures) -> Bool {
@@ -209,7 +213,7 @@ pub fn compare(design: Design, stock: [Capacitor], count: Int) -> Outcome {
       expect pairs.size > 0 and pairs.size == min(count, good.size)
       for rank, pair in pairs {
         found = checked(design, stock, pair)
-        expect qualifies(design, found)
+        expect qualifies(design, found) and is_in_order(design, pair)
         expect found.deviation == good[rank].deviation and is_close(found.margin, good[rank].margin)
         expect not pairs[..rank].any(
           other => (other.c1, other.c2) == (pair.c1, pair.c2)
@@ -218,7 +222,7 @@ pub fn compare(design: Design, stock: [Capacitor], count: Int) -> Outcome {
       }
     }
     :nearest_miss(pair) => {
-      expect good.is_empty()
+      expect good.is_empty() and is_in_order(design, pair)
       least = worst_usage(design, checked(design, stock, pair))
       expect all.all(each => worst_usage(design, each) >= least * (1.0 - 1e-12))
     }
@@ -226,4 +230,35 @@ pub fn compare(design: Design, stock: [Capacitor], count: Int) -> Outcome {
   }
 
   outcome
+}
+
+// Checks the whole answer with each of `presents` named, and returns how many of them came first.
+pub fn compare_naming(
+  design: Design,
+  stock: [Capacitor],
+  count: Int,
+  presents: [PresentPair],
+) -> Int {
+  unnamed = compare(design, stock, count)
+  uncut = compare(design, stock, Int.max_value())
+  var kept = 0
+  for present in presents {
+    (c1, c2) = (present.c1, present.c2)
+    outcome = loadcaps.pick(design, () => stock, count, present)
+    if not (stock.has(c1) and stock.has(c2) and qualifies(design, worst_figures(design, c1, c2))) {
+      expect outcome == unnamed
+      continue
+    }
+
+    :recommended(pairs) = outcome else panic("the present pair qualifies")
+    expect (pairs[0].c1, pairs[0].c2) == (c1, c2)
+    _ = checked(design, stock, pairs[0])
+
+    :recommended(all) = uncut else panic("the present pair qualifies")
+    others = all.filter(pair => Set.of([pair.c1, pair.c2]) != Set.of([c1, c2]))
+    expect pairs[1..] == others.first_items(count - 1)
+    kept += 1
+  }
+
+  kept
 }
