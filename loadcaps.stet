@@ -56,10 +56,10 @@ pub fn pick<E>(
 ) -> Outcome fails E {
   claim ask.calls.size == 1
   claim fails == (ask failed)
-  claim if succeeds and present is none {
+  claim if succeeds {
     last ask returned stocked
-      and search.is_sound(design, stocked, count, result)
-      and harms.is_harmless(design, stocked, count, result)
+      and present_pair.is_sound(design, stocked, count, present, result)
+      and harms.is_harmless(design, stocked, count, present, result)
   }
 
   present_pair.search_keeping(design, ask(stock), count, present)

@@ -4,6 +4,7 @@ import ./boards { Design }
 import ./capacitor { Capacitor }
 import ./figures { worst_deviation, worst_margin, worst_usage }
 import ./pair { Pair }
+import ./present_pair { PresentPair }
 import ./ranking
 import ./search { Outcome }
 
@@ -11,19 +12,39 @@ pub spec fn is_harmless(
   design: Design,
   stocked: [Capacitor],
   count: Int,
+  present: PresentPair?,
   outcome: Outcome,
 ) -> Bool {
-  match outcome {
+  not costs_a_needless_revision(design, stocked, present, outcome) and match outcome {
     :recommended(pairs) => has_no_repeats(pairs)
+      and (every pair in pairs { stocked.has(pair.c1) and stocked.has(pair.c2) })
       and (every pair in pairs { shows_allowed_loads(design, pair) })
       and every c1 in stocked {
-        every c2 in stocked { not is_passed_over(design, pairs, count, c1, c2) }
+        every c2 in stocked { not is_passed_over(design, pairs, count, present, c1, c2) }
       }
     :nearest_miss(pair) => every c1 in stocked {
       every c2 in stocked { pair.limit.usage <= worst_usage(design, c1, c2) }
     }
     :empty_stock => stocked.size == 0
   }
+}
+
+// Her present pair works and is in stock, but the top of the answer isn't that pair as she fits it.
+spec fn costs_a_needless_revision(
+  design: Design,
+  stocked: [Capacitor],
+  present: PresentPair?,
+  outcome: Outcome,
+) -> Bool {
+  named = present else return false
+  stocked.has(named.c1)
+    and stocked.has(named.c2)
+    and figures.qualifies(design, named.c1, named.c2)
+    and not (outcome is :recommended([first, ..]) and is_present(first, present))
+}
+
+spec fn is_present(pair: Pair, present: PresentPair?) -> Bool {
+  present is some(named) and pair.c1 == named.c1 and pair.c2 == named.c2
 }
 
 spec fn has_no_repeats(pairs: [Pair]) -> Bool {
@@ -40,21 +61,27 @@ spec fn shows_allowed_loads(design: Design, pair: Pair) -> Bool {
 }
 
 // Two parts work this way round, but they're left off a list that has room, or they'd do better
-// than the place that they have on it, or than a pair that kept them off it.
+// than the place that they have on it, or than a pair that kept them off it. Only the
+// present pair may do worse than they would.
 spec fn is_passed_over(
   design: Design,
   pairs: [Pair],
   count: Int,
+  present: PresentPair?,
   c1: Capacitor,
   c2: Capacitor,
 ) -> Bool {
   figures.qualifies(design, c1, c2)
     and if any pair in pairs { is_made_of(pair, c1, c2) } {
       any pair in pairs {
-        is_made_of(pair, c1, c2) and does_worse(design, pair, c1, c2)
+        is_made_of(pair, c1, c2)
+          and not is_present(pair, present)
+          and does_worse(design, pair, c1, c2)
       }
     } else {
-      pairs.size < count or any pair in pairs { does_worse(design, pair, c1, c2) }
+      pairs.size < count or any pair in pairs {
+        not is_present(pair, present) and does_worse(design, pair, c1, c2)
+      }
     }
 }
 
@@ -69,10 +96,16 @@ spec fn is_made_of(pair: Pair, a: Capacitor, b: Capacitor) -> Bool {
   (pair.c1 == a and pair.c2 == b) or (pair.c1 == b and pair.c2 == a)
 }
 
-pub proof fn sound_is_harmless(design: Design, stocked: [Capacitor], count: Int, outcome: Outcome) {
-  require search.is_sound(design, stocked, count, outcome)
+pub proof fn sound_is_harmless(
+  design: Design,
+  stocked: [Capacitor],
+  count: Int,
+  present: PresentPair?,
+  outcome: Outcome,
+) {
+  require present_pair.is_sound(design, stocked, count, present, outcome)
 
-  claim is_harmless(design, stocked, count, outcome)
+  claim is_harmless(design, stocked, count, present, outcome)
 
   if outcome is :recommended(pairs) {
     prove every pair in pairs { shows_allowed_loads(design, pair) } by {
@@ -80,10 +113,16 @@ pub proof fn sound_is_harmless(design: Design, stocked: [Capacitor], count: Int,
     }
 
     prove every c1 in stocked {
-      every c2 in stocked { not is_passed_over(design, pairs, count, c1, c2) }
+      every c2 in stocked { not is_passed_over(design, pairs, count, present, c1, c2) }
     } by {
-      prove ranking.is_accounted_for(design, pairs, count, (c1, c2))
-        or ranking.is_accounted_for(design, pairs, count, (c2, c1))
+      if present is some(named) and present_pair.is_keepable(design, stocked, named) {
+        prove is_made_of(pairs[0], c1, c2)
+          or (ranking.is_accounted_for(design, pairs[1..], count - 1, (c1, c2))
+            and ranking.is_accounted_for(design, pairs[1..], count - 1, (c2, c1)))
+      } else {
+        prove ranking.is_accounted_for(design, pairs, count, (c1, c2))
+          or ranking.is_accounted_for(design, pairs, count, (c2, c1))
+      }
     }
   }
 

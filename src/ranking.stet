@@ -75,6 +75,9 @@ pub spec fn is_as_near(design: Design, pair: Pair, other: Choice) -> Bool {
 
 pub spec fn choice(pair: Pair) -> Choice { (pair.c1, pair.c2) }
 
+// The same two parts, either way round.
+pub spec fn has_same_parts(a: Choice, b: Choice) -> Bool { a == b or a == (b.1, b.0) }
+
 pub proof fn better_is_total(design: Design, a: Choice, b: Choice) {
   about is_better(design, a, b)
   claim if a == b {

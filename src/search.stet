@@ -5,7 +5,6 @@ part search_lemmas
 import ./boards { Design, Ends, has_same_pins }
 import ./capacitor { Capacitor }
 import ./figures
-import ./harms
 import ./pair { Pair, evaluate, is_ruled_out_at, qualifies }
 import ./ranking {
   Choice, choice, is_accounted_for, is_as_near, is_candidate, is_earlier, is_in_order, is_listed,
@@ -33,12 +32,7 @@ pub Outcome is Shown {
 pub spec fn is_sound(design: Design, stocked: [Capacitor], count: Int, outcome: Outcome) -> Bool {
   match outcome {
     :recommended(pairs) => 1 <= pairs.size <= count
-      and (every pair in pairs {
-        is_from(design, stocked, pair)
-          and is_candidate(design, choice(pair))
-          and pair.worst_start_ratio > 1.0
-          and rules.works_across_tolerances(design, pair.c1, pair.c2)
-      })
+      and (every pair in pairs { is_recommendable(design, stocked, pair) })
       and ranking.is_ranked(design, pairs)
       and every c1 in stocked {
         every c2 in stocked { is_accounted_for(design, pairs, count, (c1, c2)) }
@@ -52,6 +46,14 @@ pub spec fn is_sound(design: Design, stocked: [Capacitor], count: Int, outcome: 
   }
 }
 
+// Two stocked parts that work, in the placement that they're listed in.
+pub spec fn is_recommendable(design: Design, stocked: [Capacitor], pair: Pair) -> Bool {
+  is_from(design, stocked, pair)
+    and is_candidate(design, choice(pair))
+    and pair.worst_start_ratio > 1.0
+    and rules.works_across_tolerances(design, pair.c1, pair.c2)
+}
+
 // The pair is a true report on two of the parts. With the same pins, C1 isn't the larger.
 spec fn is_from(design: Design, parts: [Capacitor], pair: Pair) -> Bool {
   parts.has(pair.c1)
@@ -62,9 +64,6 @@ spec fn is_from(design: Design, parts: [Capacitor], pair: Pair) -> Bool {
 
 pub fn search(design: Design, stocked: [Capacitor], count: Count) -> Outcome {
   claim is_sound(design, stocked, count, result)
-  claim harms.is_harmless(design, stocked, count, result) by {
-    harms.sound_is_harmless(design, stocked, count, result)
-  }
 
   parts = catalog(stocked)
   (best, nearest) = try_pairs(design, parts, count)
