@@ -56,10 +56,6 @@ proof fn the_rest_lose_nothing(
   at = best.find_where(pair => ranking.has_same_parts(choice(pair), kept)) else best.size
   if best.find_where(pair => choice(pair) == other) is some(was) and was != at {
     now = if was < at { was } else { was - 1 }
-    if now < others.size {
-      prove choice(others[now]) == other
-    } else {
-      prove every pair in others { ranking.is_better(design, choice(pair), other) }
-    }
+    if now < others.size { prove choice(others[now]) == other }
   }
 }

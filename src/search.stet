@@ -131,6 +131,7 @@ fn try_pairs(design: Design, parts: [Capacitor], count: Count) -> (List<Pair>, P
   var kept = Heap<Pair>()  // with the worst on top
   var nearest: Pair? = none
   for j, c2 in parts {
+    // `is_hopeless` and `offer` rely on this.
     invariant is_shortlist(design, kept.items(), count)
     invariant is_nearest(design, parts, j, 0, nearest)
 
