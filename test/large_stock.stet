@@ -1,6 +1,6 @@
 // Searches 3,000 parts with every range and different pins, which has to take seconds, not minutes.
 
-import loadcaps { Capacitor, Crystal, Design, Picofarads, Transconductance }
+import loadcaps { Capacitor, Crystal, Design, Picofarads, PresentPair, Transconductance }
 
 fn design_with(least_gm: Transconductance) -> Design {
   Design {
@@ -33,7 +33,18 @@ fn main() -> u8 {
   start = Clock.monotonic()
   strong = loadcaps.pick(design_with(2), stock)
   weak = loadcaps.pick(design_with(1), stock)
+
+  // 19.25 and 15.5 pF work, but are far from the best.
+  present = PresentPair { c1: stock()[950], c2: stock()[700] }
+  named = loadcaps.pick(design_with(2), stock, present: present)
   took = Clock.monotonic() - start
-  Console.print("{strong}\n\n{weak}\n\nBoth searches took {took}.")
-  if strong is :recommended([_, _, _]) and weak is :nearest_miss(_) and took < 60s { 0 } else { 1 }
+  Console.print("{strong}\n\n{weak}\n\n{named}\n\nThe three searches took {took}.")
+
+  is_right = strong is :recommended([best, second, _])
+    and weak is :nearest_miss(_)
+    and named is :recommended(pairs)
+    and (pairs[0].c1, pairs[0].c2) == (present.c1, present.c2)
+    and pairs[1..] == [best, second]
+
+  if is_right and took < 60s { 0 } else { 1 }
 }
