@@ -111,12 +111,42 @@ to 1,000 pF, and has none if you leave it out.
 
 **C1 goes on the amplifier's input pin, and C2 on its output pin.** When the pins differ, two parts
 are tried both ways round, and C1 may be the larger. They're listed once, in the placement that
-qualifies, or in the better one if both do. The other way round may fail.
+qualifies, or in the better one if both do, unless they're your present pair. The other way round
+may fail.
 
 **A pair has 4, 8 or 16 corners.** A range of stray doubles them, and so does a range of gm. A pin's
 range adds none, since a pin is at its least where its capacitor is low, and at its most where
 that's high. A `Corner` names its ends in `c1`, `c2`, `stray` and `gm`. The last two are none, and
 have no column, for a single figure or a range whose ends are equal.
+
+## Keeping your present pair
+If your board already has its two capacitors, name them with `present`. Import `PresentPair` as
+well, and in the first example write:
+
+```stet
+present = PresentPair {
+  c1: Capacitor { value_pf: 22, tolerance: :percent(2) },
+  c2: Capacitor { value_pf: 15, tolerance: :percent(2) },
+}
+
+Console.print("{loadcaps.pick(design, drawer, present: present)}")
+```
+```text
+C1 = 22 pF ±2%, C2 = 15 pF ±2%
+  C1    C2    load (pF)  gain margin  start ratio
+  low   low      11.740        16.97         5.40  <- limited by load
+  low   high     11.949        16.72         5.52
+  high  low      11.881        16.59         5.50
+  high  high     12.098        16.34         5.62
+```
+**If it meets the three requirements as you placed it, it comes first,** and takes one place in your
+`count`. It stays that way round, even when the pins are the same, and its two parts aren't listed
+again. The other pairs follow in their usual order. If it misses a requirement, you get the answer
+that you'd get without naming it. It has no mark, so to tell whether it was kept, compare the first
+pair's `c1` and `c2` with yours.
+
+**Your lookup has to report both of its parts,** in the same tolerances, since only stocked parts
+are ever recommended. If it doesn't, naming the pair changes nothing, however well the pair works.
 
 ## How it decides
 In each formula, C1 and C2 include their pins.
@@ -126,7 +156,8 @@ In each formula, C1 and C2 include their pins.
 - **Start ratio** is the amplifier's negative resistance over Rm, which is
   `gm C1 C2 / (Rm ((gm C3)² + ω² (C1 C2 + C3 (C1 + C2))²))`. At one or less, the amplifier doesn't
   make up for the crystal's loss, and the circuit can't oscillate.
-- **The best pair** has the smallest worst-case deviation, and then the largest worst-case margin.
+- **The best pair** is your present one, if it qualifies and is stocked. Among the rest, it has the
+  smallest worst-case deviation, and then the largest worst-case margin.
 - **The limiting corner** uses the largest share of an allowance, which is its deviation over the
   allowed one, five over its margin, or one over its start ratio. That share is `limit.usage`.
 - **The nearest miss** is the pair with the smallest such share.
@@ -149,16 +180,20 @@ starts that pair.
   Its output resistance isn't counted, and nor is a feedback or series resistor.
 
 ## What's proved
-For any design, any `count` and any list of parts, by the formulas above:
+For any design, any `count`, any list of parts and any present pair or none, by the formulas above:
 - **A recommended pair meets all three requirements,** placed as it's listed. Its margin is above
   five, its start ratio is above one, and its load is within the allowed deviation, on every board
   that your ranges and its tolerances allow, between the ends as well as at them. Its reported start
   ratios are above one too, which is checked on every call.
 - **Its parts are in the list,** as are a nearest miss's. When the pins are the same, C1 is never
-  the larger value.
+  the larger value, except in your present pair.
+- **Your present pair comes first,** the way round that you named it, whenever it qualifies that way
+  round and both of its parts are in the list. Otherwise you get just the answer that you'd get
+  without naming it.
 - **You get the best pairs,** from one to `count` of them, best first, and no two parts twice. Two
   parts that qualify in either placement are left off only when there are `count` better pairs. If
-  they qualify in both, you get the better one.
+  they qualify in both, you get the better one. A present pair that comes first counts as better
+  than every other pair and placement, and naming it changes the order of no others.
 - **You get a nearest miss only when no pair qualifies in either placement,** and no other pair or
   placement is nearer. You get `:empty_stock` only when the list is empty.
 - **A pair's figures are right.** It has all of its corners, once each, ordered by C1's end, then
@@ -199,10 +234,10 @@ For any design, any `count` and any list of parts, by the formulas above:
   decision and in the reported figures. The claims write those just as the code does. Tests compare
   the whole margin and start ratio with worked examples and with the circuit's impedances.
 - The printed tables, which tests read back and compare with the figures.
-- The time that 3,000 parts take, with every range and different pins.
+- The time that 3,000 parts take, with every range and different pins, and with a present pair.
 
 Whole answers are also compared with a plain model, for crystals from 32.768 kHz to 38.4 MHz and for
-generated values of every input.
+generated values of every input, with and without a present pair.
 
 ## What's checked at run time
 The numbers that you pass. One that's outside its type's range panics, and so does a `Design` with a
