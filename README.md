@@ -180,49 +180,53 @@ starts that pair.
   Its output resistance isn't counted, and nor is a feedback or series resistor.
 
 ## What's proved
-For any design, any `count`, any list of parts and any present pair or none, by the formulas above:
-- **A recommended pair meets all three requirements,** placed as it's listed. Its margin is above
-  five, its start ratio is above one, and its load is within the allowed deviation, on every board
-  that your ranges and its tolerances allow, between the ends as well as at them. Its reported start
-  ratios are above one too, which is checked on every call.
-- **Its parts are in the list,** as are a nearest miss's. When the pins are the same, C1 is never
+These hold for any design, any `count`, any stock and any present pair or none. Your stock is the
+list that your lookup returns, and a pair *qualifies* if it meets all three requirements.
+- **A recommended pair qualifies,** placed as it's listed. Its margin is above five, its start ratio
+  is above one, and its load is within the allowed deviation, on every board that your ranges and
+  its tolerances allow, between the ends as well as at them. Its reported start ratios are above one
+  too, which is checked on every call.
+- **Its parts are in your stock,** as are a nearest miss's. When the pins are the same, C1 is never
   the larger value, except in your present pair.
 - **Your present pair comes first,** the way round that you named it, whenever it qualifies that way
-  round and both of its parts are in the list. Otherwise you get just the answer that you'd get
-  without naming it.
+  round and both of its parts are in your stock. Otherwise you get just the answer that you'd get
+  without naming it. Naming it changes the order of no other pairs.
 - **You get the best pairs,** from one to `count` of them, best first, and no two parts twice. Two
-  parts that qualify in either placement are left off only when there are `count` better pairs. If
-  they qualify in both, you get the better one. A present pair that comes first counts as better
-  than every other pair and placement, and naming it changes the order of no others.
-- **You get a nearest miss only when no pair qualifies in either placement,** and no other pair or
-  placement is nearer. You get `:empty_stock` only when the list is empty.
-- **A pair's figures are right.** It has all of its corners, once each, ordered by C1's end, then
-  C2's, the stray's and gm's, with low before high. Each load is the exact one, rounded away from
-  the target to 0.001 pF. Each margin is within one part in 10¹², plus 10⁻³⁰, of the data sheets'
-  formula with its correction for unequal capacitors. Each start ratio is as close to that margin
-  over `1 + (gm C3 / (ω (C1 C2 + C3 (C1 + C2))))²`, which is the start ratio's formula rearranged.
-  The worst figures are the worst of those.
+  parts that qualify at least one way round are left off only when there are `count` better pairs.
+  If they qualify both ways round, you get the better way. A present pair that comes first counts as
+  the best of all.
+- **You get a nearest miss only when no stocked pair qualifies either way round,** and none is
+  nearer. You get `:empty_stock` only when your stock is empty.
+- **A pair's figures are right.** It has all of its corners, once each, in the order that the tables
+  above show. Each load is the exact one, rounded away from the target to 0.001 pF. Each margin and
+  start ratio matches its formula to about twelve digits, unless it's next to nothing (under
+  10⁻¹⁸). The worst figures are the worst of those.
 - **The limit is the right one.** No corner uses more of any allowance than `limit.usage`, and
   the corner and requirement that are named use just that. A tie between requirements goes to the
   gain margin, then to the start ratio, and then to the load. One between corners goes to the first.
-- **The order of the list and its repeats don't change the answer.**
+- **The order of your stock and its repeats don't change the answer.**
 
 ## Where the proofs stop
-- **`pick` itself is proved only for the lookups that this project passes.** The search behind it is
-  proved for any list, and `pick` just calls the lookup once, passes on its failure and searches
-  what it returned. proved.stet gives it a lookup that returns any list, and one that asks a port
-  which may answer anything or fail. To cover your own lookup, put a claim on the function that
-  calls `pick`.
-- Whether a pair qualifies is decided in whole numbers, with π rounded up to 3.141592654. So a
-  margin that clears five by less than two billionths may be refused, and so may a start ratio that
-  clears one by less than a billionth. A pair whose *reported* start ratio is one or less also
-  counts as not qualifying.
-- "Best", "nearest" and the limit go by the reported figures. So two deviations that round to the
-  same 0.001 pF tie, and a float's rounding can decide between margins or usages that are equal on
-  paper.
-- "Between the ends" goes in steps, of 0.001 pF for the stray, 0.000001 mA/V for gm, and 10⁻⁷ pF for
-  a capacitor with its pin.
-- The formulas are taken as given, and so are the claims of Stet's own libraries.
+- **The formulas in "How it decides" are taken as given,** so the margin is the data sheets' figure,
+  which errs high. The claims of Stet's own libraries are taken as given too.
+- **How gm, Rm and the frequency enter the margin and the start ratio is only tested,** with their
+  units. The claims write those factors just as the code does, so the proofs wouldn't catch a
+  mistake that's in both. Tests compare both figures with worked examples and with the circuit's
+  impedances.
+- **The search is proved for any stock, but the call to your own lookup isn't.** `pick` just calls
+  the lookup once, passes on its failure and searches what it returned. That's proved for two
+  stand-ins in proved.stet: a lookup that returns any list, and one that asks a port which may
+  answer anything or fail. A claim on your own function that calls `pick` proves only what it says,
+  and not all the rules above.
+- **A pair that only just passes may count as not qualifying.** The decision is made in whole
+  numbers, with π rounded up to 3.141592654. So a margin that clears five by less than two
+  billionths may be refused, and so may a start ratio that clears one by less than a billionth. A
+  pair whose *reported* start ratio is one or less is refused too.
+- **"Best", "nearest" and the limit go by the reported figures.** So two deviations that round to
+  the same 0.001 pF tie, and a float's rounding can decide between margins or usages that are equal
+  on paper.
+- **"Between the ends" goes in steps,** of 0.001 pF for the stray, 0.000001 mA/V for gm, and 10⁻⁷ pF
+  for a capacitor with its pin.
 
 ## What's only tested
 - That a recommended pair's *reported* margin is above five too. The decision is exact and the
@@ -230,11 +234,9 @@ For any design, any `count`, any list of parts and any present pair or none, by 
 - That the reported start ratio agrees with the one in whole numbers, and so refuses no pair that
   clears one by more than a billionth. Tests compare the two at the weakest and the strongest
   amplifier that starts.
-- The factors `gm / (ω² Rm)`, `gm / ω` and `Rm (gm C3)²` and their powers of ten, both in the
-  decision and in the reported figures. The claims write those just as the code does. Tests compare
-  the whole margin and start ratio with worked examples and with the circuit's impedances.
 - The printed tables, which tests read back and compare with the figures.
-- The time that 3,000 parts take, with every range and different pins, and with a present pair.
+- The speed. Three searches of 3,000 parts, with every range and different pins, have to take under
+  a minute in all. One of them names a present pair. No test holds it to the times in "Use it".
 
 Whole answers are also compared with a plain model, for crystals from 32.768 kHz to 38.4 MHz and for
 generated values of every input, with and without a present pair.
