@@ -156,6 +156,40 @@ fn checked_corner(design: Design, pair: Pair, corner: Corner) -> Figures {
   }
 }
 
+// Lists the requirements that the figures don't meet, in the order that they have to be named in.
+fn failed(design: Design, worst: Figures) -> List<Requirement> {
+  var all = List<Requirement>()
+  if worst.margin <= 5.0 { all.push(:gain_margin) }
+  if worst.start_ratio <= 1.0 { all.push(:start_ratio) }
+  if worst.deviation > design.allowed_deviation_pf.units { all.push(:load) }
+  all
+}
+
+// This goes by the reported figures, since the model's floats could break a tie another way.
+fn first_worst(design: Design, pair: Pair, requirement: Requirement) -> Corner {
+  pair.corners.min_by(corner => match requirement {
+    :load => -F64((corner.load_pf - design.crystal.target_load_pf).abs().units)
+    :gain_margin => corner.gain_margin
+    :start_ratio => corner.start_ratio
+  }) else panic("a pair has corners")
+}
+
+// The table names each requirement that's failed, once, and no other but the limit's.
+fn check_notes(design: Design, pair: Pair, worst: Figures) {
+  others = failed(design, worst).filter(requirement => requirement != pair.limit.requirement)
+  rows = pair.text().lines()[2..]
+  for i, corner in pair.corners {
+    var notes = List<Text>()
+    if corner == pair.limit.corner { notes.push("limited by {pair.limit.requirement.title}") }
+    for other in others {
+      if corner == first_worst(design, pair, other) { notes.push("fails {other.title}") }
+    }
+
+    (_, printed) = rows[i].cut_text("  <- ")
+    expect (printed else "") == notes.join(", ")
+  }
+}
+
 // Checks all that a pair reports, and returns the model's figures for it.
 fn checked(design: Design, stock: [Capacitor], pair: Pair) -> Figures {
   expect stock.has(pair.c1) and stock.has(pair.c2)
@@ -172,6 +206,7 @@ fn checked(design: Design, stock: [Capacitor], pair: Pair) -> Figures {
   expect is_close(limit.usage, worst_usage(design, worst))
   at_limit = checked_corner(design, pair, limit.corner)
   expect is_close(limit.usage, usage(design, at_limit, limit.requirement))
+  check_notes(design, pair, worst)
 
   worst
 }
