@@ -1,11 +1,7 @@
 # Notes
 
 ## Open questions
-- **Should my present pair come first when my stock lookup doesn't report one of its parts?** The
-  ticket puts it first whenever it meets the three requirements, and doesn't mention the stock. But
-  SPEC.md and rule 4 say that I'm only offered what the lookup reported. Rule 4 is kept, so I get
-  the answer that I'd get without naming the pair, even if that's a nearest miss or an empty stock.
-  To have the pair considered, I add its parts to what my lookup returns.
+None.
 
 ## Rules that must always hold
 1. A pair that I'm recommended, placed as I'm told, has a gain margin above five on every board that
@@ -24,6 +20,8 @@
 8. Naming a present pair changes no pair's figures, and the other pairs on my list keep their order.
 9. Unless my present pair comes first, I get just the answer that I'd get without naming one. It has
    no advantage as a nearest miss.
+10. A nearest miss names every requirement that it fails, and none that it meets. It fails one just
+    when that one would keep it from being recommended, so a recommended pair fails none.
 
 ## Other rules
 - Three pairs are returned unless the caller gives a `count`.
@@ -46,6 +44,12 @@
 - The allowed deviation has to be above zero, since a miss is measured as a multiple of it.
 - A load is rounded away from the target to 0.001 pF, and a printed margin or start ratio is rounded
   down to 0.01. One that passes by less than that is printed as `>5.00` or `>1.00`.
+- A row's notes follow one `  <- `, joined by commas. The limit's comes first, and then the other
+  failed requirements, in the order gain margin, start ratio, load.
+- A margin or a start ratio that's refused for passing by too little is failed, though it prints as
+  `>5.00` or `>1.00`. The limit goes by the reported figures, so such a miss can be "limited by" a
+  requirement that it just meets, such as a load at exactly the allowed deviation. That one isn't
+  among its failed requirements.
 - Pairs and placements that tie are ordered by C1 and then C2, so the order of the stock never
   changes the answer. The smaller value comes first, then a tolerance in percent before one in pF,
   then the tighter one.

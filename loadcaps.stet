@@ -35,6 +35,7 @@ pub type Design = boards.Design
 pub type Corner = pair.Corner
 pub type Requirement = pair.Requirement
 pub type Limit = pair.Limit
+pub type Failure = pair.Failure
 pub type Pair = pair.Pair
 
 pub type Count = search.Count

@@ -32,6 +32,12 @@ pub data Limit {
   usage: F64,
 }
 
+// A requirement that keeps a pair from being recommended.
+pub data Failure {
+  requirement: Requirement,
+  corner: Corner,  // the first that has the worst figure for it
+}
+
 pub data Pair {
   c1: Capacitor,          // the stocked part for the input pin
   c2: Capacitor,          // the stocked part for the output pin
@@ -40,8 +46,17 @@ pub data Pair {
   worst_gain_margin: F64,
   worst_start_ratio: F64,
   limit: Limit,
+
+  // Every requirement that's failed, the limit's too, in the order gain margin, start ratio, load.
+  failures: List<Failure> = [],
 }
 
+pub fn Pair.failed_requirements(self) -> List<Requirement> {
+  @failures.map(failure => failure.requirement)
+}
+
+// Leaves out the pair's failures, which take slow arithmetic. A miss gets them from `with_failures`
+// once it's known to be the nearest.
 pub fn evaluate(design: Design, c1: Capacitor, c2: Capacitor) -> Pair {
   claim result.c1 == c1 and result.c2 == c2
   claim figures.is_accurate(design, result)
@@ -106,31 +121,64 @@ fn summarize(design: Design, c1: Capacitor, c2: Capacitor, take corners: List<Co
   }
 }
 
-// Says whether all three requirements are met at every corner. The reported start ratio has to pass
-// as well as the exact one. So it never contradicts a recommendation, and a stock that can't start
-// is refused without the slow exact arithmetic.
+pub fn with_failures(design: Design, take pair: Pair) -> Pair {
+  failures = [Requirement.gain_margin, :start_ratio, :load]
+    .filter(requirement => not meets(design, pair, requirement))
+    .map(requirement => Failure { requirement, corner: worst_corner(design, pair, requirement) })
+
+  Pair { ..pair, failures }
+}
+
+fn worst_corner(design: Design, pair: Pair, requirement: Requirement) -> Corner {
+  pair.corners.first_where(corner => match requirement {
+    :load => deviation(design, corner) == pair.worst_deviation_pf
+    :gain_margin => corner.gain_margin == pair.worst_gain_margin
+    :start_ratio => corner.start_ratio == pair.worst_start_ratio
+  }) else never
+}
+
+// Says whether all three requirements are met. The reported start ratio is looked at early, so that
+// a stock that can't start is refused without the slow exact arithmetic.
 pub fn qualifies(design: Design, pair: Pair) -> Bool {
   claim if figures.is_accurate(design, pair) {
     result == figures.qualifies(design, pair.c1, pair.c2)
   }
 
-  proof if figures.is_accurate(design, pair) { figures.exact_checks_decide(design, pair) }
-  pair.worst_deviation_pf <= design.allowed_deviation_pf
+  meets(design, pair, :load)
     and pair.worst_start_ratio > F64(required_start_ratio)
-    and pair.corners.all(corner => passes_exactly(design, pair, corner))
+    and meets(design, pair, :gain_margin)
+    and meets(design, pair, :start_ratio)
 }
 
-// Checks a corner's margin and start ratio in whole numbers. That's slow, so it leaves out what
-// another corner settles: more stray only lowers both, and less gm only lowers the margin.
-fn passes_exactly(design: Design, pair: Pair, corner: Corner) -> Bool {
-  claim result == figures.passes_at(design, pair.c1, pair.c2, figures.ends_of(corner))
+// Says whether a requirement is met at every corner. The margin and the start ratio are checked in
+// whole numbers. That's slow, so it leaves out what another corner settles: more stray only lowers
+// both, and less gm only lowers the margin. The reported start ratio has to pass as well as the
+// exact one, so that it never contradicts a recommendation.
+fn meets(design: Design, pair: Pair, requirement: Requirement) -> Bool {
+  match requirement {
+    :load => pair.worst_deviation_pf <= design.allowed_deviation_pf
+    :gain_margin => pair.corners.all(
+      corner => corner.stray == :low or corner.gm == :high or has_enough_gain(design, pair, corner)
+    )
+    :start_ratio => pair.worst_start_ratio > F64(required_start_ratio)
+      and pair.corners.all(corner => corner.stray == :low or can_start(design, pair, corner))
+  }
+}
 
-  if corner.stray == :low { return true }
+fn has_enough_gain(design: Design, pair: Pair, corner: Corner) -> Bool {
+  circuit.has_enough_gain(
+    board_at(design, corner.stray, corner.gm),
+    input_at(design, pair.c1, corner.c1),
+    output_at(design, pair.c2, corner.c2),
+  )
+}
 
-  board = board_at(design, corner.stray, corner.gm)
-  (c1, c2) = (input_at(design, pair.c1, corner.c1), output_at(design, pair.c2, corner.c2))
-  (corner.gm == :high or circuit.has_enough_gain(board, c1, c2))
-    and circuit.can_start(board, c1, c2)
+fn can_start(design: Design, pair: Pair, corner: Corner) -> Bool {
+  circuit.can_start(
+    board_at(design, corner.stray, corner.gm),
+    input_at(design, pair.c1, corner.c1),
+    output_at(design, pair.c2, corner.c2),
+  )
 }
 
 // Says whether one corner is enough to show that a pair's usage is above `usage`, and that the pair
@@ -196,13 +244,23 @@ pub Pair is Shown {
       "C1 = {@c1}, C2 = {@c2}",
       "  C1    C2    {stray}{gm}load (pF)  gain margin  start ratio",
     ]
-    for corner in @corners {
-      note = if corner == @limit.corner { "  <- limited by {@limit.requirement.title}" } else { "" }
-      lines.push("  {corner_row(corner)}{note}")
-    }
+    for corner in @corners { lines.push("  {corner_row(corner)}{notes_at(self, corner)}") }
 
     lines.join("\n")
   }
+}
+
+// The limit's note comes first, and its requirement isn't named again.
+fn notes_at(pair: Pair, corner: Corner) -> Text {
+  var notes = List<Text>()
+  if corner == pair.limit.corner { notes.push("limited by {pair.limit.requirement.title}") }
+  for failure in pair.failures {
+    if failure.corner == corner and failure.requirement != pair.limit.requirement {
+      notes.push("fails {failure.requirement.title}")
+    }
+  }
+
+  if notes.is_empty() { "" } else { "  <- {notes.join(", ")}" }
 }
 
 fn corner_row(corner: Corner) -> Text {

@@ -120,6 +120,7 @@ test "a start ratio that falls short of one by less than a float can show doesn'
 
   pair = evaluate(design, part(c3, 0), part(c3, 0))
   expect is_close(pair.worst_start_ratio, 1.0, 1e-14) and not qualifies(design, pair)
+  expect with_failures(design, pair).failed_requirements() == [:start_ratio]
 
   weaker = Design { ..design, transconductance_ma_per_v: 999.999_999 }
   expect qualifies(weaker, evaluate(weaker, part(c3, 0), part(c3, 0)))
@@ -160,6 +161,15 @@ test "the limit says whether a pair qualifies" (design: Design, c1: Capacitor, c
   } else {
     pair.limit.usage > 0.999999999
   }
+}
+
+test "a pair has a failure just when it doesn't qualify" (
+  design: Design,
+  c1: Capacitor,
+  c2: Capacitor,
+) {
+  pair = evaluate(design, c1, c2)
+  expect with_failures(design, pair).failures.is_empty() == qualifies(design, pair)
 }
 
 test "a figure that falls just short isn't shown as five, or as one" {

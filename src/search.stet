@@ -5,7 +5,7 @@ part search_lemmas
 import ./boards { Design, Ends, has_same_pins }
 import ./capacitor { Capacitor }
 import ./figures
-import ./pair { Pair, evaluate, is_ruled_out_at, qualifies }
+import ./pair { Pair, evaluate, is_ruled_out_at, qualifies, with_failures }
 import ./ranking {
   Choice, choice, is_accounted_for, is_as_near, is_candidate, is_earlier, is_in_order, is_listed,
 }
@@ -93,7 +93,7 @@ pub fn search(design: Design, stocked: [Capacitor], count: Count) -> Outcome {
       and is_accounted_for(design, best, count, (c2, c1))
   }
 
-  if nearest is some(pair) { :nearest_miss(pair) } else { :empty_stock }
+  if nearest is some(pair) { :nearest_miss(with_failures(design, pair)) } else { :empty_stock }
 }
 
 // Neither the order of the stock nor its repeats change the answer.

@@ -206,6 +206,7 @@ fn checked(design: Design, stock: [Capacitor], pair: Pair) -> Figures {
   expect is_close(limit.usage, worst_usage(design, worst))
   at_limit = checked_corner(design, pair, limit.corner)
   expect is_close(limit.usage, usage(design, at_limit, limit.requirement))
+  expect pair.failed_requirements() == failed(design, worst)
   check_notes(design, pair, worst)
 
   worst

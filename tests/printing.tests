@@ -1,6 +1,6 @@
 // Reads the printed tables back, and checks that they tell a designer what the figures do.
 
-import loadcaps { Capacitance, Capacitor, Corner, Design, Limit, MilliampsPerVolt, Outcome, Pair }
+import loadcaps { Capacitance, Capacitor, Corner, Design, MilliampsPerVolt, Outcome, Pair }
 import loadcaps { Crystal, Ohms, Share }
 import ../src/samples { mcu, part, watch }
 
@@ -22,8 +22,8 @@ fn check_figure(printed: Str, actual: F64, required: F64) {
   expect -slack <= actual - figure <= 0.01 + slack
 }
 
-fn check_row(row: Str, corner: Corner, limit: Limit) {
-  (cells, note) = row.cut_text("<- limited by ")
+fn check_row(row: Str, corner: Corner, pair: Pair) {
+  (cells, notes) = row.cut_text("  <- ")
   words = cells.words().list()
   ends = [corner.c1, corner.c2, corner.stray, corner.gm].filter_map(end => end?.name)
   expect words[..ends.size] == ends
@@ -31,7 +31,14 @@ fn check_row(row: Str, corner: Corner, limit: Limit) {
   expect load == corner.load_pf.text()
   check_figure(margin, corner.gain_margin, 5.0)
   check_figure(ratio, corner.start_ratio, 1.0)
-  expect (note else "") == if corner == limit.corner { limit.requirement.title } else { "" }
+
+  limit = pair.limit
+  var expected = pair.failures
+    .filter(failure => failure.corner == corner and failure.requirement != limit.requirement)
+    .map(failure => "fails {failure.requirement.title}")
+
+  if corner == limit.corner { expected.insert(0, "limited by {limit.requirement.title}") }
+  expect (notes else "") == expected.join(", ") and notes != ""
 }
 
 fn check_tables(outcome: Outcome) {
@@ -42,7 +49,7 @@ fn check_tables(outcome: Outcome) {
   var at = 0
   for pair in pairs {
     for corner in pair.corners {
-      check_row(rows[at], corner, pair.limit)
+      check_row(rows[at], corner, pair)
       at += 1
     }
   }
