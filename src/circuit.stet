@@ -173,12 +173,13 @@ fn loss(board: Board) -> Integer {
   omega.mul(omega).mul_int(board.crystal.motional_resistance_ohms.units)
 }
 
+const drive_scale = Integer.from_int(10).pow(50)
+
 // Returns gm times 10^50, which gives both sides of the comparison the same unit.
 fn drive(board: Board) -> Integer {
   claim result.value() == rules.drive(board)
 
-  scale = Integer.from_i128(10_000_000_000_000_000_000_000_000)
-  scale.mul(scale).mul_int(board.transconductance_ma_per_v.units)
+  drive_scale.mul_int(board.transconductance_ma_per_v.units)
 }
 
 // Returns Rm (gm C3)² times 10^38, which gives it that unit too.
