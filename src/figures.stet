@@ -16,7 +16,30 @@ pub spec fn qualifies(design: Design, c1: Capacitor, c2: Capacitor) -> Bool {
   rules.works_at_every_corner(design, c1, c2) and worst_start_ratio(design, c1, c2) > 1.0
 }
 
-// Everything that `pair` says about its two parts is true.
+// One requirement's share of `qualifies`.
+pub spec fn meets(design: Design, c1: Capacitor, c2: Capacitor, requirement: Requirement) -> Bool {
+  opaque
+  (every ends: Ends { meets_at(design, c1, c2, ends, requirement) })
+    and (requirement != :start_ratio or worst_start_ratio(design, c1, c2) > 1.0)
+}
+
+pub spec fn meets_at(
+  design: Design,
+  c1: Capacitor,
+  c2: Capacitor,
+  ends: Ends,
+  requirement: Requirement,
+) -> Bool {
+  board = rules.board_at(design, ends.stray, ends.gm)
+  (a, b) = (rules.input_at(design, c1, ends.c1), rules.output_at(design, c2, ends.c2))
+  match requirement {
+    :load => rules.load_is_allowed(board, a, b)
+    :gain_margin => rules.margin_is_above_five(board, a, b)
+    :start_ratio => rules.start_ratio_is_above_one(board, a, b)
+  }
+}
+
+// Everything that `pair` says about its two parts is true. It may not list its failures yet.
 pub spec fn is_accurate(design: Design, pair: Pair) -> Bool {
   opaque
   has_its_corners(design, pair.c1, pair.c2, pair.corners)
@@ -25,6 +48,7 @@ pub spec fn is_accurate(design: Design, pair: Pair) -> Bool {
     and identical(pair.worst_start_ratio, worst_start_ratio(design, pair.c1, pair.c2))
     and pair.limit.usage == worst_usage(design, pair.c1, pair.c2)
     and names_its_limit(design, pair)
+    and (pair.failures.is_empty() or names_its_failures(design, pair))
 }
 
 // Every corner is there once, in order, with the right figures.
@@ -93,11 +117,42 @@ pub spec fn names_its_limit(design: Design, pair: Pair) -> Bool {
         and (limit.requirement == :gain_margin or usage(design, corner, :gain_margin) < limit.usage)
         and (limit.requirement != :load or usage(design, corner, :start_ratio) < limit.usage)
     })
-    and pair.corners.first_where(corner => is_worst(design, pair, corner)) == limit.corner
+    and first_worst(design, pair, limit.requirement) == limit.corner
 }
 
-spec fn is_worst(design: Design, pair: Pair, corner: Corner) -> Bool {
-  match pair.limit.requirement {
+// Just the requirements that aren't met are listed, once each and in order, at their worst corners.
+pub spec fn names_its_failures(design: Design, pair: Pair) -> Bool {
+  opaque
+  failures = pair.failures
+  (every requirement: Requirement {
+    is_named(pair, requirement) == not meets(design, pair.c1, pair.c2, requirement)
+  })
+    and (every i in 1..failures.size {
+      turn(failures[i - 1].requirement) < turn(failures[i].requirement)
+    })
+    and every failure in failures {
+      first_worst(design, pair, failure.requirement) == failure.corner
+    }
+}
+
+pub spec fn is_named(pair: Pair, requirement: Requirement) -> Bool {
+  any failure in pair.failures { failure.requirement == requirement }
+}
+
+spec fn turn(requirement: Requirement) -> Int {
+  match requirement {
+    :gain_margin => 1
+    :start_ratio => 2
+    :load => 3
+  }
+}
+
+pub spec fn first_worst(design: Design, pair: Pair, requirement: Requirement) -> Corner? {
+  pair.corners.first_where(corner => is_worst(design, pair, corner, requirement))
+}
+
+spec fn is_worst(design: Design, pair: Pair, corner: Corner, requirement: Requirement) -> Bool {
+  match requirement {
     :load => deviation(design, corner.load_pf.units) == pair.worst_deviation_pf.units
     :gain_margin => corner.gain_margin == pair.worst_gain_margin
     :start_ratio => corner.start_ratio == pair.worst_start_ratio

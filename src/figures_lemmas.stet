@@ -57,7 +57,7 @@ spec fn shows_figures_at(
 // The worst of the listed corners is the worst of all sixteen.
 pub proof fn summary_is_accurate(design: Design, pair: Pair) {
   require has_its_corners(design, pair.c1, pair.c2, pair.corners)
-  require sums_up_its_corners(design, pair), names_its_limit(design, pair)
+  require sums_up_its_corners(design, pair), names_its_limit(design, pair), pair.failures.is_empty()
 
   claim is_accurate(design, pair)
 
@@ -94,64 +94,89 @@ pub proof fn corner_is_a_bound(design: Design, c1: Capacitor, c2: Capacitor, cor
   usage_falls(worst_start_ratio(design, c1, c2), corner.start_ratio)
 }
 
-// What `pair.qualifies` checks in whole numbers at one corner.
-pub spec fn passes_at(design: Design, c1: Capacitor, c2: Capacitor, ends: Ends) -> Bool {
-  opaque
-  board = rules.board_at(design, ends.stray, ends.gm)
-  (a, b) = (rules.input_at(design, c1, ends.c1), rules.output_at(design, c2, ends.c2))
-  ends.stray == :low
-    or ((ends.gm == :high or rules.margin_is_above_five(board, a, b))
-      and rules.start_ratio_is_above_one(board, a, b))
-}
-
-// Checking only the listed corners, and only what `passes_at` does, gives the same verdict as
-// checking everything.
-pub proof fn exact_checks_decide(design: Design, pair: Pair) {
+// The worst figures are those of listed corners.
+pub proof fn worst_is_listed(design: Design, pair: Pair, requirement: Requirement) {
   require is_accurate(design, pair)
 
-  spec allowed = pair.worst_deviation_pf <= design.allowed_deviation_pf
-  spec passes = every corner in pair.corners {
-    passes_at(design, pair.c1, pair.c2, ends_of(corner))
+  claim any corner in pair.corners { is_worst(design, pair, corner, requirement) }
+
+  prove every ends: Ends {
+    any corner in pair.corners { shows_figures_at(design, pair.c1, pair.c2, corner, ends) }
+  } by {
+    every_corner_is_listed(design, pair.c1, pair.c2, pair.corners, ends)
   }
+}
 
-  claim rules.works_at_every_corner(design, pair.c1, pair.c2) == (allowed and passes)
+pub proof fn qualifying_is_meeting_all(design: Design, c1: Capacitor, c2: Capacitor) {
+  claim qualifies(design, c1, c2)
+    == (meets(design, c1, c2, :load)
+      and meets(design, c1, c2, :gain_margin)
+      and meets(design, c1, c2, :start_ratio))
 
-  worst_deviation_decides(design, pair.c1, pair.c2)
-  if allowed and passes {
-    prove every ends: Ends { rules.works_at_corner(design, pair.c1, pair.c2, ends) } by {
-      passing_is_enough(design, pair.c1, pair.c2, pair.corners, ends)
+  prove every ends: Ends {
+    rules.works_at_corner(design, c1, c2, ends)
+      == (meets_at(design, c1, c2, ends, :load)
+        and meets_at(design, c1, c2, ends, :gain_margin)
+        and meets_at(design, c1, c2, ends, :start_ratio))
+  }
+}
+
+pub proof fn qualifying_fails_nothing(design: Design, pair: Pair) {
+  require is_accurate(design, pair), qualifies(design, pair.c1, pair.c2)
+
+  claim pair.failures.is_empty()
+
+  qualifying_is_meeting_all(design, pair.c1, pair.c2)
+  if not pair.failures.is_empty() { prove is_named(pair, pair.failures[0].requirement) }
+}
+
+// The corners that `pair.meets` doesn't skip, for a margin or a start ratio.
+spec fn is_checked(corner: Corner, requirement: Requirement) -> Bool {
+  corner.stray != :low and (corner.gm != :high or requirement == :start_ratio)
+}
+
+pub spec fn passes_its_checks(design: Design, pair: Pair, requirement: Requirement) -> Bool {
+  every corner in pair.corners {
+    not is_checked(corner, requirement)
+      or meets_at(design, pair.c1, pair.c2, ends_of(corner), requirement)
+  }
+}
+
+// Checking only those corners gives the same verdict as checking everything.
+pub proof fn exact_checks_decide(design: Design, pair: Pair, requirement: Requirement) {
+  require is_accurate(design, pair), requirement != :load
+
+  claim passes_its_checks(design, pair, requirement)
+    == every ends: Ends { meets_at(design, pair.c1, pair.c2, ends, requirement) }
+
+  if passes_its_checks(design, pair, requirement) {
+    prove every ends: Ends { meets_at(design, pair.c1, pair.c2, ends, requirement) } by {
+      passing_is_enough(design, pair, ends, requirement)
     }
   }
 }
 
-proof fn passing_is_enough(
-  design: Design,
-  c1: Capacitor,
-  c2: Capacitor,
-  corners: [Corner],
-  ends: Ends,
-) {
-  require has_its_corners(design, c1, c2, corners)
-  require every corner in corners { passes_at(design, c1, c2, ends_of(corner)) }
-  require load_is_allowed_at(design, c1, c2, ends)
+proof fn passing_is_enough(design: Design, pair: Pair, ends: Ends, requirement: Requirement) {
+  require has_its_corners(design, pair.c1, pair.c2, pair.corners)
+  require passes_its_checks(design, pair, requirement), requirement != :load
 
-  claim rules.works_at_corner(design, c1, c2, ends)
+  claim meets_at(design, pair.c1, pair.c2, ends, requirement)
 
   // The most stray settles the start ratio, and with the least gm it settles the margin.
-  (heavy, weak) = (Ends { ..ends, stray: :high }, Ends { ..ends, stray: :high, gm: :low })
-  (a, b) = (rules.input_at(design, c1, ends.c1), rules.output_at(design, c2, ends.c2))
-  (heavy_board, weak_board) =
-    (rules.board_at(design, :high, ends.gm), rules.board_at(design, :high, :low))
-  prove rules.start_ratio_is_above_one(heavy_board, a, b) by {
-    every_corner_is_listed(design, c1, c2, corners, heavy)
-    prove passes_at(design, c1, c2, ends_of(listed_at(design, corners, heavy)))
+  hardest = Ends {
+    ..ends,
+    stray: :high,
+    gm: if requirement == :start_ratio { ends.gm } else { :low },
   }
 
-  prove rules.margin_is_above_five(weak_board, a, b) by {
-    every_corner_is_listed(design, c1, c2, corners, weak)
+  prove meets_at(design, pair.c1, pair.c2, hardest, requirement) by {
+    every_corner_is_listed(design, pair.c1, pair.c2, pair.corners, hardest)
+    prove is_checked(listed_at(design, pair.corners, hardest), requirement)
   }
 
-  rules.more_gm_keeps_the_margin(weak_board, heavy_board, a, b)
+  (a, b) = (rules.input_at(design, pair.c1, ends.c1), rules.output_at(design, pair.c2, ends.c2))
+  heavy_board = rules.board_at(design, :high, ends.gm)
+  rules.more_gm_keeps_the_margin(rules.board_at(design, :high, :low), heavy_board, a, b)
   rules.less_stray_is_safe(rules.board_at(design, ends.stray, ends.gm), heavy_board, a, b)
 }
 
@@ -179,12 +204,12 @@ pub proof fn usage_falls(less: F64, more: F64) {
 
 pub proof fn worst_deviation_decides(design: Design, c1: Capacitor, c2: Capacitor) {
   claim (worst_deviation(design, c1, c2) <= design.allowed_deviation_pf.units)
-    == every ends: Ends { load_is_allowed_at(design, c1, c2, ends) }
+    == meets(design, c1, c2, :load)
 
   // The worst load is allowed just when all of them are, and rounding changes that for none.
   prove every ends: Ends {
     (deviation_at(design, c1, c2, ends) <= design.allowed_deviation_pf.units)
-      == load_is_allowed_at(design, c1, c2, ends)
+      == meets_at(design, c1, c2, ends, :load)
   } by {
     rules.rounding_keeps_a_load_allowed(
       rules.board_at(design, ends.stray, ends.gm),
@@ -200,15 +225,6 @@ pub proof fn qualifying_allows_the_load(design: Design, c1: Capacitor, c2: Capac
   }
 
   worst_deviation_decides(design, c1, c2)
-}
-
-spec fn load_is_allowed_at(design: Design, c1: Capacitor, c2: Capacitor, ends: Ends) -> Bool {
-  board = rules.board_at(design, ends.stray, ends.gm)
-  rules.load_is_allowed(
-    board,
-    rules.input_at(design, c1, ends.c1),
-    rules.output_at(design, c2, ends.c2),
-  )
 }
 
 // With the same pins, the search only tries each pair one way round, and this is why that loses

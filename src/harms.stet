@@ -22,7 +22,7 @@ pub spec fn is_harmless(
       and every c1 in stocked {
         every c2 in stocked { not is_passed_over(design, pairs, count, present, c1, c2) }
       }
-    :nearest_miss(pair) => every c1 in stocked {
+    :nearest_miss(pair) => not misleads(design, pair) and every c1 in stocked {
       every c2 in stocked { pair.limit.usage <= worst_usage(design, c1, c2) }
     }
     :empty_stock => stocked.size == 0
@@ -41,6 +41,15 @@ spec fn costs_a_needless_revision(
     and stocked.has(named.c2)
     and figures.qualifies(design, named.c1, named.c2)
     and not (outcome is :recommended([first, ..]) and is_present(first, present))
+}
+
+// A miss gives her no reason, is wrong about whether its own loads are allowed, or keeps quiet
+// about a corner that can't start.
+spec fn misleads(design: Design, miss: Pair) -> Bool {
+  miss.failures.is_empty()
+    or figures.is_named(miss, :load) == shows_allowed_loads(design, miss)
+    or (not figures.is_named(miss, :start_ratio)
+      and any corner in miss.corners { corner.start_ratio <= 1.0 })
 }
 
 spec fn is_present(pair: Pair, present: PresentPair?) -> Bool {
@@ -127,9 +136,28 @@ pub proof fn sound_is_harmless(
   }
 
   if outcome is :nearest_miss(pair) {
+    miss_does_not_mislead(design, pair)
     prove every c1 in stocked {
       every c2 in stocked { pair.limit.usage <= worst_usage(design, c1, c2) }
     }
+  }
+}
+
+proof fn miss_does_not_mislead(design: Design, miss: Pair) {
+  require figures.is_accurate(design, miss), figures.names_its_failures(design, miss)
+  require not figures.qualifies(design, miss.c1, miss.c2)
+
+  claim not misleads(design, miss)
+
+  figures.qualifying_is_meeting_all(design, miss.c1, miss.c2)
+  figures.worst_deviation_decides(design, miss.c1, miss.c2)
+  figures.worst_is_listed(design, miss, :load)
+  prove every corner in miss.corners {
+    miss.worst_start_ratio <= corner.start_ratio
+      and (corner.load_pf.units - design.crystal.target_load_pf.units).abs()
+        <= miss.worst_deviation_pf.units
+  } by {
+    figures.corner_is_a_bound(design, miss.c1, miss.c2, corner)
   }
 }
 

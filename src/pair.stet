@@ -75,7 +75,7 @@ fn summarize(design: Design, c1: Capacitor, c2: Capacitor, take corners: List<Co
 
   claim result.c1 == c1 and result.c2 == c2 and identical(result.corners, corners)
   claim figures.sums_up_its_corners(design, result)
-  claim figures.names_its_limit(design, result)
+  claim figures.names_its_limit(design, result), result.failures.is_empty()
 
   // With unequal values, the weakest corner isn't always the one where both are high.
   farthest = corners.max_by(corner => deviation(design, corner)) else never
@@ -122,6 +122,11 @@ fn summarize(design: Design, c1: Capacitor, c2: Capacitor, take corners: List<Co
 }
 
 pub fn with_failures(design: Design, take pair: Pair) -> Pair {
+  proved require figures.is_accurate(design, pair)
+
+  claim identical(result, Pair { ..pair, failures: result.failures })
+  claim figures.is_accurate(design, result), figures.names_its_failures(design, result)
+
   failures = [Requirement.gain_margin, :start_ratio, :load]
     .filter(requirement => not meets(design, pair, requirement))
     .map(requirement => Failure { requirement, corner: worst_corner(design, pair, requirement) })
@@ -130,6 +135,11 @@ pub fn with_failures(design: Design, take pair: Pair) -> Pair {
 }
 
 fn worst_corner(design: Design, pair: Pair, requirement: Requirement) -> Corner {
+  proved require figures.is_accurate(design, pair)
+
+  claim figures.first_worst(design, pair, requirement) == result
+
+  proof figures.worst_is_listed(design, pair, requirement)
   pair.corners.first_where(corner => match requirement {
     :load => deviation(design, corner) == pair.worst_deviation_pf
     :gain_margin => corner.gain_margin == pair.worst_gain_margin
@@ -144,6 +154,7 @@ pub fn qualifies(design: Design, pair: Pair) -> Bool {
     result == figures.qualifies(design, pair.c1, pair.c2)
   }
 
+  proof figures.qualifying_is_meeting_all(design, pair.c1, pair.c2)
   meets(design, pair, :load)
     and pair.worst_start_ratio > F64(required_start_ratio)
     and meets(design, pair, :gain_margin)
@@ -155,6 +166,15 @@ pub fn qualifies(design: Design, pair: Pair) -> Bool {
 // both, and less gm only lowers the margin. The reported start ratio has to pass as well as the
 // exact one, so that it never contradicts a recommendation.
 fn meets(design: Design, pair: Pair, requirement: Requirement) -> Bool {
+  claim if figures.is_accurate(design, pair) {
+    result == figures.meets(design, pair.c1, pair.c2, requirement)
+  }
+
+  proof figures.worst_deviation_decides(design, pair.c1, pair.c2)
+  proof if figures.is_accurate(design, pair) and requirement != :load {
+    figures.exact_checks_decide(design, pair, requirement)
+  }
+
   match requirement {
     :load => pair.worst_deviation_pf <= design.allowed_deviation_pf
     :gain_margin => pair.corners.all(
@@ -166,6 +186,8 @@ fn meets(design: Design, pair: Pair, requirement: Requirement) -> Bool {
 }
 
 fn has_enough_gain(design: Design, pair: Pair, corner: Corner) -> Bool {
+  claim result == figures.meets_at(design, pair.c1, pair.c2, figures.ends_of(corner), :gain_margin)
+
   circuit.has_enough_gain(
     board_at(design, corner.stray, corner.gm),
     input_at(design, pair.c1, corner.c1),
@@ -174,6 +196,8 @@ fn has_enough_gain(design: Design, pair: Pair, corner: Corner) -> Bool {
 }
 
 fn can_start(design: Design, pair: Pair, corner: Corner) -> Bool {
+  claim result == figures.meets_at(design, pair.c1, pair.c2, figures.ends_of(corner), :start_ratio)
+
   circuit.can_start(
     board_at(design, corner.stray, corner.gm),
     input_at(design, pair.c1, corner.c1),

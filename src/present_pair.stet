@@ -46,6 +46,7 @@ spec fn reports_on(design: Design, present: PresentPair, pair: Pair) -> Bool {
   choice(pair) == (present.c1, present.c2)
     and figures.is_accurate(design, pair)
     and pair.worst_start_ratio > 1.0
+    and pair.failures.is_empty()
     and rules.works_across_tolerances(design, pair.c1, pair.c2)
 }
 
@@ -127,6 +128,7 @@ fn keepable(design: Design, stocked: [Capacitor], present: PresentPair) -> Pair?
   if not qualifies(design, pair) { return none }
 
   proof rules.corners_are_enough(design, pair.c1, pair.c2)
+  proof figures.qualifying_fails_nothing(design, pair)
   pair
 }
 

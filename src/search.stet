@@ -37,11 +37,13 @@ pub spec fn is_sound(design: Design, stocked: [Capacitor], count: Int, outcome: 
       and every c1 in stocked {
         every c2 in stocked { is_accounted_for(design, pairs, count, (c1, c2)) }
       }
-    :nearest_miss(pair) => is_from(design, stocked, pair) and every c1 in stocked {
-      every c2 in stocked {
-        not figures.qualifies(design, c1, c2) and is_as_near(design, pair, (c1, c2))
+    :nearest_miss(pair) => is_from(design, stocked, pair)
+      and figures.names_its_failures(design, pair)
+      and every c1 in stocked {
+        every c2 in stocked {
+          not figures.qualifies(design, c1, c2) and is_as_near(design, pair, (c1, c2))
+        }
       }
-    }
     :empty_stock => stocked.size == 0
   }
 }
@@ -51,6 +53,7 @@ pub spec fn is_recommendable(design: Design, stocked: [Capacitor], pair: Pair) -
   is_from(design, stocked, pair)
     and is_candidate(design, choice(pair))
     and pair.worst_start_ratio > 1.0
+    and pair.failures.is_empty()
     and rules.works_across_tolerances(design, pair.c1, pair.c2)
 }
 
@@ -69,6 +72,10 @@ pub fn search(design: Design, stocked: [Capacitor], count: Count) -> Outcome {
   (best, nearest) = try_pairs(design, parts, count)
   prove every pair in best { rules.works_across_tolerances(design, pair.c1, pair.c2) } by {
     rules.corners_are_enough(design, pair.c1, pair.c2)
+  }
+
+  prove every pair in best { pair.failures.is_empty() } by {
+    figures.qualifying_fails_nothing(design, pair)
   }
 
   // With the same pins, a placement that wasn't tried ties with one that was, and comes after it.
