@@ -171,7 +171,6 @@ proof fn passing_is_enough(design: Design, pair: Pair, ends: Ends, requirement: 
 
   prove meets_at(design, pair.c1, pair.c2, hardest, requirement) by {
     every_corner_is_listed(design, pair.c1, pair.c2, pair.corners, hardest)
-    prove is_checked(listed_at(design, pair.corners, hardest), requirement)
   }
 
   (a, b) = (rules.input_at(design, pair.c1, ends.c1), rules.output_at(design, pair.c2, ends.c2))

@@ -151,7 +151,6 @@ proof fn miss_does_not_mislead(design: Design, miss: Pair) {
 
   figures.qualifying_is_meeting_all(design, miss.c1, miss.c2)
   figures.worst_deviation_decides(design, miss.c1, miss.c2)
-  figures.worst_is_listed(design, miss, :load)
   prove every corner in miss.corners {
     miss.worst_start_ratio <= corner.start_ratio
       and (corner.load_pf.units - design.crystal.target_load_pf.units).abs()

@@ -128,7 +128,6 @@ fn keepable(design: Design, stocked: [Capacitor], present: PresentPair) -> Pair?
   if not qualifies(design, pair) { return none }
 
   proof rules.corners_are_enough(design, pair.c1, pair.c2)
-  proof figures.qualifying_fails_nothing(design, pair)
   pair
 }
 

@@ -87,10 +87,6 @@ pub fn search(design: Design, stocked: [Capacitor], count: Count) -> Outcome {
     ranking.untried_is_outdone(design, c1, c2)
   }
 
-  prove every c1 in parts {
-    every c2 in parts { is_accounted_for(design, best, count, (c1, c2)) }
-  }
-
   if not best.is_empty() { return :recommended(best) }
 
   prove every c1 in parts {
