@@ -3,7 +3,7 @@
 Picks C1 and C2 for a Pierce oscillator from the capacitors that you stock. It tries every pair,
 equal or not, and returns the best few whose load stays near the crystal's target, whose gain margin
 stays above five and whose start ratio stays above one, at every corner of their tolerances and of
-your board's ranges. If none does, it returns the nearest miss.
+your board's ranges. If none does, it returns the nearest miss, and names all that it fails.
 
 ## Use it
 Add it to your project with `stet add DIR parts/loadcaps`, where DIR is this folder.
@@ -48,14 +48,36 @@ C1 = 15 pF ±2%, C2 = 22 pF ±2%
   high  high     12.098        16.34         5.62
 ```
 A `Pair` has the same facts as fields: `c1`, `c2`, `corners`, `worst_deviation_pf`,
-`worst_gain_margin`, `worst_start_ratio` and `limit`. `stet run demo/main.stet` runs a longer
-example.
+`worst_gain_margin`, `worst_start_ratio`, `limit` and `failures`. `stet run demo/main.stet` runs a
+longer example.
 
 The lookup is called once. It may read a file or ask a `readonly` port, but can't change anything,
 and if it fails, so does `pick`. It may list parts in any order, and with repeats. Capacitances go
 in steps of 0.001 pF, up to 0.1 F. The time grows with the square of the number of different parts.
 3,000 usually take 0.1 to 1 s, or up to 5 s with every range and different pins, and 10,000 take ten
 times that. A `count` that returns millions of pairs takes longer.
+
+## A nearest miss
+A miss can fail more than the requirement that limits it. Give the first example an 18 pF target,
+4 pF of stray, 0.25 pF allowed and a stock of 15, 22, 39 and 220 pF, each ±5%, and its miss is:
+```text
+C1 = 15 pF ±5%, C2 = 220 pF ±5%
+  C1    C2    load (pF)  gain margin  start ratio
+  low   low      17.340         2.49         2.39
+  low   high     17.422         2.26         2.19
+  high  low      18.647         2.45         2.36
+  high  high     18.745         2.23         2.16  <- limited by load, fails gain margin
+```
+A pair fails a requirement just when that one would keep it from being recommended. Each, apart from
+the limit's, gets one "fails" note, on the first corner that has the worst figure for it.
+
+Your program can call `pair.failed_requirements()`, which here is `[:gain_margin, :load]`. It lists
+all of them, the limit's too, in the order gain margin, start ratio, load, and is empty for a
+recommended pair. `pair.failures` has each `requirement` together with its `corner`.
+
+**If you can live with a miss's load, don't just fit it. Ask again with a larger allowance.** Another
+pair may be only a little further off, and meet the rest. With 0.8 pF allowed, this stock gets 22 and
+39 pF, with a worst margin of 8.58.
 
 ## A real board
 The stray, the transconductance and each pin's capacitance may be a range. Give the least in the
@@ -204,6 +226,9 @@ list that your lookup returns, and a pair *qualifies* if it meets all three requ
 - **The limit is the right one.** No corner uses more of any allowance than `limit.usage`, and
   the corner and requirement that are named use just that. A tie between requirements goes to the
   gain margin, then to the start ratio, and then to the load. One between corners goes to the first.
+- **A nearest miss lists every requirement that it fails, and none that it meets.** It fails at
+  least one, and a recommended pair lists none. They're in `failures` once each, in order, with the
+  first corner that has the worst figure. Turning them into notes is only tested.
 - **The order of your stock and its repeats don't change the answer.**
 
 ## Where the proofs stop
@@ -221,10 +246,12 @@ list that your lookup returns, and a pair *qualifies* if it meets all three requ
 - **A pair that only just passes may count as not qualifying.** The decision is made in whole
   numbers, with π rounded up to 3.141592654. So a margin that clears five by less than two
   billionths may be refused, and so may a start ratio that clears one by less than a billionth. A
-  pair whose *reported* start ratio is one or less is refused too.
+  pair whose *reported* start ratio is one or less is refused too. A miss lists any of those as
+  failed.
 - **"Best", "nearest" and the limit go by the reported figures.** So two deviations that round to
   the same 0.001 pF tie, and a float's rounding can decide between margins or usages that are equal
-  on paper.
+  on paper. A miss that's refused by a hair can also be limited by a requirement that it just meets,
+  which then isn't among its failures.
 - **"Between the ends" goes in steps,** of 0.001 pF for the stray, 0.000001 mA/V for gm, and 10⁻⁷ pF
   for a capacitor with its pin.
 
@@ -234,7 +261,8 @@ list that your lookup returns, and a pair *qualifies* if it meets all three requ
 - That the reported start ratio agrees with the one in whole numbers, and so refuses no pair that
   clears one by more than a billionth. Tests compare the two at the weakest and the strongest
   amplifier that starts.
-- The printed tables, which tests read back and compare with the figures.
+- The printed tables, which tests read back and compare with the figures and the failures.
+- That `failed_requirements()` gives the requirements of `failures`.
 - The speed. Three searches of 3,000 parts, with every range and different pins, have to take under
   a minute in all. One of them names a present pair. No test holds it to the times in "Use it".
 
