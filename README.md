@@ -134,7 +134,7 @@ to 1,000 pF, and has none if you leave it out.
 **C1 goes on the amplifier's input pin, and C2 on its output pin.** When the pins differ, two parts
 are tried both ways round, and C1 may be the larger. They're listed once, in the placement that
 qualifies, or in the better one if both do, unless they're your present pair. The other way round
-may fail.
+may fail. If C1 is much the larger, see "Output resistance" before you fit them.
 
 **A pair has 4, 8 or 16 corners.** A range of stray doubles them, and so does a range of gm. A pin's
 range adds none, since a pin is at its least where its capacitor is low, and at its most where
@@ -201,6 +201,28 @@ starts that pair.
 - **The rest of the amplifier.** It's taken to be a transconductance with a capacitance on each pin.
   Its output resistance isn't counted, and nor is a feedback or series resistor.
 
+## Output resistance
+**A real amplifier's output resistance can stop a recommended pair, and a small C2 suffers most,**
+above all beside a large C1. A design doesn't give that resistance, so it has no say in the
+placement.
+
+Take 32.768 kHz, 70 kΩ, 1.3 pF shunt, a 12.5 pF target, 1 pF stray, 4 pF on the input pin, 3 pF on
+the output pin, 0.2 mA/V, 1.5 pF allowed and a stock of 10 and 100 pF, each ±5%. You're told
+C1 = 100 pF and C2 = 10 pF, with a start ratio of 11.54. With 100 kΩ of output resistance that falls
+to 0.85, so it can't start, where the other way round keeps 7.7.
+
+To tell whether your amplifier is at risk, find its least voltage gain, `gm Ro`, where Ro is the
+resistance from its output to ground. As above, C1 and C2 include their pins, and C3 is shunt plus
+stray. Try each corner, starting with C1 high and C2 low.
+- **If the gain is `C1 / C2` or less, it can't start,** whatever the table says.
+- **If it's at least ten times both `C1 / C2` and `1 + C1 / C3`,** you keep over 74% of the start
+  ratio, so one of 1.4 or more still starts. The example's gain is 20, and those are 8.7 and 48.
+- **Otherwise work the start ratio out with Ro.** It has to be above one, and is
+  `C1 (gm C2 - C1 / Ro) / (Rm ((gm C3 + (C1 + C3) / Ro)² + ω² (C1 C2 + C3 (C1 + C2))²))`.
+
+If it falls short, try a pair with a smaller C1 and a larger C2. To have the same two parts checked
+the other way round, name them that way as your present pair.
+
 ## What's proved
 These hold for any design, any `count`, any stock and any present pair or none. Your stock is the
 list that your lookup returns, and a pair *qualifies* if it meets all three requirements.
@@ -263,6 +285,7 @@ list that your lookup returns, and a pair *qualifies* if it meets all three requ
   amplifier that starts.
 - The printed tables, which tests read back and compare with the figures and the failures.
 - That `failed_requirements()` gives the requirements of `failures`.
+- The formula and the rules in "Output resistance", against the circuit's impedances.
 - The speed. Three searches of 3,000 parts, with every range and different pins, have to take under
   a minute in all. One of them names a present pair. No test holds it to the times in "Use it".
 
