@@ -196,8 +196,13 @@ starts that pair.
   upper limit on gain.
 - **A crystal that differs from yours.** Its figures are single, so give the largest Rm that it may
   have.
-- **The margin is the data sheets' figure,** which is first order in Rm and errs high, by 1% for the
-  first example. The limit of five applies to that figure alone, and not to the start ratio.
+- **The circuit's own margin,** which is gm over the least gm that starts it. You get the data
+  sheets' figure, which is first order in Rm. **For a recommended pair it can be up to 25% too
+  high,** and is always less than one too high, so a margin above five only promises the circuit
+  one above four. The gap is widest where the start ratio is near one. Take the first example at
+  25 MHz, with 110 Ω, 20.1 mA/V and 18 pF ±2%. Its worst margin is 5.03, but that corner needs
+  4.72 mA/V to start, which makes 4.26. The limit of five applies to the data sheets' figure alone,
+  and not to the start ratio.
 - **The rest of the amplifier.** It's taken to be a transconductance with a capacitance on each pin.
   Its output resistance isn't counted, and nor is a feedback or series resistor.
 
@@ -285,7 +290,8 @@ list that your lookup returns, and a pair *qualifies* if it meets all three requ
   amplifier that starts.
 - The printed tables, which tests read back and compare with the figures and the failures.
 - That `failed_requirements()` gives the requirements of `failures`.
-- The formula and the rules in "Output resistance", against the circuit's impedances.
+- The formula and the rules in "Output resistance", and how far the margin can be above the
+  circuit's. Tests compare those with the circuit's impedances.
 - The speed. Three searches of 3,000 parts, with every range and different pins, have to take under
   a minute in all. One of them names a present pair. No test holds it to the times in "Use it".
 

@@ -1,7 +1,7 @@
 // Checks what README.md says about the things that a pick doesn't count, by the circuit's
 // impedances.
 
-import loadcaps { Capacitance, Crystal, Design, Pair, PresentPair, pick }
+import loadcaps { Capacitance, Crystal, Design, Ohms, Pair, PresentPair, Transconductance, pick }
 import math { tau }
 import ../src/samples { is_close, mcu, part, watch }
 
@@ -99,4 +99,60 @@ test "README.md's formula and its two rules for output resistance hold" (
 
   safe = 10.0 * max(c1 / c2, 1.0 + c1 / c3) / gm * each(1.0, 4.0)
   expect circuit.start_ratio(safe) > 0.74 * circuit.start_ratio(F64.infinity())
+}
+
+fn Circuit.starts_at(self, gm: F64) -> Bool {
+  Circuit { ..self, gm }.start_ratio(F64.infinity()) > 1.0
+}
+
+fn at_25_mhz(motional_resistance_ohms: Ohms, gm: Transconductance) -> Design {
+  Design {
+    ..mcu,
+    crystal: Crystal { ..mcu.crystal, frequency_hz: 25_000_000, motional_resistance_ohms },
+    transconductance_ma_per_v: gm,
+  }
+}
+
+test "the data sheets' margin is 5.03 where the circuit's is 4.26" {
+  design = at_25_mhz(110, 20.1)
+  :recommended([pair]) = pick(design, () => [part(18, 2)]) else panic("expected one pair")
+  expect pair.failed_requirements().is_empty()
+  expect pair.text() == """
+    C1 = 18 pF ±2%, C2 = 18 pF ±2%
+      C1    C2    load (pF)  gain margin  start ratio
+      low   low      11.820         5.22         1.10
+      low   high     11.996         5.12         1.13
+      high  low      11.996         5.12         1.13
+      high  high     12.180         5.03         1.17  <- limited by gain margin
+    """
+
+  weakest = circuits(design, pair)[3]
+  expect weakest.starts_at(weakest.gm / 4.255) and not weakest.starts_at(weakest.gm / 4.265)
+}
+
+test "a recommended pair's margin can be nearly a whole one above the circuit's" {
+  design = at_25_mhz(120, 21.4)
+  :recommended([pair]) = pick(design, () => [part(18, 0)]) else panic("expected one pair")
+  circuit = circuits(design, pair)[0]
+  expect not circuit.starts_at(circuit.gm / 4.02)
+}
+
+type Loss = Ohms where 1 <= it <= 130
+type Gain = Transconductance where 1 <= it <= 40
+
+test "a recommended pair's margin is less than one above the circuit's" (
+  loss: Loss,
+  gain: Gain,
+  values: List<Value>,
+) {
+  design = Design { ..at_25_mhz(loss, gain), allowed_deviation_pf: 100 }
+  stock = values.map(value => part(value, 2)) + [part(18, 2)]
+  :recommended(pairs) = pick(design, () => stock, count: 10) else return
+  for pair in pairs {
+    for i, circuit in circuits(design, pair) {
+      margin = pair.corners[i].gain_margin
+      expect circuit.starts_at(circuit.gm / (margin - 1.0))
+      expect not circuit.starts_at(circuit.gm / margin)
+    }
+  }
 }
