@@ -53,9 +53,7 @@ longer example.
 
 The lookup is called once. It may read a file or ask a `readonly` port, but can't change anything,
 and if it fails, so does `pick`. It may list parts in any order, and with repeats. Capacitances go
-in steps of 0.001 pF, up to 0.1 F. The time grows with the square of the number of different parts.
-3,000 usually take 0.1 to 1 s, or up to 5 s with every range and different pins, and 10,000 take ten
-times that. A `count` that returns millions of pairs takes longer.
+in steps of 0.001 pF, up to 0.1 F.
 
 ## A nearest miss
 A miss can fail more than the requirement that limits it. Give the first example an 18 pF target,
@@ -190,6 +188,27 @@ margin of over 1,100 and a start ratio of 0.11. On 0.02 mA/V its start ratio is 
 lossy crystal with a large shunt capacitance, even the peak can be below one, and then no amplifier
 starts that pair.
 
+## How long it takes
+The time grows with the square of the number of different parts, so 1,000 take a tenth as long as
+3,000, and 10,000 take eleven times as long. These times are for 3,000, with ranges and different
+pins, in a program from `stet build`. They were measured on one machine, and yours may take twice as
+long. `stet run` doesn't optimize, and takes three or four times as long.
+
+| The stock | Time |
+|-|-|
+| A catalog that spans the values you need, with up to 2 pF allowed | 0.1 to 1 s |
+| Parts of ±100% that give only a nearest miss | 2 to 8 s |
+| Most pairs qualify, but even the largest parts leave the load under the target | 13 to 21 s |
+| The same, with a `count` of a million | 35 s, and longer for more |
+
+Most pairs are ruled out at a glance, but one that qualifies and beats the best so far needs slow,
+exact arithmetic. Parts are tried from the smallest up, so in the third kind of stock that's nearly
+every pair. It's the slowest kind that was found for a small `count`, so allow a build a minute.
+
+One such has 3,000 values spread evenly from 0.5 to 10 pF, each ±5%, for a 12 pF target with 3 to
+5 pF of stray, 5 pF on the input pin and 10 pF allowed. Allowing no more than you need helps: with
+3.5 pF, it gets the same ten best pairs in about a second.
+
 ## What it doesn't check
 - **How well the circuit starts.** A start ratio of 1.01 passes, and leaves nothing spare for a gm
   outside your range. Start-up time and drive level aren't checked, and the start ratio is the only
@@ -293,7 +312,9 @@ list that your lookup returns, and a pair *qualifies* if it meets all three requ
 - The formula and the rules in "Output resistance", and how far the margin can be above the
   circuit's. Tests compare those with the circuit's impedances.
 - The speed. Three searches of 3,000 parts, with every range and different pins, have to take under
-  a minute in all. One of them names a present pair. No test holds it to the times in "Use it".
+  a minute in all. One of them names a present pair. slow/dense_stock.stet, which is built and run by
+  hand, gives the slow stock of "How long it takes" a minute. No test holds it to the times in that
+  section's table.
 
 Whole answers are also compared with a plain model, for crystals from 32.768 kHz to 38.4 MHz and for
 generated values of every input, with and without a present pair.
