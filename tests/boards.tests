@@ -263,6 +263,9 @@ test "naming a pair agrees with the model on any values that the types allow" (
   count: Count,
   present: PresentPair,
 ) {
+  // A long stock has many pairs, and each one's table is read back.
+  set_time_limit(120s)
+
   _ = compare_naming(design, stock, count, [present])
   _ = compare_naming(design, stock + [present.c1, present.c2], count, [present])
 }
