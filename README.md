@@ -73,9 +73,9 @@ Your program can call `pair.failed_requirements()`, which here is `[:gain_margin
 all of them, the limit's too, in the order gain margin, start ratio, load, and is empty for a
 recommended pair. `pair.failures` has each `requirement` together with its `corner`.
 
-**If you can live with a miss's load, don't just fit it. Ask again with a larger allowance.** Another
-pair may be only a little further off, and meet the rest. With 0.8 pF allowed, this stock gets 22 and
-39 pF, with a worst margin of 8.58.
+**If you can live with a miss's load, don't just fit it. Ask again with a larger allowance.**
+Another pair may be only a little further off, and meet the rest. With 0.8 pF allowed, this stock
+gets 22 and 39 pF, with a worst margin of 8.58.
 
 ## A real board
 The stray, the transconductance and each pin's capacitance may be a range. Give the least in the
@@ -206,8 +206,8 @@ exact arithmetic. Parts are tried from the smallest up, so in the third kind of 
 every pair. It's the slowest kind that was found for a small `count`, so allow a build a minute.
 
 One such has 3,000 values spread evenly from 0.5 to 10 pF, each ±5%, for a 12 pF target with 3 to
-5 pF of stray, 5 pF on the input pin and 10 pF allowed. Allowing no more than you need helps: with
-3.5 pF, it gets the same ten best pairs in about a second.
+5 pF of stray, 5 pF on the input pin, 10 pF allowed and a `count` of 10. Allowing no more than you
+need helps: with 3.5 pF, it gets the same ten best pairs in about a second.
 
 ## What it doesn't check
 - **How well the circuit starts.** A start ratio of 1.01 passes, and leaves nothing spare for a gm
@@ -292,8 +292,8 @@ list that your lookup returns, and a pair *qualifies* if it meets all three requ
 - **A pair that only just passes may count as not qualifying.** The decision is made in whole
   numbers, with π rounded up to 3.141592654. So a margin that clears five by less than two
   billionths may be refused, and so may a start ratio that clears one by less than a billionth. A
-  pair whose *reported* start ratio is one or less is refused too. A miss lists any of those as
-  failed.
+  pair whose *reported* start ratio is one or less is refused too. A miss lists a requirement that's
+  refused in those ways as failed.
 - **"Best", "nearest" and the limit go by the reported figures.** So two deviations that round to
   the same 0.001 pF tie, and a float's rounding can decide between margins or usages that are equal
   on paper. A miss that's refused by a hair can also be limited by a requirement that it just meets,
@@ -312,9 +312,9 @@ list that your lookup returns, and a pair *qualifies* if it meets all three requ
 - The formula and the rules in "Output resistance", and how far the margin can be above the
   circuit's. Tests compare those with the circuit's impedances.
 - The speed. Three searches of 3,000 parts, with every range and different pins, have to take under
-  a minute in all. One of them names a present pair. slow/dense_stock.stet, which is built and run by
-  hand, gives the slow stock of "How long it takes" a minute. No test holds it to the times in that
-  section's table.
+  a minute in all. One of them names a present pair. slow/dense_stock.stet, which is built and run
+  by hand, gives the slow stock of "How long it takes" a minute. No test holds it to the times in
+  that section's table.
 
 Whole answers are also compared with a plain model, for crystals from 32.768 kHz to 38.4 MHz and for
 generated values of every input, with and without a present pair.
