@@ -1,15 +1,8 @@
-import ./src/samples { fast, mcu, part, watch }
-
-fn parts_of(pair: Pair) -> (Capacitor, Capacitor) { (pair.c1, pair.c2) }
-
-fn nearest_miss(design: Design, parts: [Capacitor]) -> Pair {
-  :nearest_miss(miss) = pick(design, () => parts) else panic("expected a miss")
-  miss
-}
+import ./src/helpers { nearest_miss, parts_of, place }
+import ./src/samples { fast, first_drawer, mcu, part, watch }
 
 test "README.md's example prints its table" {
-  drawer = [Capacitor { value_pf: 8.2, tolerance: :pf(0.25) }, part(15, 2), part(22, 2)]
-  expect pick(mcu, () => drawer).text() == """
+  expect pick(mcu, first_drawer).text() == """
     C1 = 15 pF ±2%, C2 = 22 pF ±2%
       C1    C2    load (pF)  gain margin  start ratio
       low   low      11.740        16.97         5.40  <- limited by load
@@ -38,10 +31,6 @@ test "a recommended pair isn't printed with a margin of just five" {
     == "  high  high     12.450        >5.00         4.27  <- limited by gain margin"
 }
 
-fn place(limit: Limit) -> (End, End, Requirement) {
-  (limit.corner.c1, limit.corner.c2, limit.requirement)
-}
-
 fn watch_at(transconductance_ma_per_v: Transconductance) -> Design {
   Design { ..watch, transconductance_ma_per_v }
 }
@@ -59,13 +48,14 @@ test "a pair isn't recommended if the circuit can't start, whatever its margin" 
   miss = nearest_miss(design, [part(10, 5)])
   expect parts_of(miss) == (part(10, 5), part(10, 5))
   expect miss.worst_gain_margin.to_fixed(2) == margin and printed_ratios(miss) == ratios
-  expect place(miss.limit) == (:low, :low, :start_ratio) and miss.limit.usage.to_fixed(3) == usage
+  expect place(miss.limit) == (:start_ratio, :low, :low, none, none)
+    and miss.limit.usage.to_fixed(3) == usage
 }
 
 test "a weaker amplifier starts the watch crystal" {
   expect pick(watch_at(0.02), () => [part(10, 5)]) is :recommended([pair])
     and printed_ratios(pair) == "4.82 5.16 5.16 5.50"
-    and place(pair.limit) == (:low, :low, :load)
+    and place(pair.limit) == (:load, :low, :low, none, none)
     and pair.limit.usage == 0.5
 }
 
@@ -76,7 +66,7 @@ test "a pair that can't start is dropped, and the others keep their order" {
     and pairs.map(parts_of) == [(ten, twelve), (twelve, twelve)]
     and pairs.map(printed_ratios) == [">1.00 1.04 1.04 1.08", "1.19 1.24 1.24 1.29"]
     and pairs.all(pair => pair.text().lines()[2].ends_with("  <- limited by start ratio"))
-    and pairs.all(pair => place(pair.limit) == (:low, :low, :start_ratio))
+    and pairs.all(pair => place(pair.limit) == (:start_ratio, :low, :low, none, none))
 }
 
 test "the start ratio's share counts in choosing the nearest miss" {
@@ -84,15 +74,18 @@ test "the start ratio's share counts in choosing the nearest miss" {
   misses = [[ten, twelve][..], [ten], [twelve]].map(stock => nearest_miss(watch_at(0.25), stock))
   expect misses.map(parts_of) == [(ten, twelve), (ten, ten), (twelve, twelve)]
   expect misses.map(miss => miss.limit.usage.to_fixed(3)) == ["1.657", "1.988", "2.240"]
-  expect misses.map(miss => place(miss.limit))
-    == [(:low, :low, :start_ratio), (:low, :low, :start_ratio), (:high, :high, :load)]
+  expect misses.map(miss => place(miss.limit)) == [
+    (:start_ratio, :low, :low, none, none),
+    (:start_ratio, :low, :low, none, none),
+    (:load, :high, :high, none, none),
+  ]
 }
 
 test "a miss with no margin and no start ratio is limited by its gain margin" {
   design = Design { ..mcu, crystal: Crystal { ..mcu.crystal, target_load_pf: 3 } }
   miss = nearest_miss(design, [Capacitor { value_pf: 0.2, tolerance: :pf(0.25) }])
   expect miss.corners[0].gain_margin == 0.0 and miss.corners[0].start_ratio == 0.0
-  expect place(miss.limit) == (:low, :low, :gain_margin)
+  expect place(miss.limit) == (:gain_margin, :low, :low, none, none)
 }
 
 test "when no load is close enough, the nearest miss is reported" {

@@ -1,5 +1,6 @@
 import ./boards { board_at }
-import ./samples { is_close, resistance_seen }
+import ./helpers { is_close, resistance_seen }
+import ./samples
 
 const mcu = board_at(samples.mcu, none, none)
 const watch = board_at(samples.watch, none, none)

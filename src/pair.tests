@@ -1,9 +1,6 @@
 import ./circuit { Crystal }
-import ./samples { is_close, mcu, part, watch }
-
-fn place(limit: Limit) -> (End, End, Requirement) {
-  (limit.corner.c1, limit.corner.c2, limit.requirement)
-}
+import ./helpers { is_close, place }
+import ./samples { lopsided, mcu, part, watch }
 
 test "each corner has its own load and margin" {
   pair = evaluate(mcu, part(15, 5), part(22, 10))
@@ -19,15 +16,16 @@ test "each corner has its own load and margin" {
 
 test "the load limits a pair that has gain to spare" {
   under = evaluate(mcu, part(15, 5), part(22, 10))
-  expect place(under.limit) == (:low, :low, :load) and is_close(under.limit.usage, 1.428)
+  expect place(under.limit) == (:load, :low, :low, none, none)
+    and is_close(under.limit.usage, 1.428)
 
   over = evaluate(mcu, part(18, 1), part(19, 1))
-  expect place(over.limit) == (:high, :high, :load)
+  expect place(over.limit) == (:load, :high, :high, none, none)
 }
 
 test "the gain limits a pair whose load has room to spare" {
   pair = evaluate(Design { ..mcu, transconductance_ma_per_v: 1.6 }, part(18, 1), part(18, 1))
-  expect place(pair.limit) == (:high, :high, :gain_margin)
+  expect place(pair.limit) == (:gain_margin, :high, :high, none, none)
 }
 
 // Returns a design in which a pair's load has exactly the given usage. The target doesn't affect
@@ -54,10 +52,10 @@ test "the gain is named when it ties with the load" {
   pair = evaluate(tied, c, c)
   expect pair.limit.usage
     == F64(pair.worst_deviation_pf.units) / F64(tied.allowed_deviation_pf.units)
-  expect place(pair.limit) == (:high, :high, :gain_margin)
+  expect place(pair.limit) == (:gain_margin, :high, :high, none, none)
 
   tighter = Design { ..tied, allowed_deviation_pf: tied.allowed_deviation_pf - 0.001 }
-  expect place(evaluate(tighter, c, c).limit) == (:low, :low, :load)
+  expect place(evaluate(tighter, c, c).limit) == (:load, :low, :low, none, none)
 }
 
 test "the start ratio is named when it ties with the load" {
@@ -68,17 +66,15 @@ test "the start ratio is named when it ties with the load" {
   pair = evaluate(tied, c, c)
   expect pair.limit.usage
     == F64(pair.worst_deviation_pf.units) / F64(tied.allowed_deviation_pf.units)
-  expect place(pair.limit) == (:low, :low, :start_ratio)
+  expect place(pair.limit) == (:start_ratio, :low, :low, none, none)
 
   tighter = Design { ..tied, allowed_deviation_pf: tied.allowed_deviation_pf - 0.001 }
-  expect place(evaluate(tighter, c, c).limit) == (:low, :low, :load)
+  expect place(evaluate(tighter, c, c).limit) == (:load, :low, :low, none, none)
 }
 
 test "the gain is named when it ties with the start ratio, even at a later corner" {
-  (start_ratio, expected) = each(
-    (2.0, (End.high, End.high, Requirement.gain_margin)),
-    (1.999, (End.low, End.low, Requirement.start_ratio)),
-  )
+  (start_ratio, requirement, end) =
+    each((2.0, Requirement.gain_margin, End.high), (1.999, Requirement.start_ratio, End.low))
 
   easy = Corner { c1: :low, c2: :low, load_pf: 12, gain_margin: 20.0, start_ratio: 4.0 }
   corners: List<Corner> = [
@@ -88,19 +84,22 @@ test "the gain is named when it ties with the start ratio, even at a later corne
     Corner { ..easy, c1: :high, c2: :high, gain_margin: 10.0 },
   ]
 
-  expect place(summarize(mcu, part(18, 5), part(18, 5), corners).limit) == expected
+  expect place(summarize(mcu, part(18, 5), part(18, 5), corners).limit)
+    == (requirement, end, end, none, none)
 }
 
 test "the first corner is named when two corners tie" {
   // The load is 0.45 pF under the target at low/low, and 0.45 pF over it at high/high.
-  expect place(evaluate(mcu, part(18, 5), part(18, 5)).limit) == (:low, :low, :load)
+  expect place(evaluate(mcu, part(18, 5), part(18, 5)).limit) == (:load, :low, :low, none, none)
 
   // C1 is exact, so low/high and high/high are the same circuit.
   weak = Design { ..mcu, transconductance_ma_per_v: 1 }
-  expect place(evaluate(weak, part(18, 0), part(18, 5)).limit) == (:low, :high, :gain_margin)
+  expect place(evaluate(weak, part(18, 0), part(18, 5)).limit)
+    == (:gain_margin, :low, :high, none, none)
 
   strong = Design { ..mcu, transconductance_ma_per_v: 100 }
-  expect place(evaluate(strong, part(18, 0), part(18, 5)).limit) == (:low, :low, :start_ratio)
+  expect place(evaluate(strong, part(18, 0), part(18, 5)).limit)
+    == (:start_ratio, :low, :low, none, none)
 }
 
 test "a start ratio that falls short of one by less than a float can show doesn't qualify" {
@@ -135,7 +134,7 @@ test "a lopsided pair is weakest when its small capacitor is low" {
   }
 
   pair = evaluate(design, part(5, 10), part(47, 10))
-  expect place(pair.limit) == (:low, :high, :gain_margin)
+  expect place(pair.limit) == (:gain_margin, :low, :high, none, none)
   expect pair.corners.map(corner => corner.gain_margin > 5.0) == [true, false, true, true]
   expect not qualifies(design, pair)
 }
@@ -148,7 +147,8 @@ test "a load that's exactly at the allowed deviation qualifies" {
 
 test "a capacitor that may be zero leaves no margin" {
   pair = evaluate(mcu, Capacitor { value_pf: 0.2, tolerance: :pf(0.25) }, part(18, 5))
-  expect pair.worst_gain_margin == 0.0 and place(pair.limit) == (:low, :low, :gain_margin)
+  expect pair.worst_gain_margin == 0.0
+    and place(pair.limit) == (:gain_margin, :low, :low, none, none)
 }
 
 test "the limit says whether a pair qualifies" (design: Design, c1: Capacitor, c2: Capacitor) {
@@ -189,14 +189,13 @@ test "a margin is only marked as above five where its digits don't show that" {
 }
 
 test "each placement of two parts has its own figures" {
-  design = Design { ..mcu, stray_pf: 1, input_pin_pf: 3, output_pin_pf: 7, allowed_deviation_pf: 1 }
   placed = [(22, 15), (15, 18)].map(
-    ((c1, c2)) => evaluate(design, part(Picofarads(c1), 2), part(Picofarads(c2), 2))
+    ((c1, c2)) => evaluate(lopsided, part(Picofarads(c1), 2), part(Picofarads(c2), 2))
   )
   expect placed.map(pair => pair.worst_deviation_pf) == [0.884, 0.7]
-  expect placed.all(pair => qualifies(design, pair))
+  expect placed.all(pair => qualifies(lopsided, pair))
 
-  weak = Design { ..design, transconductance_ma_per_v: 1.443 }
+  weak = Design { ..lopsided, transconductance_ma_per_v: 1.443 }
   pair = evaluate(weak, part(18, 2), part(15, 2))
   expect figure_text(pair.worst_gain_margin, 5) == "4.98" and not qualifies(weak, pair)
 }

@@ -1,10 +1,10 @@
-// Designs, parts and helpers that several files of tests use.
+// Designs and stocks that several files of tests use.
 
 import ./boards { Design }
 import ./capacitor { Capacitance, Capacitor, Share }
 import ./circuit { Crystal }
 
-// An 8 MHz crystal on a microcontroller's main oscillator.
+// README.md's first design, an 8 MHz crystal on a microcontroller's main oscillator.
 pub const mcu = Design {
   crystal: Crystal {
     frequency_hz: 8_000_000,
@@ -70,16 +70,10 @@ pub fn part(value_pf: Capacitance, percent: Share) -> Capacitor {
   Capacitor { value_pf, tolerance: :percent(percent) }
 }
 
-pub fn is_close(a: F64, b: F64, share: F64 = 1e-9) -> Bool { (a - b).abs() <= b.abs() * share }
-
-// The resistance that the crystal's motional arm sees, from the circuit's impedances. It's
-// negative when the amplifier feeds the oscillation.
-pub fn resistance_seen(omega: F64, gm: F64, c1: F64, c2: F64, c3: F64) -> F64 {
-  // The amplifier's branch is Z1 + Z2 + gm Z1 Z2, and C3 is in parallel with it.
-  real = -gm / (omega * c1) / (omega * c2)
-  imaginary = -1.0 / (omega * c1) - 1.0 / (omega * c2)
-  size = real * real + imaginary * imaginary
-  conductance = real / size
-  susceptance = -imaginary / size + omega * c3
-  conductance / (conductance * conductance + susceptance * susceptance)
+// The stock of README.md's first example.
+pub fn first_drawer() -> List<Capacitor> {
+  [Capacitor { value_pf: 8.2, tolerance: :pf(0.25) }, part(15, 2), part(22, 2)]
 }
+
+// The stock of README.md's real board.
+pub fn drawer() -> List<Capacitor> { [part(15, 2), part(18, 2), part(22, 2)] }

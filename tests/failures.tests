@@ -1,6 +1,7 @@
 // Worked examples of the requirements that a miss fails, and of the notes that name them.
 
 import loadcaps { Capacitor, Crystal, Design, Pair, pick }
+import ../src/helpers { nearest_miss, parts_of }
 import ../src/samples { mcu, part }
 
 // No pair from `sparse_drawer` is within 0.25 pF of this target.
@@ -12,11 +13,6 @@ const heavy = Design {
 }
 
 fn sparse_drawer() -> List<Capacitor> { [part(15, 5), part(22, 5), part(39, 5), part(220, 5)] }
-
-fn nearest_miss(design: Design, parts: [Capacitor]) -> Pair {
-  :nearest_miss(miss) = pick(design, () => parts) else panic("expected a miss")
-  miss
-}
 
 // Lists the ends and the notes of each row that has any.
 fn notes(pair: Pair) -> List<Text> {
@@ -42,7 +38,7 @@ test "a miss that's limited by its load says that it fails the gain margin too" 
 
 test "a larger allowance gets a pair that fails nothing" {
   expect pick(Design { ..heavy, allowed_deviation_pf: 0.8 }, sparse_drawer) is :recommended([pair])
-    and (pair.c1, pair.c2) == (part(22, 5), part(39, 5))
+    and parts_of(pair) == (part(22, 5), part(39, 5))
     and 8.58 <= pair.worst_gain_margin < 8.59
     and pair.failed_requirements().is_empty()
     and notes(pair) == ["high/high: limited by load"]

@@ -3,7 +3,8 @@
 
 import loadcaps { Capacitance, Crystal, Design, Ohms, Pair, PresentPair, Transconductance, pick }
 import math { tau }
-import ../src/samples { is_close, mcu, part, watch }
+import ../src/helpers { is_close }
+import ../src/samples { mcu, part, watch }
 
 // One corner of a pair, in SI units. C1 and C2 include their pins.
 data Circuit { omega: F64, rm: F64, gm: F64, c1: F64, c2: F64, c3: F64 }

@@ -1,21 +1,11 @@
 // Worked examples of picks that name a present pair.
 
-import loadcaps { Capacitance, Capacitor, Design, Outcome, Pair, PresentPair, pick }
-import ../src/samples { lopsided, mcu, part, real_board, watch }
-
-fn drawer() -> List<Capacitor> { [part(15, 2), part(18, 2), part(22, 2)] }
+import loadcaps { Capacitance, Capacitor, Design, PresentPair, pick }
+import ../src/helpers { parts_of, place, recommended, values }
+import ../src/samples { drawer, first_drawer, lopsided, mcu, part, real_board, watch }
 
 fn fitted(c1: Capacitance, c2: Capacitance) -> PresentPair {
   PresentPair { c1: part(c1, 2), c2: part(c2, 2) }
-}
-
-fn recommended(outcome: Outcome) -> List<Pair> {
-  :recommended(pairs) = outcome else panic("expected pairs")
-  pairs
-}
-
-fn values(pairs: [Pair]) -> Text {
-  pairs.map(pair => "{F64(pair.c1.value_pf)}/{F64(pair.c2.value_pf)}").join(" ")
 }
 
 test "a present pair that works comes first, and takes one place in the count" {
@@ -40,9 +30,7 @@ test "a present pair stays the way round that it's named, and its parts aren't l
   pairs = recommended(pick(lopsided, drawer, count: each(3, 10), present: fitted(22, 15)))
   expect values(pairs) == "22/15 18/15 18/18"
   expect pairs[0].corners.map(corner => corner.load_pf) == [12.521, 12.688, 12.711, 12.884]
-
-  limit = pairs[0].limit
-  expect (limit.requirement, limit.corner.c1, limit.corner.c2) == (:load, :high, :high)
+  expect place(pairs[0].limit) == (:load, :high, :high, none, none)
 }
 
 test "a present pair whose load is too far off changes nothing" {
@@ -70,7 +58,7 @@ test "the same value in another tolerance isn't part of the present pair" {
   (tight, loose) = (part(18, 2), part(18, 5))
   present = PresentPair { c1: loose, c2: loose }
   pairs = recommended(pick(lopsided, () => [tight, loose], present: present))
-  expect pairs.map(pair => (pair.c1, pair.c2)) == [(loose, loose), (tight, tight), (tight, loose)]
+  expect pairs.map(parts_of) == [(loose, loose), (tight, tight), (tight, loose)]
   expect pairs.map(pair => pair.worst_deviation_pf) == [0.867, 0.595, 0.706]
 }
 
@@ -82,8 +70,7 @@ test "a present pair has no advantage as a nearest miss" {
 }
 
 test "a present pair's C1 may be the larger with the same pins, and its table has no mark" {
-  stock = [Capacitor { value_pf: 8.2, tolerance: :pf(0.25) }, part(15, 2), part(22, 2)]
-  expect pick(mcu, () => stock, present: fitted(22, 15)).text() == """
+  expect pick(mcu, first_drawer, present: fitted(22, 15)).text() == """
     C1 = 22 pF ±2%, C2 = 15 pF ±2%
       C1    C2    load (pF)  gain margin  start ratio
       low   low      11.740        16.97         5.40  <- limited by load

@@ -1,28 +1,17 @@
 // Worked examples of designs with ranges and pins.
 
-import loadcaps { Capacitance, Capacitor, Design, End, Pair, Requirement, Transconductance, pick }
-import loadcaps { PinCapacitance }
+import loadcaps { Capacitance, Capacitor, Design, Pair, PinCapacitance, Transconductance, pick }
 import sim
 import tasks
-import ../src/samples { lopsided, mcu, part, real_board, watch }
-
-fn parts_of(pair: Pair) -> (Capacitor, Capacitor) { (pair.c1, pair.c2) }
+import ../src/helpers { parts_of, place, recommended, values }
+import ../src/samples { drawer, first_drawer, lopsided, mcu, part, real_board, watch }
 
 fn loads(pair: Pair) -> Text { pair.corners.map(corner => corner.load_pf.text()).join(" ") }
 
 fn heading(pair: Pair) -> Text { pair.text().lines()[1] }
 
-fn limit_of(pair: Pair) -> (Requirement, End, End, End?, End?) {
-  corner = pair.limit.corner
-  (pair.limit.requirement, corner.c1, corner.c2, corner.stray, corner.gm)
-}
-
 // Rounds down, as the tables do.
 fn printed(figure: F64) -> Text { ((figure * 100.0).floor() / 100.0).to_fixed(2) }
-
-fn readme_drawer() -> List<Capacitor> {
-  [Capacitor { value_pf: 8.2, tolerance: :pf(0.25) }, part(15, 2), part(22, 2)]
-}
 
 fn with_strays(least: Capacitance, most: Capacitance) -> Design {
   Design { ..mcu, stray_pf: least, max_stray_pf: most }
@@ -34,20 +23,20 @@ fn watch_with_gms(least: Transconductance, most: Transconductance) -> Design {
 
 test "a range of stray doubles the corners, and can turn a recommendation into a miss" {
   design = with_strays(2.5, 3.5)
-  :nearest_miss(miss) = pick(design, readme_drawer) else panic("expected a miss")
+  :nearest_miss(miss) = pick(design, first_drawer) else panic("expected a miss")
   expect parts_of(miss) == (part(15, 2), part(22, 2))
   expect loads(miss) == "11.240 12.241 11.381 12.382 11.449 12.450 11.597 12.598"
   expect heading(miss) == "  C1    C2    stray load (pF)  gain margin  start ratio"
-  expect limit_of(miss) == (:load, :low, :low, :low, none) and miss.limit.usage == 1.52
+  expect place(miss.limit) == (:load, :low, :low, :low, none) and miss.limit.usage == 1.52
 
-  expect pick(Design { ..design, allowed_deviation_pf: 1 }, readme_drawer) is :recommended([pair])
+  expect pick(Design { ..design, allowed_deviation_pf: 1 }, first_drawer) is :recommended([pair])
     and parts_of(pair) == parts_of(miss)
 }
 
 test "a range whose ends are equal is that one figure" {
   design = each(with_strays(3, 3), Design { ..mcu, max_transconductance_ma_per_v: 5 })
-  expect pick(design, readme_drawer) == pick(mcu, readme_drawer)
-  expect pick(design, readme_drawer).text() == pick(mcu, readme_drawer).text()
+  expect pick(design, first_drawer) == pick(mcu, first_drawer)
+  expect pick(design, first_drawer).text() == pick(mcu, first_drawer).text()
 }
 
 test "a range whose least exceeds its most is refused" {
@@ -68,21 +57,15 @@ test "a pair is recommended if it works with the weakest and the strongest ampli
 test "a pair is a miss if the strongest amplifier can't start it" {
   expect pick(watch_with_gms(0.005, 0.15), () => [part(10, 5)]) is :nearest_miss(miss)
     and miss.corners.size == 8
-    and limit_of(miss) == (:start_ratio, :low, :low, none, :high)
+    and place(miss.limit) == (:start_ratio, :low, :low, none, :high)
     and printed(miss.limit.corner.start_ratio) == "0.78"
 }
 
 test "a pair is a miss if the weakest amplifier leaves too little margin" {
   expect pick(watch_with_gms(0.004, 0.1), () => [part(10, 5)]) is :nearest_miss(miss)
     and miss.corners.size == 8
-    and limit_of(miss) == (:gain_margin, :high, :high, none, :low)
+    and place(miss.limit) == (:gain_margin, :high, :high, none, :low)
     and printed(miss.limit.corner.gain_margin) == "4.61"
-}
-
-fn drawer() -> List<Capacitor> { [part(15, 2), part(18, 2), part(22, 2)] }
-
-fn values(pairs: [Pair]) -> Text {
-  pairs.map(pair => "{F64(pair.c1.value_pf)}/{F64(pair.c2.value_pf)}").join(" ")
 }
 
 fn with_pins(input: (Capacitance, Capacitance), output: (Capacitance, Capacitance)) -> Design {
@@ -97,10 +80,10 @@ fn with_pins(input: (Capacitance, Capacitance), output: (Capacitance, Capacitanc
 }
 
 test "each capacitor counts together with its pin, which adds no corners" {
-  :recommended(pairs) = pick(with_pins((3.5, 4.5), (3.5, 4.5)), drawer) else panic("expected pairs")
+  pairs = recommended(pick(with_pins((3.5, 4.5), (3.5, 4.5)), drawer))
   expect values(pairs) == "18/18 15/22"
   expect pairs.map(loads) == ["11.570 11.983 11.983 12.430", "11.543 11.861 12.061 12.413"]
-  expect pairs.all(pair => limit_of(pair) == (:load, :low, :low, none, none))
+  expect pairs.all(pair => place(pair.limit) == (:load, :low, :low, none, none))
 }
 
 test "a part's low end stops at zero before its pin is added" {
@@ -114,7 +97,7 @@ test "a part's low end stops at zero before its pin is added" {
   expect pick(design, () => [tiny]) is :recommended([pair])
     and parts_of(pair) == (tiny, tiny)
     and loads(pair) == "6.500 6.840 6.840 7.225"
-    and limit_of(pair) == (:load, :low, :low, none, none)
+    and place(pair.limit) == (:load, :low, :low, none, none)
     and pair.limit.usage == 1.0
 }
 
@@ -127,7 +110,7 @@ test "a pin's range is refused if it's backward, or goes outside 0 to 1,000 pF" 
 }
 
 test "two parts that qualify both ways round are listed once, in the better placement" {
-  :recommended(pairs) = pick(lopsided, drawer, count: 10) else panic("expected pairs")
+  pairs = recommended(pick(lopsided, drawer, count: 10))
   expect values(pairs) == "15/22 18/15 18/18"
   expect pairs.map(pair => pair.worst_deviation_pf) == [0.286, 0.422, 0.595]
 
@@ -188,7 +171,7 @@ test "README.md's real board prints its sixteen corners" {
     """
 
   // The load doesn't depend on gm, so the first two corners tie.
-  expect values([second]) == "18/15" and limit_of(second) == (:load, :low, :low, :low, :low)
+  expect values([second]) == "18/15" and place(second.limit) == (:load, :low, :low, :low, :low)
   expect second.corners[0].load_pf == 11.128 and second.corners[1].load_pf == 11.128
 }
 
@@ -196,7 +179,7 @@ test "the nearest miss may have the larger value as C1" {
   design = Design { ..real_board, transconductance_ma_per_v: 1.4 }
   expect pick(design, drawer) is :nearest_miss(miss)
     and values([miss]) == "18/15"
-    and limit_of(miss) == (:gain_margin, :high, :high, :high, :low)
+    and place(miss.limit) == (:gain_margin, :high, :high, :high, :low)
     and printed(miss.limit.corner.gain_margin) == "4.61"
     and miss.limit.usage.to_fixed(3) == "1.083"
 }

@@ -2,7 +2,8 @@
 
 import loadcaps { Capacitance, Capacitor, Design, Share }
 import math { tau }
-import ../src/samples { fast, mcu, part, resistance_seen, watch }
+import ../src/helpers { resistance_seen }
+import ../src/samples { fast, mcu, part, watch }
 
 table Board | design: Design {
   slow      | watch
