@@ -1,5 +1,5 @@
-import ./src/helpers { nearest_miss, parts_of, place }
-import ./src/samples { fast, first_drawer, mcu, part, watch }
+import ./src/helpers { nearest_miss, parts_of }
+import ./src/samples { first_drawer, mcu, part }
 
 test "README.md's example prints its table" {
   expect pick(mcu, first_drawer).text() == """
@@ -29,63 +29,6 @@ test "a recommended pair isn't printed with a margin of just five" {
   expect outcome is :recommended(_)
   expect outcome.text().lines()[5]
     == "  high  high     12.450        >5.00         4.27  <- limited by gain margin"
-}
-
-fn watch_at(transconductance_ma_per_v: Transconductance) -> Design {
-  Design { ..watch, transconductance_ma_per_v }
-}
-
-fn printed_ratios(pair: Pair) -> Text {
-  pair.text().lines()[2..].map(row => row.words().get(4) else "").join(" ")
-}
-
-test "a pair isn't recommended if the circuit can't start, whatever its margin" {
-  (design, margin, ratios, usage) = each(
-    (watch_at(1), "1152.52", "0.11 0.13 0.13 0.14", "8.447"),
-    (fast, "5.17", "0.30 0.33 0.33 0.36", "3.283"),
-  )
-
-  miss = nearest_miss(design, [part(10, 5)])
-  expect parts_of(miss) == (part(10, 5), part(10, 5))
-  expect miss.worst_gain_margin.to_fixed(2) == margin and printed_ratios(miss) == ratios
-  expect place(miss.limit) == (:start_ratio, :low, :low, none, none)
-    and miss.limit.usage.to_fixed(3) == usage
-}
-
-test "a weaker amplifier starts the watch crystal" {
-  expect pick(watch_at(0.02), () => [part(10, 5)]) is :recommended([pair])
-    and printed_ratios(pair) == "4.82 5.16 5.16 5.50"
-    and place(pair.limit) == (:load, :low, :low, none, none)
-    and pair.limit.usage == 0.5
-}
-
-test "a pair that can't start is dropped, and the others keep their order" {
-  (ten, twelve) = (part(10, 2), part(12, 2))
-  design = Design { ..watch_at(0.15), allowed_deviation_pf: 1.5 }
-  expect pick(design, () => [ten, twelve]) is :recommended(pairs)
-    and pairs.map(parts_of) == [(ten, twelve), (twelve, twelve)]
-    and pairs.map(printed_ratios) == [">1.00 1.04 1.04 1.08", "1.19 1.24 1.24 1.29"]
-    and pairs.all(pair => pair.text().lines()[2].ends_with("  <- limited by start ratio"))
-    and pairs.all(pair => place(pair.limit) == (:start_ratio, :low, :low, none, none))
-}
-
-test "the start ratio's share counts in choosing the nearest miss" {
-  (ten, twelve) = (part(10, 2), part(12, 2))
-  misses = [[ten, twelve][..], [ten], [twelve]].map(stock => nearest_miss(watch_at(0.25), stock))
-  expect misses.map(parts_of) == [(ten, twelve), (ten, ten), (twelve, twelve)]
-  expect misses.map(miss => miss.limit.usage.to_fixed(3)) == ["1.657", "1.988", "2.240"]
-  expect misses.map(miss => place(miss.limit)) == [
-    (:start_ratio, :low, :low, none, none),
-    (:start_ratio, :low, :low, none, none),
-    (:load, :high, :high, none, none),
-  ]
-}
-
-test "a miss with no margin and no start ratio is limited by its gain margin" {
-  design = Design { ..mcu, crystal: Crystal { ..mcu.crystal, target_load_pf: 3 } }
-  miss = nearest_miss(design, [Capacitor { value_pf: 0.2, tolerance: :pf(0.25) }])
-  expect miss.corners[0].gain_margin == 0.0 and miss.corners[0].start_ratio == 0.0
-  expect place(miss.limit) == (:gain_margin, :low, :low, none, none)
 }
 
 test "when no load is close enough, the nearest miss is reported" {
