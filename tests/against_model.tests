@@ -1,4 +1,4 @@
-// Runs the model of model.tests on realistic boards, on odd ones, and on any values at all.
+// Runs the model of model.tests on realistic designs, on odd ones, and on any values at all.
 
 import loadcaps { Capacitance, Capacitor, Count, Crystal, Design, MilliampsPerVolt, Picofarads }
 import loadcaps { Frequency, Ohms, PresentPair, Share, Tolerance }
@@ -50,7 +50,8 @@ table Quartz | hz: Frequency | ohms: Ohms | shunt_pf: Capacitance | weak_gm: Mil
   radio      | 38_400_000    | 37.5       | 0.85                  | 1.5
 }
 
-data Board {
+// A design without ranges or pins, in the few figures that these tests vary.
+data Sketch {
   quartz: Quartz,
   target_pf: Capacitance,
   stray_pf: Capacitance,
@@ -58,44 +59,54 @@ data Board {
   allowed_pf: Capacitance,
 }
 
-fn design_of(board: Board) -> Design {
+fn design_of(sketch: Sketch) -> Design {
   Design {
     crystal: Crystal {
-      frequency_hz: board.quartz.hz,
-      motional_resistance_ohms: board.quartz.ohms,
-      shunt_pf: board.quartz.shunt_pf,
-      target_load_pf: board.target_pf,
+      frequency_hz: sketch.quartz.hz,
+      motional_resistance_ohms: sketch.quartz.ohms,
+      shunt_pf: sketch.quartz.shunt_pf,
+      target_load_pf: sketch.target_pf,
     },
-    stray_pf: board.stray_pf,
-    transconductance_ma_per_v: board.quartz.weak_gm * board.strength,
-    allowed_deviation_pf: board.allowed_pf,
+    stray_pf: sketch.stray_pf,
+    transconductance_ma_per_v: sketch.quartz.weak_gm * sketch.strength,
+    allowed_deviation_pf: sketch.allowed_pf,
   }
 }
 
-// The same board with a crystal that has next to no loss, which even tiny capacitors can start.
-fn low_loss_design_of(board: Board) -> Design {
-  design = design_of(board)
+// The same design with a crystal that has next to no loss, which even tiny capacitors can start.
+fn low_loss_design_of(sketch: Sketch) -> Design {
+  design = design_of(sketch)
   Design { ..design, crystal: Crystal { ..design.crystal, motional_resistance_ohms: 0.001 } }
 }
 
 type Small = Int where 1 <= it <= 12
 type Fraction = Picofarads where 0 <= it < 1
 
+// What's generated for a realistic design. Its strength and its allowance are numbers of steps.
+data Draw { quartz: Quartz, target: Small, strength: Small, allowed: Small }
+
+fn sketch_of(draw: Draw, allowed_step_pf: Capacitance, strength_step: Int = 1) -> Sketch {
+  Sketch {
+    quartz: draw.quartz,
+    target_pf: Picofarads(6 + draw.target),
+    stray_pf: 1,
+    strength: strength_step * draw.strength,
+    allowed_pf: allowed_step_pf * draw.allowed,
+  }
+}
+
 test "pick agrees with the model, whatever order the stock is in" (
   parts: List<Part>,
-  quartz: Quartz,
-  target: (Small, Fraction),
+  draw: Draw,
+  target_fraction: Fraction,
   stray: (Small, Fraction),
-  strength: Small,
-  allowed: Small,
   count: Small,
 ) {
-  design = design_of(Board {
-    quartz,
-    target_pf: Picofarads(6 + target.0) + target.1,
+  whole = sketch_of(draw, allowed_step_pf: 0.15)
+  design = design_of(Sketch {
+    ..whole,
+    target_pf: whole.target_pf + target_fraction,
     stray_pf: Picofarads(stray.0 / 2) + stray.1,
-    strength,
-    allowed_pf: Picofarads.units(150 * allowed),
   })
 
   stock = parts.map(capacitor_of)
@@ -123,22 +134,11 @@ fn with_ranges(design: Design, spreads: Spreads) -> Design {
 
 test "pick agrees with the model on boards with ranges and pins" (
   parts: List<Part>,
-  quartz: Quartz,
-  target: Small,
-  strength: Small,
-  allowed: Small,
+  draw: Draw,
   spreads: Spreads,
   count: Small,
 ) {
-  board = Board {
-    quartz,
-    target_pf: Picofarads(6 + target),
-    stray_pf: 1,
-    strength,
-    allowed_pf: Picofarads.units(300 * allowed),
-  }
-
-  design = with_ranges(design_of(board), spreads)
+  design = with_ranges(design_of(sketch_of(draw, allowed_step_pf: 0.3)), spreads)
   stock = parts.map(capacitor_of)
   expect compare(design, stock, count) == compare(design, stock.reversed(), count)
 }
@@ -152,7 +152,7 @@ test "pick agrees with the model on any values that its types allow" (
 }
 
 test "a full stock agrees with the model, for amplifiers that are too weak and strong enough" {
-  board = Board {
+  sketch = Sketch {
     quartz: :mcu,
     target_pf: each(8, 12),
     stray_pf: 3,
@@ -160,12 +160,12 @@ test "a full stock agrees with the model, for amplifiers that are too weak and s
     allowed_pf: 0.5,
   }
 
-  outcome = compare(design_of(board), full_stock(), each(1, 7, 1000))
-  expect (outcome is :recommended(_)) == (board.strength > 1)
+  outcome = compare(design_of(sketch), full_stock(), each(1, 7, 1000))
+  expect (outcome is :recommended(_)) == (sketch.strength > 1)
 }
 
 test "a full stock agrees with the model for each crystal, at fractions of a picofarad" {
-  board = Board {
+  sketch = Sketch {
     quartz: each(Quartz.all),
     target_pf: each(8.2, 12.5),
     stray_pf: 2.35,
@@ -173,13 +173,13 @@ test "a full stock agrees with the model for each crystal, at fractions of a pic
     allowed_pf: 0.325,
   }
 
-  is_too_strong = board.quartz == :uart and board.target_pf == 8.2 and board.strength == 20
-  expect (compare(design_of(board), full_stock(), 7) is :recommended(_))
-    == (board.strength > 1 and not is_too_strong)
+  is_too_strong = sketch.quartz == :uart and sketch.target_pf == 8.2 and sketch.strength == 20
+  expect (compare(design_of(sketch), full_stock(), 7) is :recommended(_))
+    == (sketch.strength > 1 and not is_too_strong)
 }
 
 test "a full stock agrees with the model, with every range and different pins" {
-  board = Board {
+  sketch = Sketch {
     quartz: :mcu,
     target_pf: 12,
     stray_pf: 1,
@@ -188,13 +188,13 @@ test "a full stock agrees with the model, with every range and different pins" {
   }
 
   spreads = Spreads { stray: 1, gm: 1, input: (1, 1), output: each((1, 2), (3, 1)) }
-  outcome = compare(with_ranges(design_of(board), spreads), full_stock(), each(7, 1000))
-  expect (outcome is :recommended(_)) == (board.strength > 1)
+  outcome = compare(with_ranges(design_of(sketch), spreads), full_stock(), each(7, 1000))
+  expect (outcome is :recommended(_)) == (sketch.strength > 1)
 }
 
 test "a stray that's above the target agrees with the model" {
   // Even the smallest pair adds 0.1 pF, so only the lower stray leaves room for any.
-  board = Board {
+  sketch = Sketch {
     quartz: each(Quartz.watch, :mcu),
     target_pf: 6,
     stray_pf: each(6.2, 9),
@@ -203,15 +203,15 @@ test "a stray that's above the target agrees with the model" {
   }
 
   // The pairs that fit are too small to start a real crystal.
-  expect compare(design_of(board), full_stock(), 7) is :nearest_miss(_)
+  expect compare(design_of(sketch), full_stock(), 7) is :nearest_miss(_)
 
-  low_loss = low_loss_design_of(Board { ..board, strength: 1 })
-  expect (compare(low_loss, full_stock(), 7) is :recommended(_)) == (board.stray_pf < 6.5)
+  low_loss = low_loss_design_of(Sketch { ..sketch, strength: 1 })
+  expect (compare(low_loss, full_stock(), 7) is :recommended(_)) == (sketch.stray_pf < 6.5)
 }
 
 test "a part whose tolerance is wider than its value agrees with the model, and never qualifies" {
   wide = [Part { value: :p0_2, grade: :c }, Part { value: :p0_2, grade: :d }].map(capacitor_of)
-  board = Board {
+  sketch = Sketch {
     quartz: each(Quartz.all),
     target_pf: 6,
     stray_pf: each(0, 5.9, 6.1),
@@ -219,13 +219,14 @@ test "a part whose tolerance is wider than its value agrees with the model, and 
     allowed_pf: 10,
   }
 
-  expect compare(design_of(board), wide, 3) is :nearest_miss(miss) and miss.worst_gain_margin == 0.0
+  expect compare(design_of(sketch), wide, 3) is :nearest_miss(miss)
+    and miss.worst_gain_margin == 0.0
 
   good = capacitor_of(Part { value: :p8_2, grade: :c })
-  expect compare(design_of(board), wide + [good], 3) is :nearest_miss(too_strong)
+  expect compare(design_of(sketch), wide + [good], 3) is :nearest_miss(too_strong)
     and (too_strong.c1, too_strong.c2, too_strong.limit.requirement) == (good, good, :start_ratio)
 
-  expect compare(low_loss_design_of(board), wide + [good], 3) is :recommended([only])
+  expect compare(low_loss_design_of(sketch), wide + [good], 3) is :recommended([only])
     and (only.c1, only.c2) == (good, good)
 }
 
@@ -237,24 +238,14 @@ fn placements(parts: [Capacitor]) -> List<PresentPair> {
 test "naming a pair agrees with the model, whether or not its parts are in stock" (
   parts: List<Part>,
   other: Part,
-  quartz: Quartz,
-  target: Small,
-  strength: Small,
-  allowed: Small,
+  draw: Draw,
   spreads: Spreads,
   count: Small,
 ) {
-  board = Board {
-    quartz,
-    target_pf: Picofarads(6 + target),
-    stray_pf: 1,
-    strength: 2 * strength,
-    allowed_pf: Picofarads.units(500 * allowed),
-  }
-
+  sketch = sketch_of(draw, allowed_step_pf: 0.5, strength_step: 2)
   stock = parts.map(capacitor_of)
   named = placements([capacitor_of(other)] + stock.first_items(3))
-  _ = compare_naming(with_ranges(design_of(board), spreads), stock, count, named)
+  _ = compare_naming(with_ranges(design_of(sketch), spreads), stock, count, named)
 }
 
 test "naming a pair agrees with the model on any values that the types allow" (
@@ -276,9 +267,9 @@ test "naming each pair of a stock with ties and repeats agrees with the model" {
     value => [Grade.b, :f].map(grade => capacitor_of(Part { value, grade }))
   )
 
-  board = Board { quartz: :mcu, target_pf: 9, stray_pf: 1, strength: 10, allowed_pf: 1.5 }
+  sketch = Sketch { quartz: :mcu, target_pf: 9, stray_pf: 1, strength: 10, allowed_pf: 1.5 }
   spreads = Spreads { stray: 1, gm: 1, input: (1, 1), output: each((1, 1), (3, 1)) }
-  design = with_ranges(design_of(board), spreads)
+  design = with_ranges(design_of(sketch), spreads)
   named = placements(parts)
   kept = compare_naming(design, parts.reversed() + parts, each(1, 2, 7, 1000), named)
   expect 7 < kept < named.size

@@ -30,7 +30,8 @@ fn actual(design: Design, c1: Capacitor, c2: Capacitor, place: Place) -> (i128, 
   )
 }
 
-data Board { crystal: Crystal, stray_pf: Capacitance, gm: Transconductance }
+// What a corner sets, apart from the two capacitors.
+data Conditions { crystal: Crystal, stray_pf: Capacitance, gm: Transconductance }
 
 // The ends of C1, C2, the stray and the transconductance.
 type Place = (End, End, End?, End?)
@@ -59,21 +60,24 @@ fn places(design: Design) -> List<Place> {
 
 fn place_of(corner: Corner) -> Place { (corner.c1, corner.c2, corner.stray, corner.gm) }
 
-fn board_at(design: Design, place: Place) -> Board {
-  var board = Board {
+fn conditions_at(design: Design, place: Place) -> Conditions {
+  var conditions = Conditions {
     crystal: design.crystal,
     stray_pf: design.stray_pf,
     gm: design.transconductance_ma_per_v,
   }
 
-  if place.2 == :high and design.max_stray_pf is some(most) { board.stray_pf = most }
-  if place.3 == :high and design.max_transconductance_ma_per_v is some(most) { board.gm = most }
-  board
+  if place.2 == :high and design.max_stray_pf is some(most) { conditions.stray_pf = most }
+  if place.3 == :high and design.max_transconductance_ma_per_v is some(most) {
+    conditions.gm = most
+  }
+
+  conditions
 }
 
 // Returns how far the load is above the target in femtofarads, rounded away from zero.
-fn load_error(board: Board, a: i128, b: i128) -> Int {
-  bare = board.stray_pf.units - board.crystal.target_load_pf.units
+fn load_error(conditions: Conditions, a: i128, b: i128) -> Int {
+  bare = conditions.stray_pf.units - conditions.crystal.target_load_pf.units
   if a + b == 0 { return bare }
 
   divisor = (a + b) * per_femtofarad
@@ -82,27 +86,27 @@ fn load_error(board: Board, a: i128, b: i128) -> Int {
 }
 
 // The data sheets' margin, less what's lost when the capacitors differ.
-fn margin(board: Board, a: i128, b: i128) -> F64 {
+fn margin(conditions: Conditions, a: i128, b: i128) -> F64 {
   if a == 0 or b == 0 { return 0.0 }
 
-  crystal = board.crystal
-  load = F64(a * b) / F64(a + b) * 1e-19 + F64(board.stray_pf) * 1e-12
+  crystal = conditions.crystal
+  load = F64(a * b) / F64(a + b) * 1e-19 + F64(conditions.stray_pf) * 1e-12
   balanced = 4.0 * F64(crystal.motional_resistance_ohms)
     * (2.0 * pi * F64(crystal.frequency_hz)).powi(2)
     * (F64(crystal.shunt_pf) * 1e-12 + load).powi(2)
 
   imbalance = F64((a + b) * (a + b)) / F64(4 * a * b)
-  F64(board.gm) * 1e-3 / (balanced * imbalance)
+  F64(conditions.gm) * 1e-3 / (balanced * imbalance)
 }
 
 // The amplifier's negative resistance over Rm.
-fn start_ratio(board: Board, a: i128, b: i128) -> F64 {
+fn start_ratio(conditions: Conditions, a: i128, b: i128) -> F64 {
   if a == 0 or b == 0 { return 0.0 }
 
-  crystal = board.crystal
+  crystal = conditions.crystal
   (c1, c2) = (F64(a) * 1e-19, F64(b) * 1e-19)
-  c3 = F64(crystal.shunt_pf + board.stray_pf) * 1e-12
-  gm = F64(board.gm) * 1e-3
+  c3 = F64(crystal.shunt_pf + conditions.stray_pf) * 1e-12
+  gm = F64(conditions.gm) * 1e-3
   omega = 2.0 * pi * F64(crystal.frequency_hz)
   divisor = (gm * c3).powi(2) + omega.powi(2) * (c1 * c2 + c3 * (c1 + c2)).powi(2)
   gm * c1 * c2 / (F64(crystal.motional_resistance_ohms) * divisor)
@@ -114,11 +118,11 @@ data Figures { deviation: Int, margin: F64, start_ratio: F64 }
 fn worst_figures(design: Design, c1: Capacitor, c2: Capacitor) -> Figures {
   var worst = Figures { deviation: 0, margin: F64.infinity(), start_ratio: F64.infinity() }
   for place in places(design) {
-    board = board_at(design, place)
+    conditions = conditions_at(design, place)
     (a, b) = actual(design, c1, c2, place)
-    worst.deviation = max(worst.deviation, load_error(board, a, b).abs())
-    worst.margin = min(worst.margin, margin(board, a, b))
-    worst.start_ratio = min(worst.start_ratio, start_ratio(board, a, b))
+    worst.deviation = max(worst.deviation, load_error(conditions, a, b).abs())
+    worst.margin = min(worst.margin, margin(conditions, a, b))
+    worst.start_ratio = min(worst.start_ratio, start_ratio(conditions, a, b))
   }
 
   worst
@@ -143,16 +147,16 @@ fn is_close(a: F64, b: F64) -> Bool {
 
 // Checks what a corner reports, and returns the model's figures for it.
 fn checked_corner(design: Design, pair: Pair, corner: Corner) -> Figures {
-  board = board_at(design, place_of(corner))
+  conditions = conditions_at(design, place_of(corner))
   (a, b) = actual(design, pair.c1, pair.c2, place_of(corner))
-  error = load_error(board, a, b)
+  error = load_error(conditions, a, b)
   expect corner.load_pf.units == design.crystal.target_load_pf.units + error
-  expect is_close(corner.gain_margin, margin(board, a, b))
-  expect is_close(corner.start_ratio, start_ratio(board, a, b))
+  expect is_close(corner.gain_margin, margin(conditions, a, b))
+  expect is_close(corner.start_ratio, start_ratio(conditions, a, b))
   Figures {
     deviation: error.abs(),
-    margin: margin(board, a, b),
-    start_ratio: start_ratio(board, a, b),
+    margin: margin(conditions, a, b),
+    start_ratio: start_ratio(conditions, a, b),
   }
 }
 

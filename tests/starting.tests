@@ -63,10 +63,10 @@ test "a miss with no margin and no start ratio is limited by its gain margin" {
   expect place(miss.limit) == (:gain_margin, :low, :low, none, none)
 }
 
-table Board | design: Design {
-  slow      | watch
-  usual     | mcu
-  lossy     | fast
+table Sample | design: Design {
+  slow       | watch
+  usual      | mcu
+  lossy      | fast
 }
 
 type Value = Capacitance where 2 <= it <= 100
@@ -92,13 +92,13 @@ fn oscillates(design: Design, c1: Capacitor, c2: Capacitor) -> Bool {
 }
 
 test "every recommended pair oscillates, however strong the amplifier is" (
-  board: Board,
+  sample: Sample,
   doublings: Doublings,
   parts: List<(Value, Grade)>,
 ) {
   design = Design {
-    ..board.design,
-    transconductance_ma_per_v: board.design.transconductance_ma_per_v * (1 << doublings),
+    ..sample.design,
+    transconductance_ma_per_v: sample.design.transconductance_ma_per_v * (1 << doublings),
     allowed_deviation_pf: 100,
   }
 
