@@ -1,3 +1,5 @@
+import sim
+import tasks
 import ./src/helpers { nearest_miss, parts_of }
 import ./src/samples { first_drawer, mcu, part }
 
@@ -76,7 +78,24 @@ test "the ends of every range give an answer" {
   expect pick(ranged, () => parts).text().contains("<- limited by")
 }
 
-test "an empty stock is reported as that" { expect pick(mcu, () => []) == :empty_stock }
+test "an empty stock is reported as that, with or without a present pair" {
+  present: PresentPair? = each(none, PresentPair { c1: part(18, 2), c2: part(18, 2) })
+  outcome = pick(mcu, () => [], present: present)
+  expect outcome == :empty_stock
+  expect outcome.text() == "No pair qualifies, because the stock has no capacitors."
+}
+
+// A literal zero wouldn't compile, so these two pass their numbers on as the program runs.
+fn pick_up_to(count: Int) -> Outcome { pick(mcu, first_drawer, count) }
+
+fn allowing(allowed_deviation_pf: Picofarads) -> Design { Design { ..mcu, allowed_deviation_pf } }
+
+test "a count of zero is refused, and so is an allowed deviation of zero" {
+  sim.allow_panics(2)
+  expect tasks.isolated(() => pick_up_to(0)) fails _
+  expect tasks.isolated(() => allowing(0)) fails _
+  expect pick_up_to(1) is :recommended([_]) and allowing(0.001).allowed_deviation_pf == 0.001
+}
 
 port Warehouse {
   capacitors() readonly -> List<Capacitor>?

@@ -1,6 +1,6 @@
 // Worked examples of the requirements that a miss fails, and of the notes that name them.
 
-import loadcaps { Capacitor, Crystal, Design, Pair, pick }
+import loadcaps { Capacitor, Crystal, Design, Failure, Pair, pick }
 import ../src/helpers { nearest_miss, parts_of }
 import ../src/samples { mcu, part }
 
@@ -88,6 +88,36 @@ test "each failed requirement is noted at its own worst corner" {
       high  high  low      14.220         2.74         2.63  <- limited by load, fails gain margin
       high  high  high     14.220       192.27         0.89
     """
+}
+
+test "a miss's failures name their corners, with the ends of a range of stray" {
+  design = Design { ..mcu, transconductance_ma_per_v: 1.2, stray_pf: 2, max_stray_pf: 4 }
+  miss = nearest_miss(design, [part(18, 2)])
+  expect miss.failures == [
+    Failure { requirement: :gain_margin, corner: miss.corners[7] },
+    Failure { requirement: :load, corner: miss.corners[0] },
+  ]
+
+  expect miss.text() == """
+    C1 = 18 pF ±2%, C2 = 18 pF ±2%
+      C1    C2    stray load (pF)  gain margin  start ratio
+      low   low   low      10.820         4.67         4.18  <- limited by load
+      low   low   high     12.820         3.77         3.31
+      low   high  low      10.996         4.58         4.12
+      low   high  high     12.997         3.71         3.27
+      high  low   low      10.996         4.58         4.12
+      high  low   high     12.997         3.71         3.27
+      high  high  low      11.180         4.49         4.06
+      high  high  high     13.180         3.64         3.23  <- fails gain margin
+    """
+}
+
+test "a miss that's limited by its start ratio says that it fails the load too" {
+  design = Design { ..mcu, transconductance_ma_per_v: 80, allowed_deviation_pf: 0.15 }
+  miss = nearest_miss(design, [part(18, 2)])
+  expect miss.failed_requirements() == [:start_ratio, :load]
+  expect miss.text().lines()[2].ends_with(" 0.48  <- limited by start ratio, fails load")
+  expect notes(miss) == ["low/low: limited by start ratio, fails load"]
 }
 
 test "one row can have all three notes" {

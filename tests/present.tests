@@ -62,6 +62,21 @@ test "the same value in another tolerance isn't part of the present pair" {
   expect pairs.map(pair => pair.worst_deviation_pf) == [0.867, 0.595, 0.706]
 }
 
+test "a present pair on the real board comes first, with its sixteen corners" {
+  pairs = recommended(pick(real_board, drawer, count: 2, present: fitted(18, 15)))
+  expect values(pairs) == "18/15 15/22" and pairs[0].corners.size == 16
+  expect pairs.map(pair => pair.worst_deviation_pf) == [0.872, 0.749]
+  expect pairs.all(pair => pair.failures.is_empty())
+}
+
+test "a present pair of one value in two tolerances stays the way round that it's named" {
+  (share, fixed) = (part(18, 1), Capacitor { value_pf: 18, tolerance: :pf(0.1) })
+  present = PresentPair { c1: fixed, c2: share }
+  pairs = recommended(pick(mcu, () => [share, fixed], count: 2, present: present))
+  expect pairs.map(parts_of) == [(fixed, share), (fixed, fixed)]
+  expect pairs.map(pair => pair.worst_deviation_pf) == [0.071, 0.05]
+}
+
 test "a present pair has no advantage as a nearest miss" {
   design = Design { ..real_board, transconductance_ma_per_v: 1.4 }
   outcome = pick(design, drawer, present: fitted(15, 22))

@@ -86,6 +86,23 @@ test "each capacitor counts together with its pin, which adds no corners" {
   expect pairs.all(pair => place(pair.limit) == (:load, :low, :low, none, none))
 }
 
+test "a pin that's only given its most has zero as its least" {
+  design = Design { ..mcu, max_input_pin_pf: 2, allowed_deviation_pf: 1 }
+  expect pick(design, () => [part(15, 2), part(22, 2)]) is :recommended([pair])
+    and parts_of(pair) == (part(22, 2), part(15, 2))
+    and loads(pair) == "11.740 11.949 12.180 12.410"
+    and place(pair.limit) == (:load, :high, :high, none, none)
+}
+
+test "a pin can be all the capacitance on its side" {
+  design = Design { ..mcu, stray_pf: 1, input_pin_pf: 22 }
+  expect pick(design, () => [part(0, 0), part(22, 2)]) is :recommended([pair])
+    and parts_of(pair) == (part(0, 0), part(22, 2))
+    and loads(pair) == "11.888 12.109 11.888 12.109"
+    and place(pair.limit) == (:gain_margin, :low, :high, none, none)
+    and pair.text().lines()[3].words().get(3) == "16.93"
+}
+
 test "a part's low end stops at zero before its pin is added" {
   tiny = Capacitor { value_pf: 0.2, tolerance: :pf(0.25) }
   design = Design {
