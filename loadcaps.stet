@@ -4,9 +4,9 @@ pub module
 
 must only panic explicitly
 
-import ./src/boards
 import ./src/capacitor
 import ./src/circuit
+import ./src/design
 import ./src/harms
 import ./src/pair
 import ./src/present_pair
@@ -29,8 +29,8 @@ pub type Deviation = circuit.Deviation
 pub type Load = circuit.Load
 pub type Crystal = circuit.Crystal
 
-pub type PinCapacitance = boards.PinCapacitance
-pub type Design = boards.Design
+pub type PinCapacitance = design.PinCapacitance
+pub type Design = design.Design
 
 pub type Corner = pair.Corner
 pub type Requirement = pair.Requirement

@@ -25,7 +25,7 @@ pub type End = low | high
 pub fn quanta(capacitance: Capacitance) -> Quanta { capacitance.units * quanta_per_femtofarad }
 
 pub fn quanta_at(part: Capacitor, end: End) -> Quanta {
-  claim result == if end is :low { rules.lowest(part) } else { rules.highest(part) }
+  claim result == rules.part_at(part, end)
 
   spread = match part.tolerance {
     :percent(share) => part.value_pf.units * share.units

@@ -1,4 +1,4 @@
-import ./boards { board_at }
+import ./design { board_at }
 import ./helpers { is_close, resistance_seen }
 import ./samples
 

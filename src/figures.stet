@@ -4,9 +4,9 @@
 
 part figures_lemmas
 
-import ./boards { Design, Ends }
 import ./capacitor { Capacitor, End }
 import ./circuit
+import ./design { Design, Ends }
 import ./pair { Corner, Pair, Requirement }
 import ./rules
 
@@ -82,11 +82,11 @@ spec fn rank(end: End?) -> Int {
 }
 
 spec fn stray_ends(design: Design) -> Int {
-  if design.stray_pf < rules.most_stray(design) { 2 } else { 1 }
+  if rules.stray_at(design, :low) < rules.stray_at(design, :high) { 2 } else { 1 }
 }
 
 spec fn gm_ends(design: Design) -> Int {
-  if design.transconductance_ma_per_v < rules.most_gm(design) { 2 } else { 1 }
+  if rules.gm_at(design, :low) < rules.gm_at(design, :high) { 2 } else { 1 }
 }
 
 pub spec fn ends_of(corner: Corner) -> Ends {

@@ -1,7 +1,7 @@
 // What a designer must never be told, in her own terms. None of it depends on how ties are broken.
 
-import ./boards { Design }
 import ./capacitor { Capacitor }
+import ./design { Design }
 import ./figures { worst_deviation, worst_margin, worst_usage }
 import ./pair { Pair }
 import ./present_pair { PresentPair }

@@ -1,8 +1,8 @@
 // How a pair of capacitors does at the corners of its tolerances and of the design's ranges.
 
-import ./boards { Design, Ends, board_at, corner_count, ends_at, input_at, output_at }
 import ./capacitor { Capacitor, End, Picofarads }
 import ./circuit { Load, required_margin, required_start_ratio }
+import ./design { Design, Ends, board_at, corner_count, ends_at, input_at, output_at }
 import ./figures
 import ./rules
 

@@ -2,8 +2,8 @@
 
 part present_pair_lemmas
 
-import ./boards { Design }
 import ./capacitor { Capacitor }
+import ./design { Design }
 import ./figures
 import ./harms
 import ./pair { Pair, evaluate, qualifies }

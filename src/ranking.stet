@@ -1,8 +1,8 @@
 // The order of parts, of pairs and of misses, for claims to use. It calls none of the search's
 // code.
 
-import ./boards { Design }
 import ./capacitor { Capacitor }
+import ./design { Design }
 import ./figures { worst_deviation, worst_margin, worst_usage }
 import ./pair { Pair }
 import ./rules

@@ -4,9 +4,9 @@
 part rules_lemmas
 
 import math { tau }
-import ./boards { Design, Ends }
 import ./capacitor { Capacitance, Capacitor, End, Percent, Picofarads, Quanta }
 import ./circuit { Board, MilliampsPerVolt, Ohms, Transconductance }
+import ./design { Design, Ends }
 
 // The rules count in each type's `units`, as the code does. If a type gained or lost a decimal
 // place, the two would still agree, and both be wrong by a factor of ten.
@@ -17,8 +17,10 @@ pub proof fn units_are_as_assumed() {
   claim MilliampsPerVolt(1).units == 1_000_000
 }
 
-pub spec fn lowest(part: Capacitor) -> Int { max(part.value_pf.units * 10_000 - spread(part), 0) }
-pub spec fn highest(part: Capacitor) -> Int { part.value_pf.units * 10_000 + spread(part) }
+pub spec fn part_at(part: Capacitor, end: End) -> Int {
+  value = part.value_pf.units * 10_000
+  if end is :low { max(value - spread(part), 0) } else { value + spread(part) }
+}
 
 spec fn spread(part: Capacitor) -> Int {
   match part.tolerance {
@@ -141,10 +143,25 @@ pub spec fn works_at(board: Board, c1: Int, c2: Int) -> Bool {
     and start_ratio_is_above_one(board, c1, c2)
 }
 
-pub spec fn most_stray(design: Design) -> Capacitance { design.max_stray_pf else design.stray_pf }
+// One end of a range. A single figure has no `most`, and an input that has no end is at its least.
+spec fn at_end<T: Exact>(least: T, most: T?, end: End?) -> T {
+  if end == :high { most else least } else { least }
+}
 
-pub spec fn most_gm(design: Design) -> Transconductance {
-  design.max_transconductance_ma_per_v else design.transconductance_ma_per_v
+pub spec fn stray_at(design: Design, end: End?) -> Capacitance {
+  at_end(design.stray_pf, design.max_stray_pf, end)
+}
+
+pub spec fn gm_at(design: Design, end: End?) -> Transconductance {
+  at_end(design.transconductance_ma_per_v, design.max_transconductance_ma_per_v, end)
+}
+
+spec fn input_pin_at(design: Design, end: End) -> Capacitance {
+  at_end(design.input_pin_pf, design.max_input_pin_pf, end)
+}
+
+spec fn output_pin_at(design: Design, end: End) -> Capacitance {
+  at_end(design.output_pin_pf, design.max_output_pin_pf, end)
 }
 
 spec fn board_with(design: Design, stray: Capacitance, gm: Transconductance) -> Board {
@@ -156,34 +173,22 @@ spec fn board_with(design: Design, stray: Capacitance, gm: Transconductance) -> 
   }
 }
 
-// An input that has no end is at its least.
 pub spec fn board_at(design: Design, stray: End?, gm: End?) -> Board {
-  board_with(
-    design,
-    if stray == :high { most_stray(design) } else { design.stray_pf },
-    if gm == :high { most_gm(design) } else { design.transconductance_ma_per_v },
-  )
+  board_with(design, stray_at(design, stray), gm_at(design, gm))
 }
 
 // C1 counts together with the input pin, and C2 with the output pin.
 pub spec fn input_at(design: Design, c1: Capacitor, end: End) -> Int {
-  match end {
-    :low => lowest(c1) + design.input_pin_pf.units * 10_000
-    :high => highest(c1) + (design.max_input_pin_pf else design.input_pin_pf).units * 10_000
-  }
+  part_at(c1, end) + input_pin_at(design, end).units * 10_000
 }
 
 pub spec fn output_at(design: Design, c2: Capacitor, end: End) -> Int {
-  match end {
-    :low => lowest(c2) + design.output_pin_pf.units * 10_000
-    :high => highest(c2) + (design.max_output_pin_pf else design.output_pin_pf).units * 10_000
-  }
+  part_at(c2, end) + output_pin_at(design, end).units * 10_000
 }
 
 pub spec fn has_same_pins(design: Design) -> Bool {
-  design.input_pin_pf == design.output_pin_pf
-    and (design.max_input_pin_pf else design.input_pin_pf)
-      == (design.max_output_pin_pf else design.output_pin_pf)
+  input_pin_at(design, :low) == output_pin_at(design, :low)
+    and input_pin_at(design, :high) == output_pin_at(design, :high)
 }
 
 pub spec fn works_at_corner(design: Design, c1: Capacitor, c2: Capacitor, ends: Ends) -> Bool {
@@ -216,6 +221,6 @@ pub spec fn works_across_tolerances(design: Design, c1: Capacitor, c2: Capacitor
 spec fn allows(design: Design, board: Board) -> Bool {
   board.crystal == design.crystal
     and board.allowed_deviation_pf == design.allowed_deviation_pf
-    and design.stray_pf <= board.stray_pf <= most_stray(design)
-    and design.transconductance_ma_per_v <= board.transconductance_ma_per_v <= most_gm(design)
+    and stray_at(design, :low) <= board.stray_pf <= stray_at(design, :high)
+    and gm_at(design, :low) <= board.transconductance_ma_per_v <= gm_at(design, :high)
 }

@@ -41,8 +41,8 @@ pub proof fn corners_are_enough(design: Design, c1: Capacitor, c2: Capacitor) {
     works_inside(design, c1, c2, :high, :high, a, b)
 
     // Move the stray with gm at each end, and then gm from one end to the other.
-    weakest = board_with(design, board.stray_pf, design.transconductance_ma_per_v)
-    strongest = board_with(design, board.stray_pf, most_gm(design))
+    weakest = board_with(design, board.stray_pf, gm_at(design, :low))
+    strongest = board_with(design, board.stray_pf, gm_at(design, :high))
     stray_between(board_at(design, :low, :low), weakest, board_at(design, :high, :low), a, b)
     stray_between(board_at(design, :low, :high), strongest, board_at(design, :high, :high), a, b)
     gm_between(weakest, board, strongest, a, b)

@@ -1,8 +1,8 @@
 // Designs and stocks that several files of tests use.
 
-import ./boards { Design }
 import ./capacitor { Capacitance, Capacitor, Share }
 import ./circuit { Crystal }
+import ./design { Design }
 
 // README.md's first design, an 8 MHz crystal on a microcontroller's main oscillator.
 pub const mcu = Design {

@@ -2,8 +2,8 @@
 
 part search_lemmas
 
-import ./boards { Design, Ends, has_same_pins }
 import ./capacitor { Capacitor }
+import ./design { Design, Ends, has_same_pins }
 import ./figures
 import ./pair { Pair, evaluate, is_ruled_out_at, qualifies, with_failures }
 import ./ranking {
@@ -172,7 +172,8 @@ fn tried_with(design: Design, parts: [Capacitor], j: Size) -> Int {
   if has_same_pins(design) { j + 1 } else { parts.size }
 }
 
-// The corners that are most often a pair's worst.
+// The corners that are most often a pair's worst. They suit a design without ranges too, since a
+// single figure is the same at either end, and these ends are never reported.
 const heaviest = Ends { c1: :high, c2: :high, stray: :high, gm: :low }
 const lightest = Ends { c1: :low, c2: :low, stray: :low, gm: :high }
 

@@ -2,6 +2,7 @@
 
 import ./capacitor { Capacitance, Capacitor, End, Quanta, quanta, quanta_at }
 import ./circuit { Board, Crystal, Deviation, Transconductance }
+import ./range { Range }
 import ./rules
 
 pub type PinCapacitance = Capacitance where it <= 1_000
@@ -25,7 +26,22 @@ pub data Design {
     output_pin_pf <= (max_output_pin_pf else output_pin_pf),
     transconductance_ma_per_v <= (max_transconductance_ma_per_v else transconductance_ma_per_v)
 
-// Where a corner is. An input that's a single figure has no end.
+fn strays(design: Design) -> Range<Capacitance> { Range(design.stray_pf, design.max_stray_pf) }
+
+fn gms(design: Design) -> Range<Transconductance> {
+  Range(design.transconductance_ma_per_v, design.max_transconductance_ma_per_v)
+}
+
+fn input_pin(design: Design) -> Range<PinCapacitance> {
+  Range(design.input_pin_pf, design.max_input_pin_pf)
+}
+
+fn output_pin(design: Design) -> Range<PinCapacitance> {
+  Range(design.output_pin_pf, design.max_output_pin_pf)
+}
+
+// Where a corner is. A reported corner has no end for an input that's a single figure, but any end
+// may be asked for, since both ends of such an input are that figure.
 pub data Ends { c1: End, c2: End, stray: End?, gm: End? }
 
 pub fn board_at(design: Design, stray: End?, gm: End?) -> Board {
@@ -33,69 +49,55 @@ pub fn board_at(design: Design, stray: End?, gm: End?) -> Board {
 
   Board {
     crystal: design.crystal,
-    stray_pf: if stray == :high { most_stray(design) } else { design.stray_pf },
-    transconductance_ma_per_v: if gm == :high {
-      most_gm(design)
-    } else {
-      design.transconductance_ma_per_v
-    },
+    stray_pf: strays(design).at(stray),
+    transconductance_ma_per_v: gms(design).at(gm),
     allowed_deviation_pf: design.allowed_deviation_pf,
   }
 }
 
-// Returns C1 together with the input pin, with both at the same end.
+// Returns C1 together with the input pin.
 pub fn input_at(design: Design, c1: Capacitor, end: End) -> Quanta {
   claim result == rules.input_at(design, c1, end)
 
-  quanta_at(c1, end) + quanta(if end is :low { design.input_pin_pf } else { most_input(design) })
+  with_pin(c1, input_pin(design), end)
 }
 
 // Returns C2 together with the output pin.
 pub fn output_at(design: Design, c2: Capacitor, end: End) -> Quanta {
   claim result == rules.output_at(design, c2, end)
 
-  quanta_at(c2, end) + quanta(if end is :low { design.output_pin_pf } else { most_output(design) })
+  with_pin(c2, output_pin(design), end)
+}
+
+// A part and its pin are at the same end.
+fn with_pin(part: Capacitor, pin: Range<PinCapacitance>, end: End) -> Quanta {
+  quanta_at(part, end) + quanta(pin.at(end))
 }
 
 pub fn has_same_pins(design: Design) -> Bool {
   claim result == rules.has_same_pins(design)
 
-  design.input_pin_pf == design.output_pin_pf and most_input(design) == most_output(design)
+  input_pin(design) == output_pin(design)
 }
 
-pub fn corner_count(design: Design) -> Int { 4 << (stray_digits(design) + gm_digits(design)) }
+pub fn corner_count(design: Design) -> Int { 4 << (digits(strays(design)) + digits(gms(design))) }
 
 // The corners count up in binary, with a digit each for C1, C2 and the inputs that are ranges.
 pub fn ends_at(design: Design, index: Size) -> Ends {
-  parts = index >> (stray_digits(design) + gm_digits(design))
+  (stray_digits, gm_digits) = (digits(strays(design)), digits(gms(design)))
+  parts = index >> (stray_digits + gm_digits)
   Ends {
     c1: last_digit(parts >> 1),
     c2: last_digit(parts),
-    stray: if stray_digits(design) == 1 { last_digit(index >> gm_digits(design)) } else { none },
-    gm: if gm_digits(design) == 1 { last_digit(index) } else { none },
+    stray: if stray_digits == 1 { last_digit(index >> gm_digits) } else { none },
+    gm: if gm_digits == 1 { last_digit(index) } else { none },
   }
+}
+
+fn digits<T: Plain + Equal>(range: Range<T>) -> Int {
+  if range.is_single() { 0 } else { 1 }
 }
 
 fn last_digit(number: Int) -> End {
   if number % 2 == 0 { :low } else { :high }
-}
-
-fn stray_digits(design: Design) -> Int {
-  if most_stray(design) == design.stray_pf { 0 } else { 1 }
-}
-
-fn gm_digits(design: Design) -> Int {
-  if most_gm(design) == design.transconductance_ma_per_v { 0 } else { 1 }
-}
-
-fn most_stray(design: Design) -> Capacitance { design.max_stray_pf else design.stray_pf }
-
-fn most_input(design: Design) -> PinCapacitance { design.max_input_pin_pf else design.input_pin_pf }
-
-fn most_output(design: Design) -> PinCapacitance {
-  design.max_output_pin_pf else design.output_pin_pf
-}
-
-fn most_gm(design: Design) -> Transconductance {
-  design.max_transconductance_ma_per_v else design.transconductance_ma_per_v
 }
