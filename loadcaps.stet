@@ -25,11 +25,11 @@ pub type MilliampsPerVolt = circuit.MilliampsPerVolt
 pub type Frequency = circuit.Frequency
 pub type Resistance = circuit.Resistance
 pub type Transconductance = circuit.Transconductance
-pub type Deviation = circuit.Deviation
 pub type Load = circuit.Load
 pub type Crystal = circuit.Crystal
 
 pub type PinCapacitance = design.PinCapacitance
+pub type Deviation = design.Deviation
 pub type Design = design.Design
 
 pub type Corner = pair.Corner

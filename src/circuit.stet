@@ -1,5 +1,4 @@
-// The load, gain margin and start ratio of a Pierce oscillator, for exact values of C1 and C2.
-// Each of those includes the capacitance of its pin.
+// The load, gain margin and start ratio of a Pierce oscillator whose every value is exact.
 
 import big { Integer }
 import math { tau }
@@ -13,9 +12,6 @@ pub type Frequency = Int where it > 0
 pub type Resistance = Ohms where it > 0
 pub type Transconductance = MilliampsPerVolt where it > 0
 
-// A miss is measured as a multiple of this, so it can't be zero.
-pub type Deviation = Capacitance where it > 0
-
 pub type Load = Picofarads where it >= 0
 
 pub data Crystal {
@@ -25,12 +21,13 @@ pub data Crystal {
   target_load_pf: Capacitance,
 }
 
-// One oscillator as it's built, apart from C1 and C2, and the deviation that it's judged by.
-pub data Board {
+// One oscillator as it's built.
+pub data Circuit {
   crystal: Crystal,
   stray_pf: Capacitance,
   transconductance_ma_per_v: Transconductance,
-  allowed_deviation_pf: Deviation,
+  c1: Quanta,  // together with the input pin
+  c2: Quanta,  // together with the output pin
 }
 
 // A gain margin has to be above this.
@@ -43,21 +40,22 @@ pub const required_start_ratio = 1
 const pi_billionths = 3_141_592_654
 
 // Returns C1 and C2 in series, plus the stray capacitance. It's rounded away from the target, so
-// it's within the allowed deviation exactly when the unrounded load is.
-pub fn load(board: Board, c1: Quanta, c2: Quanta) -> Load {
-  spec off = result.units - board.crystal.target_load_pf.units
-  spec allowed = board.allowed_deviation_pf.units
+// it's within an allowed deviation exactly when the unrounded load is.
+pub fn Circuit.load(self) -> Load {
+  spec off = result.units - @crystal.target_load_pf.units
 
-  claim result.units == rules.load(board, c1, c2)
-  claim (-allowed <= off <= allowed) == rules.load_is_allowed(board, c1, c2)
+  claim result.units == rules.load(self)
+  claim every allowed: Capacitance {
+    (off.abs() <= allowed.units) == rules.load_is_allowed(self, allowed)
+  }
 
-  if c1 + c2 == 0 { return board.stray_pf }
+  if @c1 + @c2 == 0 { return @stray_pf }
 
-  product = i128(c1) * c2
-  divisor = i128(c1 + c2) * quanta_per_femtofarad
+  product = i128(@c1) * @c2
+  divisor = i128(@c1 + @c2) * quanta_per_femtofarad
   series = product / divisor
-  below = board.stray_pf + Picofarads.units(Int(series))
-  if series * divisor == product or below < board.crystal.target_load_pf { return below }
+  below = @stray_pf + Picofarads.units(Int(series))
+  if series * divisor == product or below < @crystal.target_load_pf { return below }
   below + 0.001
 }
 
@@ -65,25 +63,25 @@ pub fn load(board: Board, c1: Quanta, c2: Quanta) -> Load {
 // ω² Rm (C1 C2 + C3 (C1 + C2))² / (C1 C2), where C3 is all the capacitance across the crystal.
 // The usual 4 Rm ω² (C0 + CL)² is the case of C1 = C2, and would flatter an unequal pair. Both are
 // first order in Rm.
-pub fn gain_margin(board: Board, c1: Quanta, c2: Quanta) -> F64 {
-  claim rules.is_gain_margin(board, c1, c2, result)
+pub fn Circuit.gain_margin(self) -> F64 {
+  claim rules.is_gain_margin(self, result)
   claim 0.0 <= result < 1e52, not identical(result, -0.0)
 
-  if c1 == 0 or c2 == 0 { return 0.0 }
+  if @c1 == 0 or @c2 == 0 { return 0.0 }
 
-  (a, b, across) = (picofarads(c1), picofarads(c2), picofarads(across_crystal(board)))
-  proof rules.quotients_are_close(strength(board), burden(a, b, across), rules.burden(a, b, across))
-  strength(board) / burden(a, b, across)
+  (a, b, across) = (picofarads(@c1), picofarads(@c2), picofarads(@across_crystal()))
+  proof rules.quotients_are_close(@strength(), burden(a, b, across), rules.burden(a, b, across))
+  @strength() / burden(a, b, across)
 }
 
 // Returns gm / (ω² Rm) in pF². A `units` of gm is 1e-9 A/V, and one of Rm is 1e-3 Ω.
-fn strength(board: Board) -> F64 {
-  claim identical(result, rules.strength(board))
+fn Circuit.strength(self) -> F64 {
+  claim identical(result, rules.strength(self))
   claim 1e-42 <= result <= 1e36
 
-  omega = tau * F64(board.crystal.frequency_hz)
-  resistance = F64(board.crystal.motional_resistance_ohms.units)
-  F64(board.transconductance_ma_per_v.units) * 1e18 / (omega * omega * resistance)
+  omega = tau * F64(@crystal.frequency_hz)
+  resistance = F64(@crystal.motional_resistance_ohms.units)
+  F64(@transconductance_ma_per_v.units) * 1e18 / (omega * omega * resistance)
 }
 
 // Returns (C1 C2 + C3 (C1 + C2))² / (C1 C2) in pF², for capacitances in pF.
@@ -101,21 +99,21 @@ fn burden(c1: F64, c2: F64, across: F64) -> F64 {
 // Returns the amplifier's negative resistance over Rm, which is
 // gm C1 C2 / (Rm ((gm C3)² + ω² (C1 C2 + C3 (C1 + C2))²)). Without its (gm C3)², that's the gain
 // margin. With it, the ratio falls again once the amplifier is strong.
-pub fn start_ratio(board: Board, c1: Quanta, c2: Quanta) -> F64 {
-  claim rules.is_start_ratio(board, c1, c2, gain_margin(board, c1, c2), result)
+pub fn Circuit.start_ratio(self) -> F64 {
+  claim rules.is_start_ratio(self, @gain_margin(), result)
   claim 0.0 <= result < 1e52, not identical(result, -0.0)
 
-  if c1 == 0 or c2 == 0 { return 0.0 }
+  if @c1 == 0 or @c2 == 0 { return 0.0 }
 
-  (a, b, across) = (picofarads(c1), picofarads(c2), picofarads(across_crystal(board)))
-  overdrive = gm_over_omega(board) * bypass(a, b, across)
+  (a, b, across) = (picofarads(@c1), picofarads(@c2), picofarads(@across_crystal()))
+  overdrive = @gm_over_omega() * bypass(a, b, across)
   proof rules.ratios_are_close(
-    gain_margin(board, c1, c2),
-    gm_over_omega(board),
+    @gain_margin(),
+    @gm_over_omega(),
     bypass(a, b, across),
     rules.bypass(a, b, across),
   )
-  gain_margin(board, c1, c2) / (1.0 + overdrive * overdrive)
+  @gain_margin() / (1.0 + overdrive * overdrive)
 }
 
 // Returns C3 / (C1 C2 + C3 (C1 + C2)) in 1/pF, for capacitances in pF.
@@ -129,70 +127,68 @@ fn bypass(c1: F64, c2: F64, across: F64) -> F64 {
 }
 
 // Returns gm / ω in pF.
-fn gm_over_omega(board: Board) -> F64 {
-  claim identical(result, rules.gm_over_omega(board))
+fn Circuit.gm_over_omega(self) -> F64 {
+  claim identical(result, rules.gm_over_omega(self))
   claim 1e-18 <= result <= 2e21
 
-  F64(board.transconductance_ma_per_v.units) * 1e3 / (tau * F64(board.crystal.frequency_hz))
+  F64(@transconductance_ma_per_v.units) * 1e3 / (tau * F64(@crystal.frequency_hz))
 }
 
 // Says whether the gain margin is above the required one. This is `gain_margin`'s formula in whole
 // numbers, so that a float's rounding never decides what's recommended.
-pub fn has_enough_gain(board: Board, c1: Quanta, c2: Quanta) -> Bool {
-  claim result == rules.margin_is_above_five(board, c1, c2)
+pub fn Circuit.has_enough_gain(self) -> Bool {
+  claim result == rules.margin_is_above_five(self)
 
-  (offered, needed) = offered_and_needed(board, c1, c2)
+  (offered, needed) = @offered_and_needed()
   offered.compare(needed.mul_int(required_margin)) > 0
 }
 
 // Says whether the start ratio is above one, in whole numbers too.
-pub fn can_start(board: Board, c1: Quanta, c2: Quanta) -> Bool {
-  claim result == rules.start_ratio_is_above_one(board, c1, c2)
+pub fn Circuit.can_start(self) -> Bool {
+  claim result == rules.start_ratio_is_above_one(self)
 
-  (offered, needed) = offered_and_needed(board, c1, c2)
-  offered.compare(needed.add(feedthrough(board))) > 0
+  (offered, needed) = @offered_and_needed()
+  offered.compare(needed.add(@feedthrough())) > 0
 }
 
 // Returns gm C1 C2 and ω² Rm (C1 C2 + C3 (C1 + C2))², whose quotient is the gain margin.
-fn offered_and_needed(board: Board, c1: Quanta, c2: Quanta) -> (Integer, Integer) {
-  spec exact = c1 * c2 + rules.shunt_and_stray(board) * (c1 + c2)
+fn Circuit.offered_and_needed(self) -> (Integer, Integer) {
+  spec exact = @c1 * @c2 + rules.shunt_and_stray(self) * (@c1 + @c2)
 
-  claim result.0.value() == rules.drive(board) * (c1 * c2)
-  claim result.1.value() == rules.loss(board) * (exact * exact)
+  claim result.0.value() == rules.drive(@transconductance_ma_per_v) * (@c1 * @c2)
+  claim result.1.value() == rules.loss(@crystal) * (exact * exact)
 
-  product = Integer.from_int(c1).mul_int(c2)
-  coupling = product.add(Integer.from_int(across_crystal(board)).mul_int(c1 + c2))
-  (drive(board).mul(product), loss(board).mul(coupling.mul(coupling)))
+  product = Integer.from_int(@c1).mul_int(@c2)
+  coupling = product.add(Integer.from_int(@across_crystal()).mul_int(@c1 + @c2))
+  (@drive().mul(product), @loss().mul(coupling.mul(coupling)))
 }
 
 // Returns ω² Rm.
-fn loss(board: Board) -> Integer {
-  claim result.value() == rules.loss(board)
+fn Circuit.loss(self) -> Integer {
+  claim result.value() == rules.loss(@crystal)
 
-  omega = Integer.from_int(2 * pi_billionths).mul_int(board.crystal.frequency_hz)
-  omega.mul(omega).mul_int(board.crystal.motional_resistance_ohms.units)
+  omega = Integer.from_int(2 * pi_billionths).mul_int(@crystal.frequency_hz)
+  omega.mul(omega).mul_int(@crystal.motional_resistance_ohms.units)
 }
 
 const drive_scale = Integer.from_int(10).pow(50)
 
 // Returns gm times 10^50, which gives both sides of the comparison the same unit.
-fn drive(board: Board) -> Integer {
-  claim result.value() == rules.drive(board)
+fn Circuit.drive(self) -> Integer {
+  claim result.value() == rules.drive(@transconductance_ma_per_v)
 
-  drive_scale.mul_int(board.transconductance_ma_per_v.units)
+  drive_scale.mul_int(@transconductance_ma_per_v.units)
 }
 
 // Returns Rm (gm C3)² times 10^38, which gives it that unit too.
-fn feedthrough(board: Board) -> Integer {
-  claim result.value() == rules.feedthrough(board)
+fn Circuit.feedthrough(self) -> Integer {
+  claim result.value() == rules.feedthrough(self)
 
-  gm_c3 = Integer.from_int(board.transconductance_ma_per_v.units).mul_int(across_crystal(board))
+  gm_c3 = Integer.from_int(@transconductance_ma_per_v.units).mul_int(@across_crystal())
   scale = Integer.from_i128(100_000_000_000_000_000_000_000_000_000_000_000_000)
-  gm_c3.mul(gm_c3).mul_int(board.crystal.motional_resistance_ohms.units).mul(scale)
+  gm_c3.mul(gm_c3).mul_int(@crystal.motional_resistance_ohms.units).mul(scale)
 }
 
-fn across_crystal(board: Board) -> Quanta {
-  quanta(board.crystal.shunt_pf) + quanta(board.stray_pf)
-}
+fn Circuit.across_crystal(self) -> Quanta { quanta(@crystal.shunt_pf) + quanta(@stray_pf) }
 
 fn picofarads(capacitance: Quanta) -> F64 { F64(capacitance) * 1e-7 }

@@ -1,11 +1,14 @@
-// What the caller says about the oscillator, and the boards at the ends of its ranges.
+// What the caller says about the oscillator, and the circuits at the ends of its ranges.
 
 import ./capacitor { Capacitance, Capacitor, End, Quanta, quanta, quanta_at }
-import ./circuit { Board, Crystal, Deviation, Transconductance }
+import ./circuit { Circuit, Crystal, Transconductance }
 import ./range { Range }
 import ./rules
 
 pub type PinCapacitance = Capacitance where it <= 1_000
+
+// A miss is measured as a multiple of this, so it can't be zero.
+pub type Deviation = Capacitance where it > 0
 
 // Everything about the oscillator except its two capacitors. A figure is the least of a range if
 // its `max_` field is given too.
@@ -44,29 +47,16 @@ fn output_pin(design: Design) -> Range<PinCapacitance> {
 // may be asked for, since both ends of such an input are that figure.
 pub data Ends { c1: End, c2: End, stray: End?, gm: End? }
 
-pub fn board_at(design: Design, stray: End?, gm: End?) -> Board {
-  claim result == rules.board_at(design, stray, gm)
+pub inline fn circuit_at(design: Design, c1: Capacitor, c2: Capacitor, ends: Ends) -> Circuit {
+  claim result == rules.circuit_at(design, c1, c2, ends)
 
-  Board {
+  Circuit {
     crystal: design.crystal,
-    stray_pf: strays(design).at(stray),
-    transconductance_ma_per_v: gms(design).at(gm),
-    allowed_deviation_pf: design.allowed_deviation_pf,
+    stray_pf: strays(design).at(ends.stray),
+    transconductance_ma_per_v: gms(design).at(ends.gm),
+    c1: with_pin(c1, input_pin(design), ends.c1),
+    c2: with_pin(c2, output_pin(design), ends.c2),
   }
-}
-
-// Returns C1 together with the input pin.
-pub fn input_at(design: Design, c1: Capacitor, end: End) -> Quanta {
-  claim result == rules.input_at(design, c1, end)
-
-  with_pin(c1, input_pin(design), end)
-}
-
-// Returns C2 together with the output pin.
-pub fn output_at(design: Design, c2: Capacitor, end: End) -> Quanta {
-  claim result == rules.output_at(design, c2, end)
-
-  with_pin(c2, output_pin(design), end)
 }
 
 // A part and its pin are at the same end.

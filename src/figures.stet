@@ -1,11 +1,11 @@
 // What a pair has to report, for claims to use. A margin and a start ratio are floats, so their
-// exact bits come from `circuit.gain_margin` and `circuit.start_ratio`, whose own claims say that
+// exact bits come from `Circuit.gain_margin` and `Circuit.start_ratio`, whose own claims say that
 // they're right. No other code is called.
 
 part figures_lemmas
 
 import ./capacitor { Capacitor, End }
-import ./circuit
+import ./circuit { Circuit }
 import ./design { Design, Ends }
 import ./pair { Corner, Pair, Requirement }
 import ./rules
@@ -30,12 +30,11 @@ pub spec fn meets_at(
   ends: Ends,
   requirement: Requirement,
 ) -> Bool {
-  board = rules.board_at(design, ends.stray, ends.gm)
-  (a, b) = (rules.input_at(design, c1, ends.c1), rules.output_at(design, c2, ends.c2))
+  circuit = rules.circuit_at(design, c1, c2, ends)
   match requirement {
-    :load => rules.load_is_allowed(board, a, b)
-    :gain_margin => rules.margin_is_above_five(board, a, b)
-    :start_ratio => rules.start_ratio_is_above_one(board, a, b)
+    :load => rules.load_is_allowed(circuit, design.allowed_deviation_pf)
+    :gain_margin => rules.margin_is_above_five(circuit)
+    :start_ratio => rules.start_ratio_is_above_one(circuit)
   }
 }
 
@@ -94,14 +93,12 @@ pub spec fn ends_of(corner: Corner) -> Ends {
 }
 
 pub spec fn is_corner(design: Design, c1: Capacitor, c2: Capacitor, corner: Corner) -> Bool {
-  board = rules.board_at(design, corner.stray, corner.gm)
-  actual1 = rules.input_at(design, c1, corner.c1)
-  actual2 = rules.output_at(design, c2, corner.c2)
-  corner.load_pf.units == rules.load(board, actual1, actual2)
-    and rules.is_gain_margin(board, actual1, actual2, corner.gain_margin)
-    and identical(corner.gain_margin, circuit.gain_margin(board, actual1, actual2))
-    and rules.is_start_ratio(board, actual1, actual2, corner.gain_margin, corner.start_ratio)
-    and identical(corner.start_ratio, circuit.start_ratio(board, actual1, actual2))
+  circuit = rules.circuit_at(design, c1, c2, ends_of(corner))
+  corner.load_pf.units == rules.load(circuit)
+    and rules.is_gain_margin(circuit, corner.gain_margin)
+    and identical(corner.gain_margin, circuit.gain_margin())
+    and rules.is_start_ratio(circuit, corner.gain_margin, corner.start_ratio)
+    and identical(corner.start_ratio, circuit.start_ratio())
 }
 
 // No corner uses more of any allowance than the limit does of its own. A tie goes to the gain, and
@@ -223,11 +220,7 @@ pub spec fn deviation_at(design: Design, c1: Capacitor, c2: Capacitor, ends: End
 
   claim 0 <= result <= 400_000_000_000_000
 
-  board = rules.board_at(design, ends.stray, ends.gm)
-  deviation(
-    design,
-    rules.load(board, rules.input_at(design, c1, ends.c1), rules.output_at(design, c2, ends.c2)),
-  )
+  deviation(design, rules.load(rules.circuit_at(design, c1, c2, ends)))
 }
 
 pub spec fn margin_at(design: Design, c1: Capacitor, c2: Capacitor, ends: Ends) -> F64 {
@@ -235,12 +228,7 @@ pub spec fn margin_at(design: Design, c1: Capacitor, c2: Capacitor, ends: Ends) 
 
   claim is_figure(result)
 
-  board = rules.board_at(design, ends.stray, ends.gm)
-  circuit.gain_margin(
-    board,
-    rules.input_at(design, c1, ends.c1),
-    rules.output_at(design, c2, ends.c2),
-  )
+  rules.circuit_at(design, c1, c2, ends).gain_margin()
 }
 
 pub spec fn ratio_at(design: Design, c1: Capacitor, c2: Capacitor, ends: Ends) -> F64 {
@@ -248,15 +236,10 @@ pub spec fn ratio_at(design: Design, c1: Capacitor, c2: Capacitor, ends: Ends) -
 
   claim is_figure(result)
 
-  board = rules.board_at(design, ends.stray, ends.gm)
-  circuit.start_ratio(
-    board,
-    rules.input_at(design, c1, ends.c1),
-    rules.output_at(design, c2, ends.c2),
-  )
+  rules.circuit_at(design, c1, c2, ends).start_ratio()
 }
 
-// The largest figure of all sixteen corners. Without a range, some of those are the same board.
+// The largest figure of all sixteen corners. Without a range, some of those are the same circuit.
 spec fn most(figure: fn(Ends) -> Int) -> Int {
   over_ends(c1 => over_ends(c2 => over_ends(stray => over_ends(gm => figure(Ends {
     c1,

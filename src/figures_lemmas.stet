@@ -36,9 +36,7 @@ pub proof fn every_corner_is_listed(
 
   spec corner = listed_at(design, corners, ends)
 
-  claim corner.c1 == ends.c1 and corner.c2 == ends.c2
-  claim rules.board_at(design, corner.stray, corner.gm)
-    == rules.board_at(design, ends.stray, ends.gm)
+  claim rules.circuit_at(design, c1, c2, ends_of(corner)) == rules.circuit_at(design, c1, c2, ends)
   claim shows_figures_at(design, c1, c2, corner, ends)
 }
 
@@ -173,10 +171,9 @@ proof fn passing_is_enough(design: Design, pair: Pair, ends: Ends, requirement: 
     every_corner_is_listed(design, pair.c1, pair.c2, pair.corners, hardest)
   }
 
-  (a, b) = (rules.input_at(design, pair.c1, ends.c1), rules.output_at(design, pair.c2, ends.c2))
-  heavy_board = rules.board_at(design, :high, ends.gm)
-  rules.more_gm_keeps_the_margin(rules.board_at(design, :high, :low), heavy_board, a, b)
-  rules.less_stray_is_safe(rules.board_at(design, ends.stray, ends.gm), heavy_board, a, b)
+  heaviest = rules.circuit_at(design, pair.c1, pair.c2, Ends { ..ends, stray: :high })
+  rules.more_gm_keeps_the_margin(heaviest, rules.gm_at(design, :low))
+  rules.less_stray_is_safe(rules.circuit_at(design, pair.c1, pair.c2, ends), heaviest.stray_pf)
 }
 
 pub spec fn is_in_range(corner: Corner) -> Bool {
@@ -211,9 +208,8 @@ pub proof fn worst_deviation_decides(design: Design, c1: Capacitor, c2: Capacito
       == meets_at(design, c1, c2, ends, :load)
   } by {
     rules.rounding_keeps_a_load_allowed(
-      rules.board_at(design, ends.stray, ends.gm),
-      rules.input_at(design, c1, ends.c1),
-      rules.output_at(design, c2, ends.c2),
+      rules.circuit_at(design, c1, c2, ends),
+      design.allowed_deviation_pf,
     )
   }
 }
@@ -270,15 +266,13 @@ proof fn can_swap(design: Design, c1: Capacitor, c2: Capacitor, ends: Ends) {
   claim identical(margin_at(design, c1, c2, ends), margin_at(design, c2, c1, swapped))
   claim identical(ratio_at(design, c1, c2, ends), ratio_at(design, c2, c1, swapped))
 
-  figures_are_symmetric(
-    rules.board_at(design, ends.stray, ends.gm),
-    rules.input_at(design, c1, ends.c1),
-    rules.output_at(design, c2, ends.c2),
-  )
+  figures_are_symmetric(rules.circuit_at(design, c1, c2, ends))
 }
 
-proof fn figures_are_symmetric(board: circuit.Board, a: capacitor.Quanta, b: capacitor.Quanta) {
-  claim rules.load(board, a, b) == rules.load(board, b, a)
-  claim identical(circuit.gain_margin(board, a, b), circuit.gain_margin(board, b, a))
-  claim identical(circuit.start_ratio(board, a, b), circuit.start_ratio(board, b, a))
+proof fn figures_are_symmetric(circuit: Circuit) {
+  spec mirrored = rules.mirrored(circuit)
+
+  claim rules.load(circuit) == rules.load(mirrored)
+  claim identical(circuit.gain_margin(), mirrored.gain_margin())
+  claim identical(circuit.start_ratio(), mirrored.start_ratio())
 }

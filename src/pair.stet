@@ -1,8 +1,8 @@
 // How a pair of capacitors does at the corners of its tolerances and of the design's ranges.
 
 import ./capacitor { Capacitor, End, Picofarads }
-import ./circuit { Load, required_margin, required_start_ratio }
-import ./design { Design, Ends, board_at, corner_count, ends_at, input_at, output_at }
+import ./circuit { Circuit, Load, required_margin, required_start_ratio }
+import ./design { Design, Ends, circuit_at, corner_count, ends_at }
 import ./figures
 import ./rules
 
@@ -178,31 +178,20 @@ fn meets(design: Design, pair: Pair, requirement: Requirement) -> Bool {
   match requirement {
     :load => pair.worst_deviation_pf <= design.allowed_deviation_pf
     :gain_margin => pair.corners.all(
-      corner => corner.stray == :low or corner.gm == :high or has_enough_gain(design, pair, corner)
+      corner => corner.stray == :low
+        or corner.gm == :high
+        or circuit_of(design, pair, corner).has_enough_gain()
     )
     :start_ratio => pair.worst_start_ratio > F64(required_start_ratio)
-      and pair.corners.all(corner => corner.stray == :low or can_start(design, pair, corner))
+      and pair.corners.all(
+        corner => corner.stray == :low or circuit_of(design, pair, corner).can_start()
+      )
   }
 }
 
-fn has_enough_gain(design: Design, pair: Pair, corner: Corner) -> Bool {
-  claim result == figures.meets_at(design, pair.c1, pair.c2, figures.ends_of(corner), :gain_margin)
-
-  circuit.has_enough_gain(
-    board_at(design, corner.stray, corner.gm),
-    input_at(design, pair.c1, corner.c1),
-    output_at(design, pair.c2, corner.c2),
-  )
-}
-
-fn can_start(design: Design, pair: Pair, corner: Corner) -> Bool {
-  claim result == figures.meets_at(design, pair.c1, pair.c2, figures.ends_of(corner), :start_ratio)
-
-  circuit.can_start(
-    board_at(design, corner.stray, corner.gm),
-    input_at(design, pair.c1, corner.c1),
-    output_at(design, pair.c2, corner.c2),
-  )
+fn circuit_of(design: Design, pair: Pair, corner: Corner) -> Circuit {
+  ends = Ends { c1: corner.c1, c2: corner.c2, stray: corner.stray, gm: corner.gm }
+  circuit_at(design, pair.c1, pair.c2, ends)
 }
 
 // Says whether one corner is enough to show that a pair's usage is above `usage`, and that the pair
@@ -232,26 +221,20 @@ pub inline fn is_ruled_out_at(
   if off > cutoff_pf or corner.start_ratio <= F64(required_start_ratio) { return true }
   prove if figures.qualifies(design, c1, c2) { rules.works_at_corner(design, c1, c2, ends) }
   corner.gain_margin <= F64(required_margin)
-    and not circuit.has_enough_gain(
-      board_at(design, ends.stray, ends.gm),
-      input_at(design, c1, ends.c1),
-      output_at(design, c2, ends.c2),
-    )
+    and not circuit_at(design, c1, c2, ends).has_enough_gain()
 }
 
 // It's inline so that what depends only on the design isn't worked out again for each corner.
 inline fn corner_at(design: Design, c1: Capacitor, c2: Capacitor, ends: Ends) -> Corner {
-  board = board_at(design, ends.stray, ends.gm)
-  actual1 = input_at(design, c1, ends.c1)
-  actual2 = output_at(design, c2, ends.c2)
+  circuit = circuit_at(design, c1, c2, ends)
   Corner {
     c1: ends.c1,
     c2: ends.c2,
     stray: ends.stray,
     gm: ends.gm,
-    load_pf: circuit.load(board, actual1, actual2),
-    gain_margin: circuit.gain_margin(board, actual1, actual2),
-    start_ratio: circuit.start_ratio(board, actual1, actual2),
+    load_pf: circuit.load(),
+    gain_margin: circuit.gain_margin(),
+    start_ratio: circuit.start_ratio(),
   }
 }
 

@@ -5,7 +5,7 @@ part rules_lemmas
 
 import math { tau }
 import ./capacitor { Capacitance, Capacitor, End, Percent, Picofarads, Quanta }
-import ./circuit { Board, MilliampsPerVolt, Ohms, Transconductance }
+import ./circuit { Circuit, Crystal, MilliampsPerVolt, Ohms, Transconductance }
 import ./design { Design, Ends }
 
 // The rules count in each type's `units`, as the code does. If a type gained or lost a decimal
@@ -30,75 +30,80 @@ spec fn spread(part: Capacitor) -> Int {
 }
 
 // target - allowed <= C1 C2 / (C1 + C2) + stray <= target + allowed
-pub spec fn load_is_allowed(board: Board, c1: Int, c2: Int) -> Bool {
-  ideal = (board.crystal.target_load_pf.units - board.stray_pf.units) * 10_000
-  allowed = board.allowed_deviation_pf.units * 10_000
+pub spec fn load_is_allowed(circuit: Circuit, allowed_pf: Capacitance) -> Bool {
+  (c1, c2) = (circuit.c1, circuit.c2)
+  ideal = (circuit.crystal.target_load_pf.units - circuit.stray_pf.units) * 10_000
+  allowed = allowed_pf.units * 10_000
   if c1 + c2 == 0 { return ideal - allowed <= 0 <= ideal + allowed }
   (ideal - allowed) * (c1 + c2) <= c1 * c2 <= (ideal + allowed) * (c1 + c2)
 }
 
 // C1 C2 / (C1 + C2) + stray, in steps of 0.001 pF, rounded away from the target.
-pub spec fn load(board: Board, c1: Quanta, c2: Quanta) -> Int {
+pub spec fn load(circuit: Circuit) -> Int {
   opaque
 
   claim 0 <= result <= 400_000_000_000_000
 
-  stray = board.stray_pf.units
+  (c1, c2, stray) = (circuit.c1, circuit.c2, circuit.stray_pf.units)
   if c1 + c2 == 0 { return stray }
 
   step = 10_000 * (c1 + c2)
-  is_under = c1 * c2 < (board.crystal.target_load_pf.units - stray) * step
+  is_under = c1 * c2 < (circuit.crystal.target_load_pf.units - stray) * step
   stray + if is_under { (c1 * c2).floor_div(step) } else { (c1 * c2).ceil_div(step) }
 }
 
 // gm C1 C2 > 5 ω² Rm (C1 C2 + C3 (C1 + C2))²
-pub spec fn margin_is_above_five(board: Board, c1: Int, c2: Int) -> Bool {
-  coupling = c1 * c2 + shunt_and_stray(board) * (c1 + c2)
-  drive(board) * (c1 * c2) > 5 * (loss(board) * (coupling * coupling))
+pub spec fn margin_is_above_five(circuit: Circuit) -> Bool {
+  (c1, c2) = (circuit.c1, circuit.c2)
+  coupling = c1 * c2 + shunt_and_stray(circuit) * (c1 + c2)
+  drive(circuit.transconductance_ma_per_v) * (c1 * c2)
+    > 5 * (loss(circuit.crystal) * (coupling * coupling))
 }
 
 // gm C1 C2 > Rm ((gm C3)² + ω² (C1 C2 + C3 (C1 + C2))²)
-pub spec fn start_ratio_is_above_one(board: Board, c1: Int, c2: Int) -> Bool {
-  coupling = c1 * c2 + shunt_and_stray(board) * (c1 + c2)
-  drive(board) * (c1 * c2) > feedthrough(board) + loss(board) * (coupling * coupling)
+pub spec fn start_ratio_is_above_one(circuit: Circuit) -> Bool {
+  (c1, c2) = (circuit.c1, circuit.c2)
+  coupling = c1 * c2 + shunt_and_stray(circuit) * (c1 + c2)
+  drive(circuit.transconductance_ma_per_v) * (c1 * c2)
+    > feedthrough(circuit) + loss(circuit.crystal) * (coupling * coupling)
 }
 
-pub spec fn shunt_and_stray(board: Board) -> Int {
-  (board.crystal.shunt_pf.units + board.stray_pf.units) * 10_000
+pub spec fn shunt_and_stray(circuit: Circuit) -> Int {
+  (circuit.crystal.shunt_pf.units + circuit.stray_pf.units) * 10_000
 }
 
 // ω² Rm in units of 1e-21, with π rounded up to 3.141592654.
-pub spec fn loss(board: Board) -> Int {
+pub spec fn loss(crystal: Crystal) -> Int {
   opaque
-  omega = 2 * 3_141_592_654 * board.crystal.frequency_hz
-  omega * omega * board.crystal.motional_resistance_ohms.units
+  omega = 2 * 3_141_592_654 * crystal.frequency_hz
+  omega * omega * crystal.motional_resistance_ohms.units
 }
 
 // gm, scaled to match. Its own unit is 1e-9, and the other side has two more capacitances, so the
 // scale is 10^(21 + 38 - 9).
-pub spec fn drive(board: Board) -> Int {
+pub spec fn drive(gm: Transconductance) -> Int {
   opaque
-  board.transconductance_ma_per_v.units * 10_000_000_000_000_000_000_000_000
-    * 10_000_000_000_000_000_000_000_000
+  gm.units * 10_000_000_000_000_000_000_000_000 * 10_000_000_000_000_000_000_000_000
 }
 
 // Rm (gm C3)², scaled to match. Its own unit is 10^-(3 + 18 + 38), and the other terms' is
 // 10^-(21 + 76), so the scale is 10^38.
-pub spec fn feedthrough(board: Board) -> Int {
+pub spec fn feedthrough(circuit: Circuit) -> Int {
   opaque
-  gm_c3 = board.transconductance_ma_per_v.units * shunt_and_stray(board)
-  board.crystal.motional_resistance_ohms.units * (gm_c3 * gm_c3)
+  gm_c3 = circuit.transconductance_ma_per_v.units * shunt_and_stray(circuit)
+  circuit.crystal.motional_resistance_ohms.units * (gm_c3 * gm_c3)
     * 100_000_000_000_000_000_000_000_000_000_000_000_000
 }
 
 // `margin` is the data sheets' gm / (4 Rm ω² (C0 + CL)²), less what's lost when C1 and C2 differ,
 // to twelve digits. The 1e-30 only matters for a margin that's next to nothing.
-pub spec fn is_gain_margin(board: Board, c1: Quanta, c2: Quanta, margin: F64) -> Bool {
+pub spec fn is_gain_margin(circuit: Circuit, margin: F64) -> Bool {
   opaque
+  (c1, c2) = (circuit.c1, circuit.c2)
   if c1 == 0 or c2 == 0 { return margin == 0.0 }
 
-  across = F64(shunt_and_stray(board)) * 1e-7
-  expected = strength(board) / burden(F64(c1) * 1e-7, F64(c2) * 1e-7, across)
+  across = F64(shunt_and_stray(circuit)) * 1e-7
+  expected = strength(circuit) / burden(F64(c1) * 1e-7, F64(c2) * 1e-7, across)
   (margin - expected).abs() <= margin * 1e-12 + 1e-30
 }
 
@@ -110,20 +115,21 @@ pub spec fn burden(c1: F64, c2: F64, across: F64) -> F64 {
 }
 
 // gm / (ω² Rm) in pF², where gm's unit is 1e-9 A/V and Rm's is 1e-3 Ω.
-pub spec fn strength(board: Board) -> F64 {
-  omega = tau * F64(board.crystal.frequency_hz)
-  resistance = F64(board.crystal.motional_resistance_ohms.units)
-  F64(board.transconductance_ma_per_v.units) * 1e18 / (omega * omega * resistance)
+pub spec fn strength(circuit: Circuit) -> F64 {
+  omega = tau * F64(circuit.crystal.frequency_hz)
+  resistance = F64(circuit.crystal.motional_resistance_ohms.units)
+  F64(circuit.transconductance_ma_per_v.units) * 1e18 / (omega * omega * resistance)
 }
 
 // `ratio` is the start ratio that goes with a gain margin, to twelve digits. Dividing the one's
 // formula by the other's leaves 1 / (1 + x²), where x is gm C3 / (ω (C1 C2 + C3 (C1 + C2))).
-pub spec fn is_start_ratio(board: Board, c1: Quanta, c2: Quanta, margin: F64, ratio: F64) -> Bool {
+pub spec fn is_start_ratio(circuit: Circuit, margin: F64, ratio: F64) -> Bool {
   opaque
+  (c1, c2) = (circuit.c1, circuit.c2)
   if c1 == 0 or c2 == 0 { return ratio == 0.0 }
 
-  across = F64(shunt_and_stray(board)) * 1e-7
-  x = gm_over_omega(board) * bypass(F64(c1) * 1e-7, F64(c2) * 1e-7, across)
+  across = F64(shunt_and_stray(circuit)) * 1e-7
+  x = gm_over_omega(circuit) * bypass(F64(c1) * 1e-7, F64(c2) * 1e-7, across)
   (ratio - margin / (1.0 + x * x)).abs() <= ratio * 1e-12 + 1e-30
 }
 
@@ -133,14 +139,14 @@ pub spec fn bypass(c1: F64, c2: F64, across: F64) -> F64 {
 }
 
 // In pF, where gm's unit is 1e-9 A/V.
-pub spec fn gm_over_omega(board: Board) -> F64 {
-  F64(board.transconductance_ma_per_v.units) * 1e3 / (tau * F64(board.crystal.frequency_hz))
+pub spec fn gm_over_omega(circuit: Circuit) -> F64 {
+  F64(circuit.transconductance_ma_per_v.units) * 1e3 / (tau * F64(circuit.crystal.frequency_hz))
 }
 
-pub spec fn works_at(board: Board, c1: Int, c2: Int) -> Bool {
-  load_is_allowed(board, c1, c2)
-    and margin_is_above_five(board, c1, c2)
-    and start_ratio_is_above_one(board, c1, c2)
+pub spec fn works_at(circuit: Circuit, allowed_pf: Capacitance) -> Bool {
+  load_is_allowed(circuit, allowed_pf)
+    and margin_is_above_five(circuit)
+    and start_ratio_is_above_one(circuit)
 }
 
 // One end of a range. A single figure has no `most`, and an input that has no end is at its least.
@@ -164,26 +170,15 @@ spec fn output_pin_at(design: Design, end: End) -> Capacitance {
   at_end(design.output_pin_pf, design.max_output_pin_pf, end)
 }
 
-spec fn board_with(design: Design, stray: Capacitance, gm: Transconductance) -> Board {
-  Board {
-    crystal: design.crystal,
-    stray_pf: stray,
-    transconductance_ma_per_v: gm,
-    allowed_deviation_pf: design.allowed_deviation_pf,
-  }
-}
-
-pub spec fn board_at(design: Design, stray: End?, gm: End?) -> Board {
-  board_with(design, stray_at(design, stray), gm_at(design, gm))
-}
-
 // C1 counts together with the input pin, and C2 with the output pin.
-pub spec fn input_at(design: Design, c1: Capacitor, end: End) -> Int {
-  part_at(c1, end) + input_pin_at(design, end).units * 10_000
-}
-
-pub spec fn output_at(design: Design, c2: Capacitor, end: End) -> Int {
-  part_at(c2, end) + output_pin_at(design, end).units * 10_000
+pub spec fn circuit_at(design: Design, c1: Capacitor, c2: Capacitor, ends: Ends) -> Circuit {
+  Circuit {
+    crystal: design.crystal,
+    stray_pf: stray_at(design, ends.stray),
+    transconductance_ma_per_v: gm_at(design, ends.gm),
+    c1: part_at(c1, ends.c1) + input_pin_at(design, ends.c1).units * 10_000,
+    c2: part_at(c2, ends.c2) + output_pin_at(design, ends.c2).units * 10_000,
+  }
 }
 
 pub spec fn has_same_pins(design: Design) -> Bool {
@@ -192,11 +187,7 @@ pub spec fn has_same_pins(design: Design) -> Bool {
 }
 
 pub spec fn works_at_corner(design: Design, c1: Capacitor, c2: Capacitor, ends: Ends) -> Bool {
-  works_at(
-    board_at(design, ends.stray, ends.gm),
-    input_at(design, c1, ends.c1),
-    output_at(design, c2, ends.c2),
-  )
+  works_at(circuit_at(design, c1, c2, ends), design.allowed_deviation_pf)
 }
 
 pub spec fn works_at_every_corner(design: Design, c1: Capacitor, c2: Capacitor) -> Bool {
@@ -208,19 +199,18 @@ pub spec fn works_at_every_corner(design: Design, c1: Capacitor, c2: Capacitor) 
 // design's ranges, every requirement is met.
 pub spec fn works_across_tolerances(design: Design, c1: Capacitor, c2: Capacitor) -> Bool {
   opaque
-  every board: Board {
-    not allows(design, board)
-      or every actual1 in input_at(design, c1, :low)..=input_at(design, c1, :high) {
-        every actual2 in output_at(design, c2, :low)..=output_at(design, c2, :high) {
-          works_at(board, actual1, actual2)
-        }
-      }
+  every circuit: Circuit {
+    not allows(design, c1, c2, circuit) or works_at(circuit, design.allowed_deviation_pf)
   }
 }
 
-spec fn allows(design: Design, board: Board) -> Bool {
-  board.crystal == design.crystal
-    and board.allowed_deviation_pf == design.allowed_deviation_pf
-    and stray_at(design, :low) <= board.stray_pf <= stray_at(design, :high)
-    and gm_at(design, :low) <= board.transconductance_ma_per_v <= gm_at(design, :high)
+spec fn allows(design: Design, c1: Capacitor, c2: Capacitor, circuit: Circuit) -> Bool {
+  least = circuit_at(design, c1, c2, Ends { c1: :low, c2: :low, stray: :low, gm: :low })
+  most = circuit_at(design, c1, c2, Ends { c1: :high, c2: :high, stray: :high, gm: :high })
+  gm = circuit.transconductance_ma_per_v
+  circuit.crystal == design.crystal
+    and least.stray_pf <= circuit.stray_pf <= most.stray_pf
+    and least.transconductance_ma_per_v <= gm <= most.transconductance_ma_per_v
+    and least.c1 <= circuit.c1 <= most.c1
+    and least.c2 <= circuit.c2 <= most.c2
 }

@@ -12,11 +12,7 @@ pub proof fn order_is_ignored(design: Design, c1: Capacitor, c2: Capacitor) {
     works_at_corner(design, c1, c2, ends) == works_at_corner(design, c2, c1, swapped(ends))
       and works_at_corner(design, c2, c1, ends) == works_at_corner(design, c1, c2, swapped(ends))
   } by {
-    can_swap(
-      board_at(design, ends.stray, ends.gm),
-      input_at(design, c1, ends.c1),
-      output_at(design, c2, ends.c2),
-    )
+    can_swap(circuit_at(design, c1, c2, ends), design.allowed_deviation_pf)
   }
 }
 
@@ -27,25 +23,22 @@ pub proof fn corners_are_enough(design: Design, c1: Capacitor, c2: Capacitor) {
 
   claim works_across_tolerances(design, c1, c2)
 
-  prove every board: Board {
-    every a in input_at(design, c1, :low)..=input_at(design, c1, :high) {
-      every b in output_at(design, c2, :low)..=output_at(design, c2, :high) {
-        if allows(design, board) { works_at(board, a, b) }
-      }
-    }
+  allowed = design.allowed_deviation_pf
+  prove every circuit: Circuit {
+    if allows(design, c1, c2, circuit) { works_at(circuit, allowed) }
   } by {
-    // The parts and pins may be anywhere on each of the four extreme boards.
-    works_inside(design, c1, c2, :low, :low, a, b)
-    works_inside(design, c1, c2, :low, :high, a, b)
-    works_inside(design, c1, c2, :high, :low, a, b)
-    works_inside(design, c1, c2, :high, :high, a, b)
+    // The parts and pins may be anywhere, with the stray and gm at any of their ends.
+    works_inside(design, c1, c2, circuit, :low, :low)
+    works_inside(design, c1, c2, circuit, :low, :high)
+    works_inside(design, c1, c2, circuit, :high, :low)
+    works_inside(design, c1, c2, circuit, :high, :high)
 
     // Move the stray with gm at each end, and then gm from one end to the other.
-    weakest = board_with(design, board.stray_pf, gm_at(design, :low))
-    strongest = board_with(design, board.stray_pf, gm_at(design, :high))
-    stray_between(board_at(design, :low, :low), weakest, board_at(design, :high, :low), a, b)
-    stray_between(board_at(design, :low, :high), strongest, board_at(design, :high, :high), a, b)
-    gm_between(weakest, board, strongest, a, b)
+    (least, most) = (stray_at(design, :low), stray_at(design, :high))
+    (weakest, strongest) = (gm_at(design, :low), gm_at(design, :high))
+    stray_between(with_gm(circuit, weakest), allowed, least, most)
+    stray_between(with_gm(circuit, strongest), allowed, least, most)
+    gm_between(circuit, allowed, weakest, strongest)
   }
 }
 
@@ -53,18 +46,16 @@ proof fn works_inside(
   design: Design,
   c1: Capacitor,
   c2: Capacitor,
+  circuit: Circuit,
   stray: End,
   gm: End,
-  a: Int,
-  b: Int,
 ) {
-  spec board = board_at(design, stray, gm)
+  spec allowed = design.allowed_deviation_pf
+  spec moved = with_stray(with_gm(circuit, gm_at(design, gm)), stray_at(design, stray))
 
-  require works_at_every_corner(design, c1, c2)
-  require input_at(design, c1, :low) <= a <= input_at(design, c1, :high)
-  require output_at(design, c2, :low) <= b <= output_at(design, c2, :high)
+  require works_at_every_corner(design, c1, c2), allows(design, c1, c2, circuit)
 
-  claim works_at(board, a, b)
+  claim works_at(moved, allowed)
 
   prove works_at_corner(design, c1, c2, Ends { c1: :low, c2: :low, stray, gm })
   prove works_at_corner(design, c1, c2, Ends { c1: :low, c2: :high, stray, gm })
@@ -72,155 +63,186 @@ proof fn works_inside(
   prove works_at_corner(design, c1, c2, Ends { c1: :high, c2: :high, stray, gm })
 
   // Move C1 along two edges of the box, and then C2 from one edge to the other.
-  (low1, high1) = (input_at(design, c1, :low), input_at(design, c1, :high))
-  (low2, high2) = (output_at(design, c2, :low), output_at(design, c2, :high))
-  works_between(board, low1, a, high1, low2)
-  works_between(board, low1, a, high1, high2)
-  works_between(board, low2, b, high2, a)
+  low = circuit_at(design, c1, c2, Ends { c1: :low, c2: :low, stray, gm })
+  high = circuit_at(design, c1, c2, Ends { c1: :high, c2: :high, stray, gm })
+  c1_between(with_c2(moved, low.c2), allowed, low.c1, high.c1)
+  c1_between(with_c2(moved, high.c2), allowed, low.c1, high.c1)
+  c2_between(moved, allowed, low.c2, high.c2)
 }
 
-spec fn has_more_stray(board: Board, more: Board) -> Bool {
-  more == Board { ..board, stray_pf: more.stray_pf } and board.stray_pf <= more.stray_pf
+spec fn with_c1(circuit: Circuit, c1: Quanta) -> Circuit { Circuit { ..circuit, c1 } }
+spec fn with_c2(circuit: Circuit, c2: Quanta) -> Circuit { Circuit { ..circuit, c2 } }
+
+spec fn with_stray(circuit: Circuit, stray_pf: Capacitance) -> Circuit {
+  Circuit { ..circuit, stray_pf }
 }
 
-spec fn has_more_gm(board: Board, more: Board) -> Bool {
-  gm = more.transconductance_ma_per_v
-  more == Board { ..board, transconductance_ma_per_v: gm } and board.transconductance_ma_per_v <= gm
+spec fn with_gm(circuit: Circuit, gm: Transconductance) -> Circuit {
+  Circuit { ..circuit, transconductance_ma_per_v: gm }
+}
+
+pub spec fn mirrored(circuit: Circuit) -> Circuit {
+  Circuit { ..circuit, c1: circuit.c2, c2: circuit.c1 }
 }
 
 // The load grows with the stray, and the other two figures fall.
-proof fn stray_between(low: Board, board: Board, high: Board, a: Int, b: Int) {
-  require 0 <= a, 0 <= b, has_more_stray(low, board), has_more_stray(board, high)
-  require works_at(low, a, b), works_at(high, a, b)
+proof fn stray_between(
+  circuit: Circuit,
+  allowed: Capacitance,
+  low: Capacitance,
+  high: Capacitance,
+) {
+  require low <= circuit.stray_pf <= high
+  require works_at(with_stray(circuit, low), allowed), works_at(with_stray(circuit, high), allowed)
 
-  claim works_at(board, a, b)
+  claim works_at(circuit, allowed)
 
   // Each bound on the load is linear in the stray.
-  line_between(a + b, low.stray_pf.units, board.stray_pf.units, high.stray_pf.units)
-  less_stray_is_safe(board, high, a, b)
+  line_between(circuit.c1 + circuit.c2, low.units, circuit.stray_pf.units, high.units)
+  less_stray_is_safe(circuit, high)
 }
 
-pub proof fn less_stray_is_safe(board: Board, more: Board, a: Int, b: Int) {
-  require 0 <= a, 0 <= b, has_more_stray(board, more)
+pub proof fn less_stray_is_safe(circuit: Circuit, stray_pf: Capacitance) {
+  spec more = with_stray(circuit, stray_pf)
 
-  claim if margin_is_above_five(more, a, b) { margin_is_above_five(board, a, b) }
-  claim if start_ratio_is_above_one(more, a, b) { start_ratio_is_above_one(board, a, b) }
+  require circuit.stray_pf <= stray_pf
 
-  (across, across_more) = (shunt_and_stray(board), shunt_and_stray(more))
-  gm = board.transconductance_ma_per_v.units
-  prove loss(board) == loss(more) and loss(board) >= 0 and drive(board) == drive(more)
-  square_grows(loss(board), a * b + across * (a + b), a * b + across_more * (a + b))
-  square_grows(board.crystal.motional_resistance_ohms.units, gm * across, gm * across_more)
+  claim if margin_is_above_five(more) { margin_is_above_five(circuit) }
+  claim if start_ratio_is_above_one(more) { start_ratio_is_above_one(circuit) }
+
+  (a, b, gm) = (circuit.c1, circuit.c2, circuit.transconductance_ma_per_v.units)
+  (across, across_more) = (shunt_and_stray(circuit), shunt_and_stray(more))
+  prove loss(circuit.crystal) >= 0
+  square_grows(loss(circuit.crystal), a * b + across * (a + b), a * b + across_more * (a + b))
+  square_grows(circuit.crystal.motional_resistance_ohms.units, gm * across, gm * across_more)
 }
 
 // The load doesn't depend on gm, and the margin grows with it. For the start ratio, the gain that's
 // needed is convex in gm, and what's offered is linear.
-proof fn gm_between(low: Board, board: Board, high: Board, a: Int, b: Int) {
-  require 0 <= a, 0 <= b, has_more_gm(low, board), has_more_gm(board, high)
-  require works_at(low, a, b), works_at(high, a, b)
+proof fn gm_between(
+  circuit: Circuit,
+  allowed: Capacitance,
+  low: Transconductance,
+  high: Transconductance,
+) {
+  spec gm = circuit.transconductance_ma_per_v
 
-  claim works_at(board, a, b)
+  require low <= gm <= high
+  require works_at(with_gm(circuit, low), allowed), works_at(with_gm(circuit, high), allowed)
 
-  more_gm_keeps_the_margin(low, board, a, b)
-  prove loss(low) == loss(board) and loss(high) == loss(board)
-  (square, linear) = gm_terms(board, a * b)
-  is_quadratic_in_gm(low, a * b, square, linear)
-  is_quadratic_in_gm(board, a * b, square, linear)
-  is_quadratic_in_gm(high, a * b, square, linear)
-  parabola_between(
-    square, linear, low.transconductance_ma_per_v.units, board.transconductance_ma_per_v.units,
-    high.transconductance_ma_per_v.units,
-  )
+  claim works_at(circuit, allowed)
 
-  prove start_ratio_is_above_one(board, a, b)
+  more_gm_keeps_the_margin(circuit, low)
+  (square, linear) = gm_terms(circuit)
+  is_quadratic_in_gm(with_gm(circuit, low), square, linear)
+  is_quadratic_in_gm(circuit, square, linear)
+  is_quadratic_in_gm(with_gm(circuit, high), square, linear)
+  parabola_between(square, linear, low.units, gm.units, high.units)
+
+  prove start_ratio_is_above_one(circuit)
 }
 
 // The factors of gm² and of gm in Rm (gm C3)² - gm C1 C2.
-spec fn gm_terms(board: Board, product: Int) -> (Int, Int) {
-  across = shunt_and_stray(board)
+spec fn gm_terms(circuit: Circuit) -> (Int, Int) {
+  (product, across) = (circuit.c1 * circuit.c2, shunt_and_stray(circuit))
   (
-    board.crystal.motional_resistance_ohms.units * (across * across)
+    circuit.crystal.motional_resistance_ohms.units * (across * across)
       * 100_000_000_000_000_000_000_000_000_000_000_000_000,
     -product * 10_000_000_000_000_000_000_000_000 * 10_000_000_000_000_000_000_000_000,
   )
 }
 
-proof fn is_quadratic_in_gm(board: Board, product: Int, square: Int, linear: Int) {
-  require (square, linear) == gm_terms(board, product)
+proof fn is_quadratic_in_gm(circuit: Circuit, square: Int, linear: Int) {
+  require (square, linear) == gm_terms(circuit)
 
-  spec gm = board.transconductance_ma_per_v.units
+  spec gm = circuit.transconductance_ma_per_v
 
-  claim feedthrough(board) - drive(board) * product == square * gm * gm + linear * gm
+  claim feedthrough(circuit) - drive(gm) * (circuit.c1 * circuit.c2)
+    == square * gm.units * gm.units + linear * gm.units
 }
 
-pub proof fn more_gm_keeps_the_margin(board: Board, more: Board, a: Int, b: Int) {
-  require 0 <= a, 0 <= b, has_more_gm(board, more)
+pub proof fn more_gm_keeps_the_margin(circuit: Circuit, less: Transconductance) {
+  require less <= circuit.transconductance_ma_per_v
 
-  claim if margin_is_above_five(board, a, b) { margin_is_above_five(more, a, b) }
+  claim if margin_is_above_five(with_gm(circuit, less)) { margin_is_above_five(circuit) }
 
-  prove loss(board) == loss(more)
-
-  mul_monotonic(drive(board), drive(more), a * b)
+  mul_monotonic(drive(less), drive(circuit.transconductance_ma_per_v), circuit.c1 * circuit.c2)
 }
 
-proof fn can_swap(board: Board, a: Int, b: Int) {
-  claim works_at(board, a, b) == works_at(board, b, a)
+proof fn can_swap(circuit: Circuit, allowed: Capacitance) {
+  claim works_at(circuit, allowed) == works_at(mirrored(circuit), allowed)
 }
 
-proof fn works_between(board: Board, low: Int, x: Int, high: Int, other: Int) {
-  require 0 <= low <= x <= high, 0 <= other
-  require works_at(board, low, other), works_at(board, high, other)
+proof fn c1_between(circuit: Circuit, allowed: Capacitance, low: Quanta, high: Quanta) {
+  require low <= circuit.c1 <= high
+  require works_at(with_c1(circuit, low), allowed), works_at(with_c1(circuit, high), allowed)
 
-  claim works_at(board, x, other)
+  claim works_at(circuit, allowed)
 
-  load_between(board, low, x, high, other)
-  margin_between(board, low, x, high, other)
-  start_between(board, low, x, high, other)
+  load_between(circuit, allowed, low, high)
+  margin_between(circuit, low, high)
+  start_between(circuit, low, high)
 }
 
-// With the other capacitor fixed, each bound on the load is linear in x.
-proof fn load_between(board: Board, low: Int, x: Int, high: Int, other: Int) {
-  require 0 <= low <= x <= high, 0 <= other
-  require load_is_allowed(board, low, other), load_is_allowed(board, high, other)
+// C2 is the C1 of the mirrored circuit.
+proof fn c2_between(circuit: Circuit, allowed: Capacitance, low: Quanta, high: Quanta) {
+  require low <= circuit.c2 <= high
+  require works_at(with_c2(circuit, low), allowed), works_at(with_c2(circuit, high), allowed)
 
-  claim load_is_allowed(board, x, other)
+  claim works_at(circuit, allowed)
 
-  ideal = (board.crystal.target_load_pf.units - board.stray_pf.units) * 10_000
-  allowed = board.allowed_deviation_pf.units * 10_000
-  line_between(other - (ideal - allowed), low, x, high)  // the lower bound
-  line_between(other - (ideal + allowed), low, x, high)  // the upper bound
+  can_swap(with_c2(circuit, low), allowed)
+  can_swap(with_c2(circuit, high), allowed)
+  c1_between(mirrored(circuit), allowed, low, high)
+  can_swap(circuit, allowed)
 }
 
-// With the other capacitor fixed, the gain that's needed is convex in x, and what's offered is
-// linear.
-proof fn margin_between(board: Board, low: Int, x: Int, high: Int, other: Int) {
-  require low <= x <= high
-  require margin_is_above_five(board, low, other), margin_is_above_five(board, high, other)
+// With C2 fixed, each bound on the load is linear in C1.
+proof fn load_between(circuit: Circuit, allowed: Capacitance, low: Quanta, high: Quanta) {
+  require low <= circuit.c1 <= high
+  require load_is_allowed(with_c1(circuit, low), allowed)
+  require load_is_allowed(with_c1(circuit, high), allowed)
 
-  claim margin_is_above_five(board, x, other)
+  claim load_is_allowed(circuit, allowed)
 
-  across = shunt_and_stray(board)
-  slope = other + across
-  offset = across * other
-  k = 5 * loss(board)
+  ideal = (circuit.crystal.target_load_pf.units - circuit.stray_pf.units) * 10_000
+  room = allowed.units * 10_000
+  line_between(circuit.c2 - (ideal - room), low, circuit.c1, high)  // the lower bound
+  line_between(circuit.c2 - (ideal + room), low, circuit.c1, high)  // the upper bound
+}
+
+// With C2 fixed, the gain that's needed is convex in C1, and what's offered is linear.
+proof fn margin_between(circuit: Circuit, low: Quanta, high: Quanta) {
+  require low <= circuit.c1 <= high
+  require margin_is_above_five(with_c1(circuit, low))
+  require margin_is_above_five(with_c1(circuit, high))
+
+  claim margin_is_above_five(circuit)
+
+  across = shunt_and_stray(circuit)
+  slope = circuit.c2 + across
+  offset = across * circuit.c2
+  offered = drive(circuit.transconductance_ma_per_v) * circuit.c2
+  k = 5 * loss(circuit.crystal)
   prove k >= 0
-  parabola_between(k * (slope * slope), 2 * k * slope * offset - drive(board) * other, low, x, high)
+  parabola_between(k * (slope * slope), 2 * k * slope * offset - offered, low, circuit.c1, high)
 }
 
-// The same goes for the start ratio, since its extra term doesn't depend on x.
-proof fn start_between(board: Board, low: Int, x: Int, high: Int, other: Int) {
-  require low <= x <= high
-  require start_ratio_is_above_one(board, low, other)
-  require start_ratio_is_above_one(board, high, other)
+// The same goes for the start ratio, since its extra term doesn't depend on C1.
+proof fn start_between(circuit: Circuit, low: Quanta, high: Quanta) {
+  require low <= circuit.c1 <= high
+  require start_ratio_is_above_one(with_c1(circuit, low))
+  require start_ratio_is_above_one(with_c1(circuit, high))
 
-  claim start_ratio_is_above_one(board, x, other)
+  claim start_ratio_is_above_one(circuit)
 
-  across = shunt_and_stray(board)
-  slope = other + across
-  offset = across * other
-  k = loss(board)
+  across = shunt_and_stray(circuit)
+  slope = circuit.c2 + across
+  offset = across * circuit.c2
+  offered = drive(circuit.transconductance_ma_per_v) * circuit.c2
+  k = loss(circuit.crystal)
   prove k >= 0
-  parabola_between(k * (slope * slope), 2 * k * slope * offset - drive(board) * other, low, x, high)
+  parabola_between(k * (slope * slope), 2 * k * slope * offset - offered, low, circuit.c1, high)
 }
 
 proof fn line_between(slope: Int, low: Int, x: Int, high: Int) {
@@ -283,8 +305,8 @@ proof fn dividing_keeps_close(top: F64, bottom: F64, other: F64) {
   claim (top / bottom - top / other).abs() <= top / bottom * 1e-12 + 1e-30
 }
 
-pub proof fn rounding_keeps_a_load_allowed(board: Board, c1: Quanta, c2: Quanta) {
-  spec off = (load(board, c1, c2) - board.crystal.target_load_pf.units).abs()
+pub proof fn rounding_keeps_a_load_allowed(circuit: Circuit, allowed: Capacitance) {
+  spec off = (load(circuit) - circuit.crystal.target_load_pf.units).abs()
 
-  claim (off <= board.allowed_deviation_pf.units) == load_is_allowed(board, c1, c2)
+  claim (off <= allowed.units) == load_is_allowed(circuit, allowed)
 }
