@@ -1,177 +1,3 @@
-import ./circuit { Crystal }
-import ./helpers { is_close, place }
-import ./samples { lopsided, mcu, part, watch }
-
-test "each corner has its own load and margin" {
-  pair = evaluate(mcu, part(15, 5), part(22, 10))
-  expect pair.corners.map(corner => "{corner.c1}/{corner.c2} {corner.load_pf}")
-    == ["low/low 11.286", "low/high 11.968", "high/low 11.772", "high/high 12.541"]
-
-  expect pair.corners.map(corner => corner.gain_margin.to_fixed(4))
-    == ["18.0025", "16.0361", "17.3212", "15.4712"]
-
-  expect pair.worst_deviation_pf == 0.714
-  expect is_close(pair.worst_gain_margin, 15.471182268801)
-}
-
-test "the load limits a pair that has gain to spare" {
-  under = evaluate(mcu, part(15, 5), part(22, 10))
-  expect place(under.limit) == (:load, :low, :low, none, none)
-    and is_close(under.limit.usage, 1.428)
-
-  over = evaluate(mcu, part(18, 1), part(19, 1))
-  expect place(over.limit) == (:load, :high, :high, none, none)
-}
-
-test "the gain limits a pair whose load has room to spare" {
-  pair = evaluate(Design { ..mcu, transconductance_ma_per_v: 1.6 }, part(18, 1), part(18, 1))
-  expect place(pair.limit) == (:gain_margin, :high, :high, none, none)
-}
-
-// Returns a design in which a pair's load has exactly the given usage. The target doesn't affect
-// the other two shares, so it's moved until the load's is the same float.
-fn tied_design(base: Design, pair: Pair, usage: F64) -> Design {
-  for allowed in reverse 1..100_000_000_000_000 {
-    off = (usage * F64(allowed)).round().to_int() else panic("the usage is too large")
-    if F64(off) / F64(allowed) != usage { continue }
-    target_load_pf = pair.corners[0].load_pf + Picofarads.units(off)
-    return Design {
-      ..base,
-      crystal: Crystal { ..base.crystal, target_load_pf },
-      allowed_deviation_pf: Picofarads.units(allowed),
-    }
-  }
-
-  panic("no tie was found")
-}
-
-test "the gain is named when it ties with the load" {
-  c = part(18, 5)
-  untied = evaluate(mcu, c, c)
-  tied = tied_design(mcu, untied, 5.0 / untied.worst_gain_margin)
-  pair = evaluate(tied, c, c)
-  expect pair.limit.usage
-    == F64(pair.worst_deviation_pf.units) / F64(tied.allowed_deviation_pf.units)
-  expect place(pair.limit) == (:gain_margin, :high, :high, none, none)
-
-  tighter = Design { ..tied, allowed_deviation_pf: tied.allowed_deviation_pf - 0.001 }
-  expect place(evaluate(tighter, c, c).limit) == (:load, :low, :low, none, none)
-}
-
-test "the start ratio is named when it ties with the load" {
-  c = part(10, 5)
-  strong = Design { ..watch, transconductance_ma_per_v: 0.05 }
-  untied = evaluate(strong, c, c)
-  tied = tied_design(strong, untied, 1.0 / untied.worst_start_ratio)
-  pair = evaluate(tied, c, c)
-  expect pair.limit.usage
-    == F64(pair.worst_deviation_pf.units) / F64(tied.allowed_deviation_pf.units)
-  expect place(pair.limit) == (:start_ratio, :low, :low, none, none)
-
-  tighter = Design { ..tied, allowed_deviation_pf: tied.allowed_deviation_pf - 0.001 }
-  expect place(evaluate(tighter, c, c).limit) == (:load, :low, :low, none, none)
-}
-
-test "the gain is named when it ties with the start ratio, even at a later corner" {
-  (start_ratio, requirement, end) =
-    each((2.0, Requirement.gain_margin, End.high), (1.999, Requirement.start_ratio, End.low))
-
-  easy = Corner { c1: :low, c2: :low, load_pf: 12, gain_margin: 20.0, start_ratio: 4.0 }
-  corners: List<Corner> = [
-    Corner { ..easy, start_ratio },
-    Corner { ..easy, c2: :high },
-    Corner { ..easy, c1: :high },
-    Corner { ..easy, c1: :high, c2: :high, gain_margin: 10.0 },
-  ]
-
-  expect place(summarize(mcu, part(18, 5), part(18, 5), corners).limit)
-    == (requirement, end, end, none, none)
-}
-
-test "the first corner is named when two corners tie" {
-  // The load is 0.45 pF under the target at low/low, and 0.45 pF over it at high/high.
-  expect place(evaluate(mcu, part(18, 5), part(18, 5)).limit) == (:load, :low, :low, none, none)
-
-  // C1 is exact, so low/high and high/high are the same circuit.
-  weak = Design { ..mcu, transconductance_ma_per_v: 1 }
-  expect place(evaluate(weak, part(18, 0), part(18, 5)).limit)
-    == (:gain_margin, :low, :high, none, none)
-
-  strong = Design { ..mcu, transconductance_ma_per_v: 100 }
-  expect place(evaluate(strong, part(18, 0), part(18, 5)).limit)
-    == (:start_ratio, :low, :low, none, none)
-}
-
-test "a start ratio that falls short of one by less than a float can show doesn't qualify" {
-  // Rm gm C3² is exactly C1 C2, and at 1 Hz the rest of the divisor is under 1e-16 of that.
-  c3 = Picofarads(each(1..=40))
-  design = Design {
-    crystal: Crystal {
-      frequency_hz: 1,
-      motional_resistance_ohms: 1,
-      shunt_pf: c3,
-      target_load_pf: 0,
-    },
-    stray_pf: 0,
-    transconductance_ma_per_v: 1_000,
-    allowed_deviation_pf: 100,
-  }
-
-  pair = evaluate(design, part(c3, 0), part(c3, 0))
-  expect is_close(pair.worst_start_ratio, 1.0, 1e-14) and not qualifies(design, pair)
-  expect with_failures(design, pair).failed_requirements() == [:start_ratio]
-
-  weaker = Design { ..design, transconductance_ma_per_v: 999.999_999 }
-  expect qualifies(weaker, evaluate(weaker, part(c3, 0), part(c3, 0)))
-}
-
-test "a lopsided pair is weakest when its small capacitor is low" {
-  design = Design {
-    ..mcu,
-    crystal: Crystal { ..mcu.crystal, target_load_pf: 7.5 },
-    transconductance_ma_per_v: 2.7,
-    allowed_deviation_pf: 1,
-  }
-
-  pair = evaluate(design, part(5, 10), part(47, 10))
-  expect place(pair.limit) == (:gain_margin, :low, :high, none, none)
-  expect pair.corners.map(corner => corner.gain_margin > 5.0) == [true, false, true, true]
-  expect not qualifies(design, pair)
-}
-
-test "a load that's exactly at the allowed deviation qualifies" {
-  pair = evaluate(mcu, part(18, 5), part(18, 5))
-  expect qualifies(Design { ..mcu, allowed_deviation_pf: 0.45 }, pair)
-  expect not qualifies(Design { ..mcu, allowed_deviation_pf: 0.449 }, pair)
-}
-
-test "a capacitor that may be zero leaves no margin" {
-  pair = evaluate(mcu, Capacitor { value_pf: 0.2, tolerance: :pf(0.25) }, part(18, 5))
-  expect pair.worst_gain_margin == 0.0
-    and place(pair.limit) == (:gain_margin, :low, :low, none, none)
-}
-
-test "the limit says whether a pair qualifies" (design: Design, c1: Capacitor, c2: Capacitor) {
-  pair = evaluate(design, c1, c2)
-  expect pair.corners.has(pair.limit.corner)
-
-  // The decision rounds π up, so it refuses a figure within a billionth of the required one.
-  expect if qualifies(design, pair) {
-    pair.limit.usage <= 1.0
-  } else {
-    pair.limit.usage > 0.999999999
-  }
-}
-
-test "a pair has a failure just when it doesn't qualify" (
-  design: Design,
-  c1: Capacitor,
-  c2: Capacitor,
-) {
-  pair = evaluate(design, c1, c2)
-  expect with_failures(design, pair).failures.is_empty() == qualifies(design, pair)
-}
-
 test "a figure that falls just short isn't shown as five, or as one" {
   expect corner_row(Corner {
     c1: :low,
@@ -186,16 +12,4 @@ test "a margin is only marked as above five where its digits don't show that" {
   margins = [4.999_999_999_999_999, 5.0, 5.000_000_000_000_001, 5.009_999, 5.01, 6.001]
   expect margins.map(margin => figure_text(margin, 5))
     == ["4.99", "5.00", ">5.00", ">5.00", "5.01", "6.00"]
-}
-
-test "each placement of two parts has its own figures" {
-  placed = [(22, 15), (15, 18)].map(
-    ((c1, c2)) => evaluate(lopsided, part(Picofarads(c1), 2), part(Picofarads(c2), 2))
-  )
-  expect placed.map(pair => pair.worst_deviation_pf) == [0.884, 0.7]
-  expect placed.all(pair => qualifies(lopsided, pair))
-
-  weak = Design { ..lopsided, transconductance_ma_per_v: 1.443 }
-  pair = evaluate(weak, part(18, 2), part(15, 2))
-  expect figure_text(pair.worst_gain_margin, 5) == "4.98" and not qualifies(weak, pair)
 }

@@ -4,12 +4,14 @@ part present_pair_lemmas
 
 import ./capacitor { Capacitor }
 import ./design { Design }
+import ./evaluation { evaluate }
 import ./figures
 import ./harms
-import ./pair { Pair, evaluate, qualifies }
+import ./pair { Pair }
 import ./ranking { Choice, choice, is_accounted_for, is_ranked }
 import ./rules
 import ./search { Count, Outcome, is_recommendable }
+import ./verdict { qualifies }
 
 // The two capacitors on a board's parts list, the way round that they're fitted.
 pub data PresentPair {

@@ -3,13 +3,16 @@
 part search_lemmas
 
 import ./capacitor { Capacitor }
-import ./design { Design, Ends, has_same_pins }
+import ./design { Design, has_same_pins }
+import ./evaluation { evaluate }
 import ./figures
-import ./pair { Pair, evaluate, is_ruled_out_at, qualifies, with_failures }
+import ./pair { Pair }
 import ./ranking {
   Choice, choice, is_accounted_for, is_as_near, is_candidate, is_earlier, is_in_order, is_listed,
 }
 import ./rules
+import ./shortcut { is_ruled_out }
+import ./verdict { qualifies, with_failures }
 
 pub type Count = Int where it >= 1
 
@@ -172,11 +175,6 @@ fn tried_with(design: Design, parts: [Capacitor], j: Size) -> Int {
   if has_same_pins(design) { j + 1 } else { parts.size }
 }
 
-// The corners that are most often a pair's worst. They suit a design without ranges too, since a
-// single figure is the same at either end, and these ends are never reported.
-const heaviest = Ends { c1: :high, c2: :high, stray: :high, gm: :low }
-const lightest = Ends { c1: :low, c2: :low, stray: :low, gm: :high }
-
 // Says whether a corner or two show that a pair can be neither kept nor the nearest. Most pairs end
 // here, and are spared the rest of their corners.
 fn is_hopeless(
@@ -203,8 +201,7 @@ fn is_hopeless(
     design.allowed_deviation_pf
   }
 
-  is_ruled_out_at(design, c1, c2, heaviest, cutoff_pf, nearest.limit.usage)
-    or is_ruled_out_at(design, c1, c2, lightest, cutoff_pf, nearest.limit.usage)
+  is_ruled_out(design, c1, c2, cutoff_pf, nearest.limit.usage)
 }
 
 // Keeps the pair if it qualifies, is the right way round, and is among the best `count` so far.
