@@ -9,6 +9,7 @@ import ./src/circuit
 import ./src/design
 import ./src/harms
 import ./src/pair
+import ./src/placement
 import ./src/present_pair
 import ./src/search
 
@@ -41,7 +42,7 @@ pub type Pair = pair.Pair
 pub type Count = search.Count
 pub type Outcome = search.Outcome
 
-pub type PresentPair = present_pair.PresentPair
+pub type PresentPair = placement.PresentPair
 
 // Tries every pair of the capacitors that `stock` reports, either way round, and returns the best
 // `count` of those that qualify, or else the nearest miss. `stock` is called once, and its failure

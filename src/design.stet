@@ -2,6 +2,7 @@
 
 import ./capacitor { Capacitance, Capacitor, End, Quanta, quanta, quanta_at }
 import ./circuit { Circuit, Crystal, Transconductance }
+import ./placement { Placement }
 import ./range { Range }
 import ./rules
 
@@ -47,15 +48,15 @@ fn output_pin(design: Design) -> Range<PinCapacitance> {
 // may be asked for, since both ends of such an input are that figure.
 pub data Ends { c1: End, c2: End, stray: End?, gm: End? }
 
-pub inline fn circuit_at(design: Design, c1: Capacitor, c2: Capacitor, ends: Ends) -> Circuit {
-  claim result == rules.circuit_at(design, c1, c2, ends)
+pub inline fn circuit_at(design: Design, placed: Placement, ends: Ends) -> Circuit {
+  claim result == rules.circuit_at(design, placed, ends)
 
   Circuit {
     crystal: design.crystal,
     stray_pf: strays(design).at(ends.stray),
     transconductance_ma_per_v: gms(design).at(ends.gm),
-    c1: with_pin(c1, input_pin(design), ends.c1),
-    c2: with_pin(c2, output_pin(design), ends.c2),
+    c1: with_pin(placed.c1, input_pin(design), ends.c1),
+    c2: with_pin(placed.c2, output_pin(design), ends.c2),
   }
 }
 

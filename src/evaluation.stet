@@ -5,26 +5,27 @@ import ./circuit { required_margin, required_start_ratio }
 import ./design { Design, Ends, circuit_at, corner_count, ends_at }
 import ./figures
 import ./pair { Corner, Limit, Pair }
+import ./placement { Placement }
 
 // Leaves out the pair's failures, which take slow arithmetic. A miss gets them from `with_failures`
 // once it's known to be the nearest.
-pub fn evaluate(design: Design, c1: Capacitor, c2: Capacitor) -> Pair {
-  claim result.c1 == c1 and result.c2 == c2
+pub fn evaluate(design: Design, placed: Placement) -> Pair {
+  claim figures.placement_of(result) == placed
   claim figures.is_accurate(design, result)
 
-  corners = List.filled_by(corner_count(design), i => corner_at(design, c1, c2, ends_at(design, i)))
-  prove figures.has_its_corners(design, c1, c2, corners)
-  pair = summarize(design, c1, c2, corners)
+  corners = List.filled_by(corner_count(design), i => corner_at(design, placed, ends_at(design, i)))
+  prove figures.has_its_corners(design, placed, corners)
+  pair = summarize(design, placed, corners)
   proof figures.summary_is_accurate(design, pair)
   pair
 }
 
 // Finds the worst figures of a pair's corners, and its limit.
-fn summarize(design: Design, c1: Capacitor, c2: Capacitor, take corners: List<Corner>) -> Pair {
+fn summarize(design: Design, placed: Placement, take corners: List<Corner>) -> Pair {
   proved require corners.size > 0
   proved require every corner in corners { figures.is_in_range(corner) }
 
-  claim result.c1 == c1 and result.c2 == c2 and identical(result.corners, corners)
+  claim figures.placement_of(result) == placed and identical(result.corners, corners)
   claim figures.sums_up_its_corners(design, result)
   claim figures.names_its_limit(design, result), result.failures.is_empty()
 
@@ -62,8 +63,8 @@ fn summarize(design: Design, c1: Capacitor, c2: Capacitor, take corners: List<Co
   prove corners.first_where(corner => deviation(design, corner) == worst_deviation_pf) == farthest
 
   Pair {
-    c1,
-    c2,
+    c1: placed.c1,
+    c2: placed.c2,
     corners,
     worst_deviation_pf,
     worst_gain_margin: weakest.gain_margin,
@@ -73,8 +74,8 @@ fn summarize(design: Design, c1: Capacitor, c2: Capacitor, take corners: List<Co
 }
 
 // It's inline so that what depends only on the design isn't worked out again for each corner.
-pub inline fn corner_at(design: Design, c1: Capacitor, c2: Capacitor, ends: Ends) -> Corner {
-  circuit = circuit_at(design, c1, c2, ends)
+pub inline fn corner_at(design: Design, placed: Placement, ends: Ends) -> Corner {
+  circuit = circuit_at(design, placed, ends)
   Corner {
     c1: ends.c1,
     c2: ends.c2,

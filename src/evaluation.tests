@@ -2,10 +2,10 @@ import ./capacitor { End }
 import ./circuit { Crystal }
 import ./helpers { is_close, place }
 import ./pair { Requirement }
-import ./samples { mcu, part, watch }
+import ./samples { mcu, part, placing, watch }
 
 test "each corner has its own load and margin" {
-  pair = evaluate(mcu, part(15, 5), part(22, 10))
+  pair = evaluate(mcu, placing(part(15, 5), part(22, 10)))
   expect pair.corners.map(corner => "{corner.c1}/{corner.c2} {corner.load_pf}")
     == ["low/low 11.286", "low/high 11.968", "high/low 11.772", "high/high 12.541"]
 
@@ -17,16 +17,17 @@ test "each corner has its own load and margin" {
 }
 
 test "the load limits a pair that has gain to spare" {
-  under = evaluate(mcu, part(15, 5), part(22, 10))
+  under = evaluate(mcu, placing(part(15, 5), part(22, 10)))
   expect place(under.limit) == (:load, :low, :low, none, none)
     and is_close(under.limit.usage, 1.428)
 
-  over = evaluate(mcu, part(18, 1), part(19, 1))
+  over = evaluate(mcu, placing(part(18, 1), part(19, 1)))
   expect place(over.limit) == (:load, :high, :high, none, none)
 }
 
 test "the gain limits a pair whose load has room to spare" {
-  pair = evaluate(Design { ..mcu, transconductance_ma_per_v: 1.6 }, part(18, 1), part(18, 1))
+  pair =
+    evaluate(Design { ..mcu, transconductance_ma_per_v: 1.6 }, placing(part(18, 1), part(18, 1)))
   expect place(pair.limit) == (:gain_margin, :high, :high, none, none)
 }
 
@@ -49,29 +50,29 @@ fn tied_design(base: Design, pair: Pair, usage: F64) -> Design {
 
 test "the gain is named when it ties with the load" {
   c = part(18, 5)
-  untied = evaluate(mcu, c, c)
+  untied = evaluate(mcu, placing(c, c))
   tied = tied_design(mcu, untied, 5.0 / untied.worst_gain_margin)
-  pair = evaluate(tied, c, c)
+  pair = evaluate(tied, placing(c, c))
   expect pair.limit.usage
     == F64(pair.worst_deviation_pf.units) / F64(tied.allowed_deviation_pf.units)
   expect place(pair.limit) == (:gain_margin, :high, :high, none, none)
 
   tighter = Design { ..tied, allowed_deviation_pf: tied.allowed_deviation_pf - 0.001 }
-  expect place(evaluate(tighter, c, c).limit) == (:load, :low, :low, none, none)
+  expect place(evaluate(tighter, placing(c, c)).limit) == (:load, :low, :low, none, none)
 }
 
 test "the start ratio is named when it ties with the load" {
   c = part(10, 5)
   strong = Design { ..watch, transconductance_ma_per_v: 0.05 }
-  untied = evaluate(strong, c, c)
+  untied = evaluate(strong, placing(c, c))
   tied = tied_design(strong, untied, 1.0 / untied.worst_start_ratio)
-  pair = evaluate(tied, c, c)
+  pair = evaluate(tied, placing(c, c))
   expect pair.limit.usage
     == F64(pair.worst_deviation_pf.units) / F64(tied.allowed_deviation_pf.units)
   expect place(pair.limit) == (:start_ratio, :low, :low, none, none)
 
   tighter = Design { ..tied, allowed_deviation_pf: tied.allowed_deviation_pf - 0.001 }
-  expect place(evaluate(tighter, c, c).limit) == (:load, :low, :low, none, none)
+  expect place(evaluate(tighter, placing(c, c)).limit) == (:load, :low, :low, none, none)
 }
 
 test "the gain is named when it ties with the start ratio, even at a later corner" {
@@ -86,26 +87,27 @@ test "the gain is named when it ties with the start ratio, even at a later corne
     Corner { ..easy, c1: :high, c2: :high, gain_margin: 10.0 },
   ]
 
-  expect place(summarize(mcu, part(18, 5), part(18, 5), corners).limit)
+  expect place(summarize(mcu, placing(part(18, 5), part(18, 5)), corners).limit)
     == (requirement, end, end, none, none)
 }
 
 test "the first corner is named when two corners tie" {
   // The load is 0.45 pF under the target at low/low, and 0.45 pF over it at high/high.
-  expect place(evaluate(mcu, part(18, 5), part(18, 5)).limit) == (:load, :low, :low, none, none)
+  expect place(evaluate(mcu, placing(part(18, 5), part(18, 5))).limit)
+    == (:load, :low, :low, none, none)
 
   // C1 is exact, so low/high and high/high are the same circuit.
   weak = Design { ..mcu, transconductance_ma_per_v: 1 }
-  expect place(evaluate(weak, part(18, 0), part(18, 5)).limit)
+  expect place(evaluate(weak, placing(part(18, 0), part(18, 5))).limit)
     == (:gain_margin, :low, :high, none, none)
 
   strong = Design { ..mcu, transconductance_ma_per_v: 100 }
-  expect place(evaluate(strong, part(18, 0), part(18, 5)).limit)
+  expect place(evaluate(strong, placing(part(18, 0), part(18, 5))).limit)
     == (:start_ratio, :low, :low, none, none)
 }
 
 test "a capacitor that may be zero leaves no margin" {
-  pair = evaluate(mcu, Capacitor { value_pf: 0.2, tolerance: :pf(0.25) }, part(18, 5))
+  pair = evaluate(mcu, placing(Capacitor { value_pf: 0.2, tolerance: :pf(0.25) }, part(18, 5)))
   expect pair.worst_gain_margin == 0.0
     and place(pair.limit) == (:gain_margin, :low, :low, none, none)
 }

@@ -4,33 +4,33 @@
 
 part figures_lemmas
 
-import ./capacitor { Capacitor, End }
+import ./capacitor { End }
 import ./circuit { Circuit }
 import ./design { Design, Ends }
 import ./pair { Corner, Pair, Requirement }
-import ./rules
+import ./placement { Placement }
+import ./rules { swapped }
 
 // The parts meet all three requirements exactly, and their reported start ratio shows it too.
-pub spec fn qualifies(design: Design, c1: Capacitor, c2: Capacitor) -> Bool {
+pub spec fn qualifies(design: Design, placed: Placement) -> Bool {
   opaque
-  rules.works_at_every_corner(design, c1, c2) and worst_start_ratio(design, c1, c2) > 1.0
+  rules.works_at_every_corner(design, placed) and worst_start_ratio(design, placed) > 1.0
 }
 
 // One requirement's share of `qualifies`.
-pub spec fn meets(design: Design, c1: Capacitor, c2: Capacitor, requirement: Requirement) -> Bool {
+pub spec fn meets(design: Design, placed: Placement, requirement: Requirement) -> Bool {
   opaque
-  (every ends: Ends { meets_at(design, c1, c2, ends, requirement) })
-    and (requirement != :start_ratio or worst_start_ratio(design, c1, c2) > 1.0)
+  (every ends: Ends { meets_at(design, placed, ends, requirement) })
+    and (requirement != :start_ratio or worst_start_ratio(design, placed) > 1.0)
 }
 
 pub spec fn meets_at(
   design: Design,
-  c1: Capacitor,
-  c2: Capacitor,
+  placed: Placement,
   ends: Ends,
   requirement: Requirement,
 ) -> Bool {
-  circuit = rules.circuit_at(design, c1, c2, ends)
+  circuit = rules.circuit_at(design, placed, ends)
   match requirement {
     :load => rules.load_is_allowed(circuit, design.allowed_deviation_pf)
     :gain_margin => rules.margin_is_above_five(circuit)
@@ -41,24 +41,19 @@ pub spec fn meets_at(
 // Everything that `pair` says about its two parts is true. It may not list its failures yet.
 pub spec fn is_accurate(design: Design, pair: Pair) -> Bool {
   opaque
-  has_its_corners(design, pair.c1, pair.c2, pair.corners)
-    and pair.worst_deviation_pf.units == worst_deviation(design, pair.c1, pair.c2)
-    and identical(pair.worst_gain_margin, worst_margin(design, pair.c1, pair.c2))
-    and identical(pair.worst_start_ratio, worst_start_ratio(design, pair.c1, pair.c2))
-    and pair.limit.usage == worst_usage(design, pair.c1, pair.c2)
+  has_its_corners(design, placement_of(pair), pair.corners)
+    and pair.worst_deviation_pf.units == worst_deviation(design, placement_of(pair))
+    and identical(pair.worst_gain_margin, worst_margin(design, placement_of(pair)))
+    and identical(pair.worst_start_ratio, worst_start_ratio(design, placement_of(pair)))
+    and pair.limit.usage == worst_usage(design, placement_of(pair))
     and names_its_limit(design, pair)
     and (pair.failures.is_empty() or names_its_failures(design, pair))
 }
 
 // Every corner is there once, in order, with the right figures.
-pub spec fn has_its_corners(
-  design: Design,
-  c1: Capacitor,
-  c2: Capacitor,
-  corners: [Corner],
-) -> Bool {
+pub spec fn has_its_corners(design: Design, placed: Placement, corners: [Corner]) -> Bool {
   corners.size == 4 * stray_ends(design) * gm_ends(design) and every i, corner in corners {
-    is_at(design, ends_of(corner), i) and is_corner(design, c1, c2, corner)
+    is_at(design, ends_of(corner), i) and is_corner(design, placed, corner)
   }
 }
 
@@ -88,12 +83,14 @@ spec fn gm_ends(design: Design) -> Int {
   if rules.gm_at(design, :low) < rules.gm_at(design, :high) { 2 } else { 1 }
 }
 
+pub spec fn placement_of(pair: Pair) -> Placement { Placement { c1: pair.c1, c2: pair.c2 } }
+
 pub spec fn ends_of(corner: Corner) -> Ends {
   Ends { c1: corner.c1, c2: corner.c2, stray: corner.stray, gm: corner.gm }
 }
 
-pub spec fn is_corner(design: Design, c1: Capacitor, c2: Capacitor, corner: Corner) -> Bool {
-  circuit = rules.circuit_at(design, c1, c2, ends_of(corner))
+pub spec fn is_corner(design: Design, placed: Placement, corner: Corner) -> Bool {
+  circuit = rules.circuit_at(design, placed, ends_of(corner))
   corner.load_pf.units == rules.load(circuit)
     and rules.is_gain_margin(circuit, corner.gain_margin)
     and identical(corner.gain_margin, circuit.gain_margin())
@@ -122,7 +119,7 @@ pub spec fn names_its_failures(design: Design, pair: Pair) -> Bool {
   opaque
   failures = pair.failures
   (every requirement: Requirement {
-    is_named(pair, requirement) == not meets(design, pair.c1, pair.c2, requirement)
+    is_named(pair, requirement) == not meets(design, placement_of(pair), requirement)
   })
     and (every i in 1..failures.size {
       turn(failures[i - 1].requirement) < turn(failures[i].requirement)
@@ -157,45 +154,45 @@ spec fn is_worst(design: Design, pair: Pair, corner: Corner, requirement: Requir
 }
 
 // In steps of 0.001 pF.
-pub spec fn worst_deviation(design: Design, c1: Capacitor, c2: Capacitor) -> Int {
+pub spec fn worst_deviation(design: Design, placed: Placement) -> Int {
   opaque
 
   claim 0 <= result <= 400_000_000_000_000
-  claim every ends: Ends { deviation_at(design, c1, c2, ends) <= result }
-  claim any ends: Ends { deviation_at(design, c1, c2, ends) == result }
+  claim every ends: Ends { deviation_at(design, placed, ends) <= result }
+  claim any ends: Ends { deviation_at(design, placed, ends) == result }
 
-  most(ends => deviation_at(design, c1, c2, ends))
+  most(ends => deviation_at(design, placed, ends))
 }
 
-pub spec fn worst_margin(design: Design, c1: Capacitor, c2: Capacitor) -> F64 {
+pub spec fn worst_margin(design: Design, placed: Placement) -> F64 {
   opaque
 
   claim is_figure(result)
-  claim every ends: Ends { result <= margin_at(design, c1, c2, ends) }
-  claim any ends: Ends { identical(margin_at(design, c1, c2, ends), result) }
+  claim every ends: Ends { result <= margin_at(design, placed, ends) }
+  claim any ends: Ends { identical(margin_at(design, placed, ends), result) }
 
-  least(ends => margin_at(design, c1, c2, ends))
+  least(ends => margin_at(design, placed, ends))
 }
 
-pub spec fn worst_start_ratio(design: Design, c1: Capacitor, c2: Capacitor) -> F64 {
+pub spec fn worst_start_ratio(design: Design, placed: Placement) -> F64 {
   opaque
 
   claim is_figure(result)
-  claim every ends: Ends { result <= ratio_at(design, c1, c2, ends) }
-  claim any ends: Ends { identical(ratio_at(design, c1, c2, ends), result) }
+  claim every ends: Ends { result <= ratio_at(design, placed, ends) }
+  claim any ends: Ends { identical(ratio_at(design, placed, ends), result) }
 
-  least(ends => ratio_at(design, c1, c2, ends))
+  least(ends => ratio_at(design, placed, ends))
 }
 
 // The largest share of an allowance that any corner uses.
-pub spec fn worst_usage(design: Design, c1: Capacitor, c2: Capacitor) -> F64 {
+pub spec fn worst_usage(design: Design, placed: Placement) -> F64 {
   opaque
 
   claim result >= 0.0
 
   max(
-    load_usage(design, worst_deviation(design, c1, c2)),
-    max(5.0 / worst_margin(design, c1, c2), 1.0 / worst_start_ratio(design, c1, c2)),
+    load_usage(design, worst_deviation(design, placed)),
+    max(5.0 / worst_margin(design, placed), 1.0 / worst_start_ratio(design, placed)),
   )
 }
 
@@ -215,28 +212,28 @@ spec fn deviation(design: Design, load: Int) -> Int {
   (load - design.crystal.target_load_pf.units).abs()
 }
 
-pub spec fn deviation_at(design: Design, c1: Capacitor, c2: Capacitor, ends: Ends) -> Int {
+pub spec fn deviation_at(design: Design, placed: Placement, ends: Ends) -> Int {
   opaque
 
   claim 0 <= result <= 400_000_000_000_000
 
-  deviation(design, rules.load(rules.circuit_at(design, c1, c2, ends)))
+  deviation(design, rules.load(rules.circuit_at(design, placed, ends)))
 }
 
-pub spec fn margin_at(design: Design, c1: Capacitor, c2: Capacitor, ends: Ends) -> F64 {
+pub spec fn margin_at(design: Design, placed: Placement, ends: Ends) -> F64 {
   opaque
 
   claim is_figure(result)
 
-  rules.circuit_at(design, c1, c2, ends).gain_margin()
+  rules.circuit_at(design, placed, ends).gain_margin()
 }
 
-pub spec fn ratio_at(design: Design, c1: Capacitor, c2: Capacitor, ends: Ends) -> F64 {
+pub spec fn ratio_at(design: Design, placed: Placement, ends: Ends) -> F64 {
   opaque
 
   claim is_figure(result)
 
-  rules.circuit_at(design, c1, c2, ends).start_ratio()
+  rules.circuit_at(design, placed, ends).start_ratio()
 }
 
 // The largest figure of all sixteen corners. Without a range, some of those are the same circuit.

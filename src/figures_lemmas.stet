@@ -27,69 +27,62 @@ pub spec fn listed_at(design: Design, corners: [Corner], ends: Ends) -> Corner {
 
 pub proof fn every_corner_is_listed(
   design: Design,
-  c1: Capacitor,
-  c2: Capacitor,
+  placed: Placement,
   corners: [Corner],
   ends: Ends,
 ) {
-  require has_its_corners(design, c1, c2, corners)
+  require has_its_corners(design, placed, corners)
 
   spec corner = listed_at(design, corners, ends)
 
-  claim rules.circuit_at(design, c1, c2, ends_of(corner)) == rules.circuit_at(design, c1, c2, ends)
-  claim shows_figures_at(design, c1, c2, corner, ends)
+  claim rules.circuit_at(design, placed, ends_of(corner)) == rules.circuit_at(design, placed, ends)
+  claim shows_figures_at(design, placed, corner, ends)
 }
 
-spec fn shows_figures_at(
-  design: Design,
-  c1: Capacitor,
-  c2: Capacitor,
-  corner: Corner,
-  ends: Ends,
-) -> Bool {
-  deviation(design, corner.load_pf.units) == deviation_at(design, c1, c2, ends)
-    and identical(corner.gain_margin, margin_at(design, c1, c2, ends))
-    and identical(corner.start_ratio, ratio_at(design, c1, c2, ends))
+spec fn shows_figures_at(design: Design, placed: Placement, corner: Corner, ends: Ends) -> Bool {
+  deviation(design, corner.load_pf.units) == deviation_at(design, placed, ends)
+    and identical(corner.gain_margin, margin_at(design, placed, ends))
+    and identical(corner.start_ratio, ratio_at(design, placed, ends))
 }
 
 // The worst of the listed corners is the worst of all sixteen.
 pub proof fn summary_is_accurate(design: Design, pair: Pair) {
-  require has_its_corners(design, pair.c1, pair.c2, pair.corners)
+  require has_its_corners(design, placement_of(pair), pair.corners)
   require sums_up_its_corners(design, pair), names_its_limit(design, pair), pair.failures.is_empty()
 
   claim is_accurate(design, pair)
 
   prove every corner in pair.corners {
-    shows_figures_at(design, pair.c1, pair.c2, corner, ends_of(corner))
+    shows_figures_at(design, placement_of(pair), corner, ends_of(corner))
   }
 
   prove every ends: Ends {
-    deviation_at(design, pair.c1, pair.c2, ends) <= pair.worst_deviation_pf.units
-      and pair.worst_gain_margin <= margin_at(design, pair.c1, pair.c2, ends)
-      and pair.worst_start_ratio <= ratio_at(design, pair.c1, pair.c2, ends)
+    deviation_at(design, placement_of(pair), ends) <= pair.worst_deviation_pf.units
+      and pair.worst_gain_margin <= margin_at(design, placement_of(pair), ends)
+      and pair.worst_start_ratio <= ratio_at(design, placement_of(pair), ends)
   } by {
-    every_corner_is_listed(design, pair.c1, pair.c2, pair.corners, ends)
+    every_corner_is_listed(design, placement_of(pair), pair.corners, ends)
   }
 
-  prove identical(pair.worst_gain_margin, worst_margin(design, pair.c1, pair.c2))
-  prove identical(pair.worst_start_ratio, worst_start_ratio(design, pair.c1, pair.c2))
+  prove identical(pair.worst_gain_margin, worst_margin(design, placement_of(pair)))
+  prove identical(pair.worst_start_ratio, worst_start_ratio(design, placement_of(pair)))
 }
 
 // No corner is worse than the worst figures, or uses more than the worst usage.
-pub proof fn corner_is_a_bound(design: Design, c1: Capacitor, c2: Capacitor, corner: Corner) {
-  require is_corner(design, c1, c2, corner)
+pub proof fn corner_is_a_bound(design: Design, placed: Placement, corner: Corner) {
+  require is_corner(design, placed, corner)
 
-  claim deviation(design, corner.load_pf.units) <= worst_deviation(design, c1, c2)
-  claim worst_start_ratio(design, c1, c2) <= corner.start_ratio
-  claim usage(design, corner, :load) <= worst_usage(design, c1, c2)
-  claim usage(design, corner, :gain_margin) <= worst_usage(design, c1, c2)
-  claim usage(design, corner, :start_ratio) <= worst_usage(design, c1, c2)
+  claim deviation(design, corner.load_pf.units) <= worst_deviation(design, placed)
+  claim worst_start_ratio(design, placed) <= corner.start_ratio
+  claim usage(design, corner, :load) <= worst_usage(design, placed)
+  claim usage(design, corner, :gain_margin) <= worst_usage(design, placed)
+  claim usage(design, corner, :start_ratio) <= worst_usage(design, placed)
 
-  prove shows_figures_at(design, c1, c2, corner, ends_of(corner))
+  prove shows_figures_at(design, placed, corner, ends_of(corner))
 
-  load_usage_grows(design, deviation(design, corner.load_pf.units), worst_deviation(design, c1, c2))
-  usage_falls(worst_margin(design, c1, c2), corner.gain_margin)
-  usage_falls(worst_start_ratio(design, c1, c2), corner.start_ratio)
+  load_usage_grows(design, deviation(design, corner.load_pf.units), worst_deviation(design, placed))
+  usage_falls(worst_margin(design, placed), corner.gain_margin)
+  usage_falls(worst_start_ratio(design, placed), corner.start_ratio)
 }
 
 // The worst figures are those of listed corners.
@@ -99,32 +92,32 @@ pub proof fn worst_is_listed(design: Design, pair: Pair, requirement: Requiremen
   claim any corner in pair.corners { is_worst(design, pair, corner, requirement) }
 
   prove every ends: Ends {
-    any corner in pair.corners { shows_figures_at(design, pair.c1, pair.c2, corner, ends) }
+    any corner in pair.corners { shows_figures_at(design, placement_of(pair), corner, ends) }
   } by {
-    every_corner_is_listed(design, pair.c1, pair.c2, pair.corners, ends)
+    every_corner_is_listed(design, placement_of(pair), pair.corners, ends)
   }
 }
 
-pub proof fn qualifying_is_meeting_all(design: Design, c1: Capacitor, c2: Capacitor) {
-  claim qualifies(design, c1, c2)
-    == (meets(design, c1, c2, :load)
-      and meets(design, c1, c2, :gain_margin)
-      and meets(design, c1, c2, :start_ratio))
+pub proof fn qualifying_is_meeting_all(design: Design, placed: Placement) {
+  claim qualifies(design, placed)
+    == (meets(design, placed, :load)
+      and meets(design, placed, :gain_margin)
+      and meets(design, placed, :start_ratio))
 
   prove every ends: Ends {
-    rules.works_at_corner(design, c1, c2, ends)
-      == (meets_at(design, c1, c2, ends, :load)
-        and meets_at(design, c1, c2, ends, :gain_margin)
-        and meets_at(design, c1, c2, ends, :start_ratio))
+    rules.works_at_corner(design, placed, ends)
+      == (meets_at(design, placed, ends, :load)
+        and meets_at(design, placed, ends, :gain_margin)
+        and meets_at(design, placed, ends, :start_ratio))
   }
 }
 
 pub proof fn qualifying_fails_nothing(design: Design, pair: Pair) {
-  require is_accurate(design, pair), qualifies(design, pair.c1, pair.c2)
+  require is_accurate(design, pair), qualifies(design, placement_of(pair))
 
   claim pair.failures.is_empty()
 
-  qualifying_is_meeting_all(design, pair.c1, pair.c2)
+  qualifying_is_meeting_all(design, placement_of(pair))
   if not pair.failures.is_empty() { prove is_named(pair, pair.failures[0].requirement) }
 }
 
@@ -136,7 +129,7 @@ spec fn is_checked(corner: Corner, requirement: Requirement) -> Bool {
 pub spec fn passes_its_checks(design: Design, pair: Pair, requirement: Requirement) -> Bool {
   every corner in pair.corners {
     not is_checked(corner, requirement)
-      or meets_at(design, pair.c1, pair.c2, ends_of(corner), requirement)
+      or meets_at(design, placement_of(pair), ends_of(corner), requirement)
   }
 }
 
@@ -145,20 +138,20 @@ pub proof fn exact_checks_decide(design: Design, pair: Pair, requirement: Requir
   require is_accurate(design, pair), requirement != :load
 
   claim passes_its_checks(design, pair, requirement)
-    == every ends: Ends { meets_at(design, pair.c1, pair.c2, ends, requirement) }
+    == every ends: Ends { meets_at(design, placement_of(pair), ends, requirement) }
 
   if passes_its_checks(design, pair, requirement) {
-    prove every ends: Ends { meets_at(design, pair.c1, pair.c2, ends, requirement) } by {
+    prove every ends: Ends { meets_at(design, placement_of(pair), ends, requirement) } by {
       passing_is_enough(design, pair, ends, requirement)
     }
   }
 }
 
 proof fn passing_is_enough(design: Design, pair: Pair, ends: Ends, requirement: Requirement) {
-  require has_its_corners(design, pair.c1, pair.c2, pair.corners)
+  require has_its_corners(design, placement_of(pair), pair.corners)
   require passes_its_checks(design, pair, requirement), requirement != :load
 
-  claim meets_at(design, pair.c1, pair.c2, ends, requirement)
+  claim meets_at(design, placement_of(pair), ends, requirement)
 
   // The most stray settles the start ratio, and with the least gm it settles the margin.
   hardest = Ends {
@@ -167,13 +160,13 @@ proof fn passing_is_enough(design: Design, pair: Pair, ends: Ends, requirement: 
     gm: if requirement == :start_ratio { ends.gm } else { :low },
   }
 
-  prove meets_at(design, pair.c1, pair.c2, hardest, requirement) by {
-    every_corner_is_listed(design, pair.c1, pair.c2, pair.corners, hardest)
+  prove meets_at(design, placement_of(pair), hardest, requirement) by {
+    every_corner_is_listed(design, placement_of(pair), pair.corners, hardest)
   }
 
-  heaviest = rules.circuit_at(design, pair.c1, pair.c2, Ends { ..ends, stray: :high })
+  heaviest = rules.circuit_at(design, placement_of(pair), Ends { ..ends, stray: :high })
   rules.more_gm_keeps_the_margin(heaviest, rules.gm_at(design, :low))
-  rules.less_stray_is_safe(rules.circuit_at(design, pair.c1, pair.c2, ends), heaviest.stray_pf)
+  rules.less_stray_is_safe(rules.circuit_at(design, placement_of(pair), ends), heaviest.stray_pf)
 }
 
 pub spec fn is_in_range(corner: Corner) -> Bool {
@@ -198,75 +191,75 @@ pub proof fn usage_falls(less: F64, more: F64) {
   claim 1.0 / more <= 1.0 / less
 }
 
-pub proof fn worst_deviation_decides(design: Design, c1: Capacitor, c2: Capacitor) {
-  claim (worst_deviation(design, c1, c2) <= design.allowed_deviation_pf.units)
-    == meets(design, c1, c2, :load)
+pub proof fn worst_deviation_decides(design: Design, placed: Placement) {
+  claim (worst_deviation(design, placed) <= design.allowed_deviation_pf.units)
+    == meets(design, placed, :load)
 
   // The worst load is allowed just when all of them are, and rounding changes that for none.
   prove every ends: Ends {
-    (deviation_at(design, c1, c2, ends) <= design.allowed_deviation_pf.units)
-      == meets_at(design, c1, c2, ends, :load)
+    (deviation_at(design, placed, ends) <= design.allowed_deviation_pf.units)
+      == meets_at(design, placed, ends, :load)
   } by {
     rules.rounding_keeps_a_load_allowed(
-      rules.circuit_at(design, c1, c2, ends),
+      rules.circuit_at(design, placed, ends),
       design.allowed_deviation_pf,
     )
   }
 }
 
-pub proof fn qualifying_allows_the_load(design: Design, c1: Capacitor, c2: Capacitor) {
-  claim if rules.works_at_every_corner(design, c1, c2) {
-    worst_deviation(design, c1, c2) <= design.allowed_deviation_pf.units
+pub proof fn qualifying_allows_the_load(design: Design, placed: Placement) {
+  claim if rules.works_at_every_corner(design, placed) {
+    worst_deviation(design, placed) <= design.allowed_deviation_pf.units
   }
 
-  worst_deviation_decides(design, c1, c2)
+  worst_deviation_decides(design, placed)
 }
 
 // With the same pins, the search only tries each pair one way round, and this is why that loses
 // nothing.
-pub proof fn order_is_ignored(design: Design, c1: Capacitor, c2: Capacitor) {
+pub proof fn order_is_ignored(design: Design, placed: Placement) {
   require rules.has_same_pins(design)
 
-  claim worst_deviation(design, c1, c2) == worst_deviation(design, c2, c1)
-  claim identical(worst_margin(design, c1, c2), worst_margin(design, c2, c1))
-  claim identical(worst_start_ratio(design, c1, c2), worst_start_ratio(design, c2, c1))
-  claim worst_usage(design, c1, c2) == worst_usage(design, c2, c1)
-  claim qualifies(design, c1, c2) == qualifies(design, c2, c1)
+  claim worst_deviation(design, placed) == worst_deviation(design, swapped(placed))
+  claim identical(worst_margin(design, placed), worst_margin(design, swapped(placed)))
+  claim identical(worst_start_ratio(design, placed), worst_start_ratio(design, swapped(placed)))
+  claim worst_usage(design, placed) == worst_usage(design, swapped(placed))
+  claim qualifies(design, placed) == qualifies(design, swapped(placed))
 
-  rules.order_is_ignored(design, c1, c2)
+  rules.order_is_ignored(design, placed)
 
   // Neither order's worst figures are worse than the other's.
-  is_no_worse_swapped(design, c1, c2)
-  is_no_worse_swapped(design, c2, c1)
+  is_no_worse_swapped(design, placed)
+  is_no_worse_swapped(design, swapped(placed))
 }
 
-proof fn is_no_worse_swapped(design: Design, c1: Capacitor, c2: Capacitor) {
+proof fn is_no_worse_swapped(design: Design, placed: Placement) {
   require rules.has_same_pins(design)
 
-  claim worst_deviation(design, c1, c2) <= worst_deviation(design, c2, c1)
-  claim worst_margin(design, c2, c1) <= worst_margin(design, c1, c2)
-  claim worst_start_ratio(design, c2, c1) <= worst_start_ratio(design, c1, c2)
+  claim worst_deviation(design, placed) <= worst_deviation(design, swapped(placed))
+  claim worst_margin(design, swapped(placed)) <= worst_margin(design, placed)
+  claim worst_start_ratio(design, swapped(placed)) <= worst_start_ratio(design, placed)
 
   // Each corner of one order is a corner of the other.
   prove every ends: Ends {
-    deviation_at(design, c1, c2, ends) <= worst_deviation(design, c2, c1)
-      and worst_margin(design, c2, c1) <= margin_at(design, c1, c2, ends)
-      and worst_start_ratio(design, c2, c1) <= ratio_at(design, c1, c2, ends)
+    deviation_at(design, placed, ends) <= worst_deviation(design, swapped(placed))
+      and worst_margin(design, swapped(placed)) <= margin_at(design, placed, ends)
+      and worst_start_ratio(design, swapped(placed)) <= ratio_at(design, placed, ends)
   } by {
-    can_swap(design, c1, c2, ends)
+    can_swap(design, placed, ends)
   }
 }
 
-proof fn can_swap(design: Design, c1: Capacitor, c2: Capacitor, ends: Ends) {
+proof fn can_swap(design: Design, placed: Placement, ends: Ends) {
   require rules.has_same_pins(design)
 
-  spec swapped = rules.swapped(ends)
+  spec other = rules.swapped_ends(ends)
 
-  claim deviation_at(design, c1, c2, ends) == deviation_at(design, c2, c1, swapped)
-  claim identical(margin_at(design, c1, c2, ends), margin_at(design, c2, c1, swapped))
-  claim identical(ratio_at(design, c1, c2, ends), ratio_at(design, c2, c1, swapped))
+  claim deviation_at(design, placed, ends) == deviation_at(design, swapped(placed), other)
+  claim identical(margin_at(design, placed, ends), margin_at(design, swapped(placed), other))
+  claim identical(ratio_at(design, placed, ends), ratio_at(design, swapped(placed), other))
 
-  figures_are_symmetric(rules.circuit_at(design, c1, c2, ends))
+  figures_are_symmetric(rules.circuit_at(design, placed, ends))
 }
 
 proof fn figures_are_symmetric(circuit: Circuit) {

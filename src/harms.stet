@@ -2,9 +2,10 @@
 
 import ./capacitor { Capacitor }
 import ./design { Design }
-import ./figures { worst_deviation, worst_margin, worst_usage }
+import ./figures { placement_of, worst_deviation, worst_margin, worst_usage }
 import ./pair { Pair }
-import ./present_pair { PresentPair }
+import ./placement { Placement }
+import ./present_pair
 import ./ranking
 import ./search { Outcome }
 
@@ -12,7 +13,7 @@ pub spec fn is_harmless(
   design: Design,
   stocked: [Capacitor],
   count: Int,
-  present: PresentPair?,
+  present: Placement?,
   outcome: Outcome,
 ) -> Bool {
   not costs_a_needless_revision(design, stocked, present, outcome) and match outcome {
@@ -20,10 +21,14 @@ pub spec fn is_harmless(
       and (every pair in pairs { stocked.has(pair.c1) and stocked.has(pair.c2) })
       and (every pair in pairs { shows_allowed_loads(design, pair) })
       and every c1 in stocked {
-        every c2 in stocked { not is_passed_over(design, pairs, count, present, c1, c2) }
+        every c2 in stocked {
+          not is_passed_over(design, pairs, count, present, Placement { c1, c2 })
+        }
       }
     :nearest_miss(pair) => not misleads(design, pair) and every c1 in stocked {
-      every c2 in stocked { pair.limit.usage <= worst_usage(design, c1, c2) }
+      every c2 in stocked {
+        pair.limit.usage <= worst_usage(design, Placement { c1, c2 })
+      }
     }
     :empty_stock => stocked.size == 0
   }
@@ -33,13 +38,13 @@ pub spec fn is_harmless(
 spec fn costs_a_needless_revision(
   design: Design,
   stocked: [Capacitor],
-  present: PresentPair?,
+  present: Placement?,
   outcome: Outcome,
 ) -> Bool {
   named = present else return false
   stocked.has(named.c1)
     and stocked.has(named.c2)
-    and figures.qualifies(design, named.c1, named.c2)
+    and figures.qualifies(design, named)
     and not (outcome is :recommended([first, ..]) and is_present(first, present))
 }
 
@@ -52,13 +57,11 @@ spec fn misleads(design: Design, miss: Pair) -> Bool {
       and any corner in miss.corners { corner.start_ratio <= 1.0 })
 }
 
-spec fn is_present(pair: Pair, present: PresentPair?) -> Bool {
-  present is some(named) and pair.c1 == named.c1 and pair.c2 == named.c2
-}
+spec fn is_present(pair: Pair, present: Placement?) -> Bool { present == placement_of(pair) }
 
 spec fn has_no_repeats(pairs: [Pair]) -> Bool {
   every j in 0..pairs.size {
-    every i in 0..j { not is_made_of(pairs[i], pairs[j].c1, pairs[j].c2) }
+    every i in 0..j { not is_made_of(pairs[i], placement_of(pairs[j])) }
   }
 }
 
@@ -76,40 +79,39 @@ spec fn is_passed_over(
   design: Design,
   pairs: [Pair],
   count: Int,
-  present: PresentPair?,
-  c1: Capacitor,
-  c2: Capacitor,
+  present: Placement?,
+  placed: Placement,
 ) -> Bool {
-  figures.qualifies(design, c1, c2)
-    and if any pair in pairs { is_made_of(pair, c1, c2) } {
+  figures.qualifies(design, placed)
+    and if any pair in pairs { is_made_of(pair, placed) } {
       any pair in pairs {
-        is_made_of(pair, c1, c2)
+        is_made_of(pair, placed)
           and not is_present(pair, present)
-          and does_worse(design, pair, c1, c2)
+          and does_worse(design, pair, placed)
       }
     } else {
       pairs.size < count or any pair in pairs {
-        not is_present(pair, present) and does_worse(design, pair, c1, c2)
+        not is_present(pair, present) and does_worse(design, pair, placed)
       }
     }
 }
 
-spec fn does_worse(design: Design, pair: Pair, c1: Capacitor, c2: Capacitor) -> Bool {
-  off = worst_deviation(design, c1, c2)
+spec fn does_worse(design: Design, pair: Pair, placed: Placement) -> Bool {
+  off = worst_deviation(design, placed)
   pair.worst_deviation_pf.units > off
     or (pair.worst_deviation_pf.units == off
-      and pair.worst_gain_margin < worst_margin(design, c1, c2))
+      and pair.worst_gain_margin < worst_margin(design, placed))
 }
 
-spec fn is_made_of(pair: Pair, a: Capacitor, b: Capacitor) -> Bool {
-  (pair.c1 == a and pair.c2 == b) or (pair.c1 == b and pair.c2 == a)
+spec fn is_made_of(pair: Pair, placed: Placement) -> Bool {
+  (pair.c1 == placed.c1 and pair.c2 == placed.c2) or (pair.c1 == placed.c2 and pair.c2 == placed.c1)
 }
 
 pub proof fn sound_is_harmless(
   design: Design,
   stocked: [Capacitor],
   count: Int,
-  present: PresentPair?,
+  present: Placement?,
   outcome: Outcome,
 ) {
   require present_pair.is_sound(design, stocked, count, present, outcome)
@@ -122,15 +124,20 @@ pub proof fn sound_is_harmless(
     }
 
     prove every c1 in stocked {
-      every c2 in stocked { not is_passed_over(design, pairs, count, present, c1, c2) }
+      every c2 in stocked {
+        not is_passed_over(design, pairs, count, present, Placement { c1, c2 })
+      }
     } by {
       if present is some(named) and present_pair.is_keepable(design, stocked, named) {
-        prove is_made_of(pairs[0], c1, c2)
-          or (ranking.is_accounted_for(design, pairs[1..], count - 1, (c1, c2))
-            and ranking.is_accounted_for(design, pairs[1..], count - 1, (c2, c1)))
+        prove is_made_of(pairs[0], Placement { c1, c2 })
+          or (ranking.is_accounted_for(design, pairs[1..], count - 1, Placement { c1, c2 })
+            and ranking.is_accounted_for(design, pairs[1..], count - 1, Placement {
+              c1: c2,
+              c2: c1,
+            }))
       } else {
-        prove ranking.is_accounted_for(design, pairs, count, (c1, c2))
-          or ranking.is_accounted_for(design, pairs, count, (c2, c1))
+        prove ranking.is_accounted_for(design, pairs, count, Placement { c1, c2 })
+          or ranking.is_accounted_for(design, pairs, count, Placement { c1: c2, c2: c1 })
       }
     }
   }
@@ -138,32 +145,34 @@ pub proof fn sound_is_harmless(
   if outcome is :nearest_miss(pair) {
     miss_does_not_mislead(design, pair)
     prove every c1 in stocked {
-      every c2 in stocked { pair.limit.usage <= worst_usage(design, c1, c2) }
+      every c2 in stocked {
+        pair.limit.usage <= worst_usage(design, Placement { c1, c2 })
+      }
     }
   }
 }
 
 proof fn miss_does_not_mislead(design: Design, miss: Pair) {
   require figures.is_accurate(design, miss), figures.names_its_failures(design, miss)
-  require not figures.qualifies(design, miss.c1, miss.c2)
+  require not figures.qualifies(design, placement_of(miss))
 
   claim not misleads(design, miss)
 
-  figures.qualifying_is_meeting_all(design, miss.c1, miss.c2)
-  figures.worst_deviation_decides(design, miss.c1, miss.c2)
+  figures.qualifying_is_meeting_all(design, placement_of(miss))
+  figures.worst_deviation_decides(design, placement_of(miss))
   prove every corner in miss.corners {
     miss.worst_start_ratio <= corner.start_ratio
       and (corner.load_pf.units - design.crystal.target_load_pf.units).abs()
         <= miss.worst_deviation_pf.units
   } by {
-    figures.corner_is_a_bound(design, miss.c1, miss.c2, corner)
+    figures.corner_is_a_bound(design, placement_of(miss), corner)
   }
 }
 
 proof fn loads_are_allowed(design: Design, pair: Pair) {
-  require figures.is_accurate(design, pair), figures.qualifies(design, pair.c1, pair.c2)
+  require figures.is_accurate(design, pair), figures.qualifies(design, placement_of(pair))
 
   claim shows_allowed_loads(design, pair)
 
-  figures.qualifying_allows_the_load(design, pair.c1, pair.c2)
+  figures.qualifying_allows_the_load(design, placement_of(pair))
 }

@@ -3,8 +3,8 @@
 part of present_pair
 
 // `others` is `best` without the first pair that has the parts of `kept`, and cut to `room`.
-spec fn is_the_rest(best: [Pair], kept: Choice, room: Int, others: [Pair]) -> Bool {
-  at = best.find_where(pair => ranking.has_same_parts(choice(pair), kept)) else best.size
+spec fn is_the_rest(best: [Pair], kept: Placement, room: Int, others: [Pair]) -> Bool {
+  at = best.find_where(pair => ranking.has_same_parts(placement_of(pair), kept)) else best.size
   others.size == min(room, if at < best.size { best.size - 1 } else { best.size })
     and every i in 0..others.size {
       identical(others[i], best[if i < at { i } else { i + 1 }])
@@ -15,14 +15,14 @@ proof fn the_rest_fill_the_list(
   design: Design,
   stocked: [Capacitor],
   count: Count,
-  kept: Choice,
+  kept: Placement,
   best: [Pair],
   others: [Pair],
 ) {
   require best.size <= count, is_ranked(design, best)
   require every pair in best { is_recommendable(design, stocked, pair) }
   require every c1 in stocked {
-    every c2 in stocked { is_accounted_for(design, best, count, (c1, c2)) }
+    every c2 in stocked { is_accounted_for(design, best, count, Placement { c1, c2 }) }
   }
 
   require is_the_rest(best, kept, count - 1, others)
@@ -31,21 +31,21 @@ proof fn the_rest_fill_the_list(
 
   prove every c1 in stocked {
     every c2 in stocked {
-      ranking.has_same_parts((c1, c2), kept)
-        or is_accounted_for(design, others, count - 1, (c1, c2))
+      ranking.has_same_parts(Placement { c1, c2 }, kept)
+        or is_accounted_for(design, others, count - 1, Placement { c1, c2 })
     }
   } by {
-    the_rest_lose_nothing(design, count, kept, best, others, (c1, c2))
+    the_rest_lose_nothing(design, count, kept, best, others, Placement { c1, c2 })
   }
 }
 
 proof fn the_rest_lose_nothing(
   design: Design,
   count: Count,
-  kept: Choice,
+  kept: Placement,
   best: [Pair],
   others: [Pair],
-  other: Choice,
+  other: Placement,
 ) {
   require best.size <= count, is_ranked(design, best), is_accounted_for(design, best, count, other)
   require is_the_rest(best, kept, count - 1, others)
@@ -53,9 +53,9 @@ proof fn the_rest_lose_nothing(
   claim ranking.has_same_parts(other, kept) or is_accounted_for(design, others, count - 1, other)
 
   // A pair that was listed has either moved up, or was cut off a list that's full of better ones.
-  at = best.find_where(pair => ranking.has_same_parts(choice(pair), kept)) else best.size
-  if best.find_where(pair => choice(pair) == other) is some(was) and was != at {
+  at = best.find_where(pair => ranking.has_same_parts(placement_of(pair), kept)) else best.size
+  if best.find_where(pair => placement_of(pair) == other) is some(was) and was != at {
     now = if was < at { was } else { was - 1 }
-    if now < others.size { prove choice(others[now]) == other }
+    if now < others.size { prove placement_of(others[now]) == other }
   }
 }

@@ -7,6 +7,7 @@ import math { tau }
 import ./capacitor { Capacitance, Capacitor, End, Percent, Picofarads, Quanta }
 import ./circuit { Circuit, Crystal, MilliampsPerVolt, Ohms, Transconductance }
 import ./design { Design, Ends }
+import ./placement { Placement }
 
 // The rules count in each type's `units`, as the code does. If a type gained or lost a decimal
 // place, the two would still agree, and both be wrong by a factor of ten.
@@ -171,13 +172,13 @@ spec fn output_pin_at(design: Design, end: End) -> Capacitance {
 }
 
 // C1 counts together with the input pin, and C2 with the output pin.
-pub spec fn circuit_at(design: Design, c1: Capacitor, c2: Capacitor, ends: Ends) -> Circuit {
+pub spec fn circuit_at(design: Design, placed: Placement, ends: Ends) -> Circuit {
   Circuit {
     crystal: design.crystal,
     stray_pf: stray_at(design, ends.stray),
     transconductance_ma_per_v: gm_at(design, ends.gm),
-    c1: part_at(c1, ends.c1) + input_pin_at(design, ends.c1).units * 10_000,
-    c2: part_at(c2, ends.c2) + output_pin_at(design, ends.c2).units * 10_000,
+    c1: part_at(placed.c1, ends.c1) + input_pin_at(design, ends.c1).units * 10_000,
+    c2: part_at(placed.c2, ends.c2) + output_pin_at(design, ends.c2).units * 10_000,
   }
 }
 
@@ -186,27 +187,30 @@ pub spec fn has_same_pins(design: Design) -> Bool {
     and input_pin_at(design, :high) == output_pin_at(design, :high)
 }
 
-pub spec fn works_at_corner(design: Design, c1: Capacitor, c2: Capacitor, ends: Ends) -> Bool {
-  works_at(circuit_at(design, c1, c2, ends), design.allowed_deviation_pf)
+// The same two parts, the other way round.
+pub spec fn swapped(placed: Placement) -> Placement { Placement { c1: placed.c2, c2: placed.c1 } }
+
+pub spec fn works_at_corner(design: Design, placed: Placement, ends: Ends) -> Bool {
+  works_at(circuit_at(design, placed, ends), design.allowed_deviation_pf)
 }
 
-pub spec fn works_at_every_corner(design: Design, c1: Capacitor, c2: Capacitor) -> Bool {
+pub spec fn works_at_every_corner(design: Design, placed: Placement) -> Bool {
   opaque
-  every ends: Ends { works_at_corner(design, c1, c2, ends) }
+  every ends: Ends { works_at_corner(design, placed, ends) }
 }
 
 // Whatever values the parts, the pins and the board really have, within their tolerances and the
 // design's ranges, every requirement is met.
-pub spec fn works_across_tolerances(design: Design, c1: Capacitor, c2: Capacitor) -> Bool {
+pub spec fn works_across_tolerances(design: Design, placed: Placement) -> Bool {
   opaque
   every circuit: Circuit {
-    not allows(design, c1, c2, circuit) or works_at(circuit, design.allowed_deviation_pf)
+    not allows(design, placed, circuit) or works_at(circuit, design.allowed_deviation_pf)
   }
 }
 
-spec fn allows(design: Design, c1: Capacitor, c2: Capacitor, circuit: Circuit) -> Bool {
-  least = circuit_at(design, c1, c2, Ends { c1: :low, c2: :low, stray: :low, gm: :low })
-  most = circuit_at(design, c1, c2, Ends { c1: :high, c2: :high, stray: :high, gm: :high })
+spec fn allows(design: Design, placed: Placement, circuit: Circuit) -> Bool {
+  least = circuit_at(design, placed, Ends { c1: :low, c2: :low, stray: :low, gm: :low })
+  most = circuit_at(design, placed, Ends { c1: :high, c2: :high, stray: :high, gm: :high })
   gm = circuit.transconductance_ma_per_v
   circuit.crystal == design.crystal
     and least.stray_pf <= circuit.stray_pf <= most.stray_pf

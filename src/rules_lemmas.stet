@@ -2,36 +2,38 @@
 
 part of rules
 
-pub proof fn order_is_ignored(design: Design, c1: Capacitor, c2: Capacitor) {
+pub proof fn order_is_ignored(design: Design, placed: Placement) {
   require has_same_pins(design)
 
-  claim works_at_every_corner(design, c1, c2) == works_at_every_corner(design, c2, c1)
+  claim works_at_every_corner(design, placed) == works_at_every_corner(design, swapped(placed))
 
   // Each corner of one order is a corner of the other.
   prove every ends: Ends {
-    works_at_corner(design, c1, c2, ends) == works_at_corner(design, c2, c1, swapped(ends))
-      and works_at_corner(design, c2, c1, ends) == works_at_corner(design, c1, c2, swapped(ends))
+    works_at_corner(design, placed, ends)
+        == works_at_corner(design, swapped(placed), swapped_ends(ends))
+      and works_at_corner(design, swapped(placed), ends)
+        == works_at_corner(design, placed, swapped_ends(ends))
   } by {
-    can_swap(circuit_at(design, c1, c2, ends), design.allowed_deviation_pf)
+    can_swap(circuit_at(design, placed, ends), design.allowed_deviation_pf)
   }
 }
 
-pub spec fn swapped(ends: Ends) -> Ends { Ends { ..ends, c1: ends.c2, c2: ends.c1 } }
+pub spec fn swapped_ends(ends: Ends) -> Ends { Ends { ..ends, c1: ends.c2, c2: ends.c1 } }
 
-pub proof fn corners_are_enough(design: Design, c1: Capacitor, c2: Capacitor) {
-  require works_at_every_corner(design, c1, c2)
+pub proof fn corners_are_enough(design: Design, placed: Placement) {
+  require works_at_every_corner(design, placed)
 
-  claim works_across_tolerances(design, c1, c2)
+  claim works_across_tolerances(design, placed)
 
   allowed = design.allowed_deviation_pf
   prove every circuit: Circuit {
-    if allows(design, c1, c2, circuit) { works_at(circuit, allowed) }
+    if allows(design, placed, circuit) { works_at(circuit, allowed) }
   } by {
     // The parts and pins may be anywhere, with the stray and gm at any of their ends.
-    works_inside(design, c1, c2, circuit, :low, :low)
-    works_inside(design, c1, c2, circuit, :low, :high)
-    works_inside(design, c1, c2, circuit, :high, :low)
-    works_inside(design, c1, c2, circuit, :high, :high)
+    works_inside(design, placed, circuit, :low, :low)
+    works_inside(design, placed, circuit, :low, :high)
+    works_inside(design, placed, circuit, :high, :low)
+    works_inside(design, placed, circuit, :high, :high)
 
     // Move the stray with gm at each end, and then gm from one end to the other.
     (least, most) = (stray_at(design, :low), stray_at(design, :high))
@@ -42,29 +44,22 @@ pub proof fn corners_are_enough(design: Design, c1: Capacitor, c2: Capacitor) {
   }
 }
 
-proof fn works_inside(
-  design: Design,
-  c1: Capacitor,
-  c2: Capacitor,
-  circuit: Circuit,
-  stray: End,
-  gm: End,
-) {
+proof fn works_inside(design: Design, placed: Placement, circuit: Circuit, stray: End, gm: End) {
   spec allowed = design.allowed_deviation_pf
   spec moved = with_stray(with_gm(circuit, gm_at(design, gm)), stray_at(design, stray))
 
-  require works_at_every_corner(design, c1, c2), allows(design, c1, c2, circuit)
+  require works_at_every_corner(design, placed), allows(design, placed, circuit)
 
   claim works_at(moved, allowed)
 
-  prove works_at_corner(design, c1, c2, Ends { c1: :low, c2: :low, stray, gm })
-  prove works_at_corner(design, c1, c2, Ends { c1: :low, c2: :high, stray, gm })
-  prove works_at_corner(design, c1, c2, Ends { c1: :high, c2: :low, stray, gm })
-  prove works_at_corner(design, c1, c2, Ends { c1: :high, c2: :high, stray, gm })
+  prove works_at_corner(design, placed, Ends { c1: :low, c2: :low, stray, gm })
+  prove works_at_corner(design, placed, Ends { c1: :low, c2: :high, stray, gm })
+  prove works_at_corner(design, placed, Ends { c1: :high, c2: :low, stray, gm })
+  prove works_at_corner(design, placed, Ends { c1: :high, c2: :high, stray, gm })
 
   // Move C1 along two edges of the box, and then C2 from one edge to the other.
-  low = circuit_at(design, c1, c2, Ends { c1: :low, c2: :low, stray, gm })
-  high = circuit_at(design, c1, c2, Ends { c1: :high, c2: :high, stray, gm })
+  low = circuit_at(design, placed, Ends { c1: :low, c2: :low, stray, gm })
+  high = circuit_at(design, placed, Ends { c1: :high, c2: :high, stray, gm })
   c1_between(with_c2(moved, low.c2), allowed, low.c1, high.c1)
   c1_between(with_c2(moved, high.c2), allowed, low.c1, high.c1)
   c2_between(moved, allowed, low.c2, high.c2)

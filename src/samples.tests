@@ -3,6 +3,7 @@
 import ./capacitor { Capacitance, Capacitor, Share }
 import ./circuit { Crystal }
 import ./design { Design }
+import ./placement { Placement }
 
 // README.md's first design, an 8 MHz crystal on a microcontroller's main oscillator.
 pub const mcu = Design {
@@ -69,6 +70,8 @@ pub const fast = Design {
 pub fn part(value_pf: Capacitance, percent: Share) -> Capacitor {
   Capacitor { value_pf, tolerance: :percent(percent) }
 }
+
+pub fn placing(c1: Capacitor, c2: Capacitor) -> Placement { Placement { c1, c2 } }
 
 // The stock of README.md's first example.
 pub fn first_drawer() -> List<Capacitor> {

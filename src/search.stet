@@ -5,11 +5,10 @@ part search_lemmas
 import ./capacitor { Capacitor }
 import ./design { Design, has_same_pins }
 import ./evaluation { evaluate }
-import ./figures
+import ./figures { placement_of }
 import ./pair { Pair }
-import ./ranking {
-  Choice, choice, is_accounted_for, is_as_near, is_candidate, is_earlier, is_in_order, is_listed,
-}
+import ./placement { Placement }
+import ./ranking { is_accounted_for, is_as_near, is_candidate, is_earlier, is_in_order, is_listed }
 import ./rules
 import ./shortcut { is_ruled_out }
 import ./verdict { qualifies, with_failures }
@@ -38,13 +37,14 @@ pub spec fn is_sound(design: Design, stocked: [Capacitor], count: Int, outcome: 
       and (every pair in pairs { is_recommendable(design, stocked, pair) })
       and ranking.is_ranked(design, pairs)
       and every c1 in stocked {
-        every c2 in stocked { is_accounted_for(design, pairs, count, (c1, c2)) }
+        every c2 in stocked { is_accounted_for(design, pairs, count, Placement { c1, c2 }) }
       }
     :nearest_miss(pair) => is_from(design, stocked, pair)
       and figures.names_its_failures(design, pair)
       and every c1 in stocked {
         every c2 in stocked {
-          not figures.qualifies(design, c1, c2) and is_as_near(design, pair, (c1, c2))
+          not figures.qualifies(design, Placement { c1, c2 })
+            and is_as_near(design, pair, Placement { c1, c2 })
         }
       }
     :empty_stock => stocked.size == 0
@@ -54,17 +54,17 @@ pub spec fn is_sound(design: Design, stocked: [Capacitor], count: Int, outcome: 
 // Two stocked parts that work, in the placement that they're listed in.
 pub spec fn is_recommendable(design: Design, stocked: [Capacitor], pair: Pair) -> Bool {
   is_from(design, stocked, pair)
-    and is_candidate(design, choice(pair))
+    and is_candidate(design, placement_of(pair))
     and pair.worst_start_ratio > 1.0
     and pair.failures.is_empty()
-    and rules.works_across_tolerances(design, pair.c1, pair.c2)
+    and rules.works_across_tolerances(design, placement_of(pair))
 }
 
 // The pair is a true report on two of the parts. With the same pins, C1 isn't the larger.
 spec fn is_from(design: Design, parts: [Capacitor], pair: Pair) -> Bool {
   parts.has(pair.c1)
     and parts.has(pair.c2)
-    and is_in_order(design, pair.c1, pair.c2)
+    and is_in_order(design, placement_of(pair))
     and figures.is_accurate(design, pair)
 }
 
@@ -73,8 +73,8 @@ pub fn search(design: Design, stocked: [Capacitor], count: Count) -> Outcome {
 
   parts = catalog(stocked)
   (best, nearest) = try_pairs(design, parts, count)
-  prove every pair in best { rules.works_across_tolerances(design, pair.c1, pair.c2) } by {
-    rules.corners_are_enough(design, pair.c1, pair.c2)
+  prove every pair in best { rules.works_across_tolerances(design, placement_of(pair)) } by {
+    rules.corners_are_enough(design, placement_of(pair))
   }
 
   prove every pair in best { pair.failures.is_empty() } by {
@@ -84,19 +84,19 @@ pub fn search(design: Design, stocked: [Capacitor], count: Count) -> Outcome {
   // With the same pins, a placement that wasn't tried ties with one that was, and comes after it.
   prove every c1 in parts {
     every c2 in parts {
-      is_in_order(design, c1, c2) or ranking.is_outdone(design, (c1, c2))
+      is_in_order(design, Placement { c1, c2 }) or ranking.is_outdone(design, Placement { c1, c2 })
     }
   } by {
-    ranking.untried_is_outdone(design, c1, c2)
+    ranking.untried_is_outdone(design, Placement { c1, c2 })
   }
 
   if not best.is_empty() { return :recommended(best) }
 
   prove every c1 in parts {
-    every c2 in parts { not figures.qualifies(design, c1, c2) }
+    every c2 in parts { not figures.qualifies(design, Placement { c1, c2 }) }
   } by {
-    prove is_accounted_for(design, best, count, (c1, c2))
-      and is_accounted_for(design, best, count, (c2, c1))
+    prove is_accounted_for(design, best, count, Placement { c1, c2 })
+      and is_accounted_for(design, best, count, Placement { c1: c2, c2: c1 })
   }
 
   if nearest is some(pair) { :nearest_miss(with_failures(design, pair)) } else { :empty_stock }
@@ -152,9 +152,10 @@ fn try_pairs(design: Design, parts: [Capacitor], count: Count) -> (List<Pair>, P
       invariant covers(design, parts, j, i, kept.items(), count)
       invariant is_nearest(design, parts, j, i, nearest)
 
-      if nearest is some(rival) and is_hopeless(design, kept, count, rival, c1, c2) { continue }
+      placed = Placement { c1, c2 }
+      if nearest is some(rival) and is_hopeless(design, kept, count, rival, placed) { continue }
 
-      pair = evaluate(design, c1, c2)
+      pair = evaluate(design, placed)
       offer(design, edit kept, count, pair)
       if nearest is some(rival) and not is_nearer(pair, rival) { continue }
       nearest = pair
@@ -166,7 +167,7 @@ fn try_pairs(design: Design, parts: [Capacitor], count: Count) -> (List<Pair>, P
   proof orders_are_valid(design, best)  // The sort relies on this.
   best.sort_with(is_better)
   proof reordering_loses_nothing(design, unsorted, best, count)
-  prove best.all_distinct(choice)
+  prove best.all_distinct(placement_of)
   (best, nearest)
 }
 
@@ -182,17 +183,16 @@ fn is_hopeless(
   kept: Heap<Pair>,
   count: Count,
   nearest: Pair,
-  c1: Capacitor,
-  c2: Capacitor,
+  placed: Placement,
 ) -> Bool {
   proved require is_shortlist(design, kept.items(), count), figures.is_accurate(design, nearest)
 
   claim if result {
-    is_accounted_for(design, kept.items(), count, (c1, c2))
-      and ranking.is_nearer(design, choice(nearest), (c1, c2))
+    is_accounted_for(design, kept.items(), count, placed)
+      and ranking.is_nearer(design, placement_of(nearest), placed)
   }
 
-  proof figures.qualifying_allows_the_load(design, c1, c2)
+  proof figures.qualifying_allows_the_load(design, placed)
   proof orders_are_valid(design, kept.items())
   proof heap_root_is_minimum(kept.items(), is_worse)
   cutoff_pf = if kept.size == count and kept.peek() is some(worst) {
@@ -201,25 +201,25 @@ fn is_hopeless(
     design.allowed_deviation_pf
   }
 
-  is_ruled_out(design, c1, c2, cutoff_pf, nearest.limit.usage)
+  is_ruled_out(design, placed, cutoff_pf, nearest.limit.usage)
 }
 
 // Keeps the pair if it qualifies, is the right way round, and is among the best `count` so far.
 fn offer(design: Design, edit kept: Heap<Pair>, count: Count, pair: Pair) {
   proved require is_shortlist(design, kept.items(), count)
-    and not is_listed(kept.items(), choice(pair))
-  proved require figures.is_accurate(design, pair), is_in_order(design, pair.c1, pair.c2)
+    and not is_listed(kept.items(), placement_of(pair))
+  proved require figures.is_accurate(design, pair), is_in_order(design, placement_of(pair))
 
   spec was = (old kept).items()
 
   claim is_shortlist(design, kept.items(), count)
   claim every held in kept.items() {
-    is_listed(was, choice(held))
-      or (choice(held) == choice(pair) and is_candidate(design, choice(pair)))
+    is_listed(was, placement_of(held))
+      or (placement_of(held) == placement_of(pair) and is_candidate(design, placement_of(pair)))
   }
 
-  claim is_accounted_for(design, kept.items(), count, choice(pair))
-  claim every other: Choice {
+  claim is_accounted_for(design, kept.items(), count, placement_of(pair))
+  claim every other: Placement {
     not is_accounted_for(design, was, count, other)
       or is_accounted_for(design, kept.items(), count, other)
   }
@@ -233,36 +233,36 @@ fn offer(design: Design, edit kept: Heap<Pair>, count: Count, pair: Pair) {
   proof orders_are_valid(design, was + [pair])
   kept.push(pair, is_worse)
   proof orders_are_valid(design, kept.items())
-  prove kept.items().all_distinct(choice)
+  prove kept.items().all_distinct(placement_of)
   if kept.size > count {
     spec worst = kept.items()[0]
     _ = kept.pop(is_worse)
-    prove (kept.items() + [worst]).all_distinct(choice)
+    prove (kept.items() + [worst]).all_distinct(placement_of)
     proof dropping_the_worst_loses_nothing(design, was, added, kept.items(), worst)
   }
 }
 
 // Says whether the two parts qualify the other way round, and do better there.
 fn is_better_swapped(design: Design, pair: Pair) -> Bool {
-  proved require figures.is_accurate(design, pair), is_in_order(design, pair.c1, pair.c2)
+  proved require figures.is_accurate(design, pair), is_in_order(design, placement_of(pair))
 
   claim result
-    == (figures.qualifies(design, pair.c2, pair.c1)
-      and ranking.is_better(design, (pair.c2, pair.c1), choice(pair)))
+    == (figures.qualifies(design, rules.swapped(placement_of(pair)))
+      and ranking.is_better(design, rules.swapped(placement_of(pair)), placement_of(pair)))
 
   if has_same_pins(design) {
-    proof figures.order_is_ignored(design, pair.c1, pair.c2)
+    proof figures.order_is_ignored(design, placement_of(pair))
     return false
   }
 
-  swapped = evaluate(design, pair.c2, pair.c1)
+  swapped = evaluate(design, Placement { c1: pair.c2, c2: pair.c1 })
   is_better(swapped, pair) and qualifies(design, swapped)
 }
 
 fn is_nearer(a: Pair, b: Pair) -> Bool {
   claim every design: Design {
     if figures.is_accurate(design, a) and figures.is_accurate(design, b) {
-      result == ranking.is_nearer(design, choice(a), choice(b))
+      result == ranking.is_nearer(design, placement_of(a), placement_of(b))
     }
   }
 
@@ -274,7 +274,7 @@ fn is_nearer(a: Pair, b: Pair) -> Bool {
 fn is_better(a: Pair, b: Pair) -> Bool {
   claim every design: Design {
     if figures.is_accurate(design, a) and figures.is_accurate(design, b) {
-      result == ranking.is_better(design, choice(a), choice(b))
+      result == ranking.is_better(design, placement_of(a), placement_of(b))
     }
   }
 

@@ -9,14 +9,14 @@ spec fn is_catalog(parts: [Capacitor]) -> Bool {
 }
 
 spec fn is_eligible(design: Design, parts: [Capacitor], pair: Pair) -> Bool {
-  is_from(design, parts, pair) and is_candidate(design, choice(pair))
+  is_from(design, parts, pair) and is_candidate(design, placement_of(pair))
 }
 
 // `pairs` is a heap of up to `count` different pairs, with the worst on top.
 spec fn is_shortlist(design: Design, pairs: [Pair], count: Int) -> Bool {
   pairs.size <= count
     and is_heap(pairs, is_worse)
-    and pairs.all_distinct(choice)
+    and pairs.all_distinct(placement_of)
     and every pair in pairs { figures.is_accurate(design, pair) }
 }
 
@@ -31,7 +31,8 @@ spec fn covers(
 ) -> Bool {
   every b in 0..parts.size {
     every a in 0..if rules.has_same_pins(design) { b + 1 } else { parts.size } {
-      (b, a) >= (j, i) or is_accounted_for(design, pairs, count, (parts[a], parts[b]))
+      (b, a) >= (j, i)
+        or is_accounted_for(design, pairs, count, Placement { c1: parts[a], c2: parts[b] })
     }
   }
 }
@@ -41,7 +42,7 @@ spec fn is_nearest(design: Design, parts: [Capacitor], j: Int, i: Int, nearest: 
   pair = nearest else return j == 0 and i == 0
   is_from(design, parts, pair) and every b in 0..parts.size {
     every a in 0..if rules.has_same_pins(design) { b + 1 } else { parts.size } {
-      (b, a) >= (j, i) or is_as_near(design, pair, (parts[a], parts[b]))
+      (b, a) >= (j, i) or is_as_near(design, pair, Placement { c1: parts[a], c2: parts[b] })
     }
   }
 }
@@ -57,8 +58,8 @@ proof fn orders_are_valid(design: Design, pairs: [Pair]) {
 proof fn reordering_loses_nothing(design: Design, pairs: [Pair], reordered: [Pair], count: Int) {
   require is_permutation(reordered, pairs)
 
-  claim every other: Choice { is_listed(pairs, other) == is_listed(reordered, other) }
-  claim every other: Choice {
+  claim every other: Placement { is_listed(pairs, other) == is_listed(reordered, other) }
+  claim every other: Placement {
     not is_accounted_for(design, pairs, count, other)
       or is_accounted_for(design, reordered, count, other)
   }
@@ -73,11 +74,16 @@ proof fn dropping_the_worst_loses_nothing(
   worst: Pair,
 ) {
   require is_permutation(now + [worst], was + [added])
-  require every pair in now { ranking.is_better(design, choice(pair), choice(worst)) }
-  require any pair in was { ranking.is_better(design, choice(added), choice(pair)) }
+  require every pair in now {
+    ranking.is_better(design, placement_of(pair), placement_of(worst))
+  }
 
-  claim is_accounted_for(design, now, was.size, choice(added))
-  claim every other: Choice {
+  require any pair in was {
+    ranking.is_better(design, placement_of(added), placement_of(pair))
+  }
+
+  claim is_accounted_for(design, now, was.size, placement_of(added))
+  claim every other: Placement {
     not is_accounted_for(design, was, was.size, other)
       or is_accounted_for(design, now, was.size, other)
   }
@@ -86,5 +92,5 @@ proof fn dropping_the_worst_loses_nothing(
   reordering_loses_nothing(design, was + [added], now + [worst], 0)
 
   // So each pair that's kept was listed before, or is the added one.
-  prove every pair in now { is_listed(now + [worst], choice(pair)) }
+  prove every pair in now { is_listed(now + [worst], placement_of(pair)) }
 }

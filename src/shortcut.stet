@@ -5,6 +5,7 @@ import ./circuit { required_margin, required_start_ratio }
 import ./design { Design, Ends, circuit_at }
 import ./evaluation { corner_at, deviation }
 import ./figures
+import ./placement { Placement }
 import ./rules
 
 // The corners that are most often a pair's worst. They suit a design without ranges too, since a
@@ -16,42 +17,39 @@ const lightest = Ends { c1: :low, c2: :low, stray: :low, gm: :high }
 // `cutoff_pf`.
 pub spec fn is_beaten(
   design: Design,
-  c1: Capacitor,
-  c2: Capacitor,
+  placed: Placement,
   cutoff_pf: Picofarads,
   usage: F64,
 ) -> Bool {
-  figures.worst_usage(design, c1, c2) > usage
-    and (figures.worst_deviation(design, c1, c2) > cutoff_pf.units
-      or not figures.qualifies(design, c1, c2))
+  figures.worst_usage(design, placed) > usage
+    and (figures.worst_deviation(design, placed) > cutoff_pf.units
+      or not figures.qualifies(design, placed))
 }
 
 // A pair that isn't ruled out here may still be beaten at another corner.
 pub inline fn is_ruled_out(
   design: Design,
-  c1: Capacitor,
-  c2: Capacitor,
+  placed: Placement,
   cutoff_pf: Picofarads,
   usage: F64,
 ) -> Bool {
-  claim if result { is_beaten(design, c1, c2, cutoff_pf, usage) }
+  claim if result { is_beaten(design, placed, cutoff_pf, usage) }
 
-  is_ruled_out_at(design, c1, c2, heaviest, cutoff_pf, usage)
-    or is_ruled_out_at(design, c1, c2, lightest, cutoff_pf, usage)
+  is_ruled_out_at(design, placed, heaviest, cutoff_pf, usage)
+    or is_ruled_out_at(design, placed, lightest, cutoff_pf, usage)
 }
 
 inline fn is_ruled_out_at(
   design: Design,
-  c1: Capacitor,
-  c2: Capacitor,
+  placed: Placement,
   ends: Ends,
   cutoff_pf: Picofarads,
   usage: F64,
 ) -> Bool {
-  claim if result { is_beaten(design, c1, c2, cutoff_pf, usage) }
+  claim if result { is_beaten(design, placed, cutoff_pf, usage) }
 
-  corner = corner_at(design, c1, c2, ends)
-  proof figures.corner_is_a_bound(design, c1, c2, corner)
+  corner = corner_at(design, placed, ends)
+  proof figures.corner_is_a_bound(design, placed, corner)
   off = deviation(design, corner)
   uses_more = F64(off.units) / F64(design.allowed_deviation_pf.units) > usage
     or F64(required_margin) / corner.gain_margin > usage
@@ -59,7 +57,7 @@ inline fn is_ruled_out_at(
 
   if not uses_more { return false }
   if off > cutoff_pf or corner.start_ratio <= F64(required_start_ratio) { return true }
-  prove if figures.qualifies(design, c1, c2) { rules.works_at_corner(design, c1, c2, ends) }
+  prove if figures.qualifies(design, placed) { rules.works_at_corner(design, placed, ends) }
   corner.gain_margin <= F64(required_margin)
-    and not circuit_at(design, c1, c2, ends).has_enough_gain()
+    and not circuit_at(design, placed, ends).has_enough_gain()
 }

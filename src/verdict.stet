@@ -3,17 +3,18 @@
 import ./circuit { Circuit, required_start_ratio }
 import ./design { Design, Ends, circuit_at }
 import ./evaluation { deviation }
-import ./figures
+import ./figures { placement_of }
 import ./pair { Corner, Failure, Pair, Requirement }
+import ./placement { Placement }
 
 // Says whether all three requirements are met. The reported start ratio is looked at early, so that
 // a stock that can't start is refused without the slow exact arithmetic.
 pub fn qualifies(design: Design, pair: Pair) -> Bool {
   claim if figures.is_accurate(design, pair) {
-    result == figures.qualifies(design, pair.c1, pair.c2)
+    result == figures.qualifies(design, placement_of(pair))
   }
 
-  proof figures.qualifying_is_meeting_all(design, pair.c1, pair.c2)
+  proof figures.qualifying_is_meeting_all(design, placement_of(pair))
   meets(design, pair, :load)
     and pair.worst_start_ratio > F64(required_start_ratio)
     and meets(design, pair, :gain_margin)
@@ -52,10 +53,10 @@ fn worst_corner(design: Design, pair: Pair, requirement: Requirement) -> Corner 
 // exact one, so that it never contradicts a recommendation.
 fn meets(design: Design, pair: Pair, requirement: Requirement) -> Bool {
   claim if figures.is_accurate(design, pair) {
-    result == figures.meets(design, pair.c1, pair.c2, requirement)
+    result == figures.meets(design, placement_of(pair), requirement)
   }
 
-  proof figures.worst_deviation_decides(design, pair.c1, pair.c2)
+  proof figures.worst_deviation_decides(design, placement_of(pair))
   proof if figures.is_accurate(design, pair) and requirement != :load {
     figures.exact_checks_decide(design, pair, requirement)
   }
@@ -76,5 +77,5 @@ fn meets(design: Design, pair: Pair, requirement: Requirement) -> Bool {
 
 fn circuit_of(design: Design, pair: Pair, corner: Corner) -> Circuit {
   ends = Ends { c1: corner.c1, c2: corner.c2, stray: corner.stray, gm: corner.gm }
-  circuit_at(design, pair.c1, pair.c2, ends)
+  circuit_at(design, Placement { c1: pair.c1, c2: pair.c2 }, ends)
 }
