@@ -1,33 +1,68 @@
 // Works out a pair's figures at the corners of its tolerances and of the design's ranges.
 
-import ./capacitor { Capacitor, Picofarads }
+part evaluation_lemmas
+
+import ./capacitor { Picofarads }
 import ./circuit { required_margin, required_start_ratio }
 import ./design { Design, Ends, circuit_at, corner_count, ends_at }
 import ./figures
-import ./pair { Corner, Limit, Pair }
+import ./pair { Corner, Limit, Requirement }
 import ./placement { Placement }
 
-// Leaves out the pair's failures, which take slow arithmetic. A miss gets them from `with_failures`
-// once it's known to be the nearest.
-pub fn evaluate(design: Design, placed: Placement) -> Pair {
-  claim figures.placement_of(result) == placed
-  claim figures.is_accurate(design, result)
+// A pair's figures, without a verdict, since that takes slow arithmetic and most pairs need none.
+pub data Evaluation {
+  placed: Placement,
+  corners: List<Corner>,
+  farthest: Corner,  // the first with the worst load
+  weakest: Corner,   // the first with the worst gain margin
+  slowest: Corner,   // the first with the worst start ratio
+  worst_deviation_pf: Picofarads,
+  limit: Limit,
+}
+
+pub fn Evaluation.worst_corner(self, requirement: Requirement) -> Corner {
+  match requirement {
+    :load => @farthest
+    :gain_margin => @weakest
+    :start_ratio => @slowest
+  }
+}
+
+// Everything that `tried` says about its two parts is true.
+pub spec fn is_evaluated(design: Design, tried: Evaluation) -> Bool {
+  opaque
+  figures.has_its_corners(design, tried.placed, tried.corners)
+    and tried.worst_deviation_pf.units == figures.worst_deviation(design, tried.placed)
+    and identical(tried.weakest.gain_margin, figures.worst_margin(design, tried.placed))
+    and identical(tried.slowest.start_ratio, figures.worst_start_ratio(design, tried.placed))
+    and tried.limit.usage == figures.worst_usage(design, tried.placed)
+    and names_its_corners(design, tried)
+}
+
+spec fn names_its_corners(design: Design, tried: Evaluation) -> Bool {
+  figures.is_first_worst(design, tried.corners, :load, tried.farthest)
+    and figures.is_first_worst(design, tried.corners, :gain_margin, tried.weakest)
+    and figures.is_first_worst(design, tried.corners, :start_ratio, tried.slowest)
+    and figures.is_the_limit(design, tried.corners, tried.limit)
+}
+
+pub fn evaluate(design: Design, placed: Placement) -> Evaluation {
+  claim result.placed == placed, is_evaluated(design, result)
 
   corners = List.filled_by(corner_count(design), i => corner_at(design, placed, ends_at(design, i)))
   prove figures.has_its_corners(design, placed, corners)
-  pair = summarize(design, placed, corners)
-  proof figures.summary_is_accurate(design, pair)
-  pair
+  tried = summarize(design, placed, corners)
+  proof summary_is_accurate(design, tried)
+  tried
 }
 
-// Finds the worst figures of a pair's corners, and its limit.
-fn summarize(design: Design, placed: Placement, take corners: List<Corner>) -> Pair {
+// Finds a pair's worst corner for each requirement, and its limit.
+fn summarize(design: Design, placed: Placement, take corners: List<Corner>) -> Evaluation {
   proved require corners.size > 0
   proved require every corner in corners { figures.is_in_range(corner) }
 
-  claim figures.placement_of(result) == placed and identical(result.corners, corners)
-  claim figures.sums_up_its_corners(design, result)
-  claim figures.names_its_limit(design, result), result.failures.is_empty()
+  claim result.placed == placed and identical(result.corners, corners)
+  claim sums_up_its_corners(design, result)
 
   // With unequal values, the weakest corner isn't always the one where both are high.
   farthest = corners.max_by(corner => deviation(design, corner)) else never
@@ -58,19 +93,11 @@ fn summarize(design: Design, placed: Placement, take corners: List<Corner>) -> P
     figures.usage_falls(slowest.start_ratio, corner.start_ratio)
   }
 
-  prove corners.first_where(corner => corner.gain_margin == weakest.gain_margin) == weakest
-  prove corners.first_where(corner => corner.start_ratio == slowest.start_ratio) == slowest
-  prove corners.first_where(corner => deviation(design, corner) == worst_deviation_pf) == farthest
+  prove figures.is_first_worst(design, corners, :load, farthest)
+  prove figures.is_first_worst(design, corners, :gain_margin, weakest)
+  prove figures.is_first_worst(design, corners, :start_ratio, slowest)
 
-  Pair {
-    c1: placed.c1,
-    c2: placed.c2,
-    corners,
-    worst_deviation_pf,
-    worst_gain_margin: weakest.gain_margin,
-    worst_start_ratio: slowest.start_ratio,
-    limit,
-  }
+  Evaluation { placed, corners, farthest, weakest, slowest, worst_deviation_pf, limit }
 }
 
 // It's inline so that what depends only on the design isn't worked out again for each corner.

@@ -1,7 +1,6 @@
-import ./capacitor { End }
+import ./capacitor { Capacitor, End }
 import ./circuit { Crystal }
 import ./helpers { is_close, place }
-import ./pair { Requirement }
 import ./samples { mcu, part, placing, watch }
 
 test "each corner has its own load and margin" {
@@ -13,7 +12,7 @@ test "each corner has its own load and margin" {
     == ["18.0025", "16.0361", "17.3212", "15.4712"]
 
   expect pair.worst_deviation_pf == 0.714
-  expect is_close(pair.worst_gain_margin, 15.471182268801)
+  expect is_close(pair.weakest.gain_margin, 15.471182268801)
 }
 
 test "the load limits a pair that has gain to spare" {
@@ -33,7 +32,7 @@ test "the gain limits a pair whose load has room to spare" {
 
 // Returns a design in which a pair's load has exactly the given usage. The target doesn't affect
 // the other two shares, so it's moved until the load's is the same float.
-fn tied_design(base: Design, pair: Pair, usage: F64) -> Design {
+fn tied_design(base: Design, pair: Evaluation, usage: F64) -> Design {
   for allowed in reverse 1..100_000_000_000_000 {
     off = (usage * F64(allowed)).round().to_int() else panic("the usage is too large")
     if F64(off) / F64(allowed) != usage { continue }
@@ -51,7 +50,7 @@ fn tied_design(base: Design, pair: Pair, usage: F64) -> Design {
 test "the gain is named when it ties with the load" {
   c = part(18, 5)
   untied = evaluate(mcu, placing(c, c))
-  tied = tied_design(mcu, untied, 5.0 / untied.worst_gain_margin)
+  tied = tied_design(mcu, untied, 5.0 / untied.weakest.gain_margin)
   pair = evaluate(tied, placing(c, c))
   expect pair.limit.usage
     == F64(pair.worst_deviation_pf.units) / F64(tied.allowed_deviation_pf.units)
@@ -65,7 +64,7 @@ test "the start ratio is named when it ties with the load" {
   c = part(10, 5)
   strong = Design { ..watch, transconductance_ma_per_v: 0.05 }
   untied = evaluate(strong, placing(c, c))
-  tied = tied_design(strong, untied, 1.0 / untied.worst_start_ratio)
+  tied = tied_design(strong, untied, 1.0 / untied.slowest.start_ratio)
   pair = evaluate(tied, placing(c, c))
   expect pair.limit.usage
     == F64(pair.worst_deviation_pf.units) / F64(tied.allowed_deviation_pf.units)
@@ -108,6 +107,6 @@ test "the first corner is named when two corners tie" {
 
 test "a capacitor that may be zero leaves no margin" {
   pair = evaluate(mcu, placing(Capacitor { value_pf: 0.2, tolerance: :pf(0.25) }, part(18, 5)))
-  expect pair.worst_gain_margin == 0.0
+  expect pair.weakest.gain_margin == 0.0
     and place(pair.limit) == (:gain_margin, :low, :low, none, none)
 }

@@ -7,7 +7,7 @@ part figures_lemmas
 import ./capacitor { End }
 import ./circuit { Circuit }
 import ./design { Design, Ends }
-import ./pair { Corner, Pair, Requirement }
+import ./pair { Corner, Failure, Limit, Pair, Requirement }
 import ./placement { Placement }
 import ./rules { swapped }
 
@@ -38,16 +38,17 @@ pub spec fn meets_at(
   }
 }
 
-// Everything that `pair` says about its two parts is true. It may not list its failures yet.
+// Everything that `pair` says about its two parts is true.
 pub spec fn is_accurate(design: Design, pair: Pair) -> Bool {
   opaque
-  has_its_corners(design, placement_of(pair), pair.corners)
-    and pair.worst_deviation_pf.units == worst_deviation(design, placement_of(pair))
-    and identical(pair.worst_gain_margin, worst_margin(design, placement_of(pair)))
-    and identical(pair.worst_start_ratio, worst_start_ratio(design, placement_of(pair)))
-    and pair.limit.usage == worst_usage(design, placement_of(pair))
-    and names_its_limit(design, pair)
-    and (pair.failures.is_empty() or names_its_failures(design, pair))
+  placed = placement_of(pair)
+  has_its_corners(design, placed, pair.corners)
+    and pair.worst_deviation_pf.units == worst_deviation(design, placed)
+    and identical(pair.worst_gain_margin, worst_margin(design, placed))
+    and identical(pair.worst_start_ratio, worst_start_ratio(design, placed))
+    and pair.limit.usage == worst_usage(design, placed)
+    and is_the_limit(design, pair.corners, pair.limit)
+    and are_the_failures(design, placed, pair.corners, pair.failures)
 }
 
 // Every corner is there once, in order, with the right figures.
@@ -100,37 +101,40 @@ pub spec fn is_corner(design: Design, placed: Placement, corner: Corner) -> Bool
 
 // No corner uses more of any allowance than the limit does of its own. A tie goes to the gain, and
 // then to the start ratio, and the corner is the first that has the requirement's worst figure.
-pub spec fn names_its_limit(design: Design, pair: Pair) -> Bool {
+pub spec fn is_the_limit(design: Design, corners: [Corner], limit: Limit) -> Bool {
   opaque
-  limit = pair.limit
   limit.usage == usage(design, limit.corner, limit.requirement)
-    and (every corner in pair.corners {
+    and (every corner in corners {
       usage(design, corner, :load) <= limit.usage
         and usage(design, corner, :gain_margin) <= limit.usage
         and usage(design, corner, :start_ratio) <= limit.usage
         and (limit.requirement == :gain_margin or usage(design, corner, :gain_margin) < limit.usage)
         and (limit.requirement != :load or usage(design, corner, :start_ratio) < limit.usage)
     })
-    and first_worst(design, pair, limit.requirement) == limit.corner
+    and is_first_worst(design, corners, limit.requirement, limit.corner)
 }
 
 // Just the requirements that aren't met are listed, once each and in order, at their worst corners.
-pub spec fn names_its_failures(design: Design, pair: Pair) -> Bool {
+pub spec fn are_the_failures(
+  design: Design,
+  placed: Placement,
+  corners: [Corner],
+  failures: [Failure],
+) -> Bool {
   opaque
-  failures = pair.failures
   (every requirement: Requirement {
-    is_named(pair, requirement) == not meets(design, placement_of(pair), requirement)
+    is_named(failures, requirement) == not meets(design, placed, requirement)
   })
     and (every i in 1..failures.size {
       turn(failures[i - 1].requirement) < turn(failures[i].requirement)
     })
     and every failure in failures {
-      first_worst(design, pair, failure.requirement) == failure.corner
+      is_first_worst(design, corners, failure.requirement, failure.corner)
     }
 }
 
-pub spec fn is_named(pair: Pair, requirement: Requirement) -> Bool {
-  any failure in pair.failures { failure.requirement == requirement }
+pub spec fn is_named(failures: [Failure], requirement: Requirement) -> Bool {
+  any failure in failures { failure.requirement == requirement }
 }
 
 spec fn turn(requirement: Requirement) -> Int {
@@ -141,15 +145,22 @@ spec fn turn(requirement: Requirement) -> Int {
   }
 }
 
-pub spec fn first_worst(design: Design, pair: Pair, requirement: Requirement) -> Corner? {
-  pair.corners.first_where(corner => is_worst(design, pair, corner, requirement))
+// No corner has a worse figure for the requirement than `worst`, and no earlier one is as bad.
+pub spec fn is_first_worst(
+  design: Design,
+  corners: [Corner],
+  requirement: Requirement,
+  worst: Corner,
+) -> Bool {
+  (every corner in corners { not is_worse(design, requirement, corner, worst) })
+    and corners.first_where(corner => not is_worse(design, requirement, worst, corner)) == worst
 }
 
-spec fn is_worst(design: Design, pair: Pair, corner: Corner, requirement: Requirement) -> Bool {
+pub spec fn is_worse(design: Design, requirement: Requirement, a: Corner, b: Corner) -> Bool {
   match requirement {
-    :load => deviation(design, corner.load_pf.units) == pair.worst_deviation_pf.units
-    :gain_margin => corner.gain_margin == pair.worst_gain_margin
-    :start_ratio => corner.start_ratio == pair.worst_start_ratio
+    :load => deviation(design, a.load_pf.units) > deviation(design, b.load_pf.units)
+    :gain_margin => a.gain_margin < b.gain_margin
+    :start_ratio => a.start_ratio < b.start_ratio
   }
 }
 
@@ -204,11 +215,11 @@ pub spec fn usage(design: Design, corner: Corner, requirement: Requirement) -> F
   }
 }
 
-spec fn load_usage(design: Design, off: Int) -> F64 {
+pub spec fn load_usage(design: Design, off: Int) -> F64 {
   F64(off) / F64(design.allowed_deviation_pf.units)
 }
 
-spec fn deviation(design: Design, load: Int) -> Int {
+pub spec fn deviation(design: Design, load: Int) -> Int {
   (load - design.crystal.target_load_pf.units).abs()
 }
 

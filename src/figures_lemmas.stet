@@ -2,21 +2,6 @@
 
 part of figures
 
-// The pair's summary agrees with its own corners, whatever they are.
-pub spec fn sums_up_its_corners(design: Design, pair: Pair) -> Bool {
-  off = pair.worst_deviation_pf.units
-  (margin, ratio) = (pair.worst_gain_margin, pair.worst_start_ratio)
-  (every corner in pair.corners {
-    deviation(design, corner.load_pf.units) <= off
-      and margin <= corner.gain_margin
-      and ratio <= corner.start_ratio
-  })
-    and (any corner in pair.corners { deviation(design, corner.load_pf.units) == off })
-    and (any corner in pair.corners { identical(corner.gain_margin, margin) })
-    and (any corner in pair.corners { identical(corner.start_ratio, ratio) })
-    and pair.limit.usage == max(load_usage(design, off), max(5.0 / margin, 1.0 / ratio))
-}
-
 // Returns the listed corner that's the same circuit as `ends`. An input that's a single figure is
 // the same at either end.
 pub spec fn listed_at(design: Design, corners: [Corner], ends: Ends) -> Corner {
@@ -39,33 +24,15 @@ pub proof fn every_corner_is_listed(
   claim shows_figures_at(design, placed, corner, ends)
 }
 
-spec fn shows_figures_at(design: Design, placed: Placement, corner: Corner, ends: Ends) -> Bool {
+pub spec fn shows_figures_at(
+  design: Design,
+  placed: Placement,
+  corner: Corner,
+  ends: Ends,
+) -> Bool {
   deviation(design, corner.load_pf.units) == deviation_at(design, placed, ends)
     and identical(corner.gain_margin, margin_at(design, placed, ends))
     and identical(corner.start_ratio, ratio_at(design, placed, ends))
-}
-
-// The worst of the listed corners is the worst of all sixteen.
-pub proof fn summary_is_accurate(design: Design, pair: Pair) {
-  require has_its_corners(design, placement_of(pair), pair.corners)
-  require sums_up_its_corners(design, pair), names_its_limit(design, pair), pair.failures.is_empty()
-
-  claim is_accurate(design, pair)
-
-  prove every corner in pair.corners {
-    shows_figures_at(design, placement_of(pair), corner, ends_of(corner))
-  }
-
-  prove every ends: Ends {
-    deviation_at(design, placement_of(pair), ends) <= pair.worst_deviation_pf.units
-      and pair.worst_gain_margin <= margin_at(design, placement_of(pair), ends)
-      and pair.worst_start_ratio <= ratio_at(design, placement_of(pair), ends)
-  } by {
-    every_corner_is_listed(design, placement_of(pair), pair.corners, ends)
-  }
-
-  prove identical(pair.worst_gain_margin, worst_margin(design, placement_of(pair)))
-  prove identical(pair.worst_start_ratio, worst_start_ratio(design, placement_of(pair)))
 }
 
 // No corner is worse than the worst figures, or uses more than the worst usage.
@@ -83,19 +50,6 @@ pub proof fn corner_is_a_bound(design: Design, placed: Placement, corner: Corner
   load_usage_grows(design, deviation(design, corner.load_pf.units), worst_deviation(design, placed))
   usage_falls(worst_margin(design, placed), corner.gain_margin)
   usage_falls(worst_start_ratio(design, placed), corner.start_ratio)
-}
-
-// The worst figures are those of listed corners.
-pub proof fn worst_is_listed(design: Design, pair: Pair, requirement: Requirement) {
-  require is_accurate(design, pair)
-
-  claim any corner in pair.corners { is_worst(design, pair, corner, requirement) }
-
-  prove every ends: Ends {
-    any corner in pair.corners { shows_figures_at(design, placement_of(pair), corner, ends) }
-  } by {
-    every_corner_is_listed(design, placement_of(pair), pair.corners, ends)
-  }
 }
 
 pub proof fn qualifying_is_meeting_all(design: Design, placed: Placement) {
@@ -118,40 +72,55 @@ pub proof fn qualifying_fails_nothing(design: Design, pair: Pair) {
   claim pair.failures.is_empty()
 
   qualifying_is_meeting_all(design, placement_of(pair))
-  if not pair.failures.is_empty() { prove is_named(pair, pair.failures[0].requirement) }
+  if not pair.failures.is_empty() { prove is_named(pair.failures, pair.failures[0].requirement) }
 }
 
-// The corners that `pair.meets` doesn't skip, for a margin or a start ratio.
+// The corners that `verdict.meets` doesn't skip, for a margin or a start ratio.
 spec fn is_checked(corner: Corner, requirement: Requirement) -> Bool {
   corner.stray != :low and (corner.gm != :high or requirement == :start_ratio)
 }
 
-pub spec fn passes_its_checks(design: Design, pair: Pair, requirement: Requirement) -> Bool {
-  every corner in pair.corners {
-    not is_checked(corner, requirement)
-      or meets_at(design, placement_of(pair), ends_of(corner), requirement)
+pub spec fn passes_its_checks(
+  design: Design,
+  placed: Placement,
+  corners: [Corner],
+  requirement: Requirement,
+) -> Bool {
+  every corner in corners {
+    not is_checked(corner, requirement) or meets_at(design, placed, ends_of(corner), requirement)
   }
 }
 
 // Checking only those corners gives the same verdict as checking everything.
-pub proof fn exact_checks_decide(design: Design, pair: Pair, requirement: Requirement) {
-  require is_accurate(design, pair), requirement != :load
+pub proof fn exact_checks_decide(
+  design: Design,
+  placed: Placement,
+  corners: [Corner],
+  requirement: Requirement,
+) {
+  require has_its_corners(design, placed, corners), requirement != :load
 
-  claim passes_its_checks(design, pair, requirement)
-    == every ends: Ends { meets_at(design, placement_of(pair), ends, requirement) }
+  claim passes_its_checks(design, placed, corners, requirement)
+    == every ends: Ends { meets_at(design, placed, ends, requirement) }
 
-  if passes_its_checks(design, pair, requirement) {
-    prove every ends: Ends { meets_at(design, placement_of(pair), ends, requirement) } by {
-      passing_is_enough(design, pair, ends, requirement)
+  if passes_its_checks(design, placed, corners, requirement) {
+    prove every ends: Ends { meets_at(design, placed, ends, requirement) } by {
+      passing_is_enough(design, placed, corners, ends, requirement)
     }
   }
 }
 
-proof fn passing_is_enough(design: Design, pair: Pair, ends: Ends, requirement: Requirement) {
-  require has_its_corners(design, placement_of(pair), pair.corners)
-  require passes_its_checks(design, pair, requirement), requirement != :load
+proof fn passing_is_enough(
+  design: Design,
+  placed: Placement,
+  corners: [Corner],
+  ends: Ends,
+  requirement: Requirement,
+) {
+  require has_its_corners(design, placed, corners)
+  require passes_its_checks(design, placed, corners, requirement), requirement != :load
 
-  claim meets_at(design, placement_of(pair), ends, requirement)
+  claim meets_at(design, placed, ends, requirement)
 
   // The most stray settles the start ratio, and with the least gm it settles the margin.
   hardest = Ends {
@@ -160,13 +129,13 @@ proof fn passing_is_enough(design: Design, pair: Pair, ends: Ends, requirement: 
     gm: if requirement == :start_ratio { ends.gm } else { :low },
   }
 
-  prove meets_at(design, placement_of(pair), hardest, requirement) by {
-    every_corner_is_listed(design, placement_of(pair), pair.corners, hardest)
+  prove meets_at(design, placed, hardest, requirement) by {
+    every_corner_is_listed(design, placed, corners, hardest)
   }
 
-  heaviest = rules.circuit_at(design, placement_of(pair), Ends { ..ends, stray: :high })
+  heaviest = rules.circuit_at(design, placed, Ends { ..ends, stray: :high })
   rules.more_gm_keeps_the_margin(heaviest, rules.gm_at(design, :low))
-  rules.less_stray_is_safe(rules.circuit_at(design, placement_of(pair), ends), heaviest.stray_pf)
+  rules.less_stray_is_safe(rules.circuit_at(design, placed, ends), heaviest.stray_pf)
 }
 
 pub spec fn is_in_range(corner: Corner) -> Bool {

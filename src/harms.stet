@@ -52,8 +52,8 @@ spec fn costs_a_needless_revision(
 // about a corner that can't start.
 spec fn misleads(design: Design, miss: Pair) -> Bool {
   miss.failures.is_empty()
-    or figures.is_named(miss, :load) == shows_allowed_loads(design, miss)
-    or (not figures.is_named(miss, :start_ratio)
+    or figures.is_named(miss.failures, :load) == shows_allowed_loads(design, miss)
+    or (not figures.is_named(miss.failures, :start_ratio)
       and any corner in miss.corners { corner.start_ratio <= 1.0 })
 }
 
@@ -153,7 +153,7 @@ pub proof fn sound_is_harmless(
 }
 
 proof fn miss_does_not_mislead(design: Design, miss: Pair) {
-  require figures.is_accurate(design, miss), figures.names_its_failures(design, miss)
+  require figures.is_accurate(design, miss)
   require not figures.qualifies(design, placement_of(miss))
 
   claim not misleads(design, miss)

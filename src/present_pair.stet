@@ -12,7 +12,7 @@ import ./placement { Placement }
 import ./ranking { is_accounted_for, is_ranked }
 import ./rules
 import ./search { Count, Outcome, is_recommendable }
-import ./verdict { qualifies }
+import ./verdict { qualifies, report_qualified }
 
 // What an outcome promises about the stock that was searched, and about the present pair.
 pub spec fn is_sound(
@@ -120,11 +120,11 @@ fn keepable(design: Design, stocked: [Capacitor], present: Placement) -> Pair? {
 
   if not stocked.has(present.c1) or not stocked.has(present.c2) { return none }
 
-  pair = evaluate(design, present)
-  if not qualifies(design, pair) { return none }
+  tried = evaluate(design, present)
+  if not qualifies(design, tried) { return none }
 
   proof rules.corners_are_enough(design, present)
-  pair
+  report_qualified(design, tried)
 }
 
 // At most one of `best` has the same parts as `first`, so the rest are enough to fill the list.

@@ -70,8 +70,8 @@ pub spec fn is_listed(pairs: [Pair], other: Placement) -> Bool {
   any pair in pairs { placement_of(pair) == other }
 }
 
-pub spec fn is_as_near(design: Design, pair: Pair, other: Placement) -> Bool {
-  placement_of(pair) == other or is_nearer(design, placement_of(pair), other)
+pub spec fn is_as_near(design: Design, a: Placement, b: Placement) -> Bool {
+  a == b or is_nearer(design, a, b)
 }
 
 // The same two parts, either way round.

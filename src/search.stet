@@ -2,16 +2,16 @@
 
 part search_lemmas
 
-import ./capacitor { Capacitor }
+import ./capacitor { Capacitor, Picofarads }
 import ./design { Design, has_same_pins }
-import ./evaluation { evaluate }
+import ./evaluation { Evaluation, evaluate, is_evaluated }
 import ./figures { placement_of }
 import ./pair { Pair }
 import ./placement { Placement }
 import ./ranking { is_accounted_for, is_as_near, is_candidate, is_earlier, is_in_order, is_listed }
 import ./rules
 import ./shortcut { is_ruled_out }
-import ./verdict { qualifies, with_failures }
+import ./verdict { qualifies, report, report_qualified }
 
 pub type Count = Int where it >= 1
 
@@ -39,12 +39,12 @@ pub spec fn is_sound(design: Design, stocked: [Capacitor], count: Int, outcome: 
       and every c1 in stocked {
         every c2 in stocked { is_accounted_for(design, pairs, count, Placement { c1, c2 }) }
       }
-    :nearest_miss(pair) => is_from(design, stocked, pair)
-      and figures.names_its_failures(design, pair)
+    :nearest_miss(pair) => is_from(design, stocked, placement_of(pair))
+      and figures.is_accurate(design, pair)
       and every c1 in stocked {
         every c2 in stocked {
           not figures.qualifies(design, Placement { c1, c2 })
-            and is_as_near(design, pair, Placement { c1, c2 })
+            and is_as_near(design, placement_of(pair), Placement { c1, c2 })
         }
       }
     :empty_stock => stocked.size == 0
@@ -53,19 +53,17 @@ pub spec fn is_sound(design: Design, stocked: [Capacitor], count: Int, outcome: 
 
 // Two stocked parts that work, in the placement that they're listed in.
 pub spec fn is_recommendable(design: Design, stocked: [Capacitor], pair: Pair) -> Bool {
-  is_from(design, stocked, pair)
+  is_from(design, stocked, placement_of(pair))
+    and figures.is_accurate(design, pair)
     and is_candidate(design, placement_of(pair))
     and pair.worst_start_ratio > 1.0
     and pair.failures.is_empty()
     and rules.works_across_tolerances(design, placement_of(pair))
 }
 
-// The pair is a true report on two of the parts. With the same pins, C1 isn't the larger.
-spec fn is_from(design: Design, parts: [Capacitor], pair: Pair) -> Bool {
-  parts.has(pair.c1)
-    and parts.has(pair.c2)
-    and is_in_order(design, placement_of(pair))
-    and figures.is_accurate(design, pair)
+// Both are among the parts. With the same pins, C1 isn't the larger.
+spec fn is_from(design: Design, parts: [Capacitor], placed: Placement) -> Bool {
+  parts.has(placed.c1) and parts.has(placed.c2) and is_in_order(design, placed)
 }
 
 pub fn search(design: Design, stocked: [Capacitor], count: Count) -> Outcome {
@@ -99,7 +97,7 @@ pub fn search(design: Design, stocked: [Capacitor], count: Count) -> Outcome {
       and is_accounted_for(design, best, count, Placement { c1: c2, c2: c1 })
   }
 
-  if nearest is some(pair) { :nearest_miss(with_failures(design, pair)) } else { :empty_stock }
+  if take nearest is some(miss) { :nearest_miss(report(design, miss)) } else { :empty_stock }
 }
 
 // Neither the order of the stock nor its repeats change the answer.
@@ -125,7 +123,7 @@ fn catalog(parts: [Capacitor]) -> List<Capacitor> {
 // Returns up to `count` pairs that qualify, with the best first, and the pair that uses the least
 // of the allowance that limits it. With the same pins, swapping C1 and C2 changes none of the
 // figures, so each pair is only tried with the earlier part as C1.
-fn try_pairs(design: Design, parts: [Capacitor], count: Count) -> (List<Pair>, Pair?) {
+fn try_pairs(design: Design, parts: [Capacitor], count: Count) -> (List<Pair>, Evaluation?) {
   proved require is_catalog(parts)
 
   claim result.0.size <= count
@@ -135,7 +133,7 @@ fn try_pairs(design: Design, parts: [Capacitor], count: Count) -> (List<Pair>, P
   claim is_nearest(design, parts, parts.size, 0, result.1)
 
   var kept = Heap<Pair>()  // with the worst on top
-  var nearest: Pair? = none
+  var nearest: Evaluation? = none
   for j, c2 in parts {
     // `is_hopeless` and `offer` rely on this.
     invariant is_shortlist(design, kept.items(), count)
@@ -155,10 +153,10 @@ fn try_pairs(design: Design, parts: [Capacitor], count: Count) -> (List<Pair>, P
       placed = Placement { c1, c2 }
       if nearest is some(rival) and is_hopeless(design, kept, count, rival, placed) { continue }
 
-      pair = evaluate(design, placed)
-      offer(design, edit kept, count, pair)
-      if nearest is some(rival) and not is_nearer(pair, rival) { continue }
-      nearest = pair
+      tried = evaluate(design, placed)
+      offer(design, edit kept, count, tried)
+      if nearest is some(rival) and not is_nearer(tried, rival) { continue }
+      nearest = tried
     }
   }
 
@@ -182,14 +180,14 @@ fn is_hopeless(
   design: Design,
   kept: Heap<Pair>,
   count: Count,
-  nearest: Pair,
+  nearest: Evaluation,
   placed: Placement,
 ) -> Bool {
-  proved require is_shortlist(design, kept.items(), count), figures.is_accurate(design, nearest)
+  proved require is_shortlist(design, kept.items(), count), is_evaluated(design, nearest)
 
   claim if result {
     is_accounted_for(design, kept.items(), count, placed)
-      and ranking.is_nearer(design, placement_of(nearest), placed)
+      and ranking.is_nearer(design, nearest.placed, placed)
   }
 
   proof figures.qualifying_allows_the_load(design, placed)
@@ -205,20 +203,20 @@ fn is_hopeless(
 }
 
 // Keeps the pair if it qualifies, is the right way round, and is among the best `count` so far.
-fn offer(design: Design, edit kept: Heap<Pair>, count: Count, pair: Pair) {
+fn offer(design: Design, edit kept: Heap<Pair>, count: Count, tried: Evaluation) {
   proved require is_shortlist(design, kept.items(), count)
-    and not is_listed(kept.items(), placement_of(pair))
-  proved require figures.is_accurate(design, pair), is_in_order(design, placement_of(pair))
+    and not is_listed(kept.items(), tried.placed)
+  proved require is_evaluated(design, tried), is_in_order(design, tried.placed)
 
   spec was = (old kept).items()
 
   claim is_shortlist(design, kept.items(), count)
   claim every held in kept.items() {
     is_listed(was, placement_of(held))
-      or (placement_of(held) == placement_of(pair) and is_candidate(design, placement_of(pair)))
+      or (placement_of(held) == tried.placed and is_candidate(design, tried.placed))
   }
 
-  claim is_accounted_for(design, kept.items(), count, placement_of(pair))
+  claim is_accounted_for(design, kept.items(), count, tried.placed)
   claim every other: Placement {
     not is_accounted_for(design, was, count, other)
       or is_accounted_for(design, kept.items(), count, other)
@@ -226,9 +224,15 @@ fn offer(design: Design, edit kept: Heap<Pair>, count: Count, pair: Pair) {
 
   proof orders_are_valid(design, was)
   proof heap_root_is_minimum(was, is_worse)
-  if kept.size == count and kept.peek() is some(worst) and not is_better(pair, worst) { return }
-  if is_better_swapped(design, pair) or not qualifies(design, pair) { return }
+  if kept.size == count
+      and kept.peek() is some(worst)
+      and not is_ahead(standing(tried), listed_standing(worst)) {
+    return
+  }
 
+  if is_better_swapped(design, tried) or not qualifies(design, tried) { return }
+
+  pair = report_qualified(design, tried)
   spec added = pair
   proof orders_are_valid(design, was + [pair])
   kept.push(pair, is_worse)
@@ -243,34 +247,33 @@ fn offer(design: Design, edit kept: Heap<Pair>, count: Count, pair: Pair) {
 }
 
 // Says whether the two parts qualify the other way round, and do better there.
-fn is_better_swapped(design: Design, pair: Pair) -> Bool {
-  proved require figures.is_accurate(design, pair), is_in_order(design, placement_of(pair))
+fn is_better_swapped(design: Design, tried: Evaluation) -> Bool {
+  proved require is_evaluated(design, tried), is_in_order(design, tried.placed)
 
   claim result
-    == (figures.qualifies(design, rules.swapped(placement_of(pair)))
-      and ranking.is_better(design, rules.swapped(placement_of(pair)), placement_of(pair)))
+    == (figures.qualifies(design, rules.swapped(tried.placed))
+      and ranking.is_better(design, rules.swapped(tried.placed), tried.placed))
 
   if has_same_pins(design) {
-    proof figures.order_is_ignored(design, placement_of(pair))
+    proof figures.order_is_ignored(design, tried.placed)
     return false
   }
 
-  swapped = evaluate(design, Placement { c1: pair.c2, c2: pair.c1 })
-  is_better(swapped, pair) and qualifies(design, swapped)
+  swapped = evaluate(design, Placement { c1: tried.placed.c2, c2: tried.placed.c1 })
+  is_ahead(standing(swapped), standing(tried)) and qualifies(design, swapped)
 }
 
-fn is_nearer(a: Pair, b: Pair) -> Bool {
+fn is_nearer(a: Evaluation, b: Evaluation) -> Bool {
   claim every design: Design {
-    if figures.is_accurate(design, a) and figures.is_accurate(design, b) {
-      result == ranking.is_nearer(design, placement_of(a), placement_of(b))
+    if is_evaluated(design, a) and is_evaluated(design, b) {
+      result == ranking.is_nearer(design, a.placed, b.placed)
     }
   }
 
-  if a.limit.usage != b.limit.usage { a.limit.usage < b.limit.usage } else { is_better(a, b) }
+  if a.limit.usage != b.limit.usage { return a.limit.usage < b.limit.usage }
+  is_ahead(standing(a), standing(b))
 }
 
-// The load decides, since it sets the frequency, and then the margin. The parts break any tie, so
-// that the order of the stock never matters.
 fn is_better(a: Pair, b: Pair) -> Bool {
   claim every design: Design {
     if figures.is_accurate(design, a) and figures.is_accurate(design, b) {
@@ -278,15 +281,39 @@ fn is_better(a: Pair, b: Pair) -> Bool {
     }
   }
 
-  if a.worst_deviation_pf != b.worst_deviation_pf {
-    return a.worst_deviation_pf < b.worst_deviation_pf
-  }
-
-  if a.worst_gain_margin != b.worst_gain_margin { return a.worst_gain_margin > b.worst_gain_margin }
-  (catalog_key(a.c1), catalog_key(a.c2)) < (catalog_key(b.c1), catalog_key(b.c2))
+  is_ahead(listed_standing(a), listed_standing(b))
 }
 
 fn is_worse(a: Pair, b: Pair) -> Bool { is_better(b, a) }
+
+// What a pair is ranked by, whether it's only been tried or is on the list.
+data Standing { deviation_pf: Picofarads, gain_margin: F64, c1: Capacitor, c2: Capacitor }
+
+fn standing(tried: Evaluation) -> Standing {
+  Standing {
+    deviation_pf: tried.worst_deviation_pf,
+    gain_margin: tried.weakest.gain_margin,
+    c1: tried.placed.c1,
+    c2: tried.placed.c2,
+  }
+}
+
+fn listed_standing(pair: Pair) -> Standing {
+  Standing {
+    deviation_pf: pair.worst_deviation_pf,
+    gain_margin: pair.worst_gain_margin,
+    c1: pair.c1,
+    c2: pair.c2,
+  }
+}
+
+// The load decides, since it sets the frequency, and then the margin. The parts break any tie, so
+// that the order of the stock never matters.
+fn is_ahead(a: Standing, b: Standing) -> Bool {
+  if a.deviation_pf != b.deviation_pf { return a.deviation_pf < b.deviation_pf }
+  if a.gain_margin != b.gain_margin { return a.gain_margin > b.gain_margin }
+  (catalog_key(a.c1), catalog_key(a.c2)) < (catalog_key(b.c1), catalog_key(b.c2))
+}
 
 // Different parts have different keys, even 10 pF ±1% and 10 pF ±0.1 pF.
 fn catalog_key(part: Capacitor) -> (Int, Int, Int) {

@@ -9,7 +9,9 @@ spec fn is_catalog(parts: [Capacitor]) -> Bool {
 }
 
 spec fn is_eligible(design: Design, parts: [Capacitor], pair: Pair) -> Bool {
-  is_from(design, parts, pair) and is_candidate(design, placement_of(pair))
+  figures.is_accurate(design, pair)
+    and is_from(design, parts, placement_of(pair))
+    and is_candidate(design, placement_of(pair))
 }
 
 // `pairs` is a heap of up to `count` different pairs, with the worst on top.
@@ -38,13 +40,22 @@ spec fn covers(
 }
 
 // No pair that's tried before `parts[i]` and `parts[j]` is nearer. It's none only if none is tried.
-spec fn is_nearest(design: Design, parts: [Capacitor], j: Int, i: Int, nearest: Pair?) -> Bool {
-  pair = nearest else return j == 0 and i == 0
-  is_from(design, parts, pair) and every b in 0..parts.size {
-    every a in 0..if rules.has_same_pins(design) { b + 1 } else { parts.size } {
-      (b, a) >= (j, i) or is_as_near(design, pair, Placement { c1: parts[a], c2: parts[b] })
+spec fn is_nearest(
+  design: Design,
+  parts: [Capacitor],
+  j: Int,
+  i: Int,
+  nearest: Evaluation?,
+) -> Bool {
+  tried = nearest else return j == 0 and i == 0
+  is_evaluated(design, tried)
+    and is_from(design, parts, tried.placed)
+    and every b in 0..parts.size {
+      every a in 0..if rules.has_same_pins(design) { b + 1 } else { parts.size } {
+        (b, a) >= (j, i)
+          or is_as_near(design, tried.placed, Placement { c1: parts[a], c2: parts[b] })
+      }
     }
-  }
 }
 
 // The heap and the sort only keep their order if the comparison is a valid one.

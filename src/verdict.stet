@@ -1,81 +1,89 @@
-// Decides exactly which requirements a pair meets.
+// Decides exactly which requirements a pair meets, and reports it as a Pair.
 
 import ./circuit { Circuit, required_start_ratio }
 import ./design { Design, Ends, circuit_at }
-import ./evaluation { deviation }
+import ./evaluation { Evaluation, is_evaluated }
 import ./figures { placement_of }
 import ./pair { Corner, Failure, Pair, Requirement }
 import ./placement { Placement }
 
 // Says whether all three requirements are met. The reported start ratio is looked at early, so that
 // a stock that can't start is refused without the slow exact arithmetic.
-pub fn qualifies(design: Design, pair: Pair) -> Bool {
-  claim if figures.is_accurate(design, pair) {
-    result == figures.qualifies(design, placement_of(pair))
-  }
+pub fn qualifies(design: Design, tried: Evaluation) -> Bool {
+  claim if is_evaluated(design, tried) { result == figures.qualifies(design, tried.placed) }
 
-  proof figures.qualifying_is_meeting_all(design, placement_of(pair))
-  meets(design, pair, :load)
-    and pair.worst_start_ratio > F64(required_start_ratio)
-    and meets(design, pair, :gain_margin)
-    and meets(design, pair, :start_ratio)
+  proof figures.qualifying_is_meeting_all(design, tried.placed)
+  meets(design, tried, :load)
+    and tried.slowest.start_ratio > F64(required_start_ratio)
+    and meets(design, tried, :gain_margin)
+    and meets(design, tried, :start_ratio)
 }
 
-pub fn with_failures(design: Design, take pair: Pair) -> Pair {
-  proved require figures.is_accurate(design, pair)
+// Reports on any pair, with the requirements that it fails.
+pub fn report(design: Design, take tried: Evaluation) -> Pair {
+  proved require is_evaluated(design, tried)
 
-  claim identical(result, Pair { ..pair, failures: result.failures })
-  claim figures.is_accurate(design, result), figures.names_its_failures(design, result)
+  claim placement_of(result) == tried.placed, figures.is_accurate(design, result)
 
   failures = [Requirement.gain_margin, :start_ratio, :load]
-    .filter(requirement => not meets(design, pair, requirement))
-    .map(requirement => Failure { requirement, corner: worst_corner(design, pair, requirement) })
+    .filter(requirement => not meets(design, tried, requirement))
+    .map(requirement => Failure { requirement, corner: tried.worst_corner(requirement) })
 
-  Pair { ..pair, failures }
+  pair_of(tried, failures)
 }
 
-fn worst_corner(design: Design, pair: Pair, requirement: Requirement) -> Corner {
-  proved require figures.is_accurate(design, pair)
+// Reports on a pair that's known to qualify, without deciding that again.
+pub fn report_qualified(design: Design, take tried: Evaluation) -> Pair {
+  proved require is_evaluated(design, tried), figures.qualifies(design, tried.placed)
 
-  claim figures.first_worst(design, pair, requirement) == result
+  claim placement_of(result) == tried.placed, figures.is_accurate(design, result)
 
-  proof figures.worst_is_listed(design, pair, requirement)
-  pair.corners.first_where(corner => match requirement {
-    :load => deviation(design, corner) == pair.worst_deviation_pf
-    :gain_margin => corner.gain_margin == pair.worst_gain_margin
-    :start_ratio => corner.start_ratio == pair.worst_start_ratio
-  }) else never
+  proof figures.qualifying_is_meeting_all(design, tried.placed)
+  pair_of(tried, [])
+}
+
+fn pair_of(take tried: Evaluation, take failures: List<Failure>) -> Pair {
+  Pair {
+    c1: tried.placed.c1,
+    c2: tried.placed.c2,
+    corners: take tried.corners,
+    worst_deviation_pf: tried.worst_deviation_pf,
+    worst_gain_margin: tried.weakest.gain_margin,
+    worst_start_ratio: tried.slowest.start_ratio,
+    limit: tried.limit,
+    failures,
+  }
 }
 
 // Says whether a requirement is met at every corner. The margin and the start ratio are checked in
 // whole numbers. That's slow, so it leaves out what another corner settles: more stray only lowers
 // both, and less gm only lowers the margin. The reported start ratio has to pass as well as the
 // exact one, so that it never contradicts a recommendation.
-fn meets(design: Design, pair: Pair, requirement: Requirement) -> Bool {
-  claim if figures.is_accurate(design, pair) {
-    result == figures.meets(design, placement_of(pair), requirement)
+fn meets(design: Design, tried: Evaluation, requirement: Requirement) -> Bool {
+  claim if is_evaluated(design, tried) {
+    result == figures.meets(design, tried.placed, requirement)
   }
 
-  proof figures.worst_deviation_decides(design, placement_of(pair))
-  proof if figures.is_accurate(design, pair) and requirement != :load {
-    figures.exact_checks_decide(design, pair, requirement)
+  proof figures.worst_deviation_decides(design, tried.placed)
+  proof if is_evaluated(design, tried) and requirement != :load {
+    figures.exact_checks_decide(design, tried.placed, tried.corners, requirement)
   }
 
   match requirement {
-    :load => pair.worst_deviation_pf <= design.allowed_deviation_pf
-    :gain_margin => pair.corners.all(
+    :load => tried.worst_deviation_pf <= design.allowed_deviation_pf
+    :gain_margin => tried.corners.all(
       corner => corner.stray == :low
         or corner.gm == :high
-        or circuit_of(design, pair, corner).has_enough_gain()
+        or circuit_of(design, tried.placed, corner).has_enough_gain()
     )
-    :start_ratio => pair.worst_start_ratio > F64(required_start_ratio)
-      and pair.corners.all(
-        corner => corner.stray == :low or circuit_of(design, pair, corner).can_start()
+    :start_ratio => tried.slowest.start_ratio > F64(required_start_ratio)
+      and tried.corners.all(
+        corner => corner.stray == :low or circuit_of(design, tried.placed, corner).can_start()
       )
   }
 }
 
-fn circuit_of(design: Design, pair: Pair, corner: Corner) -> Circuit {
+fn circuit_of(design: Design, placed: Placement, corner: Corner) -> Circuit {
   ends = Ends { c1: corner.c1, c2: corner.c2, stray: corner.stray, gm: corner.gm }
-  circuit_at(design, Placement { c1: pair.c1, c2: pair.c2 }, ends)
+  circuit_at(design, placed, ends)
 }

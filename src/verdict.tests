@@ -20,8 +20,8 @@ test "a start ratio that falls short of one by less than a float can show doesn'
   }
 
   pair = evaluate(design, placing(part(c3, 0), part(c3, 0)))
-  expect is_close(pair.worst_start_ratio, 1.0, 1e-14) and not qualifies(design, pair)
-  expect with_failures(design, pair).failed_requirements() == [:start_ratio]
+  expect is_close(pair.slowest.start_ratio, 1.0, 1e-14) and not qualifies(design, pair)
+  expect report(design, pair).failed_requirements() == [:start_ratio]
 
   weaker = Design { ..design, transconductance_ma_per_v: 999.999_999 }
   expect qualifies(weaker, evaluate(weaker, placing(part(c3, 0), part(c3, 0))))
@@ -61,7 +61,7 @@ test "the limit says whether a pair qualifies" (design: Design, placed: Placemen
 
 test "a pair has a failure just when it doesn't qualify" (design: Design, placed: Placement) {
   pair = evaluate(design, placed)
-  expect with_failures(design, pair).failures.is_empty() == qualifies(design, pair)
+  expect report(design, pair).failures.is_empty() == qualifies(design, pair)
 }
 
 test "each placement of two parts has its own figures" {
@@ -73,5 +73,5 @@ test "each placement of two parts has its own figures" {
 
   weak = Design { ..lopsided, transconductance_ma_per_v: 1.443 }
   pair = evaluate(weak, placing(part(18, 2), part(15, 2)))
-  expect 4.98 <= pair.worst_gain_margin < 4.99 and not qualifies(weak, pair)
+  expect 4.98 <= pair.weakest.gain_margin < 4.99 and not qualifies(weak, pair)
 }
