@@ -8,9 +8,10 @@ import ./src/capacitor
 import ./src/circuit
 import ./src/design
 import ./src/harms
+import ./src/outcome
 import ./src/pair
 import ./src/placement
-import ./src/present_pair
+import ./src/promise
 import ./src/search
 
 pub type Picofarads = capacitor.Picofarads
@@ -39,8 +40,8 @@ pub type Limit = pair.Limit
 pub type Failure = pair.Failure
 pub type Pair = pair.Pair
 
-pub type Count = search.Count
-pub type Outcome = search.Outcome
+pub type Count = outcome.Count
+pub type Outcome = outcome.Outcome
 
 pub type PresentPair = placement.PresentPair
 
@@ -58,13 +59,17 @@ pub fn pick<E>(
 ) -> Outcome fails E {
   claim ask.calls.size == 1
   claim fails == (ask failed)
+
+  // `is_sound` is the whole promise about this answer. `is_harmless` follows from it, but is worded
+  // from the designer's side, so that a mistake in the promise would fail a proof. Two lemmas
+  // beside `search` compare one answer with another.
   claim if succeeds {
     last ask returned stocked
-      and present_pair.is_sound(design, stocked, count, present, result)
+      and promise.is_sound(design, stocked, count, present, result)
       and harms.is_harmless(design, stocked, count, present, result)
   }
 
-  present_pair.search_keeping(design, ask(stock), count, present)
+  search.search(design, ask(stock), count, present)
 }
 
 // A claim can't name the calls of a parameter, so `pick` makes its call through this.

@@ -3,7 +3,7 @@
 
 import ./loadcaps { Capacitor, Count, Design, Outcome, PresentPair, pick }
 import ./src/harms
-import ./src/present_pair
+import ./src/promise
 
 pub fn pick_from_list(
   design: Design,
@@ -11,7 +11,7 @@ pub fn pick_from_list(
   count: Count,
   present: PresentPair?,
 ) -> Outcome {
-  claim present_pair.is_sound(design, stocked, count, present, result)
+  claim promise.is_sound(design, stocked, count, present, result)
   claim harms.is_harmless(design, stocked, count, present, result)
 
   pick(design, () => stocked, count, present)
@@ -29,7 +29,7 @@ pub fn pick_from_port(design: Design, count: Count, present: PresentPair?) -> Ou
   claim fails == (Stock.capacitors returned none)
   claim if succeeds {
     last Stock.capacitors returned some(stocked)
-      and present_pair.is_sound(design, stocked, count, present, result)
+      and promise.is_sound(design, stocked, count, present, result)
       and harms.is_harmless(design, stocked, count, present, result)
   }
 

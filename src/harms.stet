@@ -1,13 +1,16 @@
 // What a designer must never be told, in her own terms. None of it depends on how ties are broken.
+//
+// The promise restates the search's rules, so it would share a mistake in them. This is a second
+// opinion on it, and so repeats some of its terms on purpose.
 
 import ./capacitor { Capacitor }
 import ./design { Design }
 import ./figures { placement_of, worst_deviation, worst_margin, worst_usage }
+import ./outcome { Outcome }
 import ./pair { Pair }
 import ./placement { Placement }
-import ./present_pair
+import ./promise
 import ./ranking
-import ./search { Outcome }
 
 pub spec fn is_harmless(
   design: Design,
@@ -114,7 +117,7 @@ pub proof fn sound_is_harmless(
   present: Placement?,
   outcome: Outcome,
 ) {
-  require present_pair.is_sound(design, stocked, count, present, outcome)
+  require promise.is_sound(design, stocked, count, present, outcome)
 
   claim is_harmless(design, stocked, count, present, outcome)
 
@@ -128,7 +131,7 @@ pub proof fn sound_is_harmless(
         not is_passed_over(design, pairs, count, present, Placement { c1, c2 })
       }
     } by {
-      if present is some(named) and present_pair.is_keepable(design, stocked, named) {
+      if promise.is_keepable(design, stocked, present) {
         prove is_made_of(pairs[0], Placement { c1, c2 })
           or (ranking.is_accounted_for(design, pairs[1..], count - 1, Placement { c1, c2 })
             and ranking.is_accounted_for(design, pairs[1..], count - 1, Placement {

@@ -3,7 +3,7 @@
 part of present_pair
 
 // `others` is `best` without the first pair that has the parts of `kept`, and cut to `room`.
-spec fn is_the_rest(best: [Pair], kept: Placement, room: Int, others: [Pair]) -> Bool {
+pub spec fn is_the_rest(best: [Pair], kept: Placement, room: Int, others: [Pair]) -> Bool {
   at = best.find_where(pair => ranking.has_same_parts(placement_of(pair), kept)) else best.size
   others.size == min(room, if at < best.size { best.size - 1 } else { best.size })
     and every i in 0..others.size {
@@ -11,7 +11,7 @@ spec fn is_the_rest(best: [Pair], kept: Placement, room: Int, others: [Pair]) ->
     }
 }
 
-proof fn the_rest_fill_the_list(
+pub proof fn the_rest_fill_the_list(
   design: Design,
   stocked: [Capacitor],
   count: Count,
@@ -19,15 +19,12 @@ proof fn the_rest_fill_the_list(
   best: [Pair],
   others: [Pair],
 ) {
-  require best.size <= count, is_ranked(design, best)
+  require best.size <= count, are_the_best(design, stocked, count, none, best)
   require every pair in best { is_recommendable(design, stocked, pair) }
-  require every c1 in stocked {
-    every c2 in stocked { is_accounted_for(design, best, count, Placement { c1, c2 }) }
-  }
-
   require is_the_rest(best, kept, count - 1, others)
 
-  claim are_the_best_others(design, stocked, count - 1, kept, others)
+  claim every pair in others { is_recommendable(design, stocked, pair) }
+  claim are_the_best(design, stocked, count - 1, kept, others)
 
   prove every c1 in stocked {
     every c2 in stocked {

@@ -6,107 +6,67 @@ import ./capacitor { Capacitor, Picofarads }
 import ./design { Design, has_same_pins }
 import ./evaluation { Evaluation, evaluate, is_evaluated }
 import ./figures { placement_of }
+import ./harms
+import ./outcome { Count, Outcome }
 import ./pair { Pair }
 import ./placement { Placement }
+import ./present_pair { keepable, put_first }
+import ./promise { is_stocked }
 import ./ranking { is_accounted_for, is_as_near, is_candidate, is_earlier, is_in_order, is_listed }
 import ./rules
 import ./shortcut { is_ruled_out }
 import ./verdict { qualifies, report, report_qualified }
 
-pub type Count = Int where it >= 1
-
-pub type Outcome =
-  | recommended(List<Pair>)  // at least one, with the best first
-  | nearest_miss(Pair)       // No pair qualifies, and this one came closest.
-  | empty_stock
-
-pub Outcome is Shown {
-  fn text(self) -> Text {
-    match self {
-      :recommended(pairs) => pairs.map(pair => pair.text()).join("\n\n")
-      :nearest_miss(pair) => "No stocked pair qualifies. The nearest miss is:\n{pair}"
-      :empty_stock => "No pair qualifies, because the stock has no capacitors."
-    }
+pub fn search(design: Design, stocked: [Capacitor], count: Count, present: Placement?) -> Outcome {
+  claim promise.is_sound(design, stocked, count, present, result)
+  claim harms.is_harmless(design, stocked, count, present, result) by {
+    harms.sound_is_harmless(design, stocked, count, present, result)
   }
-}
-
-// What an outcome promises about the stock that was searched.
-pub spec fn is_sound(design: Design, stocked: [Capacitor], count: Int, outcome: Outcome) -> Bool {
-  match outcome {
-    :recommended(pairs) => 1 <= pairs.size <= count
-      and (every pair in pairs { is_recommendable(design, stocked, pair) })
-      and ranking.is_ranked(design, pairs)
-      and every c1 in stocked {
-        every c2 in stocked { is_accounted_for(design, pairs, count, Placement { c1, c2 }) }
-      }
-    :nearest_miss(pair) => is_from(design, stocked, placement_of(pair))
-      and figures.is_accurate(design, pair)
-      and every c1 in stocked {
-        every c2 in stocked {
-          not figures.qualifies(design, Placement { c1, c2 })
-            and is_as_near(design, placement_of(pair), Placement { c1, c2 })
-        }
-      }
-    :empty_stock => stocked.size == 0
-  }
-}
-
-// Two stocked parts that work, in the placement that they're listed in.
-pub spec fn is_recommendable(design: Design, stocked: [Capacitor], pair: Pair) -> Bool {
-  is_from(design, stocked, placement_of(pair))
-    and figures.is_accurate(design, pair)
-    and is_candidate(design, placement_of(pair))
-    and pair.worst_start_ratio > 1.0
-    and pair.failures.is_empty()
-    and rules.works_across_tolerances(design, placement_of(pair))
-}
-
-// Both are among the parts. With the same pins, C1 isn't the larger.
-spec fn is_from(design: Design, parts: [Capacitor], placed: Placement) -> Bool {
-  parts.has(placed.c1) and parts.has(placed.c2) and is_in_order(design, placed)
-}
-
-pub fn search(design: Design, stocked: [Capacitor], count: Count) -> Outcome {
-  claim is_sound(design, stocked, count, result)
 
   parts = catalog(stocked)
   (best, nearest) = try_pairs(design, parts, count)
-  prove every pair in best { rules.works_across_tolerances(design, placement_of(pair)) } by {
-    rules.corners_are_enough(design, placement_of(pair))
-  }
-
-  prove every pair in best { pair.failures.is_empty() } by {
-    figures.qualifying_fails_nothing(design, pair)
-  }
-
-  // With the same pins, a placement that wasn't tried ties with one that was, and comes after it.
-  prove every c1 in parts {
-    every c2 in parts {
-      is_in_order(design, Placement { c1, c2 }) or ranking.is_outdone(design, Placement { c1, c2 })
-    }
-  } by {
-    ranking.untried_is_outdone(design, Placement { c1, c2 })
+  proof the_best_were_found(design, stocked, parts, count, best)
+  if take keepable(design, parts, present) is some(first) {
+    spec found = best
+    spec kept = placement_of(first)
+    pairs = put_first(first, best, count)
+    proof present_pair.the_rest_fill_the_list(design, stocked, count, kept, found, pairs[1..])
+    return :recommended(pairs)
   }
 
   if not best.is_empty() { return :recommended(best) }
 
-  prove every c1 in parts {
-    every c2 in parts { not figures.qualifies(design, Placement { c1, c2 }) }
-  } by {
-    prove is_accounted_for(design, best, count, Placement { c1, c2 })
-      and is_accounted_for(design, best, count, Placement { c1: c2, c2: c1 })
-  }
-
-  if take nearest is some(miss) { :nearest_miss(report(design, miss)) } else { :empty_stock }
+  tried = take nearest else return :empty_stock
+  proof the_nearest_was_found(design, parts, tried)
+  proof none_qualifies(design, stocked, count, best)
+  :nearest_miss(report(design, tried))
 }
 
 // Neither the order of the stock nor its repeats change the answer.
-pub proof fn stock_order_is_ignored(design: Design, a: [Capacitor], b: [Capacitor], count: Count) {
+pub proof fn stock_order_is_ignored(
+  design: Design,
+  a: [Capacitor],
+  b: [Capacitor],
+  count: Count,
+  present: Placement?,
+) {
   require every item in a { b.has(item) }, every item in b { a.has(item) }
 
-  claim identical(search(design, a, count), search(design, b, count))
+  claim identical(search(design, a, count, present), search(design, b, count, present))
 
   same_members_sorted(catalog(a), catalog(b), is_earlier)
+}
+
+// Naming a present pair that can't be kept doesn't change it either.
+pub proof fn unkept_pair_is_ignored(
+  design: Design,
+  stocked: [Capacitor],
+  count: Count,
+  present: Placement?,
+) {
+  require not promise.is_keepable(design, stocked, present)
+
+  claim identical(search(design, stocked, count, present), search(design, stocked, count, none))
 }
 
 // Returns the parts from the smallest to the largest, without repeats.

@@ -37,16 +37,17 @@ test "pairs that tie are in the order of their parts" {
   fixed = Capacitor { value_pf: 18, tolerance: :pf(0.18) }
   stock = if each(true, false) { [share, fixed] } else { [fixed, share] }
   count = each(1..=3)
-  expect search(mcu, stock, count) is :recommended(pairs)
+  expect search(mcu, stock, count, none) is :recommended(pairs)
     and pairs.map(parts_of) == [(share, share), (share, fixed), (fixed, fixed)][..count]
 
   weak = Design { ..mcu, transconductance_ma_per_v: 1 }
-  expect search(weak, stock, count) is :nearest_miss(miss) and parts_of(miss) == (share, share)
+  expect search(weak, stock, count, none) is :nearest_miss(miss)
+    and parts_of(miss) == (share, share)
 }
 
 test "of misses that have no margin at all, the one with the closest load is nearest" {
   stock = [Capacitor { value_pf: 1, tolerance: :pf(50) }, part(2, 100)]
-  expect search(Design { ..mcu, stray_pf: 12 }, stock, 3) is :nearest_miss(miss)
+  expect search(Design { ..mcu, stray_pf: 12 }, stock, 3, none) is :nearest_miss(miss)
     and miss.worst_gain_margin == 0.0
     and values([miss]) == "2/2"
 }

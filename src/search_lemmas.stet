@@ -1,4 +1,4 @@
-// What the search's loops keep true, and why.
+// What the search's loops keep true, and why that keeps the promise.
 
 part of search
 
@@ -6,6 +6,11 @@ spec fn is_catalog(parts: [Capacitor]) -> Bool {
   every j in 0..parts.size {
     every i in 0..j { is_earlier(parts[i], parts[j]) }
   }
+}
+
+// Both are among the parts, in a placement that's tried.
+spec fn is_from(design: Design, parts: [Capacitor], placed: Placement) -> Bool {
+  is_stocked(parts, placed) and is_in_order(design, placed)
 }
 
 spec fn is_eligible(design: Design, parts: [Capacitor], pair: Pair) -> Bool {
@@ -104,4 +109,53 @@ proof fn dropping_the_worst_loses_nothing(
 
   // So each pair that's kept was listed before, or is the added one.
   prove every pair in now { is_listed(now + [worst], placement_of(pair)) }
+}
+
+proof fn the_best_were_found(
+  design: Design,
+  stocked: [Capacitor],
+  parts: [Capacitor],
+  count: Int,
+  best: [Pair],
+) {
+  require every item in parts { stocked.has(item) }, every item in stocked { parts.has(item) }
+  require is_catalog(parts), covers(design, parts, parts.size, 0, best, count)
+  require every pair in best { is_eligible(design, parts, pair) }
+  require ranking.is_ranked(design, best)
+
+  claim every pair in best { promise.is_recommendable(design, stocked, pair) }
+  claim promise.are_the_best(design, stocked, count, none, best)
+
+  prove every pair in best { promise.is_recommendable(design, stocked, pair) } by {
+    promise.qualifying_is_enough(design, stocked, pair)
+  }
+
+  // With the same pins, a placement that wasn't tried ties with one that was, and comes after it.
+  prove every c1 in parts {
+    every c2 in parts { is_accounted_for(design, best, count, Placement { c1, c2 }) }
+  } by {
+    ranking.untried_is_outdone(design, Placement { c1, c2 })
+  }
+}
+
+proof fn the_nearest_was_found(design: Design, parts: [Capacitor], nearest: Evaluation) {
+  require is_catalog(parts), is_nearest(design, parts, parts.size, 0, nearest)
+
+  claim every c1 in parts {
+    every c2 in parts { is_as_near(design, nearest.placed, Placement { c1, c2 }) }
+  } by {
+    ranking.untried_is_outdone(design, Placement { c1, c2 })
+  }
+}
+
+// If two parts qualified, one of their placements would be on the list.
+proof fn none_qualifies(design: Design, stocked: [Capacitor], count: Count, best: [Pair]) {
+  require best.is_empty(), promise.are_the_best(design, stocked, count, none, best)
+
+  claim every c1 in stocked {
+    every c2 in stocked { not figures.qualifies(design, Placement { c1, c2 }) }
+  } by {
+    prove is_accounted_for(design, best, count, Placement { c1, c2 })
+      and is_accounted_for(design, best, count, Placement { c1: c2, c2: c1 })
+  }
 }
