@@ -59,7 +59,7 @@ pub fn evaluate(design: Design, placed: Placement) -> Evaluation {
 // Finds a pair's worst corner for each requirement, and its limit.
 fn summarize(design: Design, placed: Placement, take corners: List<Corner>) -> Evaluation {
   proved require corners.size > 0
-  proved require every corner in corners { figures.is_in_range(corner) }
+  proved require every corner in corners { is_in_range(corner) }
 
   claim result.placed == placed and identical(result.corners, corners)
   claim sums_up_its_corners(design, result)
@@ -98,6 +98,21 @@ fn summarize(design: Design, placed: Placement, take corners: List<Corner>) -> E
   prove figures.is_first_worst(design, corners, :start_ratio, slowest)
 
   Evaluation { placed, corners, farthest, weakest, slowest, worst_deviation_pf, limit }
+}
+
+spec fn is_in_range(corner: Corner) -> Bool {
+  corner.load_pf <= 400_000_000_000
+    and figures.is_figure(corner.gain_margin)
+    and figures.is_figure(corner.start_ratio)
+}
+
+// The summary agrees with its own corners, whatever they are.
+spec fn sums_up_its_corners(design: Design, tried: Evaluation) -> Bool {
+  off = figures.deviation(design, tried.farthest.load_pf.units)
+  (margin, ratio) = (tried.weakest.gain_margin, tried.slowest.start_ratio)
+  names_its_corners(design, tried)
+    and tried.worst_deviation_pf.units == off
+    and tried.limit.usage == max(figures.load_usage(design, off), max(5.0 / margin, 1.0 / ratio))
 }
 
 // It's inline so that what depends only on the design isn't worked out again for each corner.

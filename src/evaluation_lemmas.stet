@@ -2,15 +2,6 @@
 
 part of evaluation
 
-// The summary agrees with its own corners, whatever they are.
-spec fn sums_up_its_corners(design: Design, tried: Evaluation) -> Bool {
-  off = figures.deviation(design, tried.farthest.load_pf.units)
-  (margin, ratio) = (tried.weakest.gain_margin, tried.slowest.start_ratio)
-  names_its_corners(design, tried)
-    and tried.worst_deviation_pf.units == off
-    and tried.limit.usage == max(figures.load_usage(design, off), max(5.0 / margin, 1.0 / ratio))
-}
-
 // The worst of the listed corners is the worst of all sixteen.
 proof fn summary_is_accurate(design: Design, tried: Evaluation) {
   require figures.has_its_corners(design, tried.placed, tried.corners)

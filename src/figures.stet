@@ -2,7 +2,7 @@
 // exact bits come from `Circuit.gain_margin` and `Circuit.start_ratio`, whose own claims say that
 // they're right. No other code is called.
 
-part figures_lemmas
+part figures_corner_lemmas, figures_qualifying_lemmas, figures_swap_lemmas
 
 import ./capacitor { End }
 import ./circuit { Circuit }
@@ -163,6 +163,9 @@ pub spec fn is_worse(design: Design, requirement: Requirement, a: Corner, b: Cor
     :start_ratio => a.start_ratio < b.start_ratio
   }
 }
+
+// A margin or a start ratio. One of -0.0 would have the least usage, and not the most.
+pub spec fn is_figure(figure: F64) -> Bool { 0.0 <= figure < 1e52 and not identical(figure, -0.0) }
 
 // In steps of 0.001 pF.
 pub spec fn worst_deviation(design: Design, placed: Placement) -> Int {

@@ -177,5 +177,6 @@ proof fn loads_are_allowed(design: Design, pair: Pair) {
 
   claim shows_allowed_loads(design, pair)
 
-  figures.qualifying_allows_the_load(design, placement_of(pair))
+  figures.qualifying_is_meeting_all(design, placement_of(pair))
+  figures.worst_deviation_decides(design, placement_of(pair))
 }

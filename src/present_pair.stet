@@ -44,6 +44,15 @@ pub fn put_first(take first: Pair, take best: List<Pair>, count: Count) -> List<
   pairs
 }
 
+// `others` is `best` without the first pair that has the parts of `kept`, and cut to `room`.
+pub spec fn is_the_rest(best: [Pair], kept: Placement, room: Int, others: [Pair]) -> Bool {
+  at = best.find_where(pair => ranking.has_same_parts(placement_of(pair), kept)) else best.size
+  others.size == min(room, if at < best.size { best.size - 1 } else { best.size })
+    and every i in 0..others.size {
+      identical(others[i], best[if i < at { i } else { i + 1 }])
+    }
+}
+
 fn has_same_parts(a: Pair, b: Pair) -> Bool {
   (a.c1, a.c2) == (b.c1, b.c2) or (a.c1, a.c2) == (b.c2, b.c1)
 }

@@ -2,15 +2,6 @@
 
 part of present_pair
 
-// `others` is `best` without the first pair that has the parts of `kept`, and cut to `room`.
-pub spec fn is_the_rest(best: [Pair], kept: Placement, room: Int, others: [Pair]) -> Bool {
-  at = best.find_where(pair => ranking.has_same_parts(placement_of(pair), kept)) else best.size
-  others.size == min(room, if at < best.size { best.size - 1 } else { best.size })
-    and every i in 0..others.size {
-      identical(others[i], best[if i < at { i } else { i + 1 }])
-    }
-}
-
 pub proof fn the_rest_fill_the_list(
   design: Design,
   stocked: [Capacitor],

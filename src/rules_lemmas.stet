@@ -175,8 +175,8 @@ proof fn c1_between(circuit: Circuit, allowed: Capacitance, low: Quanta, high: Q
   claim works_at(circuit, allowed)
 
   load_between(circuit, allowed, low, high)
-  margin_between(circuit, low, high)
-  start_between(circuit, low, high)
+  gain_between(circuit, 5, 0, low, high)                     // the margin
+  gain_between(circuit, 1, feedthrough(circuit), low, high)  // the start ratio
 }
 
 // C2 is the C1 of the mirrored circuit.
@@ -206,36 +206,28 @@ proof fn load_between(circuit: Circuit, allowed: Capacitance, low: Quanta, high:
   line_between(circuit.c2 - (ideal + room), low, circuit.c1, high)  // the upper bound
 }
 
-// With C2 fixed, the gain that's needed is convex in C1, and what's offered is linear.
-proof fn margin_between(circuit: Circuit, low: Quanta, high: Quanta) {
-  require low <= circuit.c1 <= high
-  require margin_is_above_five(with_c1(circuit, low))
-  require margin_is_above_five(with_c1(circuit, high))
-
-  claim margin_is_above_five(circuit)
-
-  across = shunt_and_stray(circuit)
-  slope = circuit.c2 + across
-  offset = across * circuit.c2
-  offered = drive(circuit.transconductance_ma_per_v) * circuit.c2
-  k = 5 * loss(circuit.crystal)
-  prove k >= 0
-  parabola_between(k * (slope * slope), 2 * k * slope * offset - offered, low, circuit.c1, high)
+// gm C1 C2 > extra + factor ω² Rm (C1 C2 + C3 (C1 + C2))², which is the form of both the margin's
+// rule and the start ratio's.
+spec fn has_gain_for(circuit: Circuit, factor: Int, extra: Int) -> Bool {
+  (c1, c2) = (circuit.c1, circuit.c2)
+  coupling = c1 * c2 + shunt_and_stray(circuit) * (c1 + c2)
+  drive(circuit.transconductance_ma_per_v) * (c1 * c2)
+    > extra + factor * (loss(circuit.crystal) * (coupling * coupling))
 }
 
-// The same goes for the start ratio, since its extra term doesn't depend on C1.
-proof fn start_between(circuit: Circuit, low: Quanta, high: Quanta) {
-  require low <= circuit.c1 <= high
-  require start_ratio_is_above_one(with_c1(circuit, low))
-  require start_ratio_is_above_one(with_c1(circuit, high))
+// With C2 fixed, the gain that's needed is convex in C1, and what's offered is linear.
+proof fn gain_between(circuit: Circuit, factor: Int, extra: Int, low: Quanta, high: Quanta) {
+  require factor >= 0, low <= circuit.c1 <= high
+  require has_gain_for(with_c1(circuit, low), factor, extra)
+  require has_gain_for(with_c1(circuit, high), factor, extra)
 
-  claim start_ratio_is_above_one(circuit)
+  claim has_gain_for(circuit, factor, extra)
 
   across = shunt_and_stray(circuit)
   slope = circuit.c2 + across
   offset = across * circuit.c2
   offered = drive(circuit.transconductance_ma_per_v) * circuit.c2
-  k = loss(circuit.crystal)
+  k = factor * loss(circuit.crystal)
   prove k >= 0
   parabola_between(k * (slope * slope), 2 * k * slope * offset - offered, low, circuit.c1, high)
 }

@@ -150,7 +150,8 @@ fn is_hopeless(
       and ranking.is_nearer(design, nearest.placed, placed)
   }
 
-  proof figures.qualifying_allows_the_load(design, placed)
+  proof figures.qualifying_is_meeting_all(design, placed)
+  proof figures.worst_deviation_decides(design, placed)
   proof orders_are_valid(design, kept.items())
   proof heap_root_is_minimum(kept.items(), is_worse)
   cutoff_pf = if kept.size == count and kept.peek() is some(worst) {

@@ -1,11 +1,14 @@
 // Decides exactly which requirements a pair meets, and reports it as a Pair.
 
+part verdict_lemmas
+
 import ./circuit { Circuit, required_start_ratio }
 import ./design { Design, Ends, circuit_at }
 import ./evaluation { Evaluation, is_evaluated }
-import ./figures { placement_of }
+import ./figures { meets_at, placement_of }
 import ./pair { Corner, Failure, Pair, Requirement }
 import ./placement { Placement }
+import ./rules
 
 // Says whether all three requirements are met. The reported start ratio is looked at early, so that
 // a stock that can't start is refused without the slow exact arithmetic.
@@ -66,7 +69,7 @@ fn meets(design: Design, tried: Evaluation, requirement: Requirement) -> Bool {
 
   proof figures.worst_deviation_decides(design, tried.placed)
   proof if is_evaluated(design, tried) and requirement != :load {
-    figures.exact_checks_decide(design, tried.placed, tried.corners, requirement)
+    exact_checks_decide(design, tried.placed, tried.corners, requirement)
   }
 
   match requirement {
