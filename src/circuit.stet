@@ -192,3 +192,24 @@ fn Circuit.feedthrough(self) -> Integer {
 fn Circuit.across_crystal(self) -> Quanta { quanta(@crystal.shunt_pf) + quanta(@stray_pf) }
 
 fn picofarads(capacitance: Quanta) -> F64 { F64(capacitance) * 1e-7 }
+
+// Swapping C1 and C2 changes none of the figures, even in a float's last bit.
+pub proof fn figures_are_symmetric(circuit: Circuit) {
+  spec mirrored = rules.mirrored(circuit)
+
+  claim rules.load(circuit) == rules.load(mirrored)
+  claim identical(circuit.gain_margin(), mirrored.gain_margin())
+  claim identical(circuit.start_ratio(), mirrored.start_ratio())
+
+  prove identical(circuit.strength(), mirrored.strength())
+  prove identical(circuit.gm_over_omega(), mirrored.gm_over_omega())
+  prove circuit.across_crystal() == mirrored.across_crystal()
+  (a, b) = (picofarads(circuit.c1), picofarads(circuit.c2))
+  across = picofarads(circuit.across_crystal())
+  if circuit.c1 > 0 and circuit.c2 > 0 {
+    prove identical(burden(a, b, across), burden(b, a, across))
+    prove identical(bypass(a, b, across), bypass(b, a, across))
+    prove identical(circuit.gain_margin(), circuit.strength() / burden(a, b, across))
+    prove identical(mirrored.gain_margin(), mirrored.strength() / burden(b, a, across))
+  }
+}

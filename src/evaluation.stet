@@ -112,6 +112,9 @@ spec fn sums_up_its_corners(design: Design, tried: Evaluation) -> Bool {
   (margin, ratio) = (tried.weakest.gain_margin, tried.slowest.start_ratio)
   names_its_corners(design, tried)
     and tried.worst_deviation_pf.units == off
+    and (any corner in tried.corners { figures.deviation(design, corner.load_pf.units) == off })
+    and (any corner in tried.corners { identical(corner.gain_margin, margin) })
+    and (any corner in tried.corners { identical(corner.start_ratio, ratio) })
     and tried.limit.usage == max(figures.load_usage(design, off), max(5.0 / margin, 1.0 / ratio))
 }
 

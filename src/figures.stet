@@ -5,7 +5,7 @@
 part figures_corner_lemmas, figures_qualifying_lemmas, figures_swap_lemmas
 
 import ./capacitor { End }
-import ./circuit { Circuit }
+import ./circuit
 import ./design { Design, Ends }
 import ./pair { Corner, Failure, Limit, Pair, Requirement }
 import ./placement { Placement }

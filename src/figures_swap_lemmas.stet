@@ -46,13 +46,5 @@ proof fn can_swap(design: Design, placed: Placement, ends: Ends) {
   claim identical(margin_at(design, placed, ends), margin_at(design, swapped(placed), other))
   claim identical(ratio_at(design, placed, ends), ratio_at(design, swapped(placed), other))
 
-  figures_are_symmetric(rules.circuit_at(design, placed, ends))
-}
-
-proof fn figures_are_symmetric(circuit: Circuit) {
-  spec mirrored = rules.mirrored(circuit)
-
-  claim rules.load(circuit) == rules.load(mirrored)
-  claim identical(circuit.gain_margin(), mirrored.gain_margin())
-  claim identical(circuit.start_ratio(), mirrored.start_ratio())
+  circuit.figures_are_symmetric(rules.circuit_at(design, placed, ends))
 }

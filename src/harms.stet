@@ -4,7 +4,7 @@
 // opinion on it, and so repeats some of its terms on purpose.
 
 import ./capacitor { Capacitor }
-import ./design { Design }
+import ./design { Design, Ends }
 import ./figures { placement_of, worst_deviation, worst_margin, worst_usage }
 import ./outcome { Outcome }
 import ./pair { Pair }
@@ -163,6 +163,10 @@ proof fn miss_does_not_mislead(design: Design, miss: Pair) {
 
   figures.qualifying_is_meeting_all(design, placement_of(miss))
   figures.worst_deviation_decides(design, placement_of(miss))
+  prove figures.are_the_failures(design, placement_of(miss), miss.corners, miss.failures)
+  prove figures.is_named(miss.failures, :load)
+    or figures.is_named(miss.failures, :gain_margin)
+    or figures.is_named(miss.failures, :start_ratio)
   prove every corner in miss.corners {
     miss.worst_start_ratio <= corner.start_ratio
       and (corner.load_pf.units - design.crystal.target_load_pf.units).abs()
@@ -170,6 +174,18 @@ proof fn miss_does_not_mislead(design: Design, miss: Pair) {
   } by {
     figures.corner_is_a_bound(design, placement_of(miss), corner)
   }
+
+  prove not miss.failures.is_empty()
+  prove figures.is_named(miss.failures, :load) != figures.meets(design, placement_of(miss), :load)
+  prove every ends: Ends {
+    any corner in miss.corners {
+      figures.shows_figures_at(design, placement_of(miss), corner, ends)
+    }
+  } by {
+    figures.every_corner_is_listed(design, placement_of(miss), miss.corners, ends)
+  }
+
+  prove shows_allowed_loads(design, miss) == figures.meets(design, placement_of(miss), :load)
 }
 
 proof fn loads_are_allowed(design: Design, pair: Pair) {
