@@ -201,15 +201,11 @@ pub proof fn figures_are_symmetric(circuit: Circuit) {
   claim identical(circuit.gain_margin(), mirrored.gain_margin())
   claim identical(circuit.start_ratio(), mirrored.start_ratio())
 
+  // The margin is a strength that ignores both capacitors, over a burden that treats them alike.
   prove identical(circuit.strength(), mirrored.strength())
-  prove identical(circuit.gm_over_omega(), mirrored.gm_over_omega())
-  prove circuit.across_crystal() == mirrored.across_crystal()
   (a, b) = (picofarads(circuit.c1), picofarads(circuit.c2))
   across = picofarads(circuit.across_crystal())
   if circuit.c1 > 0 and circuit.c2 > 0 {
     prove identical(burden(a, b, across), burden(b, a, across))
-    prove identical(bypass(a, b, across), bypass(b, a, across))
-    prove identical(circuit.gain_margin(), circuit.strength() / burden(a, b, across))
-    prove identical(mirrored.gain_margin(), mirrored.strength() / burden(b, a, across))
   }
 }

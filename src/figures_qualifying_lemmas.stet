@@ -22,7 +22,6 @@ pub proof fn qualifying_fails_nothing(design: Design, pair: Pair) {
   claim pair.failures.is_empty()
 
   qualifying_is_meeting_all(design, placement_of(pair))
-  if not pair.failures.is_empty() { prove is_named(pair.failures, pair.failures[0].requirement) }
 }
 
 pub proof fn worst_deviation_decides(design: Design, placed: Placement) {

@@ -39,7 +39,7 @@ pub proof fn corners_are_enough(design: Design, placed: Placement) {
     (least, most) = (stray_at(design, :low), stray_at(design, :high))
     (weakest, strongest) = (gm_at(design, :low), gm_at(design, :high))
     stray_between(with_gm(circuit, weakest), allowed, least, most)
-    stray_between(with_gm(circuit, strongest), allowed, least, most)
+    stray_between(with_gm(circuit, strongest), allowed, least, most)  // and at the other end
     gm_between(circuit, allowed, weakest, strongest)
   }
 }
@@ -52,6 +52,7 @@ proof fn works_inside(design: Design, placed: Placement, circuit: Circuit, stray
 
   claim works_at(moved, allowed)
 
+  // The parts and pins make a box, which works at its four corners.
   prove works_at_corner(design, placed, Ends { c1: :low, c2: :low, stray, gm })
   prove works_at_corner(design, placed, Ends { c1: :low, c2: :high, stray, gm })
   prove works_at_corner(design, placed, Ends { c1: :high, c2: :low, stray, gm })
@@ -107,7 +108,6 @@ pub proof fn less_stray_is_safe(circuit: Circuit, stray_pf: Capacitance) {
 
   (a, b, gm) = (circuit.c1, circuit.c2, circuit.transconductance_ma_per_v.units)
   (across, across_more) = (shunt_and_stray(circuit), shunt_and_stray(more))
-  prove loss(circuit.crystal) >= 0
   square_grows(loss(circuit.crystal), a * b + across * (a + b), a * b + across_more * (a + b))
   square_grows(circuit.crystal.motional_resistance_ohms.units, gm * across, gm * across_more)
 }
@@ -189,7 +189,7 @@ proof fn c2_between(circuit: Circuit, allowed: Capacitance, low: Quanta, high: Q
   can_swap(with_c2(circuit, low), allowed)
   can_swap(with_c2(circuit, high), allowed)
   c1_between(mirrored(circuit), allowed, low, high)
-  can_swap(circuit, allowed)
+  can_swap(circuit, allowed)  // Mirror it back.
 }
 
 // With C2 fixed, each bound on the load is linear in C1.

@@ -97,7 +97,6 @@ fn try_pairs(design: Design, parts: [Capacitor], count: Count) -> (List<Pair>, E
   for j, c2 in parts {
     // `is_hopeless` and `offer` rely on this.
     invariant is_shortlist(design, kept.items(), count)
-    invariant is_nearest(design, parts, j, 0, nearest)
 
     for i, c1 in parts[..tried_with(design, parts, j)] {
       invariant every held in kept.items() { is_eligible(design, parts, held) }
@@ -125,7 +124,6 @@ fn try_pairs(design: Design, parts: [Capacitor], count: Count) -> (List<Pair>, E
   proof orders_are_valid(design, best)  // The sort relies on this.
   best.sort_with(is_better)
   proof reordering_loses_nothing(design, unsorted, best, count)
-  prove best.all_distinct(placement_of)
   (best, nearest)
 }
 

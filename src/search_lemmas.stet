@@ -154,8 +154,5 @@ proof fn none_qualifies(design: Design, stocked: [Capacitor], count: Count, best
 
   claim every c1 in stocked {
     every c2 in stocked { not figures.qualifies(design, Placement { c1, c2 }) }
-  } by {
-    prove is_accounted_for(design, best, count, Placement { c1, c2 })
-      and is_accounted_for(design, best, count, Placement { c1: c2, c2: c1 })
   }
 }
