@@ -30,17 +30,20 @@ pub data Design {
     output_pin_pf <= (max_output_pin_pf else output_pin_pf),
     transconductance_ma_per_v <= (max_transconductance_ma_per_v else transconductance_ma_per_v)
 
-fn strays(design: Design) -> Range<Capacitance> { Range(design.stray_pf, design.max_stray_pf) }
+// These are read for every corner, so they're inline to keep an unoptimized build fast.
+inline fn strays(design: Design) -> Range<Capacitance> {
+  Range(design.stray_pf, design.max_stray_pf)
+}
 
-fn gms(design: Design) -> Range<Transconductance> {
+inline fn gms(design: Design) -> Range<Transconductance> {
   Range(design.transconductance_ma_per_v, design.max_transconductance_ma_per_v)
 }
 
-fn input_pin(design: Design) -> Range<PinCapacitance> {
+inline fn input_pin(design: Design) -> Range<PinCapacitance> {
   Range(design.input_pin_pf, design.max_input_pin_pf)
 }
 
-fn output_pin(design: Design) -> Range<PinCapacitance> {
+inline fn output_pin(design: Design) -> Range<PinCapacitance> {
   Range(design.output_pin_pf, design.max_output_pin_pf)
 }
 
@@ -61,7 +64,7 @@ pub inline fn circuit_at(design: Design, placed: Placement, ends: Ends) -> Circu
 }
 
 // A part and its pin are at the same end.
-fn with_pin(part: Capacitor, pin: Range<PinCapacitance>, end: End) -> Quanta {
+inline fn with_pin(part: Capacitor, pin: Range<PinCapacitance>, end: End) -> Quanta {
   quanta_at(part, end) + quanta(pin.at(end))
 }
 
@@ -85,7 +88,7 @@ pub fn ends_at(design: Design, index: Size) -> Ends {
   }
 }
 
-fn digits<T: Plain + Equal>(range: Range<T>) -> Int {
+inline fn digits<T: Plain + Equal>(range: Range<T>) -> Int {
   if range.is_single() { 0 } else { 1 }
 }
 

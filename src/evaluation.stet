@@ -46,7 +46,8 @@ spec fn names_its_corners(design: Design, tried: Evaluation) -> Bool {
     and figures.is_the_limit(design, tried.corners, tried.limit)
 }
 
-pub fn evaluate(design: Design, placed: Placement) -> Evaluation {
+// It's inline because the search's loop is faster that way.
+pub inline fn evaluate(design: Design, placed: Placement) -> Evaluation {
   claim result.placed == placed, is_evaluated(design, result)
 
   corners = List.filled_by(corner_count(design), i => corner_at(design, placed, ends_at(design, i)))

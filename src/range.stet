@@ -5,11 +5,11 @@ import ./capacitor { End }
 // A single figure is a range whose ends are equal.
 pub data Range<T: Plain> { least: T, most: T }
 
-pub fn Range.new(least: T, most: T?) -> Range<T> { Range { least, most: most else least } }
+pub inline fn Range.new(least: T, most: T?) -> Range<T> { Range { least, most: most else least } }
 
 // With no end, that's the least.
-pub fn Range.at(self, end: End?) -> T {
+pub inline fn Range.at(self, end: End?) -> T {
   if end == :high { @most } else { @least }
 }
 
-pub fn Range.is_single<T: Plain + Equal>(self) -> Bool { @least == @most }
+pub inline fn Range.is_single<T: Plain + Equal>(self) -> Bool { @least == @most }
