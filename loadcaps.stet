@@ -61,7 +61,7 @@ pub fn pick<E>(
   claim fails == (ask failed)
 
   // `is_sound` is the whole promise about this answer. `is_harmless` follows from it, but is worded
-  // from the designer's side, so that a mistake in the promise would fail a proof. Two lemmas
+  // from the designer's side, to catch a mistake that the promise shares with the code. Two lemmas
   // beside `search` compare one answer with another.
   claim if succeeds {
     last ask returned stocked

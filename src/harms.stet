@@ -10,7 +10,8 @@ import ./outcome { Outcome }
 import ./pair { Pair }
 import ./placement { Placement }
 import ./promise
-import ./ranking
+import ./ranking { is_accounted_for }
+import ./rules { swapped }
 
 pub spec fn is_harmless(
   design: Design,
@@ -131,21 +132,39 @@ pub proof fn sound_is_harmless(
         not is_passed_over(design, pairs, count, present, Placement { c1, c2 })
       }
     } by {
-      if promise.is_keepable(design, stocked, present) {
-        prove is_made_of(pairs[0], Placement { c1, c2 })
-          or (ranking.is_accounted_for(design, pairs[1..], count - 1, Placement { c1, c2 })
-            and ranking.is_accounted_for(design, pairs[1..], count - 1, Placement {
-              c1: c2,
-              c2: c1,
-            }))
-      } else {
-        prove ranking.is_accounted_for(design, pairs, count, Placement { c1, c2 })
-          or ranking.is_accounted_for(design, pairs, count, Placement { c1: c2, c2: c1 })
-      }
+      none_is_passed_over(design, stocked, count, present, pairs, Placement { c1, c2 })
     }
   }
 
   if outcome is :nearest_miss(pair) { miss_does_not_mislead(design, pair) }
+}
+
+proof fn none_is_passed_over(
+  design: Design,
+  stocked: [Capacitor],
+  count: Int,
+  present: Placement?,
+  pairs: [Pair],
+  placed: Placement,
+) {
+  require promise.is_sound(design, stocked, count, present, :recommended(pairs))
+  require promise.is_stocked(stocked, placed)
+
+  claim not is_passed_over(design, pairs, count, present, placed)
+
+  // Both placements are accounted for by the pairs that were ranked.
+  if promise.is_keepable(design, stocked, present) {
+    rest = pairs[1..]
+    prove every i in 1..pairs.size { identical(pairs[i], rest[i - 1]) }
+    prove is_made_of(pairs[0], placed)
+      or (is_accounted_for(design, rest, count - 1, placed)
+        and is_accounted_for(design, rest, count - 1, swapped(placed)))
+    prove not is_passed_over(design, pairs, count, present, placed)
+  } else {
+    prove is_accounted_for(design, pairs, count, placed)
+      and is_accounted_for(design, pairs, count, swapped(placed))
+    prove not is_passed_over(design, pairs, count, present, placed)
+  }
 }
 
 proof fn miss_does_not_mislead(design: Design, miss: Pair) {

@@ -4,8 +4,8 @@ import ./capacitor { Capacitor }
 
 pub type Placement = PresentPair
 
-// The only placement that a caller builds is the pair on her board, so that's the name that the
-// type is exported and printed by.
+// A caller only builds one to name the pair that's on her board. It's declared by the name that she
+// knows, since a record prints with its declared name.
 pub data PresentPair {
   c1: Capacitor,  // on the input pin
   c2: Capacitor,  // on the output pin

@@ -1,4 +1,4 @@
-// Tries every pair of a list of capacitors.
+// Tries every pair of a list of capacitors, and keeps the promise of promise.stet.
 
 part search_lemmas
 
@@ -17,6 +17,7 @@ import ./rules
 import ./shortcut { is_ruled_out }
 import ./verdict { qualifies, report, report_qualified }
 
+// Returns the best pairs, behind the present one if it can be kept, or else the nearest miss.
 pub fn search(design: Design, stocked: [Capacitor], count: Count, present: Placement?) -> Outcome {
   claim promise.is_sound(design, stocked, count, present, result)
   claim harms.is_harmless(design, stocked, count, present, result) by {

@@ -1,6 +1,6 @@
 // Rules a pair out by a corner or two, so that the search is spared the rest of them.
 
-import ./capacitor { Capacitor, Picofarads }
+import ./capacitor { Picofarads }
 import ./circuit { required_margin, required_start_ratio }
 import ./design { Design, Ends, circuit_at }
 import ./evaluation { corner_at, deviation }

@@ -1,4 +1,4 @@
-import ./capacitor { Capacitor, Picofarads }
+import ./capacitor { Picofarads }
 import ./circuit { Crystal }
 import ./evaluation { evaluate }
 import ./helpers { is_close, place }

@@ -1,7 +1,7 @@
 // Runs the model of model.tests on realistic designs, on odd ones, and on any values at all.
 
 import loadcaps { Capacitance, Capacitor, Count, Crystal, Design, MilliampsPerVolt, Picofarads }
-import loadcaps { Frequency, Ohms, PresentPair, Share, Tolerance }
+import loadcaps { Frequency, Ohms, PresentPair, Tolerance }
 import ./model { compare, compare_naming }
 
 // Few choices, so that pairs often qualify, tie or repeat.
