@@ -19,8 +19,6 @@
    when that one would keep it from being recommended, so a recommended pair fails none.
 
 ## Other rules
-- Three pairs are returned unless the caller gives a `count`.
-- The allowed deviation has to be above zero, since a miss is measured as a multiple of it.
 - The same value in two tolerances is two parts, and a pair may mix them.
 - A part that's reported once can be used for both C1 and C2, since the stock has no quantities.
 - A tolerance that's wider than its value, as in 0.2 pF ±0.25 pF, reaches down to zero. Unless its
