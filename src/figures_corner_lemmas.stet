@@ -21,6 +21,7 @@ pub proof fn every_corner_is_listed(
 
   spec corner = listed_at(design, corners, ends)
 
+  claim corner.c1 == ends.c1 and corner.c2 == ends.c2
   claim rules.circuit_at(design, placed, ends_of(corner)) == rules.circuit_at(design, placed, ends)
   claim shows_figures_at(design, placed, corner, ends)
 }
